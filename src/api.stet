@@ -4,13 +4,20 @@ import multipart
 import server/http { Anyone, Created, NoLimit }
 import server/verbs { Verbs }
 import ./state { Run }
+import ./sweep { Sweep }
 import ./uploads
 
 pub fn add_routes(edit router: http.Router<()>) {
   router.with(uploads.limits, group => group.write("POST /api/runs", upload))
 }
 
-data RunSummary is Json { id: Text, file_name: Text, file_sha256: Text, uploaded_at: Moment }
+data RunSummary is Json {
+  id: Text,
+  file_name: Text,
+  file_sha256: Text,
+  uploaded_at: Moment,
+  parameters: Sweep,
+}
 
 fn summary(id: Str, run: Run) -> RunSummary {
   RunSummary {
@@ -18,6 +25,7 @@ fn summary(id: Str, run: Run) -> RunSummary {
     file_name: run.file_name,
     file_sha256: run.original.sha256,
     uploaded_at: run.uploaded_at,
+    parameters: run.sweep,
   }
 }
 

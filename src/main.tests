@@ -15,18 +15,79 @@ fn post_form(path: Str, parts: [multipart.Part]) -> Reply {
     .call_with_bytes("POST", path, form.body)
 }
 
-test "an upload is stored with its file" {
+// The usual parameters give 8 samples in each half-period, of which the last 2 are averaged.
+const usual_fields: List<(Text, Text)> = [
+  ("start_potential_mv", "-200"),
+  ("step_height_mv", "2.5"),
+  ("pulse_amplitude_mv", "25"),
+  ("frequency_hz", "25"),
+  ("sample_rate_hz", "400"),
+]
+
+// Uploads a file with the usual parameters, apart from those in `changes`.
+fn upload(
+  file: [u8],
+  changes: [(Str, Str)] = [],
+  name: Str = "run.txt",
+  to: Str = "/api/runs",
+) -> Reply {
+  var parts: List<multipart.Part> = [:file("file", name, "text/plain", file)]
+  for (field, value) in usual_fields {
+    if not changes.any(change => change.0 == field) { parts.push(:field(field, value)) }
+  }
+
+  for (field, value) in changes { parts.push(:field(field, value)) }
+  post_form(to, parts)
+}
+
+fn is_refusal_of(reply: Reply, field: Str) -> Bool {
+  reply.status() == 400 and reply.text_at("field") == field
+}
+
+// Two whole periods, each half of which starts with a spike, and then three more samples.
+const two_steps = [
+  "9000\n900\n500\n300\n200\n150\n110\n100\n",
+  "-9000\n-900\n-500\n-300\n-200\n-90\n-50\n-40\n",
+  "9000\n900\n700\n600\n500\n450\n401\n400\n",
+  "-9000\n-900\n-700\n-600\n-500\n-350\n-301\n-300\n",
+  "9000\n900\n500\n",
+].join("")
+
+test "an upload is stored with its file and parameters" {
   with_server(() => {
-    reply = post_form("/api/runs", [:file("file", "run.txt", "text/plain", "1\n2\n")])
+    reply = upload(two_steps, [("frequency_hz", " 25.0 ")])
     expect reply.status() == 201
     expect reply.text_at("file_name") == "run.txt"
-    expect reply.text_at("file_sha256") == codec.hex(sha256.sha256("1\n2\n"))
+    expect reply.text_at("file_sha256") == codec.hex(sha256.sha256(two_steps))
+    expect reply.json_at("parameters")
+      == `{"start_potential_mv":-200.000000,"step_height_mv":2.500000,`
+        + `"pulse_amplitude_mv":25.000000,"frequency_hz":25.000,"sample_rate_hz":400.000,"window_percent":25}`
   })
 }
 
 test "an upload needs a file" {
   with_server(() => {
-    reply = post_form("/api/runs", [:field("note", "no file")])
-    expect reply.status() == 400 and reply.text_at("field") == "file"
+    var parts = List<multipart.Part>()
+    for (field, value) in usual_fields { parts.push(:field(field, value)) }
+    expect is_refusal_of(post_form("/api/runs", parts), "file")
+  })
+}
+
+test "a parameter that's blank, malformed or out of range is refused by name" {
+  with_server(() => {
+    for (field, _) in usual_fields {
+      for value in ["", "fast", "1,5", "0.0000001", "100000001", "1e999"] {
+        expect is_refusal_of(upload(two_steps, [(field, value)]), field)
+      }
+    }
+
+    for field in ["pulse_amplitude_mv", "frequency_hz", "sample_rate_hz", "window_percent"] {
+      for value in ["0", "-1"] {
+        expect is_refusal_of(upload(two_steps, [(field, value)]), field)
+      }
+    }
+
+    expect is_refusal_of(upload(two_steps, [("step_height_mv", "0")]), "step_height_mv")
+    expect is_refusal_of(upload(two_steps, [("window_percent", "101")]), "window_percent")
   })
 }

@@ -2,10 +2,11 @@
 import server/attachments
 import server/saved_state { Tx }
 import server/store
+import ./sweep { Sweep }
 
 pub type FileName = Text where 1 <= it.size <= 1_000
 
-pub data Run { file_name: FileName, uploaded_at: Moment, original: attachments.File }
+pub data Run { file_name: FileName, uploaded_at: Moment, original: attachments.File, sweep: Sweep }
 
 // A run's key is its id. Later ids sort after earlier ones.
 pub type State { pub runs: store.Table<Text, Run> = store.Table() }

@@ -1,12 +1,14 @@
 // Each test breaks a rule in `State.rules` on purpose, so that it's noticed if the rule is
 // weakened.
 import server/attachments { fake_file }
+import ./fixtures { sweep_at }
 
 fn add_run(edit state: State, id: Str) {
   state.runs.insert(id, Run {
     file_name: "a.txt",
     uploaded_at: Moment.epoch(),
     original: fake_file(),
+    sweep: sweep_at(25, 400),
   })
 }
 

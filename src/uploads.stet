@@ -6,6 +6,7 @@ import server/attachments
 import server/http
 import server/rules
 import ./state { FileName, Run, database }
+import ./sweep { Sweep }
 
 // The size of a whole form, nearly all of which is its file.
 const max_form_bytes = 64 << 20
@@ -18,6 +19,7 @@ const file_owner = "lab"
 pub data Saved { id: Text, run: Run }
 
 pub fn save(form: multipart.Form) -> Saved {
+  sweep = Sweep.read(form.fields)
   file = error.check_field("file", form.file("file"), "is needed")
   file_name = error.check_field(
     "file",
@@ -35,7 +37,7 @@ pub fn save(form: multipart.Form) -> Saved {
     database,
     (state, tx, original) => {
       id = tx.new_id()
-      run = Run { file_name, uploaded_at: tx.now, original }
+      run = Run { file_name, uploaded_at: tx.now, original, sweep }
       state.runs.insert(id, run)
       Saved { id, run }
     },

@@ -1,0 +1,74 @@
+// The parameters that a run was recorded with. They're exact decimals, so that no rounding can move
+// a sample from one side of an edge to the other.
+import error
+import json { Json }
+import multipart
+
+pub type Millivolts = Decimal(6)
+pub type Hertz = Decimal(3)
+
+// These limits are far beyond what a potentiostat does. They keep the arithmetic in range.
+pub type StartPotential = Millivolts where -100_000 <= it <= 100_000
+pub type StepHeight = Millivolts where -100_000 <= it <= 100_000 and it != 0
+pub type Amplitude = Millivolts where 0 < it <= 100_000
+pub type Rate = Hertz where 0 < it <= 100_000_000
+pub type Percent = Int where 1 <= it <= 100
+
+pub const default_window: Percent = 25
+
+pub data Sweep {
+  start_potential_mv: StartPotential,
+  step_height_mv: StepHeight,  // negative for a sweep toward lower potentials
+  pulse_amplitude_mv: Amplitude,
+  frequency_hz: Rate,
+  sample_rate_hz: Rate,
+  window_percent: Percent,  // how much of each half-period is averaged, counted from its end
+}
+
+pub Sweep is Json
+
+// Fails with a 400 that names the first field that's missing or invalid.
+pub fn Sweep.read(fields: multipart.Fields) -> Sweep {
+  Sweep {
+    start_potential_mv: field<StartPotential>(
+      fields,
+      "start_potential_mv",
+      text => StartPotential.of(try Millivolts.read(text)),
+      "must be a number from -100000 to 100000, with at most 6 decimal places",
+    ),
+    step_height_mv: field<StepHeight>(
+      fields,
+      "step_height_mv",
+      text => StepHeight.of(try Millivolts.read(text)),
+      "must be a number from -100000 to 100000 other than 0, with at most 6 decimal places",
+    ),
+    pulse_amplitude_mv: field<Amplitude>(
+      fields,
+      "pulse_amplitude_mv",
+      text => Amplitude.of(try Millivolts.read(text)),
+      "must be a number above 0 and up to 100000, with at most 6 decimal places",
+    ),
+    frequency_hz: rate_field(fields, "frequency_hz"),
+    sample_rate_hz: rate_field(fields, "sample_rate_hz"),
+    window_percent: field<Percent>(
+      fields,
+      "window_percent",
+      text => if text.is_empty() { default_window } else { Percent.of(try text.to_int()) },
+      "must be a whole number from 1 to 100",
+    ),
+  }
+}
+
+fn rate_field(fields: multipart.Fields, name: Str) -> Rate {
+  field<Rate>(
+    fields,
+    name,
+    text => Rate.of(try Hertz.read(text)),
+    "must be a number above 0 and up to 100000000, with at most 3 decimal places",
+  )
+}
+
+// A field that was left out is parsed as an empty one, which is how a browser sends a blank input.
+fn field<T>(fields: multipart.Fields, name: Str, parse: fn(Str) -> T?, rule: Literal) -> T {
+  error.check_field(name, parse((fields.get(name) else "").trim()), rule)
+}
