@@ -1,0 +1,37 @@
+import ./fixtures { sweep_at }
+
+fn windows(sweep: Sweep, halves: Half) -> List<(Int, Int)> {
+  List.filled_by(halves, half => (window(sweep, half).first, window(sweep, half).end))
+}
+
+test "a window is the end of its half-period, without the sample at the next edge" {
+  expect windows(sweep_at(25, 400), 3) == [(6, 8), (14, 16), (22, 24)]
+}
+
+test "a window as wide as the half-period still leaves out the sample at its edge" {
+  expect windows(sweep_at(25, 400, 100), 2) == [(1, 8), (9, 16)]
+
+  // Edges fall at samples 0, 3⅓, 6⅔ and 10.
+  expect windows(sweep_at(15, 100, 100), 4) == [(1, 4), (4, 7), (7, 10), (11, 14)]
+}
+
+test "at an uneven rate, some windows can be empty while others aren't" {
+  expect windows(sweep_at(15, 100), 3) == [(3, 4), (6, 7), (10, 10)]
+}
+
+test "windows don't drift over a long run" {
+  // This half-period runs from sample 3,333,316⅔ to sample 3,333,333⅓.
+  expect window(sweep_at(30, 1_000), 199_999) == Window { first: 3_333_330, end: 3_333_334 }
+}
+
+test "the extreme rates stay in range" {
+  expect window(sweep_at(0.001, 100_000_000), 199_999).end == 10_000_000_000_000_000
+  expect whole_periods(sweep_at(100_000_000, 0.001), max_samples).samples == max_samples
+}
+
+test "a period is whole once its last sample is there" {
+  expect whole_periods(sweep_at(25, 400), 15) == WholePeriods { count: 0, samples: 0 }
+  expect whole_periods(sweep_at(25, 400), 16) == WholePeriods { count: 1, samples: 16 }
+  expect whole_periods(sweep_at(15, 100), 13) == WholePeriods { count: 1, samples: 7 }
+  expect whole_periods(sweep_at(15, 100), 14) == WholePeriods { count: 2, samples: 14 }
+}
