@@ -1,0 +1,130 @@
+// Splits a run's samples into forward, reverse and difference currents.
+import json { Json }
+import ./samples { Picoamps }
+import ./sweep { Millivolts, Sweep, default_window }
+import ./timing { Half, SampleCount, max_samples, max_steps, whole_periods, window }
+
+pub data Step {
+  potential_mv: Millivolts,  // the staircase's potential, without the pulse
+  forward_pa: Picoamps,
+  reverse_pa: Picoamps,
+  difference_pa: Int,
+} where difference_pa == forward_pa - reverse_pa
+
+pub Step is Json
+
+pub data Split { steps: List<Step>, unused_samples: SampleCount }
+
+pub type Refusal = sample_rate_too_low | window_too_narrow | no_whole_period | too_many_steps
+
+pub fn split(sweep: Sweep, samples: [Picoamps]) -> Split {
+  require samples.size <= max_samples
+  claim never panics
+
+  // A run is refused if a window is empty, and otherwise only for its length.
+  spec periods = whole_periods(sweep, samples.size)
+  claim succeeds == (1 <= periods.count <= max_steps and fills_every_window(sweep, periods.count))
+
+  // There's one step for each whole period, in order, and it comes from that period's two windows.
+  claim if succeeds { result.steps.size == periods.count }
+  claim if succeeds {
+    every index, step in result.steps { is_step_of(sweep, samples, index, step) }
+  }
+
+  // The rest of the file is reported as unused, and no window reaches into it.
+  claim if succeeds { result.unused_samples == samples.size - periods.samples }
+  claim if succeeds {
+    every half in 0..2 * result.steps.size {
+      window(sweep, half).end <= samples.size - result.unused_samples
+    }
+  }
+
+  whole = whole_periods(sweep, samples.size)
+  if refusal(sweep, whole.count) is some(reason) { fail reason }
+
+  var steps = List<Step>()
+  for index in 0..whole.count {
+    forward_pa = window_mean(sweep, samples, 2 * index)
+    reverse_pa = window_mean(sweep, samples, 2 * index + 1)
+    steps.push(Step {
+      potential_mv: sweep.start_potential_mv + sweep.step_height_mv * index,
+      forward_pa,
+      reverse_pa,
+      difference_pa: forward_pa - reverse_pa,
+    })
+  }
+
+  Split { steps, unused_samples: samples.size - whole.samples }
+}
+
+spec fn fills_every_window(sweep: Sweep, periods: Int) -> Bool {
+  every half in 0..2 * min(periods, max_steps) {
+    window(sweep, half).first < window(sweep, half).end
+  }
+}
+
+spec fn is_step_of(sweep: Sweep, samples: [Picoamps], index: Int, step: Step) -> Bool {
+  0 <= index < max_steps
+    and step.potential_mv.units
+      == sweep.start_potential_mv.units + index * sweep.step_height_mv.units
+    and is_window_mean(sweep, samples, 2 * index, step.forward_pa)
+    and is_window_mean(sweep, samples, 2 * index + 1, step.reverse_pa)
+    and step.difference_pa == step.forward_pa - step.reverse_pa
+}
+
+// Whether the current is within half a picoamp of the exact mean of the half-period's window.
+spec fn is_window_mean(sweep: Sweep, samples: [Picoamps], half: Half, current: Int) -> Bool {
+  span = window(sweep, half)
+  count = span.end - span.first
+  count > 0
+    and span.end <= samples.size
+    and -count <= 2 * (current * count - samples[span.first..span.end].sum()) <= count
+}
+
+// Returns why a run with this many whole periods can't be split, or none if it can.
+fn refusal(sweep: Sweep, periods: Int) -> Refusal? {
+  // The parameters come first, since a sample rate that's far too low also makes a file look too
+  // long.
+  if has_empty_window(sweep, periods) {
+    // The window is only to blame if the chemist narrowed it, and the usual one would have done.
+    usual = Sweep { ..sweep, window_percent: default_window }
+    return if has_empty_window(usual, periods) { :sample_rate_too_low } else { :window_too_narrow }
+  }
+
+  if periods < 1 { :no_whole_period } else if periods > max_steps { :too_many_steps } else { none }
+}
+
+// At an uneven sample rate, one window can be empty when the others aren't, so this tries each.
+fn has_empty_window(sweep: Sweep, periods: Int) -> Bool {
+  claim result == not fills_every_window(sweep, periods)
+
+  for half in 0..2 * min(periods, max_steps) {
+    if window(sweep, half).is_empty() { return true }
+  }
+
+  false
+}
+
+fn window_mean(sweep: Sweep, samples: [Picoamps], half: Half) -> Picoamps {
+  claim is_window_mean(sweep, samples, half, result)
+
+  span = window(sweep, half)
+  mean(samples[span.first..span.end])
+}
+
+// Rounds to the nearest picoamp. A tie goes away from zero, as it does in a spreadsheet.
+fn mean(currents: [Picoamps]) -> Picoamps {
+  require 1 <= currents.size <= max_samples
+  claim -currents.size <= 2 * (result * currents.size - currents.sum()) <= currents.size
+
+  var total: i128 = 0
+  for at, current in currents {
+    invariant total == currents[..at].sum()
+
+    total += current
+  }
+
+  count = i128(currents.size)
+  away_from_zero = if total < 0 { -count } else { count }
+  Int((2 * total + away_from_zero) / (2 * count))
+}

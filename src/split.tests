@@ -1,0 +1,102 @@
+import ./fixtures { sweep_at }
+import ./sweep { Hertz, Percent }
+
+// Each sample's current is its own position, so a mean shows which samples were averaged.
+fn ramp(count: SampleCount) -> List<Picoamps> { List.filled_by(count, at => at) }
+
+test "each whole period is a step, and the rest is unused" {
+  expect split(sweep_at(25, 400), ramp(47)) == Split {
+    steps: [
+      Step { potential_mv: -200, forward_pa: 7, reverse_pa: 15, difference_pa: -8 },
+      Step { potential_mv: -197.5, forward_pa: 23, reverse_pa: 31, difference_pa: -8 },
+    ],
+    unused_samples: 15,
+  }
+}
+
+test "a negative step height sweeps downward" {
+  downward = Sweep { ..sweep_at(25, 400), step_height_mv: -2.5 }
+  expect split(downward, ramp(48)).steps.map(step => step.potential_mv) == [-200, -202.5, -205]
+}
+
+test "the difference is that of the rounded currents" {
+  // The exact means are 0.5 and -0.5.
+  step = split(sweep_at(1, 6, 100), [99, 0, 1, 99, 0, -1]).steps[0]
+  expect (step.forward_pa, step.reverse_pa, step.difference_pa) == (1, -1, 2)
+}
+
+test "a mean is rounded to the nearest picoamp" {
+  expect mean([1, 1, 2]) == 1 and mean([1, 2, 2]) == 2 and mean([2, 3]) == 3
+  expect mean([-1, -1, -2]) == -1 and mean([-1, -2, -2]) == -2 and mean([-2, -3]) == -3
+}
+
+test "an empty window is blamed on the sample rate, unless the window was narrowed" {
+  expect split(sweep_at(25, 100), ramp(40)) fails :sample_rate_too_low
+  expect split(sweep_at(25, 100, 10), ramp(40)) fails :sample_rate_too_low
+  expect split(sweep_at(25, 400, 10), ramp(40)) fails :window_too_narrow
+
+  // Every sample is at an edge.
+  expect split(sweep_at(25, 50, 100), ramp(40)) fails :sample_rate_too_low
+  expect split(sweep_at(100_000_000, 0.001), ramp(40)) fails :sample_rate_too_low
+}
+
+test "one empty window refuses the run, unless it's in the unused part" {
+  // The third half-period's window is empty.
+  expect split(sweep_at(15, 100), ramp(14)) fails :sample_rate_too_low
+  expect split(sweep_at(15, 100), ramp(13)).unused_samples == 6
+}
+
+test "a run has from one step to the limit" {
+  expect split(sweep_at(25, 400), ramp(each(0, 15))) fails :no_whole_period
+  expect split(sweep_at(1, 4, 50), ramp(4 * max_steps + 3)).steps.size == max_steps
+  expect split(sweep_at(1, 4, 50), ramp(4 * max_steps + 4)) fails :too_many_steps
+}
+
+// A model that goes the other way: it asks of each sample where in the wave it fell. Returns each
+// whole half-period's averaged samples, and how many samples came after the last whole period.
+fn model(frequency: Int, rate: Int, percent: Int, samples: [Picoamps]) -> (List<List<Int>>, Int) {
+  period_of_next_sample = samples.size * frequency / rate
+  var halves = List.filled(2 * period_of_next_sample, List<Int>()), unused = 0
+  for at, current in samples {
+    half = 2 * at * frequency / rate
+    phase = 2 * at * frequency % rate  // from 0 at the edge, up to `rate` at the next one
+    if half >= halves.size {
+      unused += 1
+    } else if phase != 0 and 100 * phase >= (100 - percent) * rate {
+      halves[half].push(current)
+    }
+  }
+
+  (halves, unused)
+}
+
+fn model_mean(currents: [Int]) -> Int? {
+  (F64(currents.sum()) / F64(currents.size)).round().to_int()
+}
+
+type SmallFrequency = Int where 1 <= it <= 12
+type SmallRate = Int where 1 <= it <= 150
+type SmallCount = Int where 0 <= it <= 400
+
+test "matches the model" (
+  frequency: SmallFrequency,
+  rate: SmallRate,
+  percent: Percent,
+  count: SmallCount,
+) {
+  samples = List.filled_by<Picoamps>(count, at => at * at * 7_919 % 2_003 - 1_000)
+  (halves, unused) = model(frequency, rate, percent, samples)
+  sweep = sweep_at(Hertz.units(frequency), Hertz.units(rate), percent)
+  if halves.is_empty() {
+    expect split(sweep, samples) fails :no_whole_period
+  } else if halves.any(half => half.is_empty()) {
+    expect split(sweep, samples) fails :sample_rate_too_low | :window_too_narrow
+  } else {
+    done = split(sweep, samples)
+    expect done.unused_samples == unused and 2 * done.steps.size == halves.size
+    for index, step in done.steps {
+      expect step.forward_pa == model_mean(halves[2 * index])
+      expect step.reverse_pa == model_mean(halves[2 * index + 1])
+    }
+  }
+}
