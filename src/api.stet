@@ -1,14 +1,17 @@
 // The routes for programs, which answer in JSON.
+import format
 import json { Json }
 import multipart
-import server/http { Anyone, Created, NoLimit }
+import server/http { Anyone, Created, NoLimit, Request }
 import server/verbs { Verbs }
-import ./state { Run }
+import ./split { Step }
+import ./state { Run, database }
 import ./sweep { Sweep }
 import ./uploads
 
 pub fn add_routes(edit router: http.Router<()>) {
   router.with(uploads.limits, group => group.write("POST /api/runs", upload))
+  router.read("GET /api/runs/:id", show)
 }
 
 data RunSummary is Json {
@@ -17,6 +20,9 @@ data RunSummary is Json {
   file_sha256: Text,
   uploaded_at: Moment,
   parameters: Sweep,
+  step_count: Int,
+  sample_count: Int,
+  unused_samples: Int,
 }
 
 fn summary(id: Str, run: Run) -> RunSummary {
@@ -26,10 +32,21 @@ fn summary(id: Str, run: Run) -> RunSummary {
     file_sha256: run.original.sha256,
     uploaded_at: run.uploaded_at,
     parameters: run.sweep,
+    step_count: run.step_count,
+    sample_count: run.sample_count,
+    unused_samples: run.unused_samples,
   }
 }
 
-fn upload(_: Anyone<NoLimit>, form: multipart.Form) -> Created<RunSummary> {
-  saved = uploads.save(form)
+fn upload(_: Anyone<NoLimit>, request: Request, form: multipart.Form) -> Created<RunSummary> {
+  saved = uploads.save(request, form)
   Created(summary(saved.id, saved.run))
+}
+
+data RunWithSteps is Json { run: format.Flat<RunSummary>, steps: List<Step> }
+
+fn show(_: Anyone, request: Request, id: Str) -> RunWithSteps {
+  database.read(request, state => {
+    RunWithSteps { run: format.Flat(summary(id, state.run(id))), steps: state.steps(id) }
+  })
 }

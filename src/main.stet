@@ -9,6 +9,7 @@ import server/auth
 import server/config
 import server/http
 import server/saved_state
+import server/saved_state_disk
 import ./api
 import ./state { database }
 
@@ -34,7 +35,7 @@ fn main() {
 
   // Check the settings first, since opening the data may upgrade it, and that can't be undone.
   http_config.validate(host)
-  with saved_state.Store = database.open(store_options) {
+  with saved_state.Store = saved_state_disk.open(database, store_options) {
     cores.each(config.core_count(port), _ => {
       http.serve(
         host,

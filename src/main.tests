@@ -2,7 +2,7 @@
 import codec
 import multipart
 import sha256
-import server/scenarios { Reply, anonymous }
+import server/scenarios { Reply, anonymous, power_loss, start }
 
 with scenarios
 
@@ -89,5 +89,46 @@ test "a parameter that's blank, malformed or out of range is refused by name" {
 
     expect is_refusal_of(upload(two_steps, [("step_height_mv", "0")]), "step_height_mv")
     expect is_refusal_of(upload(two_steps, [("window_percent", "101")]), "window_percent")
+  })
+}
+
+const two_steps_json =
+  `[{"potential_mv":-200.000000,"forward_pa":105,"reverse_pa":-45,"difference_pa":150},`
+    + `{"potential_mv":-197.500000,"forward_pa":401,"reverse_pa":-301,"difference_pa":702}]`
+
+test "a run's steps and unused samples are reported, and outlast a power failure" {
+  with_server(() => {
+    id = upload(two_steps).text_at("id")
+    power_loss()
+    start([])
+    run = anonymous().get("/api/runs/{id}")
+    expect run.json_at("steps") == two_steps_json and run.int_at("step_count") == 2
+    expect run.int_at("sample_count") == 35 and run.int_at("unused_samples") == 3
+    expect anonymous().get("/api/runs/unknown").status() == 404
+  })
+}
+
+test "a run is split with the window that it gives" {
+  with_server(() => {
+    id = upload(two_steps, [("window_percent", "100")]).text_at("id")
+
+    // That's every sample of the half-period but the spike at its edge.
+    expect anonymous().get("/api/runs/{id}").int_at("steps.0.forward_pa") == 323
+  })
+}
+
+test "parameters that leave a window empty are refused by name" {
+  with_server(() => {
+    too_slow = upload(two_steps, [("sample_rate_hz", "100")])
+    expect is_refusal_of(too_slow, "sample_rate_hz")
+    expect too_slow.text_at("message")
+      .starts_with("sample_rate_hz: is too low for this frequency_hz")
+    expect is_refusal_of(upload(two_steps, [("window_percent", "10")]), "window_percent")
+  })
+}
+
+test "a file that's empty, short or unreadable is refused" {
+  with_server(() => {
+    for file in ["", "1\n2\n", "{two_steps}oops\n"] { expect is_refusal_of(upload(file), "file") }
   })
 }

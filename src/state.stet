@@ -1,26 +1,53 @@
 // The stored data, and the rules that every change to it has to pass.
+import error
 import server/attachments
 import server/saved_state { Tx }
 import server/store
+import ./split { Step }
 import ./sweep { Sweep }
+import ./timing { SampleCount }
 
 pub type FileName = Text where 1 <= it.size <= 1_000
 
-pub data Run { file_name: FileName, uploaded_at: Moment, original: attachments.File, sweep: Sweep }
+pub data Run {
+  file_name: FileName,
+  uploaded_at: Moment,
+  original: attachments.File,
+  sweep: Sweep,
+  step_count: Int,
+  sample_count: SampleCount,
+  unused_samples: SampleCount,
+}
 
-// A run's key is its id. Later ids sort after earlier ones.
-pub type State { pub runs: store.Table<Text, Run> = store.Table() }
+pub data Results { steps: List<Step> }
+
+// Both tables are keyed by the run's id, and later ids sort after earlier ones. Results are far
+// larger than the rest of a run, so they stay on disk until they're asked for.
+pub type State {
+  pub runs: store.Table<Text, Run> = store.Table(),
+  pub results: store.Table<Text, Results, store.OnDisk> = store.Table(),
+}
+
 pub State is store.Tables
 
 pub const database = saved_state.Database<State>.new()
+
+// These two fail with 404 if there's no such run.
+pub fn State.run(self, id: Str) -> Run { error.found(@runs.get(id)) }
+pub fn State.steps(self, id: Str) -> List<Step> { error.found(@results.get(id)).steps }
 
 pub State is saved_state.Stored {
   keeps_files = true
 
   fn rules(before: State, after: State, edit tx: Tx) {
-    State { runs } = after
+    State { runs, results } = after
 
     only_added = runs.all_old_rows(before.runs, _ => false)
+      and results.all_old_rows(before.results, _ => false)
     tx.guard_rule("a run is never changed or removed", only_added)
+
+    has_results =
+      runs.all_changes(before.runs, (id, _, run) => results.get(id)?.steps.size == run?.step_count)
+    tx.guard_rule("a run is saved with all of its steps", has_results)
   }
 }

@@ -3,13 +3,23 @@
 import server/attachments { fake_file }
 import ./fixtures { sweep_at }
 
-fn add_run(edit state: State, id: Str) {
-  state.runs.insert(id, Run {
+const step = Step { potential_mv: -200, forward_pa: 3, reverse_pa: 1, difference_pa: 2 }
+
+fn run_of_one_step() -> Run {
+  Run {
     file_name: "a.txt",
     uploaded_at: Moment.epoch(),
     original: fake_file(),
     sweep: sweep_at(25, 400),
-  })
+    step_count: 1,
+    sample_count: 16,
+    unused_samples: 0,
+  }
+}
+
+fn add_run(edit state: State, id: Str, steps: [Step] = [step]) {
+  state.runs.insert(id, run_of_one_step())
+  state.results.insert(id, Results { steps })
 }
 
 // Returns whether the rules allow this change to a store that holds the run "first".
@@ -29,4 +39,10 @@ test "a run can be added, but never changed or removed" {
   })
 
   expect not allows(state => { state.runs.remove("first") })
+  expect not allows(state => { state.results.remove("first") })
+}
+
+test "a run is saved with all of its steps" {
+  expect not allows(state => { state.runs.insert("second", run_of_one_step()) })
+  expect not allows(state => add_run(edit state, "second", []))
 }

@@ -5,8 +5,11 @@ import streams
 import server/attachments
 import server/http
 import server/rules
-import ./state { FileName, Run, database }
+import ./samples
+import ./split { Refusal, split }
+import ./state { FileName, Results, Run, database }
 import ./sweep { Sweep }
+import ./timing { max_steps }
 
 // The size of a whole form, nearly all of which is its file.
 const max_form_bytes = 64 << 20
@@ -18,7 +21,7 @@ const file_owner = "lab"
 
 pub data Saved { id: Text, run: Run }
 
-pub fn save(form: multipart.Form) -> Saved {
+pub fn save(request: http.Request, form: multipart.Form) -> Saved {
   sweep = Sweep.read(form.fields)
   file = error.check_field("file", form.file("file"), "is needed")
   file_name = error.check_field(
@@ -26,6 +29,11 @@ pub fn save(form: multipart.Form) -> Saved {
     FileName.of(file.header.client_file_name),
     "must have a name of at most 1,000 bytes",
   )
+
+  (sample_count, done) = request.compute(() => {
+    currents = samples.read(file.content)
+    (currents.size, split(sweep, currents) catch reason { fail explain(reason) })
+  })
 
   var at: Size = 0
   attachments.create(
@@ -37,9 +45,38 @@ pub fn save(form: multipart.Form) -> Saved {
     database,
     (state, tx, original) => {
       id = tx.new_id()
-      run = Run { file_name, uploaded_at: tx.now, original, sweep }
+      run = Run {
+        file_name,
+        uploaded_at: tx.now,
+        original,
+        sweep,
+        step_count: done.steps.size,
+        sample_count,
+        unused_samples: done.unused_samples,
+      }
+
       state.runs.insert(id, run)
+      state.results.insert(id, Results { steps: done.steps })
       Saved { id, run }
     },
   )
+}
+
+fn explain(reason: Refusal) -> error.Error {
+  match reason {
+    :sample_rate_too_low => invalid(
+      "sample_rate_hz",
+      "is too low for this frequency_hz and window_percent, and leaves an averaging window with no sample",
+    )
+    :window_too_narrow =>
+      invalid("window_percent", "is too small, and leaves an averaging window with no sample")
+    :no_whole_period =>
+      invalid("file", "has less than one whole period at this frequency_hz and sample_rate_hz")
+    :too_many_steps =>
+      invalid("file", "has more than {max_steps} steps at this frequency_hz and sample_rate_hz")
+  }
+}
+
+fn invalid(field: Str, take reason: error.Sentence) -> error.Error {
+  error.with_field(error.bad_request(reason), field)
 }
