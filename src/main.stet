@@ -11,10 +11,12 @@ import server/http
 import server/saved_state
 import server/saved_state_disk
 import ./api
+import ./downloads
 import ./state { database }
 
 fn add_routes(edit router: http.Router<()>) {
   api.add_routes(edit router)
+  downloads.add_routes(edit router)
   router.health("/healthz", () => true)
 }
 

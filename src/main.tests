@@ -1,5 +1,6 @@
 // These tests run the real server on a simulated network, disk and clock.
 import codec
+import csv
 import multipart
 import sha256
 import server/scenarios { Reply, anonymous, power_loss, start }
@@ -130,5 +131,34 @@ test "parameters that leave a window empty are refused by name" {
 test "a file that's empty, short or unreadable is refused" {
   with_server(() => {
     for file in ["", "1\n2\n", "{two_steps}oops\n"] { expect is_refusal_of(upload(file), "file") }
+  })
+}
+
+test "the currents download as a spreadsheet" {
+  with_server(() => {
+    sheet = anonymous().get("/runs/{upload(two_steps).text_at("id")}/currents.csv")
+    expect sheet.header("content-disposition").contains("run-currents.csv")
+    expect csv.rows(sheet.body, ',') == [
+      ["potential_mV", "forward_pA", "reverse_pA", "difference_pA"],
+      ["-200", "105", "-45", "150"],
+      ["-197.5", "401", "-301", "702"],
+    ]
+    expect anonymous().get("/runs/unknown/currents.csv").status() == 404
+  })
+}
+
+test "the original file downloads byte for byte, whatever its name" {
+  with_server(() => {
+    file = concat(["# 5 ", [0xb5], "M\r\n", two_steps])
+    for name in ["run.html", "../../journal", `5 µM "fresh".txt`, ".", "a".repeat(1_000)] {
+      id = upload(file, name: name).text_at("id")
+      download = anonymous().get("/runs/{id}/original")
+      expect download.bytes() == file
+      expect download.header("content-disposition").starts_with("attachment")
+      expect anonymous().get("/runs/{id}/currents.csv").status() == 200
+    }
+
+    expect is_refusal_of(upload(file, name: "a".repeat(1_001)), "file")
+    expect anonymous().get("/runs/unknown/original").status() == 404
   })
 }
