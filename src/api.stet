@@ -11,6 +11,7 @@ import ./uploads
 
 pub fn add_routes(edit router: http.Router<()>) {
   router.with(uploads.limits, group => group.write("POST /api/runs", upload))
+  router.read("GET /api/runs", list)
   router.read("GET /api/runs/:id", show)
 }
 
@@ -41,6 +42,16 @@ fn summary(id: Str, run: Run) -> RunSummary {
 fn upload(_: Anyone<NoLimit>, request: Request, form: multipart.Form) -> Created<RunSummary> {
   saved = uploads.save(request, form)
   Created(summary(saved.id, saved.run))
+}
+
+data Paging is http.Query { from: Text = "" }
+
+data Runs { runs: List<RunSummary>, next: Text? }
+Runs is Json { writes_null = true }
+
+fn list(_: Anyone, request: Request, paging: Paging) -> Runs {
+  found = database.read(request, state => state.newest_runs(paging.from))
+  Runs { runs: found.items.map(((id, run)) => summary(id, run)), next: found.next }
 }
 
 data RunWithSteps is Json { run: format.Flat<RunSummary>, steps: List<Step> }

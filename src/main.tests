@@ -162,3 +162,19 @@ test "the original file downloads byte for byte, whatever its name" {
     expect anonymous().get("/runs/unknown/original").status() == 404
   })
 }
+
+test "runs are listed newest first, in pages, and refused ones aren't" {
+  with_server(() => {
+    for number in 1..=51 {
+      expect upload(two_steps, name: "{number}.txt").status() == 201
+    }
+
+    expect upload("oops").status() == 400
+
+    first = anonymous().get("/api/runs")
+    expect first.int_at("runs.size") == 50 and first.text_at("runs.0.file_name") == "51.txt"
+    second = anonymous().get("/api/runs?from={first.text_at("next")}")
+    expect second.int_at("runs.size") == 1 and second.text_at("runs.0.file_name") == "1.txt"
+    expect second.json_at("next") == "null"
+  })
+}

@@ -32,6 +32,13 @@ pub State is store.Tables
 
 pub const database = saved_state.Database<State>.new()
 
+const runs_per_page = 50
+
+// Returns a page of runs with their ids. The first page's cursor is "".
+pub fn State.newest_runs(self, cursor: Str) -> store.Page<(Text, Run)> {
+  @runs.all().reversed().page<(Text, Run)>(cursor, runs_per_page, (id, run) => (id, run))
+}
+
 // These two fail with 404 if there's no such run.
 pub fn State.run(self, id: Str) -> Run { error.found(@runs.get(id)) }
 pub fn State.steps(self, id: Str) -> List<Step> { error.found(@results.get(id)).steps }
