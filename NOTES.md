@@ -23,3 +23,8 @@
 5. A run whose parameters leave a window with no sample is refused, and the refusal names the
    parameter.
 6. A run that was accepted is never lost or changed, and keeps its original file byte for byte.
+
+## Other rules
+
+- An upload with the same contents, file name and parameters as a stored run gets that run, and adds
+  nothing.

@@ -3,6 +3,7 @@ import codec
 import csv
 import multipart
 import sha256
+import tasks
 import server/scenarios { Reply, anonymous, power_loss, start }
 
 with scenarios
@@ -176,5 +177,44 @@ test "runs are listed newest first, in pages, and refused ones aren't" {
     second = anonymous().get("/api/runs?from={first.text_at("next")}")
     expect second.int_at("runs.size") == 1 and second.text_at("runs.0.file_name") == "1.txt"
     expect second.json_at("next") == "null"
+  })
+}
+
+fn run_count() -> Int { anonymous().get("/api/runs").int_at("runs.size") }
+
+test "a repeat gets the first run, but other contents, names or parameters make a new one" {
+  with_server(() => {
+    id = upload(two_steps).text_at("id")
+    expect upload(two_steps).text_at("id") == id and run_count() == 1
+
+    _ = upload("{two_steps}1\n")
+    _ = upload(two_steps, name: "again.txt")
+    _ = upload(two_steps, [("window_percent", "50")])
+    expect run_count() == 4
+  })
+}
+
+test "chemists who upload at once each get their own run, and a double click gets one" {
+  with_server(() => {
+    files = ["# ann\n{two_steps}", "# bo\n{two_steps}", "# bo\n{two_steps}"]
+    ids = simulate(only: [], () => tasks.map_index(3, at => upload(files[at]).text_at("id")))
+    expect ids[0] != ids[1] and ids[1] == ids[2] and run_count() == 2
+    for at, id in ids {
+      expect anonymous().get("/runs/{id}/original").body == files[at]
+    }
+  })
+}
+
+test "whatever fails, an accepted run is kept whole, and a retry doesn't add another" {
+  with_server(() => {
+    first = simulate(() => upload(two_steps))
+    power_loss()
+    start([])
+    id = upload(two_steps).text_at("id")
+    if first.end is :status(201) { expect first.text_at("id") == id }
+
+    expect run_count() == 1
+    expect anonymous().get("/api/runs/{id}").json_at("steps") == two_steps_json
+    expect anonymous().get("/runs/{id}/original").body == two_steps
   })
 }

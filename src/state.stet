@@ -24,11 +24,17 @@ pub data Results { steps: List<Step> }
 // Both tables are keyed by the run's id, and later ids sort after earlier ones. Results are far
 // larger than the rest of a run, so they stay on disk until they're asked for.
 pub type State {
-  pub runs: store.Table<Text, Run> = store.Table(),
+  pub runs: store.Table<Text, Run, store.InMemory, RunIndexes> = store.Table(),
   pub results: store.Table<Text, Results, store.OnDisk> = store.Table(),
 }
 
 pub State is store.Tables
+
+pub data RunIndexes { file_sha256: store.Index<Text> }
+
+RunIndexes is store.Indexes<Text, Run> {
+  fn add_keys(edit self, _id: Text, run: Run) { @file_sha256.add(run.original.sha256) }
+}
 
 pub const database = saved_state.Database<State>.new()
 
@@ -37,6 +43,17 @@ const runs_per_page = 50
 // Returns a page of runs with their ids. The first page's cursor is "".
 pub fn State.newest_runs(self, cursor: Str) -> store.Page<(Text, Run)> {
   @runs.all().reversed().page<(Text, Run)>(cursor, runs_per_page, (id, run) => (id, run))
+}
+
+// Returns the id of a stored run with the same file, file name and parameters, if there is one.
+pub fn State.same_upload(self, run: Run) -> Text? {
+  for row in @runs.all_with_key(it => it.file_sha256, run.original.sha256) {
+    if row.value().file_name == run.file_name and row.value().sweep == run.sweep {
+      return row.key()
+    }
+  }
+
+  none
 }
 
 // These two fail with 404 if there's no such run.

@@ -21,6 +21,8 @@ const file_owner = "lab"
 
 pub data Saved { id: Text, run: Run }
 
+// An upload that repeats an earlier one returns that run, so a double click or a retry adds
+// nothing.
 pub fn save(request: http.Request, form: multipart.Form) -> Saved {
   sweep = Sweep.read(form.fields)
   file = error.check_field("file", form.file("file"), "is needed")
@@ -44,7 +46,6 @@ pub fn save(request: http.Request, form: multipart.Form) -> Saved {
     () => streams.next_from(file.content, edit at),
     database,
     (state, tx, original) => {
-      id = tx.new_id()
       run = Run {
         file_name,
         uploaded_at: tx.now,
@@ -55,6 +56,11 @@ pub fn save(request: http.Request, form: multipart.Form) -> Saved {
         unused_samples: done.unused_samples,
       }
 
+      if state.same_upload(run) is some(earlier) {
+        return Saved { id: earlier, run: state.run(earlier) }
+      }
+
+      id = tx.new_id()
       state.runs.insert(id, run)
       state.results.insert(id, Results { steps: done.steps })
       Saved { id, run }
