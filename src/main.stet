@@ -2,6 +2,7 @@
 // currents. Nobody signs in. NOTES.md has the rules that must always hold.
 
 import cores
+import error
 import settings
 import system
 import server/attachments
@@ -12,12 +13,22 @@ import server/saved_state
 import server/saved_state_disk
 import ./api
 import ./downloads
+import ./pages
 import ./state { database }
 
 fn add_routes(edit router: http.Router<()>) {
   api.add_routes(edit router)
   downloads.add_routes(edit router)
+  pages.add_routes(edit router)
   router.health("/healthz", () => true)
+}
+
+fn answer_failure(request: http.Request, failure: error.Error) -> http.Response {
+  if request.path.starts_with("/api/") {
+    http.coded_errors(request, failure)
+  } else {
+    pages.error_page(failure)
+  }
 }
 
 // All the files belong to the one lab, so the disk's size is their only quota.
@@ -44,7 +55,7 @@ fn main() {
         port,
         http_config,
         auth.no_sign_in,
-        http.coded_errors,
+        answer_failure,
         add_routes,
         store: database.upkeep(),
       )

@@ -218,3 +218,41 @@ test "whatever fails, an accepted run is kept whole, and a retry doesn't add ano
     expect anonymous().get("/runs/{id}/original").body == two_steps
   })
 }
+
+test "the upload page's form leads to the run's page" {
+  with_server(() => {
+    form = anonymous().get("/upload")
+    for (field, _) in usual_fields { expect form.body.contains("name=\"{field}\"") }
+
+    // A browser sends the window's input even when it's blank.
+    sent = upload(two_steps, [("window_percent", "")], name: "<b>.txt", to: "/upload")
+    expect sent.status() == 303
+    shown = anonymous().get(sent.header("location"))
+    expect shown.body.contains("<h1>&lt;b&gt;.txt</h1>")
+    expect shown.contains("the last 25%") and shown.contains("3 samples in a partial period")
+    expect shown.contains("{sent.header("location")}/currents.csv")
+  })
+}
+
+test "a refused form names the parameter, and keeps what was typed" {
+  with_server(() => {
+    form = upload(two_steps, [("sample_rate_hz", "100")], to: "/upload")
+    expect form.status() == 400 and form.contains("sample_rate_hz: is too low")
+    expect form.body.contains(`name="step_height_mv" value="2.5"`) and run_count() == 0
+  })
+}
+
+test "a browser's failures are pages, and a program's are JSON" {
+  with_server(() => {
+    missing = anonymous().get("/runs/unknown")
+    expect missing.status() == 404 and missing.header("content-type").starts_with("text/html")
+    expect anonymous().get("/api/runs/unknown").text_at("error") == "not_found"
+  })
+}
+
+test "another site's page can't upload" {
+  with_server(() => {
+    var browser = anonymous().with_cookies()
+    expect browser.post_cross_site("/upload", "").status() == 403
+  })
+}

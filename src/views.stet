@@ -1,0 +1,94 @@
+// The HTML of each page. The pages need no scripts.
+import markup
+import multipart
+import ./state { Run }
+import ./sweep { default_window }
+
+const style: Html = embed "style.html"
+
+fn layout(title: Str, content: Html) -> Html {
+  """
+    <!doctype html>
+    <html lang="en">
+    <meta charset="utf-8">
+    <meta name="viewport" content="width=device-width, initial-scale=1">
+    <title>{title}</title>
+    {style}
+    <nav><a href="/upload">Upload a run</a></nav>
+    <main><h1>{title}</h1>{content}</main>
+    </html>
+    """
+}
+
+pub fn problem(message: Str) -> Html { layout("That didn't work", alert(message)) }
+
+fn alert(message: Str) -> Html { "<p class='problem' role='alert'>{message}</p>" }
+
+pub fn blank_upload_form() -> Html { upload_form("", _ => "") }
+
+// Keeps what the chemist typed. A browser won't let the file be filled in for them.
+pub fn refused_upload_form(message: Str, fields: multipart.Fields) -> Html {
+  upload_form(alert(message), name => fields.get_all(name).first() else "")
+}
+
+fn upload_form(notice: Html, typed: fn(Str) -> Text) -> Html {
+  layout(
+    "Upload a run",
+    """
+      {notice}
+      <form method="post" action="/upload" enctype="multipart/form-data">
+        <p>The file has one current on each line, in whole picoamps. Its first sample is the one taken
+          at the start of the first forward pulse.</p>
+        <p><label>Instrument file <input type="file" name="file" required></label></p>
+        <div class="fields">
+          <label>Start potential (mV)
+            <input name="start_potential_mv" value="{typed("start_potential_mv")}" required></label>
+          <label>Step height (mV, negative to go down)
+            <input name="step_height_mv" value="{typed("step_height_mv")}" required></label>
+          <label>Pulse amplitude (mV)
+            <input name="pulse_amplitude_mv" value="{typed("pulse_amplitude_mv")}" required></label>
+          <label>Frequency (Hz)
+            <input name="frequency_hz" value="{typed("frequency_hz")}" required></label>
+          <label>Sample rate (Hz)
+            <input name="sample_rate_hz" value="{typed("sample_rate_hz")}" required></label>
+          <label>Window (last % of each half-period)
+            <input name="window_percent" value="{typed("window_percent")}" placeholder="{default_window}"></label>
+        </div>
+        <p><button>Upload and split</button></p>
+      </form>
+      """,
+  )
+}
+
+pub fn run_page(id: Str, run: Run) -> Html {
+  sweep = run.sweep
+  layout(run.file_name, """
+    <nav>
+      <a href="/runs/{id}/currents.csv">Download the currents (CSV)</a>
+      <a href="/runs/{id}/original">Download the original file</a>
+    </nav>
+    <dl>
+      <dt>Uploaded</dt><dd>{minute(run.uploaded_at)}</dd>
+      <dt>Start potential</dt><dd>{plain(sweep.start_potential_mv)} mV</dd>
+      <dt>Step height</dt><dd>{plain(sweep.step_height_mv)} mV</dd>
+      <dt>Pulse amplitude</dt><dd>{plain(sweep.pulse_amplitude_mv)} mV</dd>
+      <dt>Frequency</dt><dd>{plain(sweep.frequency_hz)} Hz</dd>
+      <dt>Sample rate</dt><dd>{plain(sweep.sample_rate_hz)} Hz</dd>
+      <dt>Window</dt><dd>the last {sweep.window_percent}% of each half-period</dd>
+      <dt>Steps</dt><dd>{run.step_count.with_commas()}</dd>
+      <dt>Samples</dt><dd>{run.sample_count.with_commas()}</dd>
+      <dt>Unused</dt><dd>{unused(run)}</dd>
+    </dl>
+    """)
+}
+
+fn unused(run: Run) -> Text {
+  if run.unused_samples == 0 { return "none" }
+  "{run.unused_samples.with_noun("sample", "samples")} in a partial period at the end of the file"
+}
+
+fn plain<D: Decimal>(number: D) -> Text { number.text().without_trailing_zeros() }
+
+fn minute(moment: Moment) -> Text { "{"{moment}".first_bytes(16).replace("T", " ")} UTC" }
+
+expect minute(Moment.epoch() + 61.5s) == "1970-01-01 00:01 UTC"
