@@ -256,3 +256,17 @@ test "another site's page can't upload" {
     expect browser.post_cross_site("/upload", "").status() == 403
   })
 }
+
+test "the front page links to the newest runs, and on to older ones" {
+  with_server(() => {
+    expect anonymous().get("/").contains("no runs yet")
+    ids = List.filled_by(51, number => upload(two_steps, name: "{number}.txt").text_at("id"))
+
+    first = anonymous().get("/")
+    expect first.contains("/runs/{ids[50]}") and not first.contains("/runs/{ids[0]}")
+    older = "/?from={anonymous().get("/api/runs").text_at("next")}"
+    expect first.contains(older)
+    second = anonymous().get(older)
+    expect second.contains("/runs/{ids[0]}") and not second.contains("Older runs")
+  })
+}

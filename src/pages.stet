@@ -9,6 +9,7 @@ import ./uploads
 import ./views
 
 pub fn add_routes(edit router: http.Router<()>) {
+  router.read("GET /", list)
   router.read("GET /upload", (_: Anyone) => page.html(200, views.blank_upload_form()))
   router.with(uploads.limits, group => group.write("POST /upload", upload))
   router.read("GET /runs/:id", show)
@@ -16,6 +17,12 @@ pub fn add_routes(edit router: http.Router<()>) {
 
 pub fn error_page(failure: error.Error) -> Response {
   page.html(failure.status, views.problem(failure.public_message()))
+}
+
+data Paging is http.Query { from: Text = "" }
+
+fn list(_: Anyone, request: Request, paging: Paging) -> Response {
+  database.read(request, state => page.html(200, views.run_list(state.newest_runs(paging.from))))
 }
 
 fn upload(_: Anyone<NoLimit>, request: Request, form: multipart.Form) -> Response {

@@ -1,6 +1,7 @@
 // The HTML of each page. The pages need no scripts.
 import markup
 import multipart
+import server/store
 import ./state { Run }
 import ./sweep { default_window }
 
@@ -14,7 +15,7 @@ fn layout(title: Str, content: Html) -> Html {
     <meta name="viewport" content="width=device-width, initial-scale=1">
     <title>{title}</title>
     {style}
-    <nav><a href="/upload">Upload a run</a></nav>
+    <nav><a href="/">Runs</a> <a href="/upload">Upload a run</a></nav>
     <main><h1>{title}</h1>{content}</main>
     </html>
     """
@@ -58,6 +59,44 @@ fn upload_form(notice: Html, typed: fn(Str) -> Text) -> Html {
       </form>
       """,
   )
+}
+
+pub fn run_list(runs: store.Page<(Text, Run)>) -> Html {
+  if runs.items.is_empty() { return layout("Runs", "<p>There are no runs yet.</p>") }
+
+  rows = runs.items.map(((id, run)) => run_row(id, run))
+  older: Html = if runs.next is some(next) {
+    "<p><a href='/?from={next}'>Older runs</a></p>"
+  } else {
+    ""
+  }
+
+  layout(
+    "Runs",
+    """
+      <table>
+        <tr><th>File</th><th>Uploaded</th><th>Start (mV)</th><th>Step (mV)</th><th>Amplitude (mV)</th>
+          <th>Frequency (Hz)</th><th>Window</th><th>Steps</th></tr>
+        {rows}
+      </table>
+      {older}
+      """,
+  )
+}
+
+fn run_row(id: Str, run: Run) -> Html {
+  """
+    <tr>
+      <td><a href="/runs/{id}">{run.file_name}</a></td>
+      <td>{minute(run.uploaded_at)}</td>
+      <td>{plain(run.sweep.start_potential_mv)}</td>
+      <td>{plain(run.sweep.step_height_mv)}</td>
+      <td>{plain(run.sweep.pulse_amplitude_mv)}</td>
+      <td>{plain(run.sweep.frequency_hz)}</td>
+      <td>{run.sweep.window_percent}%</td>
+      <td>{run.step_count.with_commas()}</td>
+    </tr>
+    """
 }
 
 pub fn run_page(id: Str, run: Run) -> Html {
