@@ -230,6 +230,7 @@ test "the upload page's form leads to the run's page" {
     shown = anonymous().get(sent.header("location"))
     expect shown.body.contains("<h1>&lt;b&gt;.txt</h1>")
     expect shown.contains("the last 25%") and shown.contains("3 samples in a partial period")
+    expect shown.body.count("<polyline") == 3
     expect shown.contains("{sent.header("location")}/currents.csv")
   })
 }

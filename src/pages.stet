@@ -35,5 +35,8 @@ fn upload(_: Anyone<NoLimit>, request: Request, form: multipart.Form) -> Respons
 }
 
 fn show(_: Anyone, request: Request, id: Str) -> Response {
-  database.read(request, state => page.html(200, views.run_page(id, state.run(id))))
+  database.read(
+    request,
+    state => page.html(200, views.run_page(id, state.run(id), state.steps(id))),
+  )
 }

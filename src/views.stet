@@ -2,6 +2,8 @@
 import markup
 import multipart
 import server/store
+import ./plot { Current, Curve }
+import ./split { Step }
 import ./state { Run }
 import ./sweep { default_window }
 
@@ -99,13 +101,15 @@ fn run_row(id: Str, run: Run) -> Html {
     """
 }
 
-pub fn run_page(id: Str, run: Run) -> Html {
+pub fn run_page(id: Str, run: Run, steps: [Step]) -> Html {
+  curves = Current.all.map(current => Curve(current.title, steps, current))
   sweep = run.sweep
   layout(run.file_name, """
     <nav>
       <a href="/runs/{id}/currents.csv">Download the currents (CSV)</a>
       <a href="/runs/{id}/original">Download the original file</a>
     </nav>
+    {plot.draw(curves)}
     <dl>
       <dt>Uploaded</dt><dd>{minute(run.uploaded_at)}</dd>
       <dt>Start potential</dt><dd>{plain(sweep.start_potential_mv)} mV</dd>
