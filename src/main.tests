@@ -265,9 +265,40 @@ test "the front page links to the newest runs, and on to older ones" {
 
     first = anonymous().get("/")
     expect first.contains("/runs/{ids[50]}") and not first.contains("/runs/{ids[0]}")
-    older = "/?from={anonymous().get("/api/runs").text_at("next")}"
-    expect first.contains(older)
-    second = anonymous().get(older)
+    cursor = anonymous().get("/api/runs").text_at("next")
+    expect first.contains(cursor)
+    second = anonymous().get("/?from={cursor}")
     expect second.contains("/runs/{ids[0]}") and not second.contains("Older runs")
+
+    // A run that was ticked on the first page is still ticked on the second.
+    carried = anonymous().get("/?from={cursor}&run={ids[50]}")
+    expect carried.body.contains("value=\"{ids[50]}\" checked")
+      and carried.body.count(" checked") == 1
+  })
+}
+
+test "an overlay draws the chosen current of each run, on shared axes" {
+  with_server(() => {
+    a = upload(two_steps, name: "a.txt").text_at("id")
+    b = upload(two_steps, [("step_height_mv", "-2.5")], name: "b.txt").text_at("id")
+
+    // The axes run from -202.5 to -197.5 mV, and from 100 to 800 pA.
+    both = anonymous().get("/overlay?run={a}&run={b}&run={a}")
+    expect both.body.count("<polyline") == 2 and both.contains("a.txt") and both.contains("b.txt")
+    expect both.contains("505,409.6 930,74.5") and both.contains("505,409.6 80,74.5")
+
+    // Here the currents run from -350 to 0 pA.
+    expect anonymous().get("/overlay?run={a}&current=reverse").contains("80,69.6 930,380.5")
+  })
+}
+
+test "an overlay needs from 1 to 16 runs that exist" {
+  with_server(() => {
+    runs = List.filled_by(17, number => "run={upload(two_steps, name: "{number}").text_at("id")}")
+    expect anonymous().get("/overlay?{runs[..16].join("&")}").body.count("<polyline") == 16
+    expect anonymous().get("/overlay?{runs.join("&")}").status() == 400
+    expect anonymous().get("/overlay").status() == 400
+    expect anonymous().get("/overlay?{runs[0]}&current=sideways").status() == 400
+    expect anonymous().get("/overlay?{runs[0]}&run=unknown").status() == 404
   })
 }

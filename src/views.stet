@@ -1,7 +1,6 @@
 // The HTML of each page. The pages need no scripts.
 import markup
 import multipart
-import server/store
 import ./plot { Current, Curve }
 import ./split { Step }
 import ./state { Run }
@@ -63,12 +62,13 @@ fn upload_form(notice: Html, typed: fn(Str) -> Text) -> Html {
   )
 }
 
-pub fn run_list(runs: store.Page<(Text, Run)>) -> Html {
-  if runs.items.is_empty() { return layout("Runs", "<p>There are no runs yet.</p>") }
+// `next` is the cursor for older runs. It's sent by a button, so that the ticks go along with it.
+pub fn run_list(runs: [(Text, Run)], ticked: [Text], current: Current, next: Text?) -> Html {
+  if runs.is_empty() { return layout("Runs", "<p>There are no runs yet.</p>") }
 
-  rows = runs.items.map(((id, run)) => run_row(id, run))
-  older: Html = if runs.next is some(next) {
-    "<p><a href='/?from={next}'>Older runs</a></p>"
+  rows = runs.map(((id, run)) => run_row(id, run, ticked.has(id)))
+  older: Html = if next is some(cursor) {
+    "<button formaction='/' name='from' value='{cursor}'>Older runs</button>"
   } else {
     ""
   }
@@ -76,19 +76,23 @@ pub fn run_list(runs: store.Page<(Text, Run)>) -> Html {
   layout(
     "Runs",
     """
-      <table>
-        <tr><th>File</th><th>Uploaded</th><th>Start (mV)</th><th>Step (mV)</th><th>Amplitude (mV)</th>
-          <th>Frequency (Hz)</th><th>Window</th><th>Steps</th></tr>
-        {rows}
-      </table>
-      {older}
+      <form action="/overlay">
+        <p>{current_picker(current)} <button>Overlay the ticked runs</button></p>
+        <table>
+          <tr><th></th><th>File</th><th>Uploaded</th><th>Start (mV)</th><th>Step (mV)</th>
+            <th>Amplitude (mV)</th><th>Frequency (Hz)</th><th>Window</th><th>Steps</th></tr>
+          {rows}
+        </table>
+        <p>{older}</p>
+      </form>
       """,
   )
 }
 
-fn run_row(id: Str, run: Run) -> Html {
+fn run_row(id: Str, run: Run, is_ticked: Bool) -> Html {
   """
     <tr>
+      <td><input type="checkbox" name="run" value="{id}" checked={is_ticked} aria-label="Overlay {run.file_name}"></td>
       <td><a href="/runs/{id}">{run.file_name}</a></td>
       <td>{minute(run.uploaded_at)}</td>
       <td>{plain(run.sweep.start_potential_mv)}</td>
@@ -99,6 +103,33 @@ fn run_row(id: Str, run: Run) -> Html {
       <td>{run.step_count.with_commas()}</td>
     </tr>
     """
+}
+
+fn current_picker(chosen: Current) -> Html {
+  options = Current.all.map<Html>(current => {
+    "<option value='{current.name}' selected={current == chosen}>{current.title}</option>"
+  })
+
+  "<label>Current <select name='current'>{options}</select></label>"
+}
+
+pub fn overlay(ids: [Text], current: Current, curves: [Curve]) -> Html {
+  kept = ids.map<Html>(id => "<input type='hidden' name='run' value='{id}'>")
+  layout(
+    "{current.title} current",
+    """
+      {plot.draw(curves)}
+      <form action="/overlay">
+        {kept}{current_picker(current)} <button>Show</button>
+        <button formaction="/">Choose other runs</button>
+      </form>
+      """,
+  )
+}
+
+// Instruments reuse file names, and one file may be split with several windows.
+pub fn run_label(run: Run) -> Text {
+  "{run.file_name} ({plain(run.sweep.frequency_hz)} Hz, last {run.sweep.window_percent}%, {minute(run.uploaded_at)})"
 }
 
 pub fn run_page(id: Str, run: Run, steps: [Step]) -> Html {
