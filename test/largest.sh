@@ -1,0 +1,67 @@
+#!/bin/sh
+# Sends the largest run that the limits allow through every route of the built server.
+set -e
+
+start() {
+  "$PROGRAM" >>server.log 2>&1 &
+  server=$!
+  for _ in $(seq 300); do
+    if curl -fs -o /dev/null "$URL/healthz"; then return; fi
+    sleep 0.1
+  done
+  fail "the server didn't start"
+}
+
+fail() { echo "$1" >&2; cat server.log >&2; exit 1; }
+get() { curl -fsS "$URL$1"; }
+id_in() { sed -n 's/^{"id":"\([0-9a-f]*\)".*/\1/p' "$1"; }
+
+# upload FILE NAME SAMPLE_RATE STATUS leaves the reply in NAME.json.
+upload() {
+  status=$(curl -sS -o "$2.json" -w '%{http_code}' "$URL/api/runs" -F "file=@$1;filename=$2" \
+    -F start_potential_mv=-500 -F step_height_mv=0.01 -F pulse_amplitude_mv=25 \
+    -F frequency_hz=25 -F "sample_rate_hz=$3")
+  [ "$status" = "$4" ] || fail "$2 got $status and not $4: $(cat "$2.json")"
+}
+
+trap 'kill $server 2>/dev/null || true' EXIT
+start
+
+# 10,000,000 samples in 100,000 steps, which is 65 MB. Each half-period is 50 samples, and only
+# its last 12 are settled.
+awk 'BEGIN { for (i = 0; i < 10000000; i++) print (i % 50 < 38 ? 99999 : i % 100 < 50 ? 1234567 : -765432) }' >largest.txt
+upload largest.txt a 2500 201 & first=$!
+upload largest.txt b 2500 201 & second=$!
+wait $first
+wait $second
+id=$(id_in a.json)
+
+kill -9 $server
+wait $server 2>/dev/null || true
+start
+
+get "/runs/$id/original" | cmp - largest.txt
+get "/runs/$id/currents.csv" | tr -d '"\r' >currents.csv
+[ "$(grep -c ',1234567,-765432,1999999$' currents.csv)" = 100000 ] || fail "the currents are wrong"
+[ "$(tail -n 1 currents.csv | cut -d, -f1)" = 499.99 ] || fail "the last potential is wrong"
+[ "$(get "/api/runs/$id" | grep -o '"difference_pa":1999999' | wc -l)" -eq 100000 ] || fail "steps are missing"
+[ "$(get "/runs/$id" | grep -o '<polyline' | wc -l)" -eq 3 ] || fail "the run isn't plotted"
+
+# The largest overlay: 16 runs of 100,000 steps, with the largest currents.
+awk 'BEGIN { for (i = 0; i < 800000; i++) print (i % 8 < 4 ? "1e12" : "-1e12") }' >steep.txt
+runs=""
+for number in $(seq 16); do
+  upload steep.txt "steep-$number" 200 201
+  runs="$runs&run=$(id_in "steep-$number.json")"
+done
+[ "$(get "/overlay?current=difference$runs" | grep -o '<polyline' | wc -l)" -eq 16 ] || fail "runs are missing"
+
+# One sample too many, and then too many bytes.
+echo 1 >>largest.txt
+upload largest.txt extra 2500 400
+grep -q 'more than 10000000 samples' extra.json || fail "the extra sample wasn't the reason"
+cat steep.txt >>largest.txt
+upload largest.txt huge 2500 413
+
+kill $server
+wait $server || fail "the server didn't stop cleanly"
