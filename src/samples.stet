@@ -15,6 +15,9 @@ pub fn read(file: [u8]) -> List<Picoamps> {
   claim if succeeds { result.size <= max_samples }
 
   var samples = List<Picoamps>(), line_number = 0, gap_at: Int? = none
+
+  // A list that grew by doubling would need over twice the memory for the largest file.
+  samples.reserve(min(file.count(byte => byte == '\n') + 1, max_samples))
   for raw_line in (file.strip_prefix("\u{feff}") else file).split('\n') {
     line_number += 1
     line = raw_line.trim()

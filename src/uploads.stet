@@ -5,8 +5,9 @@ import streams
 import server/attachments
 import server/http
 import server/rules
+import server/slots
 import ./samples
-import ./split { Refusal, split }
+import ./split { Refusal, Split, split }
 import ./state { FileName, Results, Run, database }
 import ./sweep { Sweep }
 import ./timing { max_steps }
@@ -14,8 +15,9 @@ import ./timing { max_steps }
 // The size of a whole form, nearly all of which is its file.
 const max_form_bytes = 64 << 20
 
-// The limits for a route that takes an upload.
-pub const limits = http.Options { max_body: max_form_bytes, memory: 512 << 20 }
+// The limits for a route that takes an upload. The form is parsed before its handler runs, which
+// for the largest one comes too near the usual CPU limit on a slow machine.
+pub const limits = http.Options { max_body: max_form_bytes, memory: 512 << 20, cpu: 2s }
 
 const file_owner = "lab"
 
@@ -32,10 +34,7 @@ pub fn save(request: http.Request, form: multipart.Form) -> Saved {
     "must have a name of at most 1,000 bytes",
   )
 
-  (sample_count, done) = request.compute(() => {
-    currents = samples.read(file.content)
-    (currents.size, split(sweep, currents) catch reason { fail explain(reason) })
-  })
+  (sample_count, done) = split_in_turn(request, sweep, file.content)
 
   var at: Size = 0
   attachments.create(
@@ -66,6 +65,17 @@ pub fn save(request: http.Request, form: multipart.Form) -> Saved {
       Saved { id, run }
     },
   )
+}
+
+// Returns the file's count of samples, and its split. That takes several times the file's size in
+// memory, so large files wait for each other.
+fn split_in_turn(request: http.Request, sweep: Sweep, file: [u8]) -> (Int, Split) {
+  slots.run_when_free_by_size("splitting", file.size, max_form_bytes, 25s, () => {
+    request.compute(() => {
+      currents = samples.read(file)
+      (currents.size, split(sweep, currents) catch reason { fail explain(reason) })
+    })
+  }) else fail error.unavailable("too many uploads are waiting to be split")
 }
 
 fn explain(reason: Refusal) -> error.Error {
