@@ -9,6 +9,11 @@
 - **When is the first sample taken?** At the edge that starts the first forward half-period, with no
   quiet time before it. A file that starts earlier or later would be split in the wrong places, and
   nothing can tell.
+- **Are the frequency and the sample rate exact?** They're taken to be. A rate that had to be rounded
+  to be typed, such as 6666.667 Hz, moves the edges slightly, which can put the sample that was
+  really taken at an edge in the window before it.
+- **Can a run be deleted?** The spec doesn't ask for that, so it can't. A run with a mistyped
+  parameter stays in the list, and the file can be uploaded again with the right one.
 - **Who may use it?** The spec has no accounts, so anyone who can reach the server can upload a run
   and see all of them.
 
@@ -28,3 +33,19 @@
 
 - An upload with the same contents, file name and parameters as a stored run gets that run, and adds
   nothing.
+- A mean is rounded to the nearest picoamp, with a tie going away from zero. The difference is taken
+  between the rounded currents.
+- A step's potential is the staircase's, without the pulse.
+- A sample taken exactly as a window opens is in it, unless that's also an edge.
+- A period is whole if the file has every sample that was due before its closing edge. A file with no
+  whole period is refused.
+- One empty window in any whole period refuses the run. The refusal names `window_percent` if the
+  usual 25% would have worked, and otherwise `sample_rate_hz`.
+- Potentials may have 6 decimal places and be up to 100 V from zero. A step height can't be 0, and an
+  amplitude has to be positive. Rates may have 3 decimal places and be up to 100 MHz.
+- A current may be up to 1 A from zero, and spelled like `1.5e3` if that's a whole number.
+- A line that can't be read, or a blank line between samples, refuses the file, since skipping it
+  would shift every later sample in time. The refusal gives the line's number.
+- An overlay shows one kind of current for up to 16 runs.
+- A plot of over 2,000 steps is thinned, keeping its peaks. The CSV and the JSON have every step.
+- An upload that waits 25 s behind other large ones gets 503, and can be sent again.

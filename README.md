@@ -1,4 +1,69 @@
 # Square Wave Run Uploads
 
 An HTTP service that splits square-wave voltammetry files into forward, reverse and difference
-currents.
+currents. A chemist uploads a run from the browser. The service averages the final window of each
+half-period, and stores the currents against potential with the original file. Past runs can be
+browsed, overlaid and downloaded as CSV.
+
+Nobody signs in, so anyone who can reach the server can upload runs and see all of them.
+
+## Running it
+
+    stet build
+    tmp/main
+
+Then open http://127.0.0.1:8080. `HOST` and `PORT` say where it listens, `HOSTS` lists the names that
+it answers to, and `DATA` is the folder for its data (data/ by default). Give it 1 GB of memory.
+
+To upload a run from a program, and get its currents:
+
+    printf '%s\n' 9000 500 110 100 -9000 -500 -50 -40 9000 > run.txt
+    id=$(curl -s 127.0.0.1:8080/api/runs -F file=@run.txt \
+      -F start_potential_mv=-200 -F step_height_mv=5 -F pulse_amplitude_mv=25 \
+      -F frequency_hz=25 -F sample_rate_hz=200 -F window_percent=50 | cut -d'"' -f4)
+    curl 127.0.0.1:8080/runs/$id/currents.csv
+
+That's one step at -200 mV, with 105 pA forward, -45 pA reverse and a difference of 150 pA. The ninth
+sample starts a period that never ends, so the run reports it as unused.
+
+## An upload
+
+| Field | What it is |
+|-|-|
+| `file` | One current on each line, in whole picoamps. It may have `#` comments and the heading `current_pA`. The first sample is the one taken at the start of the first forward pulse |
+| `start_potential_mv` | The first step's potential |
+| `step_height_mv` | What each step adds. It's negative for a downward sweep |
+| `pulse_amplitude_mv` | Kept with the run. It doesn't affect the split |
+| `frequency_hz`, `sample_rate_hz` | The rate needn't be a multiple of the frequency |
+| `window_percent` | How much of the end of each half-period is averaged, from 1 to 100. It's 25 if left out |
+
+An upload may have 64 MiB, 10,000,000 samples and 100,000 steps.
+
+| Route | What it does |
+|-|-|
+| `/`, `/upload`, `/runs/ID`, `/overlay` | The pages |
+| `GET /runs/ID/currents.csv` | The currents as a spreadsheet |
+| `GET /runs/ID/original` | The file as it was uploaded |
+| `POST /api/runs` | Takes the form above, and answers in JSON. A refusal is a 400 with the `field` at fault |
+| `GET /api/runs` | The newest 50 runs. For more, pass the reply's `next` as `?from=` |
+| `GET /api/runs/ID` | A run with its `steps` and `unused_samples` |
+
+## What's proved and what's tested
+
+**Proved,** for all parameters and samples within the limits (src/timing.stet and src/split.stet):
+- A window has exactly the samples that were taken in the last `window_percent` of its half-period,
+  apart from one taken at an edge. No edge falls on a window or within it.
+- Each forward and reverse current is within half a picoamp of its window's exact mean, and the
+  difference is exactly forward minus reverse.
+- There's one step for each whole period, in order, at the start potential plus that many step heights.
+- The samples after the last whole period are counted as unused, and no window reaches them.
+- The split is refused if a whole period has a window with no sample. Otherwise it's only refused for
+  having no whole period or too many, and it never panics.
+
+**Checked on every change to the store:** a run is saved with all of its steps, and is never changed
+or removed.
+
+**Only tested:** reading the form and the file, which parameter a refusal names, which way a tie
+rounds, carrying the split's results into the store, the JSON, the CSV and the pages, and keeping a
+run and its file through crashes, disk faults and simultaneous uploads. The tests read the pages'
+HTML, and don't run a browser.
