@@ -118,11 +118,7 @@ fn mean(currents: [Picoamps]) -> Picoamps {
   claim -currents.size <= 2 * (result * currents.size - currents.sum()) <= currents.size
 
   var total: i128 = 0
-  for at, current in currents {
-    invariant total == currents[..at].sum()
-
-    total += current
-  }
+  for current in currents { total += current }
 
   count = i128(currents.size)
   away_from_zero = if total < 0 { -count } else { count }
