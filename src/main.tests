@@ -194,6 +194,40 @@ test "a repeat gets the first run, but other contents, names or parameters make 
   })
 }
 
+// Each field with a value that differs from the usual one in its last place, as the API writes it.
+const corrections: List<(Text, Text)> = [
+  ("start_potential_mv", "-200.000001"),
+  ("step_height_mv", "2.500001"),
+  ("pulse_amplitude_mv", "25.000001"),
+  ("frequency_hz", "25.001"),
+  ("sample_rate_hz", "400.001"),
+  ("window_percent", "26"),
+]
+
+test "a run that's sent again with one parameter corrected is a new run, and the first is kept" {
+  with_server(() => {
+    first_id = upload(two_steps).text_at("id")
+    first = anonymous().get("/api/runs/{first_id}").body
+    for at, (field, value) in corrections {
+      id = upload(two_steps, [(field, value)]).text_at("id")
+      expect id != first_id and run_count() == at + 2
+      expect anonymous().get("/api/runs/{id}").json_at("parameters.{field}") == value
+      expect upload(two_steps, [(field, value)]).text_at("id") == id
+    }
+
+    expect upload(two_steps).text_at("id") == first_id
+    expect anonymous().get("/api/runs/{first_id}").body == first
+  })
+}
+
+test "the same parameters in another spelling are a repeat" {
+  with_server(() => {
+    id = upload(two_steps).text_at("id")
+    respelled = upload(two_steps, [("sample_rate_hz", "4e2"), ("window_percent", "25")])
+    expect respelled.text_at("id") == id and run_count() == 1
+  })
+}
+
 test "chemists who upload at once each get their own run, and a double click gets one" {
   with_server(() => {
     files = ["# ann\n{two_steps}", "# bo\n{two_steps}", "# bo\n{two_steps}"]
