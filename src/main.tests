@@ -4,7 +4,7 @@ import csv
 import multipart
 import sha256
 import tasks
-import server/scenarios { Reply, anonymous, power_loss, start }
+import server/scenarios { Reply, anonymous, power_loss, start, wait }
 
 with scenarios
 
@@ -334,5 +334,155 @@ test "an overlay needs from 1 to 16 runs that exist" {
     expect anonymous().get("/overlay").status() == 400
     expect anonymous().get("/overlay?{runs[0]}&current=sideways").status() == 400
     expect anonymous().get("/overlay?{runs[0]}&run=unknown").status() == 404
+  })
+}
+
+// Returns the text from each `open` to the `close` that follows it.
+fn each_between(html: Str, open: Str, close: Str) -> List<Text> {
+  html.split_text(open)[1..].map<Text>(rest => rest.cut_text(close).0)
+}
+
+fn first_between(html: Str, open: Str, close: Str) -> Text { each_between(html, open, close)[0] }
+
+// Pairs each heading with the value in the same position.
+fn labeled(headings: [Text], values: [Text]) -> List<Text> {
+  expect headings.size == values.size
+  List.filled_by(values.size, at => "{headings[at]}: {values[at]}")
+}
+
+// No two of these are alike, so a page can't show one in another's place. A period is 16 samples.
+const distinct_fields: [(Str, Str)] = [
+  ("start_potential_mv", "-150.000001"),
+  ("step_height_mv", "-4.5"),
+  ("pulse_amplitude_mv", "30"),
+  ("frequency_hz", "12.5"),
+  ("sample_rate_hz", "200"),
+  ("window_percent", "40"),
+]
+
+fn details_on_page(id: Str) -> List<Text> {
+  html = anonymous().get("/runs/{id}").body
+  labeled(each_between(html, "<dt>", "</dt>"), each_between(html, "<dd>", "</dd>"))
+}
+
+test "a run's page shows each of its parameters and counts under its own name" {
+  with_server(() => {
+    id = upload(two_steps, distinct_fields).text_at("id")
+    whole_id = upload("1\n".repeat(16_000)).text_at("id")
+    expect details_on_page(id) == [
+      "Uploaded: 2027-03-01 09:00 UTC",
+      "Start potential: -150.000001 mV",
+      "Step height: -4.5 mV",
+      "Pulse amplitude: 30 mV",
+      "Frequency: 12.5 Hz",
+      "Sample rate: 200 Hz",
+      "Window: the last 40% of each half-period",
+      "Steps: 2",
+      "Samples: 35",
+      "Unused: 3 samples in a partial period at the end of the file",
+    ]
+    expect details_on_page(whole_id).last_items(3)
+      == ["Steps: 1,000", "Samples: 16,000", "Unused: none"]
+  })
+}
+
+test "each row of the list shows its own run's parameters, under their headings" {
+  with_server(() => {
+    older = upload(two_steps, distinct_fields, name: "older.txt").text_at("id")
+    wait(2h)
+    newer = upload("1\n".repeat(48), name: "newer.txt").text_at("id")
+
+    [header, top, bottom] = each_between(anonymous().get("/").body, "<tr>", "</tr>")
+      else panic("the list has a header and two rows")
+    headings = each_between(header, "<th>", "</th>")
+    expect top.contains(`name="run" value="` + newer)
+      and bottom.contains(`name="run" value="` + older)
+    expect labeled(headings, each_between(top, "<td>", "</td>"))[1..] == [
+      "File: <a href=\"/runs/{newer}\">newer.txt</a>",
+      "Uploaded: 2027-03-01 11:00 UTC",
+      "Start (mV): -200",
+      "Step (mV): 2.5",
+      "Amplitude (mV): 25",
+      "Frequency (Hz): 25",
+      "Window: 25%",
+      "Steps: 3",
+    ]
+    expect labeled(headings, each_between(bottom, "<td>", "</td>"))[1..] == [
+      "File: <a href=\"/runs/{older}\">older.txt</a>",
+      "Uploaded: 2027-03-01 09:00 UTC",
+      "Start (mV): -150.000001",
+      "Step (mV): -4.5",
+      "Amplitude (mV): 30",
+      "Frequency (Hz): 12.5",
+      "Window: 40%",
+      "Steps: 2",
+    ]
+  })
+}
+
+test "the API gives each of a run's parameters under its own name" {
+  with_server(() => {
+    id = upload(two_steps, distinct_fields).text_at("id")
+    sent = `{"start_potential_mv":-150.000001,"step_height_mv":-4.500000,`
+      + `"pulse_amplitude_mv":30.000000,"frequency_hz":12.500,"sample_rate_hz":200.000,"window_percent":40}`
+    expect anonymous().get("/api/runs/{id}").json_at("parameters") == sent
+    expect anonymous().get("/api/runs").json_at("runs.0.parameters") == sent
+  })
+}
+
+fn number(text: Str) -> F64 { text.to_float() else panic("a plot's numbers can be read") }
+
+// Reads a place on the plot off an axis, by its first and last ticks' labels. The axis is that of
+// the labels that have `mark`, and `attribute` is where each says its own place.
+fn read_off(html: Str, mark: Str, attribute: Str, place: Str) -> F64 {
+  ticks = each_between(html, "<text ", "</text>").filter(tick => tick.contains(mark)).map(tick => {
+    (number(first_between(tick, attribute, "'")), number(first_between(tick, ">", "<")))
+  })
+
+  (first, last) = (ticks[0], ticks[ticks.size - 1])
+  first.1 + (last.1 - first.1) * (number(place) - first.0) / (last.0 - first.0)
+}
+
+// Reads a plot as a chemist does. For each name in the legend, it finds the one curve that's drawn
+// in that style, and reads its points off the axes.
+fn legend_with_points(html: Str) -> List<Text> {
+  expect html.contains("Potential (mV)") and html.contains("Current (pA)")
+  expect html.count("<g ") == html.count("<li>")
+  each_between(html, "<li>", "</li>").map(entry => {
+    name = first_between(entry, "</svg> ", "<")
+    curves = each_between(html, "<g class='{first_between(entry, `class="`, `"`)}'>", "</g>")
+    expect curves.size == 1 and first_between(curves[0], "<title>", "</title>") == name
+
+    points = first_between(curves[0], "points='", "'").split(' ').map(point => {
+      [x, y] = point.split(',').list() else panic("a point has two numbers")
+      mv = read_off(html, "y='462'", "x='", x)
+      pa = read_off(html, "text-anchor='end'", " y='", y)
+      "{pa.to_fixed(0)} at {mv.to_fixed(1)}"
+    })
+
+    "{name}: {points.join(", ")}"
+  })
+}
+
+test "each curve on a run's page is the current that the legend calls it" {
+  with_server(() => {
+    expect legend_with_points(anonymous().get("/runs/{upload(two_steps).text_at("id")}").body) == [
+      "Forward: 105 at -200.0, 401 at -197.5",
+      "Reverse: -45 at -200.0, -301 at -197.5",
+      "Difference: 150 at -200.0, 702 at -197.5",
+    ]
+  })
+}
+
+test "each curve in an overlay is the run that the legend calls it" {
+  with_server(() => {
+    a = upload(two_steps, name: "a.txt").text_at("id")
+    b = upload(two_steps, distinct_fields, name: "b.txt").text_at("id")
+    html = anonymous().get("/overlay?run={b}&run={a}&current=forward").body
+    expect html.contains("<h1>Forward current</h1>")
+    expect legend_with_points(html) == [
+      "b.txt (12.5 Hz, last 40%, 2027-03-01 09:00 UTC): 120 at -150.0, 417 at -154.5",
+      "a.txt (25 Hz, last 25%, 2027-03-01 09:00 UTC): 105 at -200.0, 401 at -197.5",
+    ]
   })
 }
