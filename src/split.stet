@@ -25,6 +25,20 @@ pub fn split(sweep: Sweep, samples: [Picoamps]) -> Split {
   spec periods = whole_periods(sweep, samples.size)
   claim succeeds == (1 <= periods.count <= max_steps and fills_every_window(sweep, periods.count))
 
+  // An empty window is blamed on its width if the usual one would have done, and otherwise on the
+  // sample rate. The file's length is only blamed if the parameters aren't at fault.
+  spec fills = fills_every_window(sweep, periods.count)
+  spec usual_fills = fills_every_window(with_usual_window(sweep), periods.count)
+  claim (fails :window_too_narrow) == (not fills and usual_fills)
+  claim (fails :sample_rate_too_low) == (not fills and not usual_fills)
+  claim (fails :no_whole_period) == (periods.count == 0)
+  claim (fails :too_many_steps) == (fills and periods.count > max_steps)
+
+  // A chemist is never sent to mend a parameter that's fine: a window that they didn't narrow, or a
+  // rate of 8 samples a period, which puts one in every quarter of a half-period.
+  claim if fails :window_too_narrow { sweep.window_percent < 25 }
+  claim if fails :sample_rate_too_low { sweep.sample_rate_hz.units < 8 * sweep.frequency_hz.units }
+
   // There's one step for each whole period, in order, and it comes from that period's two windows.
   claim if succeeds { result.steps.size == periods.count }
   claim if succeeds {
@@ -62,6 +76,8 @@ spec fn fills_every_window(sweep: Sweep, periods: Int) -> Bool {
     window(sweep, half).first < window(sweep, half).end
   }
 }
+
+spec fn with_usual_window(sweep: Sweep) -> Sweep { Sweep { ..sweep, window_percent: 25 } }
 
 spec fn is_step_of(sweep: Sweep, samples: [Picoamps], index: Int, step: Step) -> Bool {
   0 <= index < max_steps

@@ -40,6 +40,10 @@ test "an empty window is blamed on the sample rate, unless the window was narrow
   expect split(sweep_at(100_000_000, 0.001), ramp(40)) fails :sample_rate_too_low
 }
 
+test "a sample rate that's too low is named even if the file also looks too long" {
+  expect split(sweep_at(1, 4), ramp(4 * max_steps + 4)) fails :sample_rate_too_low
+}
+
 test "one empty window refuses the run, unless it's in the unused part" {
   // The third half-period's window is empty.
   expect split(sweep_at(15, 100), ramp(14)) fails :sample_rate_too_low
@@ -90,7 +94,11 @@ test "matches the model" (
   if halves.is_empty() {
     expect split(sweep, samples) fails :no_whole_period
   } else if halves.any(half => half.is_empty()) {
-    expect split(sweep, samples) fails :sample_rate_too_low | :window_too_narrow
+    if model(frequency, rate, 25, samples).0.any(half => half.is_empty()) {
+      expect split(sweep, samples) fails :sample_rate_too_low
+    } else {
+      expect split(sweep, samples) fails :window_too_narrow
+    }
   } else {
     done = split(sweep, samples)
     expect done.unused_samples == unused and 2 * done.steps.size == halves.size

@@ -79,6 +79,14 @@ fn split_in_turn(request: http.Request, sweep: Sweep, file: [u8]) -> (Int, Split
 }
 
 fn explain(reason: Refusal) -> error.Error {
+  // The refusal names the field that's at fault.
+  claim result.status == 400
+  claim error.field_of(result) == match reason {
+    :sample_rate_too_low => "sample_rate_hz"
+    :window_too_narrow => "window_percent"
+    :no_whole_period | :too_many_steps => "file"
+  }
+
   match reason {
     :sample_rate_too_low => invalid(
       "sample_rate_hz",
