@@ -12,23 +12,60 @@ pub type Picoamps = Int where -one_amp <= it <= one_amp
 // says when it was taken, so a bad or missing one can't be skipped: that would shift every later
 // window.
 pub fn read(file: [u8]) -> List<Picoamps> {
+  claim never panics
   claim if succeeds { result.size <= max_samples }
 
+  // The nth sample is the current on the nth line of data, so none is skipped, repeated or moved.
+  spec data_lines = data_lines_of(file)
+  claim if succeeds { result.size == data_lines.size }
+  claim if succeeds {
+    every at, current in result { current_on(data_lines[at]) == current }
+  }
+
+  // A file is read if all those lines are currents, and otherwise it's refused.
+  claim succeeds
+    == (data_lines.size <= max_samples
+      and every line in data_lines { current_on(line) is not none })
+  claim if fails error.Error(e) { e.status == 400 and error.field_of(e) == "file" }
+
+  // For the proof, `seen` counts the lines so far that aren't comments.
+  spec lines = uncommented(lines_of(file))
+  spec start = preamble_size(lines)
+  spec var seen = 0
   var samples = List<Picoamps>(), line_number = 0, gap_at: Int? = none
 
   // A list that grew by doubling would need over twice the memory for the largest file.
   samples.reserve(min(file.count(byte => byte == '\n') + 1, max_samples))
   for raw_line in (file.strip_prefix("\u{feff}") else file).split('\n') {
+    invariant 0 <= seen <= lines.size and lines[seen..] == uncommented(_rest.remaining())
+    invariant if samples.is_empty() {
+      seen <= start and gap_at is none
+    } else {
+      start + samples.size <= seen
+    }
+
+    invariant if not samples.is_empty() { (gap_at is none) == (seen == start + samples.size) }
+    invariant every at, current in samples { current_on(lines[start + at]) == current }
+    invariant every at in start + samples.size..seen { lines[at].size == 0 }
+    invariant samples.size <= max_samples
+
     line_number += 1
     line = raw_line.trim()
     if line.starts_with("#") { continue }
+
+    prove seen < lines.size and lines[seen] == line
+    spec seen += 1
     if samples.is_empty() and (line.is_empty() or line.equals_no_case_ascii(heading)) { continue }
     if line.is_empty() {
       gap_at = gap_at else line_number
       continue
     }
 
+    // This is a line of data, so the next sample's line is one too.
+    prove start < seen <= size_without_blank_end(lines)
+    prove samples.size < data_lines.size and data_lines[samples.size] == lines[start + samples.size]
     if gap_at is some(gap) {
+      prove current_on(data_lines[samples.size]) is none
       fail refusal("line {gap} is blank, so a sample may be missing")
     }
 
@@ -41,7 +78,50 @@ pub fn read(file: [u8]) -> List<Picoamps> {
   samples
 }
 
-fn parse_current(line: [u8]) -> Picoamps? { Picoamps.of(try decimal.read(try line.utf8(), 0)) }
+// A file's lines of data are all that's left once its comments, the blank lines and headings at its
+// start, and the blank lines at its end are taken away. A blank line between them is one of them.
+pub spec fn data_lines_of(file: [u8]) -> List<List<u8>> {
+  lines = uncommented(lines_of(file))
+  end = size_without_blank_end(lines)
+  lines[min(preamble_size(lines), end)..end]
+}
+
+spec fn lines_of(file: [u8]) -> List<List<u8>> {
+  (file.strip_prefix("\u{feff}") else file).parts('\n')
+}
+
+spec fn uncommented(lines: [List<u8>]) -> List<List<u8>> {
+  if lines.size == 0 { return [] }
+  line = lines[0].trim()
+  if line.starts_with("#") { uncommented(lines[1..]) } else { [line] + uncommented(lines[1..]) }
+}
+
+spec fn is_preamble(line: [u8]) -> Bool {
+  line.size == 0 or line.equals_no_case_ascii("current_pA")
+}
+
+spec fn preamble_size(lines: [List<u8>]) -> Int {
+  lines.find_where(line => not is_preamble(line)) else lines.size
+}
+
+spec fn size_without_blank_end(lines: [List<u8>]) -> Int {
+  (lines.find_last_where(line => line.size > 0) else -1) + 1
+}
+
+// The whole number of picoamps that a line spells, if it's within 1 A of zero.
+pub spec fn current_on(line: [u8]) -> Int? {
+  current = try decimal.read(try line.utf8(), 0)
+  if -1_000_000_000_000 <= current <= 1_000_000_000_000 { current } else { none }
+}
+
+fn parse_current(line: [u8]) -> Picoamps? {
+  claim result == current_on(line)
+  claim every current: Picoamps {
+    if line == signed_decimal(current) { result == current }
+  }
+
+  Picoamps.of(try decimal.read(try line.utf8(), 0))
+}
 
 fn refusal(take reason: error.Sentence) -> error.Error {
   error.with_field(error.bad_request(reason), "file")

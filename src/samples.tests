@@ -37,3 +37,31 @@ test "any bytes are read or refused" (file: List<u8>) {
     return
   }
 }
+
+type Line = current | comment | blank | title | junk
+
+// Each current is its own line's number, so the result shows which lines were read.
+fn Line.text(self, number: Int) -> Text {
+  match self {
+    :current => "{number}"
+    :comment => "# {number}"
+    :blank => " "
+    :title => "current_pA"
+    :junk => "{number}?"
+  }
+}
+
+test "every file of five lines is read in order, or refused at its first bad line" {
+  lines = List.filled_by(5, _ => each(Line.all))
+  file = List.filled_by(5, at => lines[at].text(at + 1)).join(each("\n", "\r\n"))
+
+  first = lines.find_where(line => line is :current | :junk) else 0
+  end = (lines.find_last_where(line => line is not :comment | :blank) else -1) + 1
+  numbers = List.filled_by(5, at => at + 1)
+  bad = numbers.first_where(n => first < n <= end and lines[n - 1] is :blank | :title | :junk)
+  if bad is some(number) and lines.any(line => line is :current | :junk) {
+    expect why_refused(file).starts_with("file: line {number} ")
+  } else {
+    expect read(file) == numbers.filter(number => lines[number - 1] is :current)
+  }
+}
