@@ -13,7 +13,19 @@ pub data Step {
 
 pub Step is Json
 
-pub data Split { steps: List<Step>, unused_samples: SampleCount }
+// Only this module can make one. Its claims are what the store's rules are proved from.
+pub type Split {
+  pub readonly sweep: Sweep,
+  pub readonly sample_count: SampleCount,
+  pub readonly steps: List<Step>,
+  pub readonly unused_samples: SampleCount,
+}
+  claim 1 <= @steps.size <= max_steps and @steps.size == whole_periods(@sweep, @sample_count).count
+  claim @unused_samples == @sample_count - whole_periods(@sweep, @sample_count).samples
+  claim fills_every_window(@sweep, @steps.size)
+  claim every index, step in @steps {
+    step.potential_mv.units == @sweep.start_potential_mv.units + index * @sweep.step_height_mv.units
+  }
 
 pub type Refusal = sample_rate_too_low | window_too_narrow | no_whole_period | too_many_steps
 
@@ -38,6 +50,10 @@ pub fn split(sweep: Sweep, samples: [Picoamps]) -> Split {
   // rate of 8 samples a period, which puts one in every quarter of a half-period.
   claim if fails :window_too_narrow { sweep.window_percent < 25 }
   claim if fails :sample_rate_too_low { sweep.sample_rate_hz.units < 8 * sweep.frequency_hz.units }
+
+  claim if succeeds {
+    result.sweep == sweep and result.sample_count == samples.size
+  }
 
   // There's one step for each whole period, in order, and it comes from that period's two windows.
   claim if succeeds { result.steps.size == periods.count }
@@ -68,7 +84,7 @@ pub fn split(sweep: Sweep, samples: [Picoamps]) -> Split {
     })
   }
 
-  Split { steps, unused_samples: samples.size - whole.samples }
+  Split { sweep, sample_count: samples.size, steps, unused_samples: samples.size - whole.samples }
 }
 
 spec fn fills_every_window(sweep: Sweep, periods: Int) -> Bool {

@@ -6,6 +6,8 @@ fn ramp(count: SampleCount) -> List<Picoamps> { List.filled_by(count, at => at) 
 
 test "each whole period is a step, and the rest is unused" {
   expect split(sweep_at(25, 400), ramp(47)) == Split {
+    sweep: sweep_at(25, 400),
+    sample_count: 47,
     steps: [
       Step { potential_mv: -200, forward_pa: 7, reverse_pa: 15, difference_pa: -8 },
       Step { potential_mv: -197.5, forward_pa: 23, reverse_pa: 31, difference_pa: -8 },

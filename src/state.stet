@@ -5,7 +5,7 @@ import server/saved_state { Tx }
 import server/store
 import ./split { Step }
 import ./sweep { Sweep }
-import ./timing { SampleCount }
+import ./timing { SampleCount, max_steps, window }
 
 pub type FileName = Text where 1 <= it.size <= 1_000
 
@@ -68,10 +68,54 @@ pub State is saved_state.Stored {
 
     only_added = runs.all_old_rows(before.runs, _ => false)
       and results.all_old_rows(before.results, _ => false)
-    tx.guard_rule("a run is never changed or removed", only_added)
+    kept_only_added = tx.keeps_rule("a run is never changed or removed", only_added)
+    proved require kept_only_added
 
     has_results =
       runs.all_changes(before.runs, (id, _, run) => results.get(id)?.steps.size == run?.step_count)
-    tx.guard_rule("a run is saved with all of its steps", has_results)
+    kept_has_results = tx.keeps_rule("a run is saved with all of its steps", has_results)
+    proved require kept_has_results
+
+    in_order = results.all_changes(before.results, (id, _, saved) => {
+      runs.get(id) is some(run) and saved is some(found) and is_staircase(run.sweep, found.steps)
+    })
+
+    kept_in_order =
+      tx.keeps_rule("steps are at their run's potentials, once and in order", in_order)
+    proved require kept_in_order
+
+    counts_fit = runs.all_new_values(before.runs, run => run, run => run.has_fitting_counts())
+    kept_counts_fit = tx.keeps_rule("a run's steps and unused samples fit its samples", counts_fit)
+    proved require kept_counts_fit
+
+    has_samples = runs.all_new_values(before.runs, run => run, run => run.has_no_empty_window())
+    kept_has_samples = tx.keeps_rule("each of a run's windows has a sample", has_samples)
+    proved require kept_has_samples
   }
+}
+
+// The rules do their own arithmetic, so that they don't share a mistake with `split`.
+fn is_staircase(sweep: Sweep, steps: [Step]) -> Bool {
+  start = sweep.start_potential_mv.units
+  height = sweep.step_height_mv.units
+  steps.size <= max_steps
+    and every index, step in steps { step.potential_mv.units == start + index * height }
+}
+
+// Whether there's a step for each whole period, and the unused samples are just those that were
+// taken at or after the last step's closing edge.
+fn Run.has_fitting_counts(self) -> Bool {
+  if not (1 <= @step_count <= max_steps) { return false }
+
+  // In a unit of time of 1 / (frequency × sample rate), both of these are whole numbers.
+  period = @sweep.sample_rate_hz.units
+  sample_gap = @sweep.frequency_hz.units
+  last_edge = @step_count * period
+  used = @sample_count - @unused_samples
+  @sample_count * sample_gap < last_edge + period
+    and (used - 1) * sample_gap < last_edge <= used * sample_gap
+}
+
+fn Run.has_no_empty_window(self) -> Bool {
+  every half in 0..2 * @step_count.clamp(0, max_steps) { not window(@sweep, half).is_empty() }
 }

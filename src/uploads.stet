@@ -8,7 +8,7 @@ import server/rules
 import server/slots
 import ./samples
 import ./split { Refusal, Split, split }
-import ./state { FileName, Results, Run, database }
+import ./state { FileName, Results, Run, State, database }
 import ./sweep { Sweep }
 import ./timing { max_steps }
 
@@ -34,7 +34,7 @@ pub fn save(request: http.Request, form: multipart.Form) -> Saved {
     "must have a name of at most 1,000 bytes",
   )
 
-  (sample_count, done) = split_in_turn(request, sweep, file.content)
+  done = split_in_turn(request, sweep, file.content)
 
   var at: Size = 0
   attachments.create(
@@ -44,36 +44,44 @@ pub fn save(request: http.Request, form: multipart.Form) -> Saved {
     max_form_bytes,
     () => streams.next_from(file.content, edit at),
     database,
-    (state, tx, original) => {
-      run = Run {
-        file_name,
-        uploaded_at: tx.now,
-        original,
-        sweep,
-        step_count: done.steps.size,
-        sample_count,
-        unused_samples: done.unused_samples,
-      }
-
-      if state.same_upload(run) is some(earlier) {
-        return Saved { id: earlier, run: state.run(earlier) }
-      }
-
-      id = tx.new_id()
-      state.runs.insert(id, run)
-      state.results.insert(id, Results { steps: done.steps })
-      Saved { id, run }
-    },
+    (state, tx, original) => add_run(edit state, tx.new_id(), tx.now, file_name, original, done),
   )
 }
 
-// Returns the file's count of samples, and its split. That takes several times the file's size in
-// memory, so large files wait for each other.
-fn split_in_turn(request: http.Request, sweep: Sweep, file: [u8]) -> (Int, Split) {
+// Stores a run under `new_id`, unless it repeats an earlier one.
+fn add_run(
+  edit state: State,
+  new_id: Str,
+  uploaded_at: Moment,
+  file_name: FileName,
+  original: attachments.File,
+  done: Split,
+) -> Saved {
+  run = Run {
+    file_name,
+    uploaded_at,
+    original,
+    sweep: done.sweep,
+    step_count: done.steps.size,
+    sample_count: done.sample_count,
+    unused_samples: done.unused_samples,
+  }
+
+  if state.same_upload(run) is some(earlier) {
+    return Saved { id: earlier, run: state.run(earlier) }
+  }
+
+  state.runs.insert(new_id, run)
+  state.results.insert(new_id, Results { steps: done.steps })
+  Saved { id: new_id, run }
+}
+
+// Splitting takes several times the file's size in memory, so large files wait for each other.
+fn split_in_turn(request: http.Request, sweep: Sweep, file: [u8]) -> Split {
   slots.run_when_free_by_size("splitting", file.size, max_form_bytes, 25s, () => {
     request.compute(() => {
       currents = samples.read(file)
-      (currents.size, split(sweep, currents) catch reason { fail explain(reason) })
+      split(sweep, currents) catch reason { fail explain(reason) }
     })
   }) else fail error.unavailable("too many uploads are waiting to be split")
 }
