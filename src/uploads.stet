@@ -26,6 +26,13 @@ pub data Saved { id: Text, run: Run }
 // An upload that repeats an earlier one returns that run, so a double click or a retry adds
 // nothing.
 pub fn save(request: http.Request, form: multipart.Form) -> Saved {
+  // What's stored is the split of this form's file, by this form's parameters, under its name.
+  claim before add_run(_, _, _, stored_name, _, stored) {
+    form.file("file") is some(sent)
+      and stored_name == sent.header.client_file_name
+      and is_split_of(Sweep.read(form.fields), sent.content, stored)
+  }
+
   sweep = Sweep.read(form.fields)
   file = error.check_field("file", form.file("file"), "is needed")
   file_name = error.check_field(
@@ -57,6 +64,30 @@ fn add_run(
   original: attachments.File,
   done: Split,
 ) -> Saved {
+  // Whether it's new or a repeat, the reply is a stored run with this file, name and parameters.
+  claim succeeds
+  claim if succeeds {
+    state.runs.row(result.id) is some(stored)
+      and identical(stored, result.run)
+      and is_upload_of(stored, original.sha256, file_name, done.sweep)
+  }
+
+  // A repeat changes nothing, and any other upload is stored with just what the split gave.
+  spec is_repeat = any id: Text {
+    (old state).runs.row(id) is some(stored)
+      and is_upload_of(stored, original.sha256, file_name, done.sweep)
+  }
+
+  claim if is_repeat { identical(state, old state) }
+  claim if succeeds and not is_repeat {
+    result.id == new_id
+      and identical(result.run.original, original)
+      and result.run.sample_count == done.sample_count
+      and result.run.unused_samples == done.unused_samples
+      and state.results.row(new_id) is some(saved)
+      and saved.steps == done.steps
+  }
+
   run = Run {
     file_name,
     uploaded_at,
@@ -78,12 +109,25 @@ fn add_run(
 
 // Splitting takes several times the file's size in memory, so large files wait for each other.
 fn split_in_turn(request: http.Request, sweep: Sweep, file: [u8]) -> Split {
+  claim if succeeds { is_split_of(sweep, file, result) }
+
   slots.run_when_free_by_size("splitting", file.size, max_form_bytes, 25s, () => {
     request.compute(() => {
       currents = samples.read(file)
       split(sweep, currents) catch reason { fail explain(reason) }
     })
   }) else fail error.unavailable("too many uploads are waiting to be split")
+}
+
+// Whether `done` is what `split` gives for the samples that are read from this file.
+spec fn is_split_of(sweep: Sweep, file: [u8], done: Split) -> Bool {
+  samples.read(file) returns currents
+    and split(sweep, currents) returns expected
+    and identical(done, expected)
+}
+
+spec fn is_upload_of(run: Run, sha256: Str, file_name: Str, sweep: Sweep) -> Bool {
+  run.original.sha256 == sha256 and run.file_name == file_name and run.sweep == sweep
 }
 
 fn explain(reason: Refusal) -> error.Error {
