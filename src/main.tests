@@ -94,6 +94,38 @@ test "a parameter that's blank, malformed or out of range is refused by name" {
   })
 }
 
+test "a parameter may reach its limit, but not pass it" {
+  with_server(() => {
+    for (field, at_limit, past_limit) in [
+      ("start_potential_mv", "100000", "100000.000001"),
+      ("start_potential_mv", "-100000", "-100000.000001"),
+      ("step_height_mv", "100000", "100000.000001"),
+      ("step_height_mv", "-100000", "-100000.000001"),
+      ("pulse_amplitude_mv", "100000", "100000.000001"),
+      ("pulse_amplitude_mv", "0.000001", "0.0000009"),
+      ("frequency_hz", "25.001", "25.0001"),
+      ("sample_rate_hz", "400.001", "400.0001"),
+    ] {
+      expect upload(two_steps, [(field, at_limit)]).status() == 201
+      expect is_refusal_of(upload(two_steps, [(field, past_limit)]), field)
+    }
+
+    frequency = ("frequency_hz", "6250000")
+    expect upload(two_steps, [frequency, ("sample_rate_hz", "100000000")]).status() == 201
+    expect is_refusal_of(
+      upload(two_steps, [frequency, ("sample_rate_hz", "100000000.001")]),
+      "sample_rate_hz",
+    )
+  })
+}
+
+test "a parameter that's sent twice is refused" {
+  with_server(() => {
+    twice = upload(two_steps, [("step_height_mv", "2.5"), ("step_height_mv", "5")])
+    expect twice.status() == 400 and run_count() == 0
+  })
+}
+
 const two_steps_json =
   `[{"potential_mv":-200.000000,"forward_pa":105,"reverse_pa":-45,"difference_pa":150},`
     + `{"potential_mv":-197.500000,"forward_pa":401,"reverse_pa":-301,"difference_pa":702}]`
@@ -145,6 +177,19 @@ test "the currents download as a spreadsheet" {
       ["-197.5", "401", "-301", "702"],
     ]
     expect anonymous().get("/runs/unknown/currents.csv").status() == 404
+  })
+}
+
+test "the spreadsheet keeps the smallest potentials and the largest currents exact" {
+  with_server(() => {
+    period = "1e12\n".repeat(8) + "-999999999999\n".repeat(8)
+    across_zero = [("start_potential_mv", "0.000001"), ("step_height_mv", "-0.000001")]
+    id = upload(period.repeat(3), across_zero).text_at("id")
+    expect csv.rows(anonymous().get("/runs/{id}/currents.csv").body, ',')[1..] == [
+      ["0.000001", "1000000000000", "-999999999999", "1999999999999"],
+      ["0", "1000000000000", "-999999999999", "1999999999999"],
+      ["-0.000001", "1000000000000", "-999999999999", "1999999999999"],
+    ]
   })
 }
 

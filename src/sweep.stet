@@ -29,6 +29,24 @@ pub Sweep is Json
 
 // Fails with a 400 that names the first field that's missing or invalid.
 pub fn Sweep.read(fields: multipart.Fields) -> Sweep {
+  // Each parameter is exactly the number that was typed in its own field.
+  claim if succeeds {
+    Millivolts.read(typed(fields, "start_potential_mv")) == result.start_potential_mv
+      and Millivolts.read(typed(fields, "step_height_mv")) == result.step_height_mv
+      and Millivolts.read(typed(fields, "pulse_amplitude_mv")) == result.pulse_amplitude_mv
+      and Hertz.read(typed(fields, "frequency_hz")) == result.frequency_hz
+      and Hertz.read(typed(fields, "sample_rate_hz")) == result.sample_rate_hz
+  }
+
+  claim if succeeds {
+    percent = typed(fields, "window_percent")
+    if percent.is_empty() {
+      result.window_percent == 25
+    } else {
+      percent.to_int() == result.window_percent
+    }
+  }
+
   Sweep {
     start_potential_mv: field<StartPotential>(
       fields,
@@ -57,6 +75,10 @@ pub fn Sweep.read(fields: multipart.Fields) -> Sweep {
       "must be a whole number from 1 to 100",
     ),
   }
+}
+
+spec fn typed(fields: multipart.Fields, name: Str) -> Str {
+  if fields.get(name) returns some(text) { text.trim() } else { "" }
 }
 
 fn rate_field(fields: multipart.Fields, name: Str) -> Rate {
