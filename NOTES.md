@@ -6,6 +6,9 @@
   unless the upload gives another `window_percent`. Each run keeps the value that it was split with.
 - **What does the instrument's file look like?** The spec gives no format. It's taken to be text with
   one current on each line, in whole picoamps. Other units and extra columns are refused, not guessed.
+- **Can a missing sample look like a comment or a blank line at the start?** It's assumed not to. Any
+  line that starts with `#` is skipped, even a spreadsheet's `#N/A` between samples, and so is a blank
+  line before the first sample. If either stood for a sample, the later ones would all be placed too early.
 - **When is the first sample taken?** At the edge that starts the first forward half-period, with no
   quiet time before it. A file that starts earlier or later would be split in the wrong places, and
   nothing can tell.
@@ -28,11 +31,13 @@
 5. A run whose parameters leave a window with no sample is refused, and the refusal names the
    parameter.
 6. A run that was accepted is never lost or changed, and keeps its original file byte for byte.
+7. The nth sample is the current on the file's nth line of data, since its position is all that places
+   it in time.
 
 ## Other rules
 
 - An upload with the same contents, file name and parameters as a stored run gets that run, and adds
-  nothing.
+  nothing. If any one of those differs, it's a new run.
 - A mean is rounded to the nearest picoamp, with a tie going away from zero. The difference is taken
   between the rounded currents.
 - A step's potential is the staircase's, without the pulse.
@@ -40,7 +45,8 @@
 - A period is whole if the file has every sample that was due before its closing edge. A file with no
   whole period is refused.
 - One empty window in any whole period refuses the run. The refusal names `window_percent` if the
-  usual 25% would have worked, and otherwise `sample_rate_hz`.
+  usual 25% would have worked, and otherwise `sample_rate_hz`. In a file with too many steps, only the
+  first 100,000 periods' windows are looked at.
 - Potentials may have 6 decimal places and be up to 100 V from zero. A step height can't be 0, and an
   amplitude has to be positive. Rates may have 3 decimal places and be up to 100 MHz.
 - A current may be up to 1 A from zero, and spelled like `1.5e3` if that's a whole number.

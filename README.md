@@ -50,7 +50,15 @@ An upload may have 64 MiB, 10,000,000 samples and 100,000 steps.
 
 ## What's proved and what's tested
 
-**Proved,** for all parameters and samples within the limits (src/timing.stet and src/split.stet):
+**Proved of reading an upload** (src/sweep.stet and src/samples.stet):
+- In a form that's accepted, each parameter is the number in its own field, and a blank window is 25%.
+- The nth sample is the current on the file's nth line of data, so none is skipped, repeated or moved.
+  That leaves out only `#` comments, blank lines and headings at the start, and blank lines at the end.
+- A file is read if every line of data is a current and there aren't too many. Otherwise it gets a 400
+  that names `file`. Reading it never panics.
+
+**Proved of the split,** for all parameters and samples within the limits (src/timing.stet and
+src/split.stet):
 - A window has exactly the samples that were taken in the last `window_percent` of its half-period,
   apart from one taken at an edge. No edge falls on a window or within it.
 - Each forward and reverse current is within half a picoamp of its window's exact mean, and the
@@ -59,11 +67,33 @@ An upload may have 64 MiB, 10,000,000 samples and 100,000 steps.
 - The samples after the last whole period are counted as unused, and no window reaches them.
 - The split is refused if a whole period has a window with no sample. Otherwise it's only refused for
   having no whole period or too many, and it never panics.
+- An empty window is blamed on `window_percent` if 25% would have worked, and otherwise on
+  `sample_rate_hz`. A window of 25% or more is never blamed, and nor is a rate of at least 8 samples a
+  period. The error that's made for each reason is a 400 that names that field.
 
-**Checked on every change to the store:** a run is saved with all of its steps, and is never changed
-or removed.
+**Proved of saving an upload** (src/uploads.stet):
+- A new run has the parameters and file name of its form, and the steps and counts of that file's split.
+- An upload with the same SHA-256, file name and six parameters as a stored run gets that run, and
+  changes no row. Any other that reaches the store is a new run.
 
-**Only tested:** reading the form and the file, which parameter a refusal names, which way a tie
-rounds, carrying the split's results into the store, the JSON, the CSV and the pages, and keeping a
-run and its file through crashes, disk faults and simultaneous uploads. The tests read the pages'
-HTML, and don't run a browser.
+**Proved for every route, and also checked on every change to the store** (src/state.stet):
+- A run and its steps are saved together, and are never changed or removed.
+- Its steps are at the potentials that its parameters give, once each and in order.
+- It has one step for each whole period of its `sample_count`, and `unused_samples` is the rest.
+- None of its windows is empty.
+
+**Where the proofs stop.** They start at the parsed form and end at the stored rows, and take Stet's
+libraries, such as the store and the reader of decimal numbers, at their word. The store's rules can't
+see the samples, so a new route that saved other currents wouldn't break them. Nor do they look at runs
+that are already stored.
+
+**Only tested:**
+- Parsing the multipart form, accepting valid parameters, and refusing a malformed one by name.
+- That a refusal reaches the reply, its wording, and the line number that it gives.
+- Which way a tie rounds.
+- That the original file, and so its SHA-256, is the one that was uploaded.
+- The JSON, the CSV and the pages, including each parameter that they show and each curve's name in the
+  legend. The tests read the pages' HTML, and don't run a browser.
+- Keeping a run and its file through crashes, disk faults and simultaneous uploads.
+
+The 503 for an upload that waits too long behind others is neither proved nor tested.
