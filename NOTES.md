@@ -8,7 +8,8 @@
   one current on each line, in whole picoamps. Other units and extra columns are refused, not guessed.
 - **Can a missing sample look like a comment or a blank line at the start?** It's assumed not to. Any
   line that starts with `#` is skipped, even a spreadsheet's `#N/A` between samples, and so is a blank
-  line before the first sample. If either stood for a sample, the later ones would all be placed too early.
+  line before the first sample. If either stood for a sample, the later ones would all be placed
+  too early.
 - **When is the first sample taken?** At the edge that starts the first forward half-period, with no
   quiet time before it. A file that starts earlier or later would be split in the wrong places, and
   nothing can tell.
