@@ -167,6 +167,20 @@ test "a file that's empty, short or unreadable is refused" {
   })
 }
 
+test "a file that has lost a sample is refused, and not split a sample early" {
+  with_server(() => {
+    for (file, line) in [
+      (two_steps.replace("\n150\n", "\n#N/A\n"), 6),
+      ("current_pA\n\n" + two_steps.trim_prefix("9000\n"), 2),
+      ("# cell 3\r" + two_steps, 1),  // Only LF ends a line, so the comment runs over a sample.
+    ] {
+      reply = upload(file)
+      expect is_refusal_of(reply, "file")
+      expect reply.text_at("message").starts_with("file: line {line} ")
+    }
+  })
+}
+
 test "the currents download as a spreadsheet" {
   with_server(() => {
     sheet = anonymous().get("/runs/{upload(two_steps).text_at("id")}/currents.csv")
