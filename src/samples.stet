@@ -30,7 +30,7 @@ pub fn read(file: [u8]) -> List<Picoamps> {
 
   // For the proof, `seen` counts the lines so far that aren't comments.
   spec lines = uncommented(lines_of(file))
-  spec start = preamble_size(lines)
+  spec start = size_through_heading(lines)
   spec var seen = 0
   var samples = List<Picoamps>(), line_number = 0, gap_at: Int? = none
 
@@ -62,7 +62,7 @@ pub fn read(file: [u8]) -> List<Picoamps> {
     }
 
     // This is a line of data, so the next sample's line is one too.
-    prove start < seen <= size_without_blank_end(lines)
+    prove start < seen <= size_without_last_gaps(lines)
     prove samples.size < data_lines.size and data_lines[samples.size] == lines[start + samples.size]
     if gap_at is some(gap) {
       prove current_on(data_lines[samples.size]) is none
@@ -78,12 +78,12 @@ pub fn read(file: [u8]) -> List<Picoamps> {
   samples
 }
 
-// A file's lines of data are all that's left once its comments, the blank lines and headings at its
-// start, and the blank lines at its end are taken away. A blank line between them is one of them.
+// Comments aside, a file's lines of data run from just below its heading, or from its top if it has
+// none, to the last line that isn't a gap. So a gap that has a sample below it is one of them.
 pub spec fn data_lines_of(file: [u8]) -> List<List<u8>> {
   lines = uncommented(lines_of(file))
-  end = size_without_blank_end(lines)
-  lines[min(preamble_size(lines), end)..end]
+  end = size_without_last_gaps(lines)
+  lines[min(size_through_heading(lines), end)..end]
 }
 
 spec fn lines_of(file: [u8]) -> List<List<u8>> {
@@ -93,19 +93,33 @@ spec fn lines_of(file: [u8]) -> List<List<u8>> {
 spec fn uncommented(lines: [List<u8>]) -> List<List<u8>> {
   if lines.size == 0 { return [] }
   line = lines[0].trim()
-  if line.starts_with("#") { uncommented(lines[1..]) } else { [line] + uncommented(lines[1..]) }
+  if is_comment(line) { uncommented(lines[1..]) } else { [line] + uncommented(lines[1..]) }
 }
 
-spec fn is_preamble(line: [u8]) -> Bool {
-  line.size == 0 or line.equals_no_case_ascii("current_pA")
+// A line that may stand where a sample should be, as an empty cell or a spreadsheet's #N/A does.
+spec fn is_gap(line: [u8]) -> Bool { line.size == 0 or line.starts_with("#") }
+
+spec fn is_heading(line: [u8]) -> Bool { line.equals_no_case_ascii("current_pA") }
+
+// A heading only counts if there's nothing above it but gaps and other headings.
+spec fn size_through_heading(lines: [List<u8>]) -> Int {
+  (lines[..preamble_size(lines)].find_last_where(line => is_heading(line)) else -1) + 1
 }
 
 spec fn preamble_size(lines: [List<u8>]) -> Int {
-  lines.find_where(line => not is_preamble(line)) else lines.size
+  lines.find_where(line => not is_gap(line) and not is_heading(line)) else lines.size
 }
 
-spec fn size_without_blank_end(lines: [List<u8>]) -> Int {
-  (lines.find_last_where(line => line.size > 0) else -1) + 1
+spec fn size_without_last_gaps(lines: [List<u8>]) -> Int {
+  (lines.find_last_where(line => not is_gap(line)) else -1) + 1
+}
+
+// A spreadsheet's error values also start with #, but each is one word. What follows a lone CR may
+// be a sample.
+fn is_comment(line: [u8]) -> Bool {
+  line.starts_with("#")
+    and (line.size == 1 or line.any(byte => byte.is_space()))
+    and not line.has('\r')
 }
 
 // The whole number of picoamps that a line spells, if it's within 1 A of zero.

@@ -38,6 +38,25 @@ test "any bytes are read or refused" (file: List<u8>) {
   }
 }
 
+// Whatever is around it, a sample that's lost may cut a run short, but mustn't move the others.
+test "no sample moves when another is lost" (first: Picoamps, rest: List<Picoamps>, pick: Size) {
+  currents = [first] + rest
+  lost = pick % currents.size
+  var lines = currents.map(current => "{current}")
+  lines[lost] =
+    each("", " \t", "#N/A", "#DIV/0!", "#Н/Д", "####", "#{lines[lost]}", "# note\r{lines[lost]}")
+  top = each("", "\u{feff}", "# cell 3\n", "current_pA\n", "#cell\n\ncurrent_pA\n# note\n")
+  between = each("\n", "\r\n", "\n# note\n")
+  file = top + lines.join(between)
+
+  if lost == currents.size - 1 {
+    expect read(file) == currents[..lost]
+  } else {
+    line_number = top.count("\n") + 1 + lost * between.count("\n")
+    expect why_refused(file).starts_with("file: line {line_number} ")
+  }
+}
+
 type Line = current | comment | blank | title | junk
 
 // Each current is its own line's number, so the result shows which lines were read.
