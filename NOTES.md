@@ -6,10 +6,9 @@
   unless the upload gives another `window_percent`. Each run keeps the value that it was split with.
 - **What does the instrument's file look like?** The spec gives no format. It's taken to be text with
   one current on each line, in whole picoamps. Other units and extra columns are refused, not guessed.
-- **Can a missing sample look like a comment or a blank line at the start?** It's assumed not to. Any
-  line that starts with `#` is skipped, even a spreadsheet's `#N/A` between samples, and so is a blank
-  line before the first sample. If either stood for a sample, the later ones would all be placed
-  too early.
+- **Can a comment stand in a sample's place?** It's assumed not to, so comments may come between
+  samples. If a chemist comments a sample out, as in `# 500`, or deletes its line, the later ones are
+  all placed too early. Allowing comments only above the heading would catch the first of those.
 - **When is the first sample taken?** At the edge that starts the first forward half-period, with no
   quiet time before it. A file that starts earlier or later would be split in the wrong places, and
   nothing can tell.
@@ -51,8 +50,11 @@
 - Potentials may have 6 decimal places and be up to 100 V from zero. A step height can't be 0, and an
   amplitude has to be positive. Rates may have 3 decimal places and be up to 100 MHz.
 - A current may be up to 1 A from zero, and spelled like `1.5e3` if that's a whole number.
-- A line that can't be read, or a blank line between samples, refuses the file, since skipping it
-  would shift every later sample in time. The refusal gives the line's number.
+- A line that can't be read refuses the file, since skipping it would shift every later sample in
+  time. The refusal gives the line's number.
+- So does a line that may stand for a missing sample, unless it's above the heading or below the last
+  sample. That's a blank line, one word that starts with `#`, such as a spreadsheet's `#N/A`, or a `#`
+  line with a lone CR in it. Any other `#` line, including `#` alone, is a comment.
 - An overlay shows one kind of current for up to 16 runs.
 - A plot of over 2,000 steps is thinned, keeping its peaks. The CSV and the JSON have every step.
 - An upload that waits 25 s behind other large ones gets 503, and can be sent again.

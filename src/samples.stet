@@ -28,10 +28,12 @@ pub fn read(file: [u8]) -> List<Picoamps> {
       and every line in data_lines { current_on(line) is not none })
   claim if fails error.Error(e) { e.status == 400 and error.field_of(e) == "file" }
 
-  // For the proof, `seen` counts the lines so far that aren't comments.
+  // For the proof, `seen` counts the lines so far that aren't comments, and `next` is the one that
+  // the next sample has to be on.
   spec lines = uncommented(lines_of(file))
   spec start = size_through_heading(lines)
   spec var seen = 0
+  spec var next = 0
   var samples = List<Picoamps>(), line_number = 0, gap_at: Int? = none
 
   // A list that grew by doubling would need over twice the memory for the largest file.
@@ -39,40 +41,50 @@ pub fn read(file: [u8]) -> List<Picoamps> {
   for raw_line in (file.strip_prefix("\u{feff}") else file).split('\n') {
     invariant 0 <= seen <= lines.size and lines[seen..] == uncommented(_rest.remaining())
     invariant if samples.is_empty() {
-      seen <= start and gap_at is none
+      seen <= preamble_size(lines)
     } else {
-      start + samples.size <= seen
+      next == start + samples.size
     }
 
-    invariant if not samples.is_empty() { (gap_at is none) == (seen == start + samples.size) }
+    invariant if samples.is_empty() { next == 0 or is_heading(lines[next - 1]) }
+    invariant 0 <= next <= seen and (gap_at is none) == (seen == next)
     invariant every at, current in samples { current_on(lines[start + at]) == current }
-    invariant every at in start + samples.size..seen { lines[at].size == 0 }
+    invariant every at in next..seen { is_gap(lines[at]) }
     invariant samples.size <= max_samples
 
     line_number += 1
     line = raw_line.trim()
-    if line.starts_with("#") { continue }
+    if line.starts_with("#") and not may_hide_sample(line) { continue }
 
     prove seen < lines.size and lines[seen] == line
     spec seen += 1
-    if samples.is_empty() and (line.is_empty() or line.equals_no_case_ascii(heading)) { continue }
-    if line.is_empty() {
+    if line.is_empty() or line.starts_with("#") {
       gap_at = gap_at else line_number
       continue
     }
 
+    // Nothing above the heading can have been a sample.
+    if samples.is_empty() and line.equals_no_case_ascii(heading) {
+      gap_at = none
+      spec next = seen
+      continue
+    }
+
     // This is a line of data, so the next sample's line is one too.
+    prove if samples.is_empty() { preamble_size(lines) == seen - 1 }
+    prove next == start + samples.size
     prove start < seen <= size_without_last_gaps(lines)
     prove samples.size < data_lines.size and data_lines[samples.size] == lines[start + samples.size]
     if gap_at is some(gap) {
-      prove current_on(data_lines[samples.size]) is none
-      fail refusal("line {gap} is blank, so a sample may be missing")
+      proof gap_is_no_current(data_lines[samples.size])
+      fail refusal("line {gap} has no current and isn't a comment, so a sample may be missing")
     }
 
     if samples.size >= max_samples { fail refusal("has more than {max_samples} samples") }
     current = parse_current(line)
       else fail refusal("line {line_number} must be one current in whole picoamps, within ±1 A")
     samples.push(current)
+    spec next = seen
   }
 
   samples
@@ -96,6 +108,12 @@ spec fn uncommented(lines: [List<u8>]) -> List<List<u8>> {
   if is_comment(line) { uncommented(lines[1..]) } else { [line] + uncommented(lines[1..]) }
 }
 
+spec fn is_comment(line: [u8]) -> Bool {
+  line.starts_with("#")
+    and (line.size == 1 or line.any(byte => byte.is_space()))
+    and not line.has('\r')
+}
+
 // A line that may stand where a sample should be, as an empty cell or a spreadsheet's #N/A does.
 spec fn is_gap(line: [u8]) -> Bool { line.size == 0 or line.starts_with("#") }
 
@@ -114,18 +132,21 @@ spec fn size_without_last_gaps(lines: [List<u8>]) -> Int {
   (lines.find_last_where(line => not is_gap(line)) else -1) + 1
 }
 
-// A spreadsheet's error values also start with #, but each is one word. What follows a lone CR may
-// be a sample.
-fn is_comment(line: [u8]) -> Bool {
-  line.starts_with("#")
-    and (line.size == 1 or line.any(byte => byte.is_space()))
-    and not line.has('\r')
-}
-
 // The whole number of picoamps that a line spells, if it's within 1 A of zero.
 pub spec fn current_on(line: [u8]) -> Int? {
   current = try decimal.read(try line.utf8(), 0)
   if -1_000_000_000_000 <= current <= 1_000_000_000_000 { current } else { none }
+}
+
+proof fn gap_is_no_current(line: [u8]) {
+  require is_gap(line)
+  claim current_on(line) is none
+}
+
+// A spreadsheet's error values start with # too, but each is one word. And a line that has a lone
+// CR looks like two in an editor, of which the second may be a sample.
+fn may_hide_sample(line: [u8]) -> Bool {
+  (line.size > 1 and line.all(byte => not byte.is_space())) or line.has('\r')
 }
 
 fn parse_current(line: [u8]) -> Picoamps? {

@@ -11,6 +11,11 @@ test "a byte-order mark, comments, the heading, spaces and CR LF are allowed" {
   expect read("\u{feff}# cell 3\r\n\r\nCurrent_pA\r\n 1\t\r\n# marker\r\n2\r\n\r\n\r\n") == [1, 2]
 }
 
+test "a comment needs no space after its #, and above the heading it may be one word" {
+  expect read("#\n#Date: 2027-01-07\n#Rate\t400\n1\n#cell off\n2\n#end\n") == [1, 2]
+  expect read("#####\n#rate=400\n\ncurrent_pA\n1\n") == [1]
+}
+
 test "a comment needn't be UTF-8" { expect read(concat(["# 5 ", [0xb5], "M\n7\n"])) == [7] }
 
 test "a line that isn't one whole current is refused by its number" {
@@ -24,7 +29,8 @@ test "a heading in another unit is refused" {
 }
 
 test "a blank line between samples is refused" {
-  expect why_refused("1\n\n\n2\n") == "file: line 2 is blank, so a sample may be missing"
+  expect why_refused("1\n\n\n2\n")
+    == "file: line 2 has no current and isn't a comment, so a sample may be missing"
 }
 
 test "any currents are read back" (currents: List<Picoamps>) {
@@ -57,7 +63,7 @@ test "no sample moves when another is lost" (first: Picoamps, rest: List<Picoamp
   }
 }
 
-type Line = current | comment | blank | title | junk
+type Line = current | comment | blank | error_value | title | junk
 
 // Each current is its own line's number, so the result shows which lines were read.
 fn Line.text(self, number: Int) -> Text {
@@ -65,6 +71,7 @@ fn Line.text(self, number: Int) -> Text {
     :current => "{number}"
     :comment => "# {number}"
     :blank => " "
+    :error_value => "#N/A"
     :title => "current_pA"
     :junk => "{number}?"
   }
@@ -74,11 +81,12 @@ test "every file of five lines is read in order, or refused at its first bad lin
   lines = List.filled_by(5, _ => each(Line.all))
   file = List.filled_by(5, at => lines[at].text(at + 1)).join(each("\n", "\r\n"))
 
-  first = lines.find_where(line => line is :current | :junk) else 0
-  end = (lines.find_last_where(line => line is not :comment | :blank) else -1) + 1
+  first = lines.find_where(line => line is :current | :junk) else 5
+  start = (lines[..first].find_last_where(line => line is :title) else -1) + 1
+  end = (lines.find_last_where(line => line is :current | :title | :junk) else -1) + 1
   numbers = List.filled_by(5, at => at + 1)
-  bad = numbers.first_where(n => first < n <= end and lines[n - 1] is :blank | :title | :junk)
-  if bad is some(number) and lines.any(line => line is :current | :junk) {
+  bad = numbers.first_where(n => start < n <= end and lines[n - 1] is not :current | :comment)
+  if bad is some(number) {
     expect why_refused(file).starts_with("file: line {number} ")
   } else {
     expect read(file) == numbers.filter(number => lines[number - 1] is :current)
