@@ -1,9 +1,10 @@
 #!/bin/sh
-# Sends the largest run that the limits allow through every route of the built server.
+# Sends the largest run that the limits allow through every route of the built server, which has
+# the memory that README.md asks for.
 set -e
 
 start() {
-  "$PROGRAM" >>server.log 2>&1 &
+  STET_MEMORY=1G "$PROGRAM" >>server.log 2>&1 &
   server=$!
   for _ in $(seq 300); do
     if curl -fs -o /dev/null "$URL/healthz"; then return; fi
@@ -12,7 +13,7 @@ start() {
   fail "the server didn't start"
 }
 
-fail() { echo "$1" >&2; cat server.log >&2; exit 1; }
+fail() { echo "$1" >&2; tail -n 40 server.log >&2; exit 1; }
 get() { curl -fsS "$URL$1"; }
 id_in() { sed -n 's/^{"id":"\([0-9a-f]*\)".*/\1/p' "$1"; }
 
@@ -22,6 +23,15 @@ upload() {
     -F start_potential_mv=-500 -F step_height_mv=0.01 -F pulse_amplitude_mv=25 \
     -F frequency_hz=25 -F "sample_rate_hz=$3")
   [ "$status" = "$4" ] || fail "$2 got $status and not $4: $(cat "$2.json")"
+}
+
+# upload_at_once COUNT FILE SAMPLE_RATE expects every copy to be accepted.
+upload_at_once() {
+  senders=""
+  for number in $(seq "$1"); do
+    upload "$2" "$2-$number" "$3" 201 & senders="$senders $!"
+  done
+  for sender in $senders; do wait "$sender"; done
 }
 
 trap 'kill $server 2>/dev/null || true' EXIT
@@ -55,6 +65,10 @@ for number in $(seq 16); do
   runs="$runs&run=$(id_in "steep-$number.json")"
 done
 [ "$(get "/overlay?current=difference$runs" | grep -o '<polyline' | wc -l)" -eq 16 ] || fail "runs are missing"
+
+# The most samples in the fewest bytes.
+yes 1 | head -n 10000000 >short.txt
+upload_at_once 20 short.txt 2500
 
 # One sample too many, and then too many bytes.
 echo 1 >>largest.txt
