@@ -4,7 +4,7 @@ import csv
 import multipart
 import sha256
 import tasks
-import server/scenarios { Reply, anonymous, power_loss, start, wait }
+import server/scenarios { Reply, anonymous, power_loss, set_disk_fault, start, wait }
 
 with scenarios
 
@@ -14,6 +14,7 @@ fn post_form(path: Str, parts: [multipart.Part]) -> Reply {
   form = multipart.encode(parts) catch _ { panic("the test's form is valid") }
   anonymous()
     .with_header("content-type", form.content_type)
+    .with_timeout(1m)
     .call_with_bytes("POST", path, form.body)
 }
 
@@ -295,6 +296,26 @@ test "chemists who upload at once each get their own run, and a double click get
     for at, id in ids {
       expect anonymous().get("/runs/{id}/original").body == files[at]
     }
+  })
+}
+
+test "an upload waits until the one before it is saved, or gets 503 and can be sent again" {
+  with_server(() => {
+    _ = upload(two_steps)  // This makes the folder for files.
+    set_disk_fault(:stalled("data/blobs"))
+    (first, second) = tasks.all(
+      () => upload(two_steps, name: "first.txt"),
+      () => {
+        wait(1s)
+        reply = upload(two_steps, name: "second.txt")
+        set_disk_fault(:ok)
+        reply
+      },
+    )
+
+    expect first.status() == 201 and second.status() == 503 and run_count() == 2
+    expect second.header("retry-after") != ""
+    expect upload(two_steps, name: "second.txt").status() == 201 and run_count() == 3
   })
 }
 

@@ -3,8 +3,9 @@
 # the memory that README.md asks for.
 set -e
 
+# start MEMORY
 start() {
-  STET_MEMORY=1G "$PROGRAM" >>server.log 2>&1 &
+  STET_MEMORY=$1 "$PROGRAM" >>server.log 2>&1 &
   server=$!
   for _ in $(seq 300); do
     if curl -fs -o /dev/null "$URL/healthz"; then return; fi
@@ -13,29 +14,34 @@ start() {
   fail "the server didn't start"
 }
 
+stop() {
+  kill $server
+  wait $server || fail "the server didn't stop cleanly"
+}
+
 fail() { echo "$1" >&2; tail -n 40 server.log >&2; exit 1; }
 get() { curl -fsS "$URL$1"; }
 id_in() { sed -n 's/^{"id":"\([0-9a-f]*\)".*/\1/p' "$1"; }
 
-# upload FILE NAME SAMPLE_RATE STATUS leaves the reply in NAME.json.
+# upload FILE NAME SAMPLE_RATE STATUS [WINDOW] leaves the reply in NAME.json.
 upload() {
   status=$(curl -sS -o "$2.json" -w '%{http_code}' "$URL/api/runs" -F "file=@$1;filename=$2" \
     -F start_potential_mv=-500 -F step_height_mv=0.01 -F pulse_amplitude_mv=25 \
-    -F frequency_hz=25 -F "sample_rate_hz=$3")
+    -F frequency_hz=25 -F "sample_rate_hz=$3" -F "window_percent=$5")
   [ "$status" = "$4" ] || fail "$2 got $status and not $4: $(cat "$2.json")"
 }
 
-# upload_at_once COUNT FILE SAMPLE_RATE expects every copy to be accepted.
+# upload_at_once COUNT FILE SAMPLE_RATE [WINDOW] expects every copy to be accepted.
 upload_at_once() {
   senders=""
   for number in $(seq "$1"); do
-    upload "$2" "$2-$number" "$3" 201 & senders="$senders $!"
+    upload "$2" "$2-$number" "$3" 201 "$4" & senders="$senders $!"
   done
   for sender in $senders; do wait "$sender"; done
 }
 
 trap 'kill $server 2>/dev/null || true' EXIT
-start
+start 1G
 
 # 10,000,000 samples in 100,000 steps, which is 65 MB. Each half-period is 50 samples, and only
 # its last 12 are settled.
@@ -48,7 +54,7 @@ id=$(id_in a.json)
 
 kill -9 $server
 wait $server 2>/dev/null || true
-start
+start 1G
 
 get "/runs/$id/original" | cmp - largest.txt
 get "/runs/$id/currents.csv" | tr -d '"\r' >currents.csv
@@ -66,9 +72,11 @@ for number in $(seq 16); do
 done
 [ "$(get "/overlay?current=difference$runs" | grep -o '<polyline' | wc -l)" -eq 16 ] || fail "runs are missing"
 
-# The most samples in the fewest bytes.
-yes 1 | head -n 10000000 >short.txt
-upload_at_once 20 short.txt 2500
+# An upload's memory goes on its bytes, its samples and its steps, so a crowd brings the most of
+# each. After the largest file comes the smallest that has the most samples.
+yes 1 | head -n 10000000 >samples.txt
+upload_at_once 5 largest.txt 2500
+upload_at_once 14 samples.txt 2500
 
 # One sample too many, and then too many bytes.
 echo 1 >>largest.txt
@@ -77,5 +85,10 @@ grep -q 'more than 10000000 samples' extra.json || fail "the extra sample wasn't
 cat steep.txt >>largest.txt
 upload largest.txt huge 2500 413
 
-kill $server
-wait $server || fail "the server didn't stop cleanly"
+stop
+
+# The smallest file with the most steps. A quarter of the memory takes a smaller crowd to fill.
+head -n 300000 samples.txt >steps.txt
+start 256M
+upload_at_once 60 steps.txt 75 100
+stop
