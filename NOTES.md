@@ -57,4 +57,5 @@
   line with a lone CR in it. Any other `#` line, including `#` alone, is a comment.
 - An overlay shows one kind of current for up to 16 runs.
 - A plot of over 2,000 steps is thinned, keeping its peaks. The CSV and the JSON have every step.
-- An upload that waits 25 s behind other large ones gets 503, and can be sent again.
+- Uploads are split and saved one at a time. One that waits 25 s for its turn gets 503, and can be sent
+  again.

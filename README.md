@@ -96,5 +96,4 @@ that are already stored.
 - The JSON, the CSV and the pages, including each parameter that they show and each curve's name in the
   legend. The tests read the pages' HTML, and don't run a browser.
 - Keeping a run and its file through crashes, disk faults and simultaneous uploads.
-
-The 503 for an upload that waits too long behind others is neither proved nor tested.
+- That a crowd of uploads fits in memory, and the 503 for one that waits too long behind the others.

@@ -41,18 +41,22 @@ pub fn save(request: http.Request, form: multipart.Form) -> Saved {
     "must have a name of at most 1,000 bytes",
   )
 
-  done = split_in_turn(request, sweep, file.content)
+  // A file's size says little about the memory that its samples and steps take, and the steps are
+  // held until they're saved. So uploads go through both of those one at a time.
+  slots.run_when_free("uploads", () => 1, 25s, () => {
+    done = split_file(request, sweep, file.content)
 
-  var at: Size = 0
-  attachments.create(
-    rules.no_caller(),
-    file_owner,
-    database.upload_folder(),
-    max_form_bytes,
-    () => streams.next_from(file.content, edit at),
-    database,
-    (state, tx, original) => add_run(edit state, tx.new_id(), tx.now, file_name, original, done),
-  )
+    var at: Size = 0
+    attachments.create(
+      rules.no_caller(),
+      file_owner,
+      database.upload_folder(),
+      max_form_bytes,
+      () => streams.next_from(file.content, edit at),
+      database,
+      (state, tx, original) => add_run(edit state, tx.new_id(), tx.now, file_name, original, done),
+    )
+  }) else fail error.unavailable("too many uploads are waiting for their turn")
 }
 
 // Stores a run under `new_id`, unless it repeats an earlier one.
@@ -107,16 +111,13 @@ fn add_run(
   Saved { id: new_id, run }
 }
 
-// Splitting takes several times the file's size in memory, so large files wait for each other.
-fn split_in_turn(request: http.Request, sweep: Sweep, file: [u8]) -> Split {
+fn split_file(request: http.Request, sweep: Sweep, file: [u8]) -> Split {
   claim if succeeds { is_split_of(sweep, file, result) }
 
-  slots.run_when_free_by_size("splitting", file.size, max_form_bytes, 25s, () => {
-    request.compute(() => {
-      currents = samples.read(file)
-      split(sweep, currents) catch reason { fail explain(reason) }
-    })
-  }) else fail error.unavailable("too many uploads are waiting to be split")
+  request.compute(() => {
+    currents = samples.read(file)
+    split(sweep, currents) catch reason { fail explain(reason) }
+  })
 }
 
 // Whether `done` is what `split` gives for the samples that are read from this file.
