@@ -566,3 +566,22 @@ test "each curve in an overlay is the run that the legend calls it" {
     ]
   })
 }
+
+// Returns the names in the legend of these runs' overlay, and the text of their rows in the list.
+fn legend_and_rows(ids: [Text]) -> (List<Text>, List<Text>) {
+  overlay = anonymous().get("/overlay?run={ids.join("&run=")}").body
+  rows = each_between(anonymous().get("/").body, "<tr>", "</tr>")[1..]
+  (
+    each_between(overlay, "<li>", "</li>").map(entry => first_between(entry, "</svg> ", "<")),
+    rows.map(row => each_between(row, ">", "<").join("")),
+  )
+}
+
+test "a run whose sample rate was corrected can be told from the first" {
+  with_server(() => {
+    mistyped = upload(two_steps, [("sample_rate_hz", "420")]).text_at("id")
+    (names, rows) = legend_and_rows([mistyped, upload(two_steps).text_at("id")])
+    expect names[0] != names[1]
+    expect rows[0] != rows[1]
+  })
+}
