@@ -585,3 +585,14 @@ test "a run whose sample rate was corrected can be told from the first" {
     expect rows[0] != rows[1]
   })
 }
+
+test "runs that differ in any one way look different in the list and in a legend" {
+  with_server(() => {
+    ids = [upload(two_steps), upload("{two_steps}1\n"), upload(two_steps, name: "again.txt")].map(
+      reply => reply.text_at("id")
+    ) + corrections.map(((field, value)) => upload(two_steps, [(field, value)]).text_at("id"))
+    (names, rows) = legend_and_rows(ids)
+    expect Set.of(names).size == ids.size
+    expect Set.of(rows).size == ids.size
+  })
+}
