@@ -55,6 +55,8 @@
 - So does a line that may stand for a missing sample, unless it's above the heading or below the last
   sample. That's a blank line, one word that starts with `#`, such as a spreadsheet's `#N/A`, or a `#`
   line with a lone CR in it. Any other `#` line, including `#` alone, is a comment.
+- The list and an overlay's legend show each run's file name, six parameters and checksum, which is the
+  first 8 digits of its file's SHA-256. So a corrected run can be told from the first.
 - An overlay shows one kind of current for up to 16 runs.
 - A plot of over 2,000 steps is thinned, keeping its peaks. The CSV and the JSON have every step.
 - Uploads are split and saved one at a time. One that waits 25 s for its turn gets 503, and can be sent

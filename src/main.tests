@@ -450,6 +450,7 @@ test "a run's page shows each of its parameters and counts under its own name" {
     id = upload(two_steps, distinct_fields).text_at("id")
     whole_id = upload("1\n".repeat(16_000)).text_at("id")
     expect details_on_page(id) == [
+      "Checksum: 1a73a21d",
       "Uploaded: 2027-03-01 09:00 UTC",
       "Start potential: -150.000001 mV",
       "Step height: -4.5 mV",
@@ -479,21 +480,25 @@ test "each row of the list shows its own run's parameters, under their headings"
       and bottom.contains(`name="run" value="` + older)
     expect labeled(headings, each_between(top, "<td>", "</td>"))[1..] == [
       "File: <a href=\"/runs/{newer}\">newer.txt</a>",
+      "Checksum: d8899632",
       "Uploaded: 2027-03-01 11:00 UTC",
       "Start (mV): -200",
       "Step (mV): 2.5",
       "Amplitude (mV): 25",
       "Frequency (Hz): 25",
+      "Sample rate (Hz): 400",
       "Window: 25%",
       "Steps: 3",
     ]
     expect labeled(headings, each_between(bottom, "<td>", "</td>"))[1..] == [
       "File: <a href=\"/runs/{older}\">older.txt</a>",
+      "Checksum: 1a73a21d",
       "Uploaded: 2027-03-01 09:00 UTC",
       "Start (mV): -150.000001",
       "Step (mV): -4.5",
       "Amplitude (mV): 30",
       "Frequency (Hz): 12.5",
+      "Sample rate (Hz): 200",
       "Window: 40%",
       "Steps: 2",
     ]
@@ -561,8 +566,10 @@ test "each curve in an overlay is the run that the legend calls it" {
     html = anonymous().get("/overlay?run={b}&run={a}&current=forward").body
     expect html.contains("<h1>Forward current</h1>")
     expect legend_with_points(html) == [
-      "b.txt (12.5 Hz, last 40%, 2027-03-01 09:00 UTC): 120 at -150.0, 417 at -154.5",
-      "a.txt (25 Hz, last 25%, 2027-03-01 09:00 UTC): 105 at -200.0, 401 at -197.5",
+      "b.txt (from -150.000001 mV by -4.5 mV, 30 mV pulses at 12.5 Hz, sampled at 200 Hz, last 40%, "
+        + "checksum 1a73a21d, 2027-03-01 09:00 UTC): 120 at -150.0, 417 at -154.5",
+      "a.txt (from -200 mV by 2.5 mV, 25 mV pulses at 25 Hz, sampled at 400 Hz, last 25%, "
+        + "checksum 1a73a21d, 2027-03-01 09:00 UTC): 105 at -200.0, 401 at -197.5",
     ]
   })
 }

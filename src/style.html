@@ -1,6 +1,6 @@
 <style>
   body { font: 16px/1.5 system-ui, sans-serif; color: #1c2430; max-width: 64rem; margin: 0 auto; padding: 1rem; }
-  h1, td, dd { overflow-wrap: anywhere; }
+  h1, td a, dd, li { overflow-wrap: anywhere; }
   a { color: #0b5cad; }
   nav a { margin-right: 1rem; }
   input, select, button { font: inherit; }

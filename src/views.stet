@@ -79,8 +79,9 @@ pub fn run_list(runs: [(Text, Run)], ticked: [Text], current: Current, next: Tex
       <form action="/overlay">
         <p>{current_picker(current)} <button>Overlay the ticked runs</button></p>
         <table>
-          <tr><th></th><th>File</th><th>Uploaded</th><th>Start (mV)</th><th>Step (mV)</th>
-            <th>Amplitude (mV)</th><th>Frequency (Hz)</th><th>Window</th><th>Steps</th></tr>
+          <tr><th></th><th>File</th><th>Checksum</th><th>Uploaded</th><th>Start (mV)</th>
+            <th>Step (mV)</th><th>Amplitude (mV)</th><th>Frequency (Hz)</th><th>Sample rate (Hz)</th>
+            <th>Window</th><th>Steps</th></tr>
           {rows}
         </table>
         <p>{older}</p>
@@ -94,11 +95,13 @@ fn run_row(id: Str, run: Run, is_ticked: Bool) -> Html {
     <tr>
       <td><input type="checkbox" name="run" value="{id}" checked={is_ticked} aria-label="Overlay {run.file_name}"></td>
       <td><a href="/runs/{id}">{run.file_name}</a></td>
+      <td>{checksum(run)}</td>
       <td>{minute(run.uploaded_at)}</td>
       <td>{plain(run.sweep.start_potential_mv)}</td>
       <td>{plain(run.sweep.step_height_mv)}</td>
       <td>{plain(run.sweep.pulse_amplitude_mv)}</td>
       <td>{plain(run.sweep.frequency_hz)}</td>
+      <td>{plain(run.sweep.sample_rate_hz)}</td>
       <td>{run.sweep.window_percent}%</td>
       <td>{run.step_count.with_commas()}</td>
     </tr>
@@ -127,10 +130,23 @@ pub fn overlay(ids: [Text], current: Current, curves: [Curve]) -> Html {
   )
 }
 
-// Instruments reuse file names, and one file may be split with several windows.
+// Instruments reuse file names, and a run with a mistyped parameter stays beside its correction. So
+// this has all that can make one run differ from another.
 pub fn run_label(run: Run) -> Text {
-  "{run.file_name} ({plain(run.sweep.frequency_hz)} Hz, last {run.sweep.window_percent}%, {minute(run.uploaded_at)})"
+  sweep = run.sweep
+  details = [
+    "from {plain(sweep.start_potential_mv)} mV by {plain(sweep.step_height_mv)} mV",
+    "{plain(sweep.pulse_amplitude_mv)} mV pulses at {plain(sweep.frequency_hz)} Hz",
+    "sampled at {plain(sweep.sample_rate_hz)} Hz",
+    "last {sweep.window_percent}%",
+    "checksum {checksum(run)}",
+    minute(run.uploaded_at),
+  ]
+
+  "{run.file_name} ({details.join(", ")})"
 }
+
+fn checksum(run: Run) -> Text { run.original.sha256.first_bytes(8) }
 
 pub fn run_page(id: Str, run: Run, steps: [Step]) -> Html {
   curves = Current.all.map(current => Curve(current.title, steps, current))
@@ -142,6 +158,7 @@ pub fn run_page(id: Str, run: Run, steps: [Step]) -> Html {
     </nav>
     {plot.draw(curves)}
     <dl>
+      <dt>Checksum</dt><dd>{checksum(run)}</dd>
       <dt>Uploaded</dt><dd>{minute(run.uploaded_at)}</dd>
       <dt>Start potential</dt><dd>{plain(sweep.start_potential_mv)} mV</dd>
       <dt>Step height</dt><dd>{plain(sweep.step_height_mv)} mV</dd>
