@@ -120,10 +120,13 @@ test "a parameter may reach its limit, but not pass it" {
   })
 }
 
-test "a parameter that's sent twice is refused" {
+test "a parameter that's sent twice is refused by name" {
   with_server(() => {
-    twice = upload(two_steps, [("step_height_mv", "2.5"), ("step_height_mv", "5")])
-    expect twice.status() == 400 and run_count() == 0
+    for (field, value) in corrections {
+      expect is_refusal_of(upload(two_steps, [(field, value), (field, "50")]), field)
+    }
+
+    expect run_count() == 0
   })
 }
 
