@@ -2,6 +2,12 @@
 
 ## Open questions about the spec
 
+- **Can the frequency and the sample rate be typed exactly?** They're taken to be exact. If one had to
+  be rounded, the samples that were really taken at edges can be averaged, with no warning. A 30 ms
+  period typed as 33.333 Hz, and sampled at 1000 Hz, puts one in every window. Rounding the frequency
+  up and the sample rate down avoids that, unless the window is nearly the whole half-period. If the
+  lab's instrument is set by period or by interval, the form should take those, or fractions. The
+  other choice is to leave out the last sample or so of every window.
 - **How long is the final window?** The spec doesn't say. It's the last 25% of each half-period,
   unless the upload gives another `window_percent`. Each run keeps the value that it was split with.
 - **What does the instrument's file look like?** The spec gives no format. It's taken to be text with
@@ -12,9 +18,9 @@
 - **When is the first sample taken?** At the edge that starts the first forward half-period, with no
   quiet time before it. A file that starts earlier or later would be split in the wrong places, and
   nothing can tell.
-- **Are the frequency and the sample rate exact?** They're taken to be. A rate that had to be rounded
-  to be typed, such as 6666.667 Hz, moves the edges slightly, which can put the sample that was
-  really taken at an edge in the window before it.
+- **Can a file be cut off inside a number?** It's assumed not to, so the last line needs no line end.
+  If `-100` is cut to `-10` and is the last sample of a period, it's averaged. The alternative is to
+  leave out a last line that has no line end, which would cost some whole files their last step.
 - **Can a run be deleted?** The spec doesn't ask for that, so it can't. A run with a mistyped
   parameter stays in the list, and the file can be uploaded again with the right one.
 - **Who may use it?** The spec has no accounts, so anyone who can reach the server can upload a run
@@ -49,6 +55,9 @@
   first 100,000 periods' windows are looked at.
 - Potentials may have 6 decimal places and be up to 100 V from zero. A step height can't be 0, and an
   amplitude has to be positive. Rates may have 3 decimal places and be up to 100 MHz.
+- A form's unknown fields are ignored, so a misspelled `window_percent` gives 25%. A parameter that's
+  sent twice is refused.
+- The store holds up to 1,000,000 runs.
 - A current may be up to 1 A from zero, and spelled like `1.5e3` if that's a whole number.
 - A line that can't be read refuses the file, since skipping it would shift every later sample in
   time. The refusal gives the line's number.

@@ -34,7 +34,7 @@ sample starts a period that never ends, so the run reports it as unused.
 | `start_potential_mv` | The first step's potential |
 | `step_height_mv` | What each step adds. It's negative for a downward sweep |
 | `pulse_amplitude_mv` | Kept with the run. It doesn't affect the split |
-| `frequency_hz`, `sample_rate_hz` | The rate needn't be a multiple of the frequency |
+| `frequency_hz`, `sample_rate_hz` | The rate needn't be a multiple of the frequency. Both are taken to be exact, so if you have to round, round the frequency up and the rate down. The other way can put an edge in a window |
 | `window_percent` | How much of the end of each half-period is averaged, from 1 to 100. It's 25 if left out |
 
 An upload may have 64 MiB, 10,000,000 samples and 100,000 steps.
@@ -86,7 +86,8 @@ src/split.stet):
 **Where the proofs stop.** They start at the parsed form and end at the stored rows, and take Stet's
 libraries, such as the store and the reader of decimal numbers, at their word. The store's rules can't
 see the samples, so a new route that saved other currents wouldn't break them. Nor do they look at runs
-that are already stored.
+that are already stored. An edge is where the typed frequency and sample rate put it, which is only
+where the instrument had it if those are exact and the file has every sample.
 
 **Only tested:**
 - Parsing the multipart form, accepting valid parameters, and refusing a malformed one by name.
