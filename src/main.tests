@@ -606,3 +606,30 @@ test "runs that differ in any one way look different in the list and in a legend
     expect Set.of(rows).size == ids.size
   })
 }
+
+// Uploads a file with these rates, in steps of 5 mV and with a window of 50%.
+fn upload_at(file: [u8], frequency: Str, sample_rate: Str) -> Reply {
+  upload(file, [
+    ("step_height_mv", "5"),
+    ("frequency_hz", frequency),
+    ("sample_rate_hz", sample_rate),
+    ("window_percent", "50"),
+  ])
+}
+
+// Returns an accepted run's steps, as its spreadsheet has them, and its count of unused samples.
+fn split_of(reply: Reply) -> (List<Text>, Int) {
+  expect reply.status() == 201
+  sheet = anonymous().get("/runs/{reply.text_at("id")}/currents.csv")
+  (csv.rows(sheet.body, ',')[1..].map(row => row.join(" ")), reply.int_at("unused_samples"))
+}
+
+// Two periods of six samples each.
+const file_a = "9000\n500\n100\n-9000\n-500\n-40\n9000\n500\n120\n-9000\n-500\n-30\n"
+
+test "a period of 30 ms can be entered" {
+  with_server(() => {
+    expect split_of(upload_at(file_a, "1000/30", "200"))
+      == (["-200 100 -40 140", "-195 120 -30 150"], 0)
+  })
+}
