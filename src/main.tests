@@ -633,3 +633,23 @@ test "a period of 30 ms can be entered" {
       == (["-200 100 -40 140", "-195 120 -30 150"], 0)
   })
 }
+
+type ExtraMs = Int where 0 <= it <= 60
+type IntervalMs = Int where 1 <= it <= 15
+
+// This instrument is set in milliseconds, and knows nothing of rates. Its current is 100 pA forward
+// and -40 pA reverse, apart from a spike at each edge.
+test "no edge is averaged, whatever the period and interval" (
+  extra: ExtraMs,
+  interval: IntervalMs,
+) {
+  half = 2 * interval + extra  // so that every window has a sample
+  times = List.filled_by((6 * half).ceil_div(interval), at => at * interval)
+  currents =
+    times.map(ms => if ms % half == 0 { 9000 } else if ms / half % 2 == 0 { 100 } else { -40 })
+  file = currents.map(current => "{current}\n").join("")
+  with_server(() => {
+    expect split_of(upload_at(file, "1000/{2 * half}", "1000/{interval}"))
+      == (["-200 100 -40 140", "-195 100 -40 140", "-190 100 -40 140"], 0)
+  })
+}
