@@ -1,0 +1,71 @@
+#!/bin/sh
+# Opens a data folder that was written when rates were stored as decimals, and comments could come
+# between samples. Each run has to be just as that program showed it.
+set -e
+
+start() {
+  DATA=data "$PROGRAM" >>server.log 2>&1 &
+  server=$!
+  for _ in $(seq 300); do
+    if curl -fs -o /dev/null "$URL/healthz"; then return; fi
+    sleep 0.1
+  done
+  fail "the server didn't start"
+}
+
+fail() { echo "$1" >&2; tail -n 40 server.log >&2; exit 1; }
+get() { curl -fsS "$URL$1"; }
+same() { [ "$1" = "$2" ] || fail "got $1, and not $2"; }
+
+# upload FILE FREQUENCY prints the run's id, or the field that was refused.
+upload() {
+  curl -sS "$URL/api/runs" -F "file=@$1" -F start_potential_mv=-200 -F step_height_mv=5 \
+    -F pulse_amplitude_mv=25 -F "frequency_hz=$2" -F sample_rate_hz=200 -F window_percent=50 |
+    sed -E 's/.*"(id|field)":"([^"]*)".*/\2/'
+}
+
+# expect_run ID FILE UPLOADED_AT FREQUENCY SAMPLES UNUSED FORWARD REVERSE DIFFERENCE
+expect_run() {
+  same "$(get "/api/runs/$1")" "$(printf %s \
+    "{\"id\":\"$1\",\"file_name\":\"$2\",\"file_sha256\":\"$(sha256sum "$2" | cut -d' ' -f1)\"," \
+    "\"uploaded_at\":\"$3\",\"parameters\":{\"start_potential_mv\":-200.000000," \
+    "\"step_height_mv\":5.000000,\"pulse_amplitude_mv\":25.000000,\"frequency_hz\":$4," \
+    "\"sample_rate_hz\":200.000,\"window_percent\":50},\"step_count\":1,\"sample_count\":$5," \
+    "\"unused_samples\":$6,\"steps\":[{\"potential_mv\":-200.000000,\"forward_pa\":$7," \
+    "\"reverse_pa\":$8,\"difference_pa\":$9}]}")"
+  printf '\357\273\277potential_mV,forward_pA,reverse_pA,difference_pA\r\n"-200","%s","%s","%s"\r\n' \
+    "$7" "$8" "$9" >currents.csv
+  get "/runs/$1/currents.csv" | cmp - currents.csv
+  get "/runs/$1/original" | cmp - "$2"
+  get "/runs/$1" | grep -q "<dd>${4%.000} Hz</dd>" || fail "$2's page doesn't have its frequency"
+}
+
+printf '%s\n' 9000 500 100 -9000 -500 -40 9000 500 120 -9000 -500 -30 >a.txt
+printf '%s\n' 9000 500 110 100 -9000 -500 -50 -40 9000 >b.txt
+sed '2s/^/# /' b.txt >commented.txt
+a=06647b5e6fd008a17c86bfb05f47b3ae
+b=06647b5e6f5309c1ee452a1f60eb2051
+commented=06647b5e6f9958ce3dc895e6f41b79e9
+
+expect_old_runs() {
+  expect_run $a a.txt 2027-01-07T14:08:08.405Z 33.333 12 5 -4450 4480 -8930
+  expect_run $b b.txt 2027-01-07T14:08:08.373Z 25.000 9 1 105 -45 150
+  expect_run $commented commented.txt 2027-01-07T14:08:08.391Z 25.000 8 0 -4450 4480 -8930
+  same "$(upload a.txt 33.333)" $a
+  same "$(upload b.txt 25)" $b
+}
+
+mkdir data
+tar -xzf "$(dirname "$0")/data/decimal_rates.tar.gz" -C data --no-same-owner
+trap 'kill $server 2>/dev/null || true' EXIT
+start
+expect_old_runs
+
+# They're still the same once a new run has been saved beside them, and the server has restarted.
+new=$(upload a.txt 25)
+get "/api/runs/$new" >new.json
+kill $server
+wait $server
+start
+expect_old_runs
+get "/api/runs/$new" | cmp - new.json
