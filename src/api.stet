@@ -4,9 +4,10 @@ import json { Json }
 import multipart
 import server/http { Anyone, Created, NoLimit, Request }
 import server/verbs { Verbs }
+import ./rate { Spelling }
 import ./split { Step }
 import ./state { Run, database }
-import ./sweep { Sweep }
+import ./sweep { Millivolts, Sweep }
 import ./uploads
 
 pub fn add_routes(edit router: http.Router<()>) {
@@ -15,12 +16,32 @@ pub fn add_routes(edit router: http.Router<()>) {
   router.read("GET /api/runs/:id", show)
 }
 
+data Parameters is Json {
+  start_potential_mv: Millivolts,
+  step_height_mv: Millivolts,
+  pulse_amplitude_mv: Millivolts,
+  frequency_hz: Spelling,
+  sample_rate_hz: Spelling,
+  window_percent: Int,
+}
+
+fn parameters(sweep: Sweep) -> Parameters {
+  Parameters {
+    start_potential_mv: sweep.start_potential_mv,
+    step_height_mv: sweep.step_height_mv,
+    pulse_amplitude_mv: sweep.pulse_amplitude_mv,
+    frequency_hz: sweep.frequency_hz.spelling(),
+    sample_rate_hz: sweep.sample_rate_hz.spelling(),
+    window_percent: sweep.window_percent,
+  }
+}
+
 data RunSummary is Json {
   id: Text,
   file_name: Text,
   file_sha256: Text,
   uploaded_at: Moment,
-  parameters: Sweep,
+  parameters: Parameters,
   step_count: Int,
   sample_count: Int,
   unused_samples: Int,
@@ -32,7 +53,7 @@ fn summary(id: Str, run: Run) -> RunSummary {
     file_name: run.file_name,
     file_sha256: run.original.sha256,
     uploaded_at: run.uploaded_at,
-    parameters: run.sweep,
+    parameters: parameters(run.sweep),
     step_count: run.step_count,
     sample_count: run.sample_count,
     unused_samples: run.unused_samples,

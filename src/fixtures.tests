@@ -1,14 +1,19 @@
 // Values that several files' tests share.
-import ./sweep { Percent, Rate, Sweep }
+import ./rate { DecimalRate, Rate }
+import ./sweep { Percent, Sweep }
 
 // A sweep that starts at -200 mV and rises by 2.5 mV a step.
-pub fn sweep_at(frequency_hz: Rate, sample_rate_hz: Rate, window_percent: Percent = 25) -> Sweep {
+pub fn sweep_at(
+  frequency: DecimalRate,
+  sample_rate: DecimalRate,
+  window_percent: Percent = 25,
+) -> Sweep {
   Sweep {
     start_potential_mv: -200,
     step_height_mv: 2.5,
     pulse_amplitude_mv: 25,
-    frequency_hz,
-    sample_rate_hz,
+    frequency_hz: Rate.of_decimal(frequency),
+    sample_rate_hz: Rate.of_decimal(sample_rate),
     window_percent,
   }
 }

@@ -49,7 +49,7 @@ pub fn split(sweep: Sweep, samples: [Picoamps]) -> Split {
   // A chemist is never sent to mend a parameter that's fine: a window that they didn't narrow, or a
   // rate of 8 samples a period, which puts one in every quarter of a half-period.
   claim if fails :window_too_narrow { sweep.window_percent < 25 }
-  claim if fails :sample_rate_too_low { sweep.sample_rate_hz.units < 8 * sweep.frequency_hz.units }
+  claim if fails :sample_rate_too_low { timing.edge_time(sweep, 2) < timing.sample_time(sweep, 8) }
 
   claim if succeeds {
     result.sweep == sweep and result.sample_count == samples.size

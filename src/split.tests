@@ -1,5 +1,6 @@
 import ./fixtures { sweep_at }
-import ./sweep { Hertz, Percent }
+import ./rate { Hertz }
+import ./sweep { Percent }
 
 // Each sample's current is its own position, so a mean shows which samples were averaged.
 fn ramp(count: SampleCount) -> List<Picoamps> { List.filled_by(count, at => at) }

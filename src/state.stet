@@ -107,9 +107,9 @@ fn is_staircase(sweep: Sweep, steps: [Step]) -> Bool {
 fn Run.has_fitting_counts(self) -> Bool {
   if not (1 <= @step_count <= max_steps) { return false }
 
-  // In a unit of time of 1 / (frequency × sample rate), both of these are whole numbers.
-  period = @sweep.sample_rate_hz.units
-  sample_gap = @sweep.frequency_hz.units
+  // In a unit of time of 1 / (the product of the rates' numerators), these are whole numbers.
+  period: i128 = @sweep.frequency_hz.denominator * @sweep.sample_rate_hz.numerator
+  sample_gap: i128 = @sweep.sample_rate_hz.denominator * @sweep.frequency_hz.numerator
   last_edge = @step_count * period
   used = @sample_count - @unused_samples
   @sample_count * sample_gap < last_edge + period

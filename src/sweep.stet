@@ -1,17 +1,14 @@
-// The parameters that a run was recorded with. They're exact decimals, so that no rounding can move
-// a sample from one side of an edge to the other.
+// The parameters that a run was recorded with, each of which is exact.
 import error
-import json { Json }
 import multipart
+import ./rate { Rate }
 
 pub type Millivolts = Decimal(6)
-pub type Hertz = Decimal(3)
 
 // These limits are far beyond what a potentiostat does. They keep the arithmetic in range.
 pub type StartPotential = Millivolts where -100_000 <= it <= 100_000
 pub type StepHeight = Millivolts where -100_000 <= it <= 100_000 and it != 0
 pub type Amplitude = Millivolts where 0 < it <= 100_000
-pub type Rate = Hertz where 0 < it <= 100_000_000
 pub type Percent = Int where 1 <= it <= 100
 
 pub const default_window: Percent = 25
@@ -25,8 +22,6 @@ pub data Sweep {
   window_percent: Percent,  // how much of each half-period is averaged, counted from its end
 }
 
-pub Sweep is Json
-
 // Fails with a 400 that names the first field that's missing or invalid.
 pub fn Sweep.read(fields: multipart.Fields) -> Sweep {
   // Each parameter is exactly the number that was typed in its own field.
@@ -34,8 +29,8 @@ pub fn Sweep.read(fields: multipart.Fields) -> Sweep {
     Millivolts.read(typed(fields, "start_potential_mv")) == result.start_potential_mv
       and Millivolts.read(typed(fields, "step_height_mv")) == result.step_height_mv
       and Millivolts.read(typed(fields, "pulse_amplitude_mv")) == result.pulse_amplitude_mv
-      and Hertz.read(typed(fields, "frequency_hz")) == result.frequency_hz
-      and Hertz.read(typed(fields, "sample_rate_hz")) == result.sample_rate_hz
+      and Rate.read(typed(fields, "frequency_hz")) == result.frequency_hz
+      and Rate.read(typed(fields, "sample_rate_hz")) == result.sample_rate_hz
   }
 
   claim if succeeds {
@@ -85,7 +80,7 @@ fn rate_field(fields: multipart.Fields, name: Str) -> Rate {
   field<Rate>(
     fields,
     name,
-    text => Rate.of(try Hertz.read(text)),
+    text => Rate.read(text),
     "must be a number above 0 and up to 100000000, with at most 3 decimal places",
   )
 }

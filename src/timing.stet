@@ -16,10 +16,15 @@ pub data Window { first: Int, end: Int } where 0 <= first <= end
 
 pub fn Window.is_empty(self) -> Bool { @first == @end }
 
-// The claims compare times in a unit of 1 / (2 × frequency × sample rate), in which every sample
-// and every edge falls on a whole number.
-pub spec fn sample_time(sweep: Sweep, sample: Int) -> Int { sample * 2 * sweep.frequency_hz.units }
-pub spec fn edge_time(sweep: Sweep, edge: Int) -> Int { edge * sweep.sample_rate_hz.units }
+// In seconds, sample n is at n / sample rate, and edge n is at n / (2 × frequency). The claims
+// multiply those by twice the product of the rates' numerators, which makes them whole numbers.
+pub spec fn sample_time(sweep: Sweep, sample: Int) -> Int {
+  sample * 2 * (sweep.sample_rate_hz.denominator * sweep.frequency_hz.numerator)
+}
+
+pub spec fn edge_time(sweep: Sweep, edge: Int) -> Int {
+  edge * (sweep.frequency_hz.denominator * sweep.sample_rate_hz.numerator)
+}
 
 // Whether the sample was taken after the edge that starts this half-period, and before the next.
 pub spec fn is_inside(sweep: Sweep, half: Int, sample: Int) -> Bool {
@@ -44,11 +49,11 @@ pub fn window(sweep: Sweep, half: Half) -> Window {
       or edge_time(sweep, edge) > sample_time(sweep, result.end - 1)
   }
 
-  rate = sweep.sample_rate_hz.units
-  half_rate = 2 * sweep.frequency_hz.units
-  after_edge = half * rate / half_rate + 1
-  opens = ((100 * (half + 1) - sweep.window_percent) * rate).ceil_div(100 * half_rate)
-  Window { first: max(after_edge, opens), end: ((half + 1) * rate).ceil_div(half_rate) }
+  (frequency, rate) = scaled_rates(sweep)
+  half_rate = 2 * frequency
+  after_edge = Int(half * rate / half_rate) + 1
+  opens = ceil_div((100 * (half + 1) - sweep.window_percent) * rate, 100 * half_rate)
+  Window { first: max(after_edge, opens), end: ceil_div((half + 1) * rate, half_rate) }
 }
 
 // The whole periods in a file, and how many of its samples they take up.
@@ -62,8 +67,16 @@ pub fn whole_periods(sweep: Sweep, sample_count: SampleCount) -> WholePeriods {
   claim sample_time(sweep, result.samples - 1) < edge_time(sweep, 2 * result.count)
   claim edge_time(sweep, 2 * result.count) <= sample_time(sweep, result.samples)
 
-  rate = sweep.sample_rate_hz.units
-  frequency = sweep.frequency_hz.units
-  count = sample_count * frequency / rate
-  WholePeriods { count, samples: (count * rate).ceil_div(frequency) }
+  (frequency, rate) = scaled_rates(sweep)
+  count = Int(sample_count * frequency / rate)
+  WholePeriods { count, samples: ceil_div(count * rate, frequency) }
 }
+
+// The frequency and the sample rate over a common denominator. Only their ratio matters.
+fn scaled_rates(sweep: Sweep) -> (i128, i128) {
+  frequency = sweep.frequency_hz
+  rate = sweep.sample_rate_hz
+  (frequency.numerator * rate.denominator, rate.numerator * frequency.denominator)
+}
+
+fn ceil_div(dividend: i128, divisor: i128) -> Int { Int((dividend + divisor - 1) / divisor) }

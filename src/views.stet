@@ -2,6 +2,7 @@
 import markup
 import multipart
 import ./plot { Current, Curve }
+import ./rate { Rate }
 import ./split { Step }
 import ./state { Run }
 import ./sweep { default_window }
@@ -100,8 +101,8 @@ fn run_row(id: Str, run: Run, is_ticked: Bool) -> Html {
       <td>{plain(run.sweep.start_potential_mv)}</td>
       <td>{plain(run.sweep.step_height_mv)}</td>
       <td>{plain(run.sweep.pulse_amplitude_mv)}</td>
-      <td>{plain(run.sweep.frequency_hz)}</td>
-      <td>{plain(run.sweep.sample_rate_hz)}</td>
+      <td>{exact(run.sweep.frequency_hz)}</td>
+      <td>{exact(run.sweep.sample_rate_hz)}</td>
       <td>{run.sweep.window_percent}%</td>
       <td>{run.step_count.with_commas()}</td>
     </tr>
@@ -136,8 +137,8 @@ pub fn run_label(run: Run) -> Text {
   sweep = run.sweep
   details = [
     "from {plain(sweep.start_potential_mv)} mV by {plain(sweep.step_height_mv)} mV",
-    "{plain(sweep.pulse_amplitude_mv)} mV pulses at {plain(sweep.frequency_hz)} Hz",
-    "sampled at {plain(sweep.sample_rate_hz)} Hz",
+    "{plain(sweep.pulse_amplitude_mv)} mV pulses at {exact(sweep.frequency_hz)} Hz",
+    "sampled at {exact(sweep.sample_rate_hz)} Hz",
     "last {sweep.window_percent}%",
     "checksum {checksum(run)}",
     minute(run.uploaded_at),
@@ -163,8 +164,8 @@ pub fn run_page(id: Str, run: Run, steps: [Step]) -> Html {
       <dt>Start potential</dt><dd>{plain(sweep.start_potential_mv)} mV</dd>
       <dt>Step height</dt><dd>{plain(sweep.step_height_mv)} mV</dd>
       <dt>Pulse amplitude</dt><dd>{plain(sweep.pulse_amplitude_mv)} mV</dd>
-      <dt>Frequency</dt><dd>{plain(sweep.frequency_hz)} Hz</dd>
-      <dt>Sample rate</dt><dd>{plain(sweep.sample_rate_hz)} Hz</dd>
+      <dt>Frequency</dt><dd>{exact(sweep.frequency_hz)} Hz</dd>
+      <dt>Sample rate</dt><dd>{exact(sweep.sample_rate_hz)} Hz</dd>
       <dt>Window</dt><dd>the last {sweep.window_percent}% of each half-period</dd>
       <dt>Steps</dt><dd>{run.step_count.with_commas()}</dd>
       <dt>Samples</dt><dd>{run.sample_count.with_commas()}</dd>
@@ -179,6 +180,13 @@ fn unused(run: Run) -> Text {
 }
 
 fn plain<D: Decimal>(number: D) -> Text { number.text().without_trailing_zeros() }
+
+fn exact(rate: Rate) -> Text {
+  match rate.spelling() {
+    :decimal(hertz) => plain(hertz)
+    :fraction(text) => text
+  }
+}
 
 fn minute(moment: Moment) -> Text { "{"{moment}".first_bytes(16).replace("T", " ")} UTC" }
 
