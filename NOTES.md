@@ -2,12 +2,6 @@
 
 ## Open questions about the spec
 
-- **Can the frequency and the sample rate be typed exactly?** They're taken to be exact. If one had to
-  be rounded, the samples that were really taken at edges can be averaged, with no warning. A 30 ms
-  period typed as 33.333 Hz, and sampled at 1000 Hz, puts one in every window. Rounding the frequency
-  up and the sample rate down avoids that, unless the window is nearly the whole half-period. If the
-  lab's instrument is set by period or by interval, the form should take those, or fractions. The
-  other choice is to leave out the last sample or so of every window.
 - **How long is the final window?** The spec doesn't say. It's the last 25% of each half-period,
   unless the upload gives another `window_percent`. Each run keeps the value that it was split with.
 - **What does the instrument's file look like?** The spec gives no format. It's taken to be text with
@@ -29,7 +23,7 @@
 ## Rules that must always hold
 
 1. Every averaging window lies wholly inside one half-period, and never includes the sample taken at
-   a step edge, however the sample rate divides the period.
+   a step edge, for any rates that can be typed. No rate is rounded, in the split or where it's shown.
 2. Each step's difference current is exactly its forward current minus its reverse current, in whole
    picoamps.
 3. Every potential step of the sweep appears once, and in order.
@@ -54,7 +48,11 @@
   usual 25% would have worked, and otherwise `sample_rate_hz`. In a file with too many steps, only the
   first 100,000 periods' windows are looked at.
 - Potentials may have 6 decimal places and be up to 100 V from zero. A step height can't be 0, and an
-  amplitude has to be positive. Rates may have 3 decimal places and be up to 100 MHz.
+  amplitude has to be positive. A decimal rate may have 3 places and be up to 100 MHz.
+- A rate is its value, however it's spelled, so `1000/30` and `100/3` make the same run, as do `50/2`
+  and `25`. A fraction's numbers are digits alone, with spaces allowed around the slash.
+- A rate that 3 decimal places hold exactly is shown as a decimal, which the JSON writes with all 3, as
+  in `25.000`. Any other is shown in lowest terms, as `100/3`, and is a string in the JSON.
 - A form's unknown fields are ignored, so a misspelled `window_percent` gives 25%. A parameter that's
   sent twice is refused.
 - The store holds up to 1,000,000 runs.

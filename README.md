@@ -34,10 +34,14 @@ sample starts a period that never ends, so the run reports it as unused.
 | `start_potential_mv` | The first step's potential |
 | `step_height_mv` | What each step adds. It's negative for a downward sweep |
 | `pulse_amplitude_mv` | Kept with the run. It doesn't affect the split |
-| `frequency_hz`, `sample_rate_hz` | The rate needn't be a multiple of the frequency. Both are taken to be exact, so if you have to round, round the frequency up and the rate down. The other way can put an edge in a window |
+| `frequency_hz`, `sample_rate_hz` | Each is a decimal, or a fraction of two whole numbers from 1 to 1,000,000, and is at least 0.001. Don't round: type `1000/30` for 30 ms. The rate needn't be a multiple of the frequency |
 | `window_percent` | How much of the end of each half-period is averaged, from 1 to 100. It's 25 if left out |
 
 An upload may have 64 MiB, 10,000,000 samples and 100,000 steps.
+
+**Some mistakes can't be detected,** and give wrong currents with no warning:
+- A rate that was rounded. A decimal means exactly what's typed, so `33.333` for a period of 30 ms puts
+  edges in the windows.
 
 | Route | What it does |
 |-|-|

@@ -653,3 +653,61 @@ test "no edge is averaged, whatever the period and interval" (
       == (["-200 100 -40 140", "-195 100 -40 140", "-190 100 -40 140"], 0)
   })
 }
+
+// Returns a run's frequency and sample rate as the JSON has them.
+fn rates_in(run: Reply) -> (Text, Text) {
+  (run.json_at("parameters.frequency_hz"), run.json_at("parameters.sample_rate_hz"))
+}
+
+test "a fraction is shown in lowest terms, in the JSON and on every page" {
+  with_server(() => {
+    expect rates_in(upload_at(file_a, "1000/30", "200")) == (`"100/3"`, "200.000")
+
+    both = upload_at(file_a, "1000/36", "1000/6")
+    expect split_of(both) == (["-200 100 -40 140", "-195 120 -30 150"], 0)
+    id = both.text_at("id")
+    power_loss()
+    start([])
+    expect rates_in(anonymous().get("/api/runs/{id}")) == (`"250/9"`, `"500/3"`)
+    expect anonymous().get("/api/runs").json_at("runs.0.parameters") == both.json_at("parameters")
+    expect details_on_page(id)[5..7] == ["Frequency: 250/9 Hz", "Sample rate: 500/3 Hz"]
+    expect each_between(anonymous().get("/").body, "<td>", "</td>")[7..9] == ["250/9", "500/3"]
+    expect legend_and_rows([id]).0[0].contains("pulses at 250/9 Hz, sampled at 500/3 Hz")
+  })
+}
+
+// One period of eight samples, and one more sample.
+const file_b = "9000\n500\n110\n100\n-9000\n-500\n-50\n-40\n9000\n"
+
+test "a rate of the same value is a repeat, and a rounded one means just what was typed" {
+  with_server(() => {
+    id = upload_at(file_a, "1000/30", "200").text_at("id")
+    expect upload_at(file_a, "100 / 3", "200").text_at("id") == id
+    expect split_of(upload_at(file_a, "33.333", "200")) == (["-200 -4450 4480 -8930"], 5)
+
+    halved = upload_at(file_b, "50/2", "200")
+    expect rates_in(halved) == ("25.000", "200.000")
+    expect upload_at(file_b, "25", "200").text_at("id") == halved.text_at("id")
+    expect run_count() == 3
+  })
+}
+
+test "a fraction that's malformed, out of range or not a rate is refused by name" {
+  with_server(() => {
+    for field in ["frequency_hz", "sample_rate_hz"] {
+      for value in ["1/0", "0/3", "-100/3", "1.5/2", "1/2/3", "100/", "1000001/3", "1/1001"] {
+        reply = upload(file_b, [(field, value)])
+        expect is_refusal_of(reply, field) and reply.contains("{field}: must be")
+      }
+    }
+
+    expect is_refusal_of(upload(file_b, [("step_height_mv", "10/2")]), "step_height_mv")
+  })
+}
+
+test "fractions that leave a window empty, or no whole period, are refused by name" {
+  with_server(() => {
+    expect is_refusal_of(upload_at(file_a, "1000/30", "1000/10"), "sample_rate_hz")
+    expect is_refusal_of(upload_at(file_a, "1/999", "99999999.999"), "file")
+  })
+}

@@ -63,7 +63,39 @@ pub fn Rate.of_decimal(hertz: DecimalRate) -> Rate {
   Rate(hertz.units, 1_000)
 }
 
-pub fn Rate.read(text: Str) -> Rate? { Rate.of_decimal(try DecimalRate.of(try Hertz.read(text))) }
+// Reads a decimal such as 12.5, or a fraction such as 1000/30.
+pub fn Rate.read(text: Str) -> Rate? {
+  claim never panics
+
+  // Just the rates that the rules allow are read, and each is exactly what was typed.
+  claim match typed_value(text) {
+    some((top, bottom)) => result is some(rate) and rate.is_exactly(top, bottom)
+    none => result is none
+  }
+
+  (before, after) = text.cut('/')
+  below = after else return Rate.of_decimal(try DecimalRate.of(try Hertz.read(text)))
+  numerator = try read_term(before)
+  denominator = try read_term(below)
+  if is_in_range(numerator, denominator) { Rate(numerator, denominator) } else { none }
+}
+
+type Term = Int where 1 <= it <= 1_000_000
+
+fn read_term(text: Str) -> Term? { Term.of(try text.trim_chars(" ").parse_digits(10)) }
+
+// The numerator and denominator that a text spells, if it's a rate that may be typed.
+spec fn typed_value(text: Str) -> (Int, Int)? {
+  if text.cut('/') is (before, some(after)) {
+    top = try before.trim_chars(" ").parse_digits(10)
+    bottom = try after.trim_chars(" ").parse_digits(10)
+    is_allowed = 1 <= top <= 1_000_000 and 1 <= bottom <= 1_000_000 and 1_000 * top >= bottom
+    if is_allowed { (top, bottom) } else { none }
+  } else {
+    hertz = try Hertz.read(text)
+    if 0 < hertz <= 100_000_000 { (hertz.units, 1_000) } else { none }
+  }
+}
 
 // How a rate is shown. In JSON, a decimal is a number and a fraction is a string.
 pub type Spelling = decimal(Hertz) | fraction(Text)

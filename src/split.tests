@@ -1,5 +1,5 @@
 import ./fixtures { sweep_at }
-import ./rate { Hertz }
+import ./rate { Rate }
 import ./sweep { Percent }
 
 // Each sample's current is its own position, so a mean shows which samples were averaged.
@@ -59,8 +59,9 @@ test "a run has from one step to the limit" {
   expect split(sweep_at(1, 4, 50), ramp(4 * max_steps + 4)) fails :too_many_steps
 }
 
-// A model that goes the other way: it asks of each sample where in the wave it fell. Returns each
-// whole half-period's averaged samples, and how many samples came after the last whole period.
+// A model that goes the other way: it asks of each sample where in the wave it fell. The two rates
+// may be in any one unit. Returns each whole half-period's averaged samples, and how many samples
+// came after the last whole period.
 fn model(frequency: Int, rate: Int, percent: Int, samples: [Picoamps]) -> (List<List<Int>>, Int) {
   period_of_next_sample = samples.size * frequency / rate
   var halves = List.filled(2 * period_of_next_sample, List<Int>()), unused = 0
@@ -83,17 +84,27 @@ fn model_mean(currents: [Int]) -> Int? {
 
 type SmallFrequency = Int where 1 <= it <= 12
 type SmallRate = Int where 1 <= it <= 150
+type SmallDivisor = Int where 1 <= it <= 7
 type SmallCount = Int where 0 <= it <= 400
 
 test "matches the model" (
-  frequency: SmallFrequency,
-  rate: SmallRate,
+  periods: SmallFrequency,
+  period_seconds: SmallDivisor,
+  taken: SmallRate,
+  taken_seconds: SmallDivisor,
   percent: Percent,
   count: SmallCount,
 ) {
   samples = List.filled_by<Picoamps>(count, at => at * at * 7_919 % 2_003 - 1_000)
+  sweep = Sweep {
+    ..sweep_at(1, 1, percent),
+    frequency_hz: Rate(periods, period_seconds),
+    sample_rate_hz: Rate(taken, taken_seconds),
+  }
+
+  // The model is given how many periods and samples there are in period_seconds × taken_seconds.
+  (frequency, rate) = (periods * taken_seconds, taken * period_seconds)
   (halves, unused) = model(frequency, rate, percent, samples)
-  sweep = sweep_at(Hertz.units(frequency), Hertz.units(rate), percent)
   if halves.is_empty() {
     expect split(sweep, samples) fails :no_whole_period
   } else if halves.any(half => half.is_empty()) {

@@ -81,7 +81,7 @@ fn rate_field(fields: multipart.Fields, name: Str) -> Rate {
     fields,
     name,
     text => Rate.read(text),
-    "must be a number above 0 and up to 100000000, with at most 3 decimal places",
+    "must be a number above 0 and up to 100000000, with at most 3 decimal places, or a fraction such as 1000/30 that's at least 0.001, of whole numbers from 1 to 1000000",
   )
 }
 

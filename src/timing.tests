@@ -1,4 +1,5 @@
 import ./fixtures { sweep_at }
+import ./rate { Rate }
 
 fn windows(sweep: Sweep, halves: Half) -> List<(Int, Int)> {
   List.filled_by(halves, half => (window(sweep, half).first, window(sweep, half).end))
@@ -27,6 +28,16 @@ test "windows don't drift over a long run" {
 test "the extreme rates stay in range" {
   expect window(sweep_at(0.001, 100_000_000), 199_999).end == 10_000_000_000_000_000
   expect whole_periods(sweep_at(100_000_000, 0.001), max_samples).samples == max_samples
+}
+
+test "the rates with the largest terms stay in range" {
+  fraction = Rate(1_001, 999_998)
+  slow_wave = Sweep { ..sweep_at(1, 99_999_999.999), frequency_hz: fraction }
+  expect window(slow_wave, 199_999).end == 9_989_990_009_890_111
+  expect whole_periods(slow_wave, max_samples) == WholePeriods { count: 0, samples: 0 }
+
+  slow_samples = Sweep { ..sweep_at(99_999_999.999, 1), sample_rate_hz: fraction }
+  expect whole_periods(slow_samples, max_samples).count == 998_999_000_989_011_008
 }
 
 test "a period is whole once its last sample is there" {

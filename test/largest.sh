@@ -78,6 +78,15 @@ yes 1 | head -n 10000000 >samples.txt
 upload_at_once 5 largest.txt 2500
 upload_at_once 14 samples.txt 2500
 
+# The most samples again, at fractions whose terms are near their limit.
+yes 7 | head -n 10000000 >sevens.txt
+curl -fsS -o sevens.json "$URL/api/runs" -F file=@sevens.txt -F start_potential_mv=-200 \
+  -F step_height_mv=0.001 -F pulse_amplitude_mv=25 -F frequency_hz=999999/1000000 \
+  -F sample_rate_hz=1000000/9999 -F window_percent=50
+grep -q '"step_count":99989,.*"unused_samples":90}' sevens.json || fail "the counts are wrong"
+get "/runs/$(id_in sevens.json)/currents.csv" | tr -d '"\r' >currents.csv
+[ "$(grep -c ',7,7,0$' currents.csv)" = 99989 ] || fail "the currents at fractions are wrong"
+
 # One sample too many, and then too many bytes.
 echo 1 >>largest.txt
 upload largest.txt extra 2500 400

@@ -53,6 +53,7 @@ expect_old_runs() {
   expect_run $commented commented.txt 2027-01-07T14:08:08.391Z 25.000 8 0 -4450 4480 -8930
   same "$(upload a.txt 33.333)" $a
   same "$(upload b.txt 25)" $b
+  same "$(upload b.txt 50/2)" $b
 }
 
 mkdir data
@@ -62,7 +63,7 @@ start
 expect_old_runs
 
 # They're still the same once a new run has been saved beside them, and the server has restarted.
-new=$(upload a.txt 25)
+new=$(upload a.txt 1000/30)
 get "/api/runs/$new" >new.json
 kill $server
 wait $server
