@@ -711,3 +711,12 @@ test "fractions that leave a window empty, or no whole period, are refused by na
     expect is_refusal_of(upload_at(file_a, "1/999", "99999999.999"), "file")
   })
 }
+
+test "the upload page says not to round, beside the two rates" {
+  with_server(() => {
+    html = anonymous().get("/upload").body
+    expect first_between(html, `name="pulse_amplitude_mv"`, `name="frequency_hz"`)
+      .contains("Don't round the frequency or the sample rate: type 1000/30 for 30 ms.")
+    expect html.count(`aria-describedby="exact"`) == 2 and html.contains(`<p id="exact">`)
+  })
+}

@@ -50,10 +50,14 @@ fn upload_form(notice: Html, typed: fn(Str) -> Text) -> Html {
             <input name="step_height_mv" value="{typed("step_height_mv")}" required></label>
           <label>Pulse amplitude (mV)
             <input name="pulse_amplitude_mv" value="{typed("pulse_amplitude_mv")}" required></label>
+        </div>
+        <p id="exact">Don't round the frequency or the sample rate: type 1000/30 for 30 ms. A decimal means
+          exactly what's typed, so a rounded one can give wrong currents with no warning.</p>
+        <div class="fields">
           <label>Frequency (Hz)
-            <input name="frequency_hz" value="{typed("frequency_hz")}" required></label>
+            <input name="frequency_hz" value="{typed("frequency_hz")}" required aria-describedby="exact"></label>
           <label>Sample rate (Hz)
-            <input name="sample_rate_hz" value="{typed("sample_rate_hz")}" required></label>
+            <input name="sample_rate_hz" value="{typed("sample_rate_hz")}" required aria-describedby="exact"></label>
           <label>Window (last % of each half-period)
             <input name="window_percent" value="{typed("window_percent")}" placeholder="{default_window}"></label>
         </div>
