@@ -720,3 +720,26 @@ test "the upload page says not to round, beside the two rates" {
     expect html.count(`aria-describedby="exact"`) == 2 and html.contains(`<p id="exact">`)
   })
 }
+
+test "a sample that's commented out is refused by its line" {
+  with_server(() => {
+    for file in [
+      file_b.replace("\n500\n", "\n# 500\n"),
+      file_b.replace("\n500\n", "\n#\n"),
+      "current_pA\n# 9000\n{file_b}",
+    ] {
+      reply = upload_at(file, "25", "200")
+      expect is_refusal_of(reply, "file") and reply.text_at("message").starts_with("file: line 2 ")
+    }
+
+    expect run_count() == 0
+  })
+}
+
+test "comments may come above and below the samples" {
+  with_server(() => {
+    for file in ["# cell 3\ncurrent_pA\n{file_b}# end of run\n", "# cell 3\n{file_b}"] {
+      expect split_of(upload_at(file, "25", "200")) == (["-200 105 -45 150"], 1)
+    }
+  })
+}
