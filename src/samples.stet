@@ -22,6 +22,13 @@ pub fn read(file: [u8]) -> List<Picoamps> {
     every at, current in result { current_on(data_lines[at]) == current }
   }
 
+  // No other line can stand between the heading or the first sample and the last sample.
+  claim if succeeds {
+    every at, line in lines_of(file) {
+      if is_among_samples(lines_of(file), at) { current_on(line.trim()) is not none }
+    }
+  }
+
   // A file is read if all those lines are currents, and otherwise it's refused.
   claim succeeds
     == (data_lines.size <= max_samples
@@ -96,6 +103,13 @@ pub spec fn data_lines_of(file: [u8]) -> List<List<u8>> {
   lines = uncommented(lines_of(file))
   end = size_without_last_gaps(lines)
   lines[min(size_through_heading(lines), end)..end]
+}
+
+// Whether there's a heading or a current somewhere above this line, and a current below it.
+spec fn is_among_samples(lines: [List<u8>], at: Int) -> Bool {
+  (any above, line in lines {
+    above < at and (is_heading(line.trim()) or current_on(line.trim()) is not none)
+  }) and (any below, line in lines { below > at and current_on(line.trim()) is not none })
 }
 
 spec fn lines_of(file: [u8]) -> List<List<u8>> {

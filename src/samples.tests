@@ -8,11 +8,11 @@ test "currents are read in order, however a whole number is spelled" {
 }
 
 test "a byte-order mark, comments, the heading, spaces and CR LF are allowed" {
-  expect read("\u{feff}# cell 3\r\n\r\nCurrent_pA\r\n 1\t\r\n# marker\r\n2\r\n\r\n\r\n") == [1, 2]
+  expect read("\u{feff}# cell 3\r\n\r\nCurrent_pA\r\n 1\t\r\n2\r\n# marker\r\n\r\n\r\n") == [1, 2]
 }
 
 test "a comment needs no space after its #, and above the heading it may be one word" {
-  expect read("#\n#Date: 2027-01-07\n#Rate\t400\n1\n#cell off\n2\n#end\n") == [1, 2]
+  expect read("#\n#Date: 2027-01-07\n#Rate\t400\n#cell on\n1\n2\n#end\n") == [1, 2]
   expect read("#####\n#rate=400\n\ncurrent_pA\n1\n") == [1]
 }
 
@@ -33,6 +33,19 @@ test "a blank line between samples is refused" {
     == "file: line 2 has no current and isn't a comment, so a sample may be missing"
 }
 
+test "a comment is refused if there's a sample below it, and the heading or a sample above" {
+  expect why_refused(each("1", "current_pA") + "\n# marker\n#\n\n2\n")
+    == "file: line 2 is a comment among the samples, so a sample may be missing"
+
+  // This one is below the last sample, so it isn't what's wrong.
+  expect why_refused("1\n# end\noops\n").starts_with("file: line 3 must be one current")
+}
+
+test "a second heading doesn't excuse the lines above it" {
+  expect why_refused("current_pA\n# 9000\ncurrent_pA\n500\n").starts_with("file: line 2 ")
+  expect why_refused("current_pA\ncurrent_pA\n500\n").starts_with("file: line 2 ")
+}
+
 test "any currents are read back" (currents: List<Picoamps>) {
   expect read(currents.map(current => "{current}\n").join("")) == currents
 }
@@ -49,17 +62,27 @@ test "no sample moves when another is lost" (first: Picoamps, rest: List<Picoamp
   currents = [first] + rest
   lost = pick % currents.size
   var lines = currents.map(current => "{current}")
-  lines[lost] =
-    each("", " \t", "#N/A", "#DIV/0!", "#Н/Д", "####", "#{lines[lost]}", "# note\r{lines[lost]}")
-  top = each("", "\u{feff}", "# cell 3\n", "current_pA\n", "#cell\n\ncurrent_pA\n# note\n")
-  between = each("\n", "\r\n", "\n# note\n")
-  file = top + lines.join(between)
+  gaps: List<Text> = [
+    "",
+    " \t",
+    "#N/A",
+    "#DIV/0!",
+    "#Н/Д",
+    "####",
+    "#{lines[lost]}",
+    "# note\r{lines[lost]}",
+  ]
+  comments: List<Text> = ["#", "# {lines[lost]}", "#{lines[lost]} is a spike"]
+  lines[lost] = each(gaps + comments)
+  top = each("", "\u{feff}", "# cell 3\n", "current_pA\n", "#cell\n\n# note\ncurrent_pA\n")
+  file = top + lines.join(each("\n", "\r\n"))
 
   if lost == currents.size - 1 {
     expect read(file) == currents[..lost]
+  } else if lost == 0 and comments.has(lines[0]) and not top.contains("current_pA") {
+    expect read(file) == rest  // Nothing can tell this from a comment at the top of a file.
   } else {
-    line_number = top.count("\n") + 1 + lost * between.count("\n")
-    expect why_refused(file).starts_with("file: line {line_number} ")
+    expect why_refused(file).starts_with("file: line {top.count("\n") + 1 + lost} ")
   }
 }
 
@@ -81,11 +104,19 @@ test "every file of five lines is read in order, or refused at its first bad lin
   lines = List.filled_by(5, _ => each(Line.all))
   file = List.filled_by(5, at => lines[at].text(at + 1)).join(each("\n", "\r\n"))
 
-  first = lines.find_where(line => line is :current | :junk) else 5
-  start = (lines[..first].find_last_where(line => line is :title) else -1) + 1
-  end = (lines.find_last_where(line => line is :current | :title | :junk) else -1) + 1
   numbers = List.filled_by(5, at => at + 1)
-  bad = numbers.first_where(n => start < n <= end and lines[n - 1] is not :current | :comment)
+  written = numbers.filter(n => lines[n - 1] is :current | :title | :junk)
+  first = written.first() else 6
+  start = if lines.get(first - 1) is some(:title) { first } else { 0 }
+  end = written.last() else 0
+  bad = numbers.first_where(
+    n => start < n <= end and match lines[n - 1] {
+      :current => false
+      :comment => n > first and lines[n..].has(:current)
+      else => true
+    }
+  )
+
   if bad is some(number) {
     expect why_refused(file).starts_with("file: line {number} ")
   } else {
