@@ -6,9 +6,6 @@
   unless the upload gives another `window_percent`. Each run keeps the value that it was split with.
 - **What does the instrument's file look like?** The spec gives no format. It's taken to be text with
   one current on each line, in whole picoamps. Other units and extra columns are refused, not guessed.
-- **Can a comment stand in a sample's place?** It's assumed not to, so comments may come between
-  samples. If a chemist comments a sample out, as in `# 500`, or deletes its line, the later ones are
-  all placed too early. Allowing comments only above the heading would catch the first of those.
 - **When is the first sample taken?** At the edge that starts the first forward half-period, with no
   quiet time before it. A file that starts earlier or later would be split in the wrong places, and
   nothing can tell.
@@ -32,7 +29,7 @@
    parameter.
 6. A run that was accepted is never lost or changed, and keeps its original file byte for byte.
 7. The nth sample is the current on the file's nth line of data, since its position is all that places
-   it in time.
+   it in time. No line between the heading or first sample and the last sample is ever skipped.
 
 ## Other rules
 
@@ -59,9 +56,11 @@
 - A current may be up to 1 A from zero, and spelled like `1.5e3` if that's a whole number.
 - A line that can't be read refuses the file, since skipping it would shift every later sample in
   time. The refusal gives the line's number.
-- So does a line that may stand for a missing sample, unless it's above the heading or below the last
-  sample. That's a blank line, one word that starts with `#`, such as a spreadsheet's `#N/A`, or a `#`
-  line with a lone CR in it. Any other `#` line, including `#` alone, is a comment.
+- From the heading, or from the first sample if there's none, down to the last sample, every line must
+  be a current. A comment or a second heading there refuses the file, by its line's number.
+- Above the heading and below the last sample, blank lines and `#` lines are left out. If there's no
+  heading, only comments may come above the first sample. A comment is any `#` line, including `#`
+  alone, apart from one word such as a spreadsheet's `#N/A`, or a line with a lone CR in it.
 - The list and an overlay's legend show each run's file name, six parameters and checksum, which is the
   first 8 digits of its file's SHA-256. So a corrected run can be told from the first.
 - An overlay shows one kind of current for up to 16 runs.

@@ -30,7 +30,7 @@ sample starts a period that never ends, so the run reports it as unused.
 
 | Field | What it is |
 |-|-|
-| `file` | One current on each line, in whole picoamps. It may have comments such as `# cell 3`, and the heading `current_pA`. The first sample is the one taken at the start of the first forward pulse |
+| `file` | One current on each line, in whole picoamps. It may have the heading `current_pA`. Comments such as `# cell 3` may come at the top, above any heading, or below the last sample. The first sample is the one taken at the start of the first forward pulse |
 | `start_potential_mv` | The first step's potential |
 | `step_height_mv` | What each step adds. It's negative for a downward sweep |
 | `pulse_amplitude_mv` | Kept with the run. It doesn't affect the split |
@@ -42,6 +42,8 @@ An upload may have 64 MiB, 10,000,000 samples and 100,000 steps.
 **Some mistakes can't be detected,** and give wrong currents with no warning:
 - A rate that was rounded. A decimal means exactly what's typed, so `33.333` for a period of 30 ms puts
   edges in the windows.
+- A sample whose line was deleted, or a first sample that's commented out with no heading above it.
+  Every later sample is then placed too early.
 
 | Route | What it does |
 |-|-|
@@ -57,8 +59,10 @@ An upload may have 64 MiB, 10,000,000 samples and 100,000 steps.
 **Proved of reading an upload** (src/sweep.stet and src/samples.stet):
 - In a form that's accepted, each parameter is the number in its own field, and a blank window is 25%.
 - The nth sample is the current on the file's nth line of data, so none is skipped, repeated or moved.
-  That leaves out only comments, the heading, and blank or `#` lines above the heading or below the last
-  sample. Anywhere else, a blank line or a spreadsheet's `#N/A` is a line of data that isn't a current.
+  That leaves out only the heading, comments at the top, and blank or `#` lines above the heading or
+  below the last sample. Anywhere else, a comment, a blank line or a spreadsheet's `#N/A` is a line of
+  data that isn't a current.
+- In a file that's read, every line between the heading or first sample and the last sample is a current.
 - A file is read if every line of data is a current and there aren't too many. Otherwise it gets a 400
   that names `file`. Reading it never panics.
 

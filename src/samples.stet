@@ -19,7 +19,7 @@ pub fn read(file: [u8]) -> List<Picoamps> {
   spec data_lines = data_lines_of(file)
   claim if succeeds { result.size == data_lines.size }
   claim if succeeds {
-    every at, current in result { current_on(data_lines[at]) == current }
+    every at, current in result { current_on(data_lines[at].trim()) == current }
   }
 
   // No other line can stand between the heading or the first sample and the last sample.
@@ -32,77 +32,92 @@ pub fn read(file: [u8]) -> List<Picoamps> {
   // A file is read if all those lines are currents, and otherwise it's refused.
   claim succeeds
     == (data_lines.size <= max_samples
-      and every line in data_lines { current_on(line) is not none })
+      and every line in data_lines { current_on(line.trim()) is not none })
   claim if fails error.Error(e) { e.status == 400 and error.field_of(e) == "file" }
 
-  // For the proof, `seen` counts the lines so far that aren't comments, and `next` is the one that
-  // the next sample has to be on.
-  spec lines = uncommented(lines_of(file))
-  spec start = size_through_heading(lines)
-  spec var seen = 0
+  // For the proof, `next` is the line that the next sample has to be on.
+  spec lines = lines_of(file)
+  spec start = size_above_data(lines)
   spec var next = 0
-  var samples = List<Picoamps>(), line_number = 0, gap_at: Int? = none
+
+  // `gap_at` and `comment_at` are lines that refuse the file if a sample comes below them.
+  var samples = List<Picoamps>(), line_number = 0, has_begun = false
+  var gap_at: Int? = none, comment_at: Int? = none
 
   // A list that grew by doubling would need over twice the memory for the largest file.
   samples.reserve(min(file.count(byte => byte == '\n') + 1, max_samples))
   for raw_line in (file.strip_prefix("\u{feff}") else file).split('\n') {
-    invariant 0 <= seen <= lines.size and lines[seen..] == uncommented(_rest.remaining())
-    invariant if samples.is_empty() {
-      seen <= preamble_size(lines)
-    } else {
+    invariant 0 <= next <= line_number <= lines.size and lines[line_number..] == _rest.remaining()
+    invariant (gap_at is none and comment_at is none) == (next == line_number)
+    invariant every at in next..line_number { is_gap(lines[at].trim()) }
+    invariant if has_begun {
       next == start + samples.size
+    } else {
+      samples.is_empty()
+        and comment_at is none
+        and (every at in 0..next { is_comment(lines[at].trim()) })
+        and (next == line_number or not is_comment(lines[next].trim()))
     }
 
-    invariant if samples.is_empty() { next == 0 or is_heading(lines[next - 1]) }
-    invariant 0 <= next <= seen and (gap_at is none) == (seen == next)
-    invariant every at, current in samples { current_on(lines[start + at]) == current }
-    invariant every at in next..seen { is_gap(lines[at]) }
+    invariant every at, current in samples { current_on(lines[start + at].trim()) == current }
     invariant samples.size <= max_samples
 
+    prove line_number < lines.size and lines[line_number] == raw_line
     line_number += 1
     line = raw_line.trim()
-    if line.starts_with("#") and not may_hide_sample(line) { continue }
+    if line.starts_with("#") and not may_hide_sample(line) {
+      if has_begun and gap_at is none { comment_at = comment_at else line_number }
+      spec next = if has_begun or gap_at is not none { next } else { line_number }
+      continue
+    }
 
-    prove seen < lines.size and lines[seen] == line
-    spec seen += 1
     if line.is_empty() or line.starts_with("#") {
       gap_at = gap_at else line_number
       continue
     }
 
     // Nothing above the heading can have been a sample.
-    if samples.is_empty() and line.equals_no_case_ascii(heading) {
+    if not has_begun and line.equals_no_case_ascii(heading) {
+      has_begun = true
       gap_at = none
-      spec next = seen
+      spec next = line_number
       continue
     }
 
     // This is a line of data, so the next sample's line is one too.
-    prove if samples.is_empty() { preamble_size(lines) == seen - 1 }
     prove next == start + samples.size
-    prove start < seen <= size_without_last_gaps(lines)
-    prove samples.size < data_lines.size and data_lines[samples.size] == lines[start + samples.size]
+    prove start < line_number <= size_without_last_gaps(lines)
+    prove samples.size < data_lines.size and data_lines[samples.size] == lines[next]
+    proof gap_is_no_current(lines[next].trim())
+    current = parse_current(line)
+    if comment_at is some(comment)
+        and (current is not none or has_current_below(file, line_number)) {
+      fail refusal("line {comment} is a comment among the samples, so a sample may be missing")
+    }
+
     if gap_at is some(gap) {
-      proof gap_is_no_current(data_lines[samples.size])
       fail refusal("line {gap} has no current and isn't a comment, so a sample may be missing")
     }
 
     if samples.size >= max_samples { fail refusal("has more than {max_samples} samples") }
-    current = parse_current(line)
-      else fail refusal("line {line_number} must be one current in whole picoamps, within ±1 A")
-    samples.push(current)
-    spec next = seen
+    samples.push(
+      current
+        else fail refusal("line {line_number} must be one current in whole picoamps, within ±1 A")
+    )
+    has_begun = true
+    spec next = line_number
   }
 
   samples
 }
 
-// Comments aside, a file's lines of data run from just below its heading, or from its top if it has
-// none, to the last line that isn't a gap. So a gap that has a sample below it is one of them.
+// A file's lines of data run from just below its heading, or from below the comments at its top if
+// it has none, to the last line that isn't a gap. So a gap that has a sample below it is one of
+// them.
 pub spec fn data_lines_of(file: [u8]) -> List<List<u8>> {
-  lines = uncommented(lines_of(file))
+  lines = lines_of(file)
   end = size_without_last_gaps(lines)
-  lines[min(size_through_heading(lines), end)..end]
+  lines[min(size_above_data(lines), end)..end]
 }
 
 // Whether there's a heading or a current somewhere above this line, and a current below it.
@@ -116,34 +131,29 @@ spec fn lines_of(file: [u8]) -> List<List<u8>> {
   (file.strip_prefix("\u{feff}") else file).parts('\n')
 }
 
-spec fn uncommented(lines: [List<u8>]) -> List<List<u8>> {
-  if lines.size == 0 { return [] }
-  line = lines[0].trim()
-  if is_comment(line) { uncommented(lines[1..]) } else { [line] + uncommented(lines[1..]) }
-}
-
 spec fn is_comment(line: [u8]) -> Bool {
   line.starts_with("#")
     and (line.size == 1 or line.any(byte => byte.is_space()))
     and not line.has('\r')
 }
 
-// A line that may stand where a sample should be, as an empty cell or a spreadsheet's #N/A does.
+// A line that may stand where a sample should be, as an empty cell, a #N/A or a comment does.
 spec fn is_gap(line: [u8]) -> Bool { line.size == 0 or line.starts_with("#") }
 
 spec fn is_heading(line: [u8]) -> Bool { line.equals_no_case_ascii("current_pA") }
 
-// A heading only counts if there's nothing above it but gaps and other headings.
-spec fn size_through_heading(lines: [List<u8>]) -> Int {
-  (lines[..preamble_size(lines)].find_last_where(line => is_heading(line)) else -1) + 1
-}
-
-spec fn preamble_size(lines: [List<u8>]) -> Int {
-  lines.find_where(line => not is_gap(line) and not is_heading(line)) else lines.size
+// A heading only counts if there's nothing above it but gaps.
+spec fn size_above_data(lines: [List<u8>]) -> Int {
+  if lines.find_where(line => not is_gap(line.trim())) is some(at)
+      and is_heading(lines[at].trim()) {
+    at + 1
+  } else {
+    lines.find_where(line => not is_comment(line.trim())) else lines.size
+  }
 }
 
 spec fn size_without_last_gaps(lines: [List<u8>]) -> Int {
-  (lines.find_last_where(line => not is_gap(line)) else -1) + 1
+  (lines.find_last_where(line => not is_gap(line.trim())) else -1) + 1
 }
 
 // The whole number of picoamps that a line spells, if it's within 1 A of zero.
@@ -153,14 +163,23 @@ pub spec fn current_on(line: [u8]) -> Int? {
 }
 
 proof fn gap_is_no_current(line: [u8]) {
-  require is_gap(line)
-  claim current_on(line) is none
+  claim if is_gap(line) { current_on(line) is none }
 }
 
 // A spreadsheet's error values start with # too, but each is one word. And a line that has a lone
 // CR looks like two in an editor, of which the second may be a sample.
 fn may_hide_sample(line: [u8]) -> Bool {
   (line.size > 1 and line.all(byte => not byte.is_space())) or line.has('\r')
+}
+
+// A comment below the last sample is allowed, so it isn't blamed for a bad line that follows it.
+fn has_current_below(file: [u8], line_number: Int) -> Bool {
+  var above = line_number
+  for line in file.split('\n') {
+    if above > 0 { above -= 1 } else if parse_current(line.trim()) is not none { return true }
+  }
+
+  false
 }
 
 fn parse_current(line: [u8]) -> Picoamps? {

@@ -54,6 +54,7 @@ expect_old_runs() {
   same "$(upload a.txt 33.333)" $a
   same "$(upload b.txt 25)" $b
   same "$(upload b.txt 50/2)" $b
+  same "$(upload commented.txt 25)" file
 }
 
 mkdir data
