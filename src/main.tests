@@ -743,3 +743,22 @@ test "comments may come above and below the samples" {
     }
   })
 }
+
+test "a misspelled field is refused by name, before any other complaint" {
+  with_server(() => {
+    misspelled = [("sample_rate_hz", "200"), ("window_pct", "50")]
+    expect is_refusal_of(upload(file_b, misspelled), "window_pct")
+
+    form = upload(file_b, misspelled, to: "/upload")
+    expect form.status() == 400 and form.contains("window_pct: ")
+    expect form.body.contains(`name="sample_rate_hz" value="200"`)
+
+    var parts: List<multipart.Part> = [:file("file", "run.txt", "text/plain", file_b)]
+    for (field, value) in usual_fields {
+      if field != "frequency_hz" { parts.push(:field(field, value)) }
+    }
+
+    parts.push(:field("window_pct", "50"))
+    expect is_refusal_of(post_form("/api/runs", parts), "window_pct") and run_count() == 0
+  })
+}
