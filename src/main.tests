@@ -762,3 +762,68 @@ test "a misspelled field is refused by name, before any other complaint" {
     expect is_refusal_of(post_form("/api/runs", parts), "window_pct") and run_count() == 0
   })
 }
+
+type StrayName = window_pct | frequency | files | note
+
+// A field that an upload doesn't have, which is sent as text or as a file, before the part at
+// `place`.
+data Stray { name: StrayName, is_file: Bool, place: Size }
+
+test "of any unknown fields, the first that was sent is named, whatever else is wrong" (
+  first: Stray,
+  others: List<Stray>,
+  has_other_faults: Bool,
+) {
+  var parts = List<multipart.Part>()
+  for (field, value) in usual_fields { parts.push(:field(field, value)) }
+  parts.insert(2, :file("file", "run.txt", "text/plain", two_steps))
+  if has_other_faults {
+    parts[0] = :field("frequency_hz", "fast")
+    parts[1] = :file("file", "again.txt", "text/plain", "oops")
+  }
+
+  var names = List.filled<StrayName?>(parts.size, none)
+  for stray in [first] + others.first_items(3) {
+    (name, at) = (stray.name.name, stray.place % (parts.size + 1))
+    parts.insert(at, if stray.is_file { :file(name, "a.txt", "", "50") } else { :field(name, "") })
+    names.insert(at, stray.name)
+  }
+
+  with_server(() => {
+    expect is_refusal_of(post_form("/api/runs", parts), names.filter_map(name => name)[0].name)
+    expect run_count() == 0
+  })
+}
+
+test "a parameter that's sent as a file is refused by name, and not ignored" {
+  with_server(() => {
+    for (as_file, value) in corrections {
+      var parts: List<multipart.Part> = [
+        :file("file", "run.txt", "text/plain", two_steps),
+        :file(as_file, "a.txt", "", value),
+      ]
+      for (field, usual) in usual_fields { parts.push(:field(field, usual)) }
+      expect is_refusal_of(post_form("/api/runs", parts), as_file)
+    }
+  })
+}
+
+test "an unknown field is named even if a field's bytes aren't text, and its name is escaped" {
+  with_server(() => {
+    part = `--x` + "\r\ncontent-disposition: form-data; name="
+    body =
+      concat([part, "frequency_hz\r\n\r\n", [0xb5], "\r\n", part, "\"<b>\"\r\n\r\n\r\n--x--\r\n"])
+    client = anonymous().with_header("content-type", "multipart/form-data; boundary=x")
+    expect is_refusal_of(client.call_with_bytes("POST", "/api/runs", body), "<b>")
+
+    shown = client.call_with_bytes("POST", "/upload", body)
+    expect shown.status() == 400 and shown.body.contains("&lt;b&gt;: ")
+  })
+}
+
+test "every input on the upload page is one that an upload takes" {
+  with_server(() => {
+    html = first_between(anonymous().get("/upload").body, "<form ", "</form>")
+    expect each_between(html, ` name="`, `"`) == ["file"] + corrections.map(((field, _)) => field)
+  })
+}
