@@ -50,8 +50,10 @@
   and `25`. A fraction's numbers are digits alone, with spaces allowed around the slash.
 - A rate that 3 decimal places hold exactly is shown as a decimal, which the JSON writes with all 3, as
   in `25.000`. Any other is shown in lowest terms, as `100/3`, and is a string in the JSON.
-- A form's unknown fields are ignored, so a misspelled `window_percent` gives 25%. A parameter that's
-  sent twice is refused.
+- A form with a field that isn't one of README.md's seven is refused, before any other complaint about
+  a field. The refusal names the first that was sent, whether as text or as a file. A file input that
+  was left empty counts as not sent.
+- A parameter that's sent twice, or as a file, is refused.
 - The store holds up to 1,000,000 runs.
 - A current may be up to 1 A from zero, and spelled like `1.5e3` if that's a whole number.
 - A line that can't be read refuses the file, since skipping it would shift every later sample in

@@ -37,7 +37,7 @@ sample starts a period that never ends, so the run reports it as unused.
 | `frequency_hz`, `sample_rate_hz` | Each is a decimal, or a fraction of two whole numbers from 1 to 1,000,000, and is at least 0.001. Don't round: type `1000/30` for 30 ms. The rate needn't be a multiple of the frequency |
 | `window_percent` | How much of the end of each half-period is averaged, from 1 to 100. It's 25 if left out |
 
-An upload may have 64 MiB, 10,000,000 samples and 100,000 steps.
+A form with any other field is refused. An upload may have 64 MiB, 10,000,000 samples and 100,000 steps.
 
 **Some mistakes can't be detected,** and give wrong currents with no warning:
 - A rate that was rounded. A decimal means exactly what's typed, so `33.333` for a period of 30 ms puts

@@ -1,7 +1,6 @@
 // The routes for programs, which answer in JSON.
 import format
 import json { Json }
-import multipart
 import server/http { Anyone, Created, NoLimit, Request }
 import server/verbs { Verbs }
 import ./rate { Spelling }
@@ -60,8 +59,8 @@ fn summary(id: Str, run: Run) -> RunSummary {
   }
 }
 
-fn upload(_: Anyone<NoLimit>, request: Request, form: multipart.Form) -> Created<RunSummary> {
-  saved = uploads.save(request, form)
+fn upload(_: Anyone<NoLimit>, request: Request, body: http.Body) -> Created<RunSummary> {
+  saved = uploads.save(request, body.bytes)
   Created(summary(saved.id, saved.run))
 }
 

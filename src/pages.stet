@@ -45,10 +45,16 @@ fn overlay(_: Anyone, request: Request, choice: Choice) -> Response {
   })
 }
 
-fn upload(_: Anyone<NoLimit>, request: Request, form: multipart.Form) -> Response {
-  saved = uploads.save(request, form) catch failure {
+fn upload(_: Anyone<NoLimit>, request: Request, body: http.Body) -> Response {
+  saved = uploads.save(request, body.bytes) catch failure {
     if failure.status != 400 { fail failure }
-    return page.html(400, views.refused_upload_form(failure.public_message(), form.fields))
+
+    // If the form can't be read, there's nothing to fill back in.
+    typed = multipart.read_with_files(request.header("content-type"), body.bytes) catch _ {
+      fail failure
+    }
+
+    return page.html(400, views.refused_upload_form(failure.public_message(), typed.fields))
   }
 
   http.redirect("/runs/{saved.id}")

@@ -1,11 +1,11 @@
 // Turns an uploaded form into a stored run.
 import error
-import multipart
 import streams
 import server/attachments
 import server/http
 import server/rules
 import server/slots
+import ./form { read_form }
 import ./samples
 import ./split { Refusal, Split, split }
 import ./state { FileName, Results, Run, State, database }
@@ -15,8 +15,8 @@ import ./timing { max_steps }
 // The size of a whole form, nearly all of which is its file.
 const max_form_bytes = 64 << 20
 
-// The limits for a route that takes an upload. The form is parsed before its handler runs, which
-// for the largest one comes too near the usual CPU limit on a slow machine.
+// The limits for a route that takes an upload. The form is parsed without a pause, which for
+// the largest one comes too near the usual CPU limit on a slow machine.
 pub const limits = http.Options { max_body: max_form_bytes, memory: 512 << 20, cpu: 2s }
 
 const file_owner = "lab"
@@ -25,14 +25,16 @@ pub data Saved { id: Text, run: Run }
 
 // An upload that repeats an earlier one returns that run, so a double click or a retry adds
 // nothing.
-pub fn save(request: http.Request, form: multipart.Form) -> Saved {
+pub fn save(request: http.Request, body: [u8]) -> Saved {
   // What's stored is the split of this form's file, by this form's parameters, under its name.
   claim before add_run(_, _, _, stored_name, _, stored) {
-    form.file("file") is some(sent)
+    read_form(request, body) returns form
+      and form.file("file") is some(sent)
       and stored_name == sent.header.client_file_name
       and is_split_of(Sweep.read(form.fields), sent.content, stored)
   }
 
+  form = read_form(request, body)
   sweep = Sweep.read(form.fields)
   file = error.check_field("file", form.file("file"), "is needed")
   file_name = error.check_field(
