@@ -1,5 +1,6 @@
 // Turns an uploaded form into a stored run.
 import error
+import multipart
 import streams
 import server/attachments
 import server/http
@@ -26,15 +27,17 @@ pub data Saved { id: Text, run: Run }
 // An upload that repeats an earlier one returns that run, so a double click or a retry adds
 // nothing.
 pub fn save(request: http.Request, body: [u8]) -> Saved {
+  save_form(request, read_form(request, body))
+}
+
+fn save_form(request: http.Request, form: multipart.Form) -> Saved {
   // What's stored is the split of this form's file, by this form's parameters, under its name.
   claim before add_run(_, _, _, stored_name, _, stored) {
-    read_form(request, body) returns form
-      and form.file("file") is some(sent)
+    form.file("file") is some(sent)
       and stored_name == sent.header.client_file_name
       and is_split_of(Sweep.read(form.fields), sent.content, stored)
   }
 
-  form = read_form(request, body)
   sweep = Sweep.read(form.fields)
   file = error.check_field("file", form.file("file"), "is needed")
   file_name = error.check_field(
