@@ -74,6 +74,8 @@ pub fn split(sweep: Sweep, samples: [Picoamps]) -> Split {
 
   var steps = List<Step>()
   for index in 0..whole.count {
+    prove window(sweep, 2 * index).first < window(sweep, 2 * index).end <= whole.samples
+    prove window(sweep, 2 * index + 1).first < window(sweep, 2 * index + 1).end <= whole.samples
     forward_pa = window_mean(sweep, samples, 2 * index)
     reverse_pa = window_mean(sweep, samples, 2 * index + 1)
     steps.push(Step {
