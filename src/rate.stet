@@ -39,56 +39,6 @@ pub fn Rate.new(numerator: Numerator, denominator: Denominator) -> Rate {
   Rate { numerator: numerator / common, denominator: denominator / common }
 }
 
-// So an upload is a repeat of another if its rates have the same values, however they're spelled.
-pub proof fn equal_values_are_equal(a: Numerator, b: Denominator, c: Numerator, d: Denominator) {
-  require is_in_range(a, b), is_in_range(c, d)
-  claim (Rate(a, b) == Rate(c, d)) == (a * d == c * b)
-
-  spec x = Rate(a, b)
-  spec y = Rate(c, d)
-  if a * d == c * b {
-    prove x.numerator * y.denominator == y.numerator * x.denominator
-    divides_other(x.denominator, x.numerator, y.denominator, y.numerator)
-    divides_other(y.denominator, y.numerator, x.denominator, x.numerator)
-    prove x.denominator == y.denominator
-  }
-}
-
-// If b/a is in lowest terms and equals d/c, then a divides c. This follows Euclid's algorithm.
-proof fn divides_other(a: Int, b: Int, c: Int, d: Int) {
-  require 0 < a <= 100_000_000_000, 0 <= b <= 100_000_000_000, c > 0, b * c == d * a, b.gcd(a) == 1
-  decreases b
-  claim c % a == 0
-
-  if b > 0 {
-    spec common = (a % b).gcd(b)
-    prove a == (a / b * (b / common) + a % b / common) * common
-    prove a % common == 0
-    prove common == 1
-    divides_other(b, a % b, d, c - a / b * d)
-    prove c == d / b * a
-  } else {
-    prove a == 1
-  }
-}
-
-proof fn leaves_no_common_factor(a: Numerator, b: Denominator) {
-  spec common = a.gcd(b)
-  claim (a / common).gcd(b / common) == 1
-
-  spec left = (a / common).gcd(b / common)
-  divides_product(a, common, left)
-  divides_product(b, common, left)
-  prove common % (common * left) == 0
-}
-
-proof fn divides_product(n: Int, first: Int, second: Int) {
-  require n > 0, first > 0, second > 0, n % first == 0, n / first % second == 0
-  claim n % (first * second) == 0
-
-  prove n == n / first / second * (first * second)
-}
-
 pub fn Rate.of_decimal(hertz: DecimalRate) -> Rate {
   claim never panics
   claim result.is_exactly(hertz.units, 1_000)
@@ -147,4 +97,46 @@ pub fn Rate.spelling(self) -> Spelling {
   } else {
     :fraction("{@numerator}/{@denominator}")
   }
+}
+
+// So an upload is a repeat of another if its rates have the same values, however they're spelled.
+pub proof fn equal_values_are_equal(a: Numerator, b: Denominator, c: Numerator, d: Denominator) {
+  require is_in_range(a, b), is_in_range(c, d)
+  claim (Rate(a, b) == Rate(c, d)) == (a * d == c * b)
+
+  spec x = Rate(a, b)
+  spec y = Rate(c, d)
+  if a * d == c * b {
+    divides_other(x.denominator, x.numerator, y.denominator, y.numerator)
+    divides_other(y.denominator, y.numerator, x.denominator, x.numerator)
+    prove x.denominator == y.denominator
+  }
+}
+
+// If b/a is in lowest terms and equals d/c, then a divides c. This follows Euclid's algorithm.
+proof fn divides_other(a: Int, b: Int, c: Int, d: Int) {
+  require 0 < a <= 100_000_000_000, 0 <= b <= 100_000_000_000, c > 0, b * c == d * a, b.gcd(a) == 1
+  decreases b
+  claim c % a == 0
+
+  if b > 0 {
+    divides_other(b, a % b, d, c - a / b * d)
+    prove c == d / b * a
+  }
+}
+
+proof fn leaves_no_common_factor(a: Numerator, b: Denominator) {
+  spec common = a.gcd(b)
+  claim (a / common).gcd(b / common) == 1
+
+  // Whatever is left in both, times `common`, divides both, so it divides `common` itself.
+  spec left = (a / common).gcd(b / common)
+  divides_product(a, common, left)
+  divides_product(b, common, left)
+  prove common % (common * left) == 0
+}
+
+proof fn divides_product(n: Int, first: Int, second: Int) {
+  require n > 0, first > 0, second > 0, n % first == 0, n / first % second == 0
+  claim n % (first * second) == 0
 }
