@@ -14,6 +14,7 @@ Nobody signs in, so anyone who can reach the server can upload runs and see all 
 
 Then open http://127.0.0.1:8080. `HOST` and `PORT` say where it listens, `HOSTS` lists the names that
 it answers to, and `DATA` is the folder for its data (data/ by default). Give it 1 GB of memory.
+A release that stores rates as decimals can't open this one's data, so back `DATA` up before you upgrade.
 
 To upload a run from a program, and get its currents:
 
