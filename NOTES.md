@@ -2,20 +2,9 @@
 
 ## Open questions about the spec
 
-- **How long is the final window?** The spec doesn't say. It's the last 25% of each half-period,
-  unless the upload gives another `window_percent`. Each run keeps the value that it was split with.
-- **What does the instrument's file look like?** The spec gives no format. It's taken to be text with
-  one current on each line, in whole picoamps. Other units and extra columns are refused, not guessed.
-- **When is the first sample taken?** At the edge that starts the first forward half-period, with no
-  quiet time before it. A file that starts earlier or later would be split in the wrong places, and
-  nothing can tell.
-- **Can a file be cut off inside a number?** It's assumed not to, so the last line needs no line end.
-  If `-100` is cut to `-10` and is the last sample of a period, it's averaged. The alternative is to
-  leave out a last line that has no line end, which would cost some whole files their last step.
-- **Can a run be deleted?** The spec doesn't ask for that, so it can't. A run with a mistyped
-  parameter stays in the list, and the file can be uploaded again with the right one.
-- **Who may use it?** The spec has no accounts, so anyone who can reach the server can upload a run
-  and see all of them.
+- **May a file have its heading twice?** The first is taken to be the heading, so a second refuses the
+  file, like any other line there that isn't a current. If the lab's files repeat it, the lines down
+  to the last heading could be left out, but a sample that's commented out between them would be missed.
 
 ## Rules that must always hold
 
@@ -33,6 +22,15 @@
 
 ## Other rules
 
+- The window is the last 25% of each half-period, unless the upload gives another `window_percent`.
+  Each run keeps the value that it was split with.
+- A file is text with one current on each line, in whole picoamps. Other units and extra columns are
+  refused, not guessed. The last line needs no line end.
+- The first sample is taken at the edge that starts the first forward half-period, with no quiet time
+  before it.
+- There are no accounts, and a run can't be deleted. One with a mistyped parameter stays in the list,
+  and its file can be uploaded again with the right one.
+- Stored runs aren't rechecked. A run still opens as it was, even if its file would now be refused.
 - An upload with the same contents, file name and parameters as a stored run gets that run, and adds
   nothing. If any one of those differs, it's a new run.
 - A mean is rounded to the nearest picoamp, with a tie going away from zero. The difference is taken

@@ -38,13 +38,17 @@ sample starts a period that never ends, so the run reports it as unused.
 | `frequency_hz`, `sample_rate_hz` | Each is a decimal, or a fraction of two whole numbers from 1 to 1,000,000, and is at least 0.001. Don't round: type `1000/30` for 30 ms. The rate needn't be a multiple of the frequency |
 | `window_percent` | How much of the end of each half-period is averaged, from 1 to 100. It's 25 if left out |
 
-A form with any other field is refused. An upload may have 64 MiB, 10,000,000 samples and 100,000 steps.
+A form with any other field is refused. An upload may have 64 MiB, 10,000,000 samples and 100,000
+steps.
 
 **Some mistakes can't be detected,** and give wrong currents with no warning:
 - A rate that was rounded. A decimal means exactly what's typed, so `33.333` for a period of 30 ms puts
   edges in the windows.
 - A sample whose line was deleted, or a first sample that's commented out with no heading above it.
   Every later sample is then placed too early.
+- A file that's cut off inside a number, since the last line needs no line end. If `-100` is cut to `-10`
+  and is the last sample of a period, it's averaged.
+- A file that starts before or after the first forward pulse does.
 
 | Route | What it does |
 |-|-|
@@ -53,12 +57,17 @@ A form with any other field is refused. An upload may have 64 MiB, 10,000,000 sa
 | `GET /runs/ID/original` | The file as it was uploaded |
 | `POST /api/runs` | Takes the form above, and answers in JSON. A refusal is a 400 with the `field` at fault |
 | `GET /api/runs` | The newest 50 runs. For more, pass the reply's `next` as `?from=` |
-| `GET /api/runs/ID` | A run with its `steps` and `unused_samples` |
+| `GET /api/runs/ID` | A run with its `steps` and `unused_samples`. A rate is a number, or a string such as `"100/3"` if three decimal places can't hold it |
 
 ## What's proved and what's tested
 
-**Proved of reading an upload** (src/sweep.stet and src/samples.stet):
+**Proved of reading an upload** (src/form.stet, src/sweep.stet, src/rate.stet and src/samples.stet):
+- A form that's read has none but the seven fields, and no file in any field but `file`.
 - In a form that's accepted, each parameter is the number in its own field, and a blank window is 25%.
+- A rate's text is read if it's a decimal or a fraction within the limits, and not otherwise. The rate is
+  exactly what was typed, and two rates are equal just when their values are.
+- The spelling that a rate is given for the pages and the JSON is exact. It's a decimal if three places
+  can hold it, and otherwise a fraction in lowest terms.
 - The nth sample is the current on the file's nth line of data, so none is skipped, repeated or moved.
   That leaves out only the heading, comments at the top, and blank or `#` lines above the heading or
   below the last sample. Anywhere else, a comment, a blank line or a spreadsheet's `#N/A` is a line of
@@ -67,8 +76,8 @@ A form with any other field is refused. An upload may have 64 MiB, 10,000,000 sa
 - A file is read if every line of data is a current and there aren't too many. Otherwise it gets a 400
   that names `file`. Reading it never panics.
 
-**Proved of the split,** for all parameters and samples within the limits (src/timing.stet and
-src/split.stet):
+**Proved of the split,** for all parameters and samples within the limits, whether each rate is a
+decimal or a fraction (src/timing.stet and src/split.stet):
 - A window has exactly the samples that were taken in the last `window_percent` of its half-period,
   apart from one taken at an edge. No edge falls on a window or within it.
 - Each forward and reverse current is within half a picoamp of its window's exact mean, and the
@@ -100,10 +109,12 @@ where the instrument had it if those are exact and the file has every sample.
 
 **Only tested:**
 - Parsing the multipart form, accepting valid parameters, and refusing a malformed one by name.
+- That both routes refuse an unknown field, and name the first one before any other complaint.
 - That a refusal reaches the reply, its wording, and the line number that it gives.
 - Which way a tie rounds.
 - That the original file, and so its SHA-256, is the one that was uploaded.
 - The JSON, the CSV and the pages, including each parameter that they show and each curve's name in the
   legend. The tests read the pages' HTML, and don't run a browser.
+- That runs which an earlier release stored still open as they were.
 - Keeping a run and its file through crashes, disk faults and simultaneous uploads.
 - That a crowd of uploads fits in memory, and the 503 for one that waits too long behind the others.

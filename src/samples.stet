@@ -29,7 +29,7 @@ pub fn read(file: [u8]) -> List<Picoamps> {
     }
   }
 
-  // A file is read if all those lines are currents, and otherwise it's refused.
+  // A file is read if all its lines of data are currents, and otherwise it's refused.
   claim succeeds
     == (data_lines.size <= max_samples
       and every line in data_lines { current_on(line.trim()) is not none })
