@@ -29,10 +29,11 @@ pub spec fn Rate.is_exactly(self, numerator: Int, denominator: Int) -> Bool {
   @numerator * denominator == numerator * @denominator
 }
 
+pub spec fn Rate.is_in_lowest_terms(self) -> Bool { @numerator.gcd(@denominator) == 1 }
+
 pub fn Rate.new(numerator: Numerator, denominator: Denominator) -> Rate {
   require is_in_range(numerator, denominator)
-  claim result.is_exactly(numerator, denominator)
-  claim result.numerator.gcd(result.denominator) == 1
+  claim result.is_exactly(numerator, denominator) and result.is_in_lowest_terms()
 
   common = numerator.gcd(denominator)
   proof leaves_no_common_factor(numerator, denominator)
@@ -41,7 +42,7 @@ pub fn Rate.new(numerator: Numerator, denominator: Denominator) -> Rate {
 
 pub fn Rate.of_decimal(hertz: DecimalRate) -> Rate {
   claim never panics
-  claim result.is_exactly(hertz.units, 1_000)
+  claim result.is_exactly(hertz.units, 1_000) and result.is_in_lowest_terms()
 
   Rate(hertz.units, 1_000)
 }
@@ -52,7 +53,8 @@ pub fn Rate.read(text: Str) -> Rate? {
 
   // Just the rates that the rules allow are read, and each is exactly what was typed.
   claim match typed_value(text) {
-    some((top, bottom)) => result is some(rate) and rate.is_exactly(top, bottom)
+    some((top, bottom)) =>
+      result is some(rate) and rate.is_exactly(top, bottom) and rate.is_in_lowest_terms()
     none => result is none
   }
 
@@ -100,13 +102,11 @@ pub fn Rate.spelling(self) -> Spelling {
 }
 
 // So an upload is a repeat of another if its rates have the same values, however they're spelled.
-pub proof fn equal_values_are_equal(a: Numerator, b: Denominator, c: Numerator, d: Denominator) {
-  require is_in_range(a, b), is_in_range(c, d)
-  claim (Rate(a, b) == Rate(c, d)) == (a * d == c * b)
+pub proof fn equal_values_are_equal(x: Rate, y: Rate) {
+  require x.is_in_lowest_terms(), y.is_in_lowest_terms()
+  claim (x == y) == x.is_exactly(y.numerator, y.denominator)
 
-  spec x = Rate(a, b)
-  spec y = Rate(c, d)
-  if a * d == c * b {
+  if x.is_exactly(y.numerator, y.denominator) {
     divides_other(x.denominator, x.numerator, y.denominator, y.numerator)
     divides_other(y.denominator, y.numerator, x.denominator, x.numerator)
     prove x.denominator == y.denominator
