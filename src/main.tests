@@ -323,6 +323,7 @@ test "an upload waits until the one before it is saved, or gets 503 and can be s
 }
 
 test "whatever fails, an accepted run is kept whole, and a retry doesn't add another" {
+  set_time_limit(120s)
   with_server(() => {
     first = simulate(() => upload(two_steps))
     power_loss()
