@@ -2,9 +2,9 @@
 
 ## Open questions about the spec
 
-- **May a file have its heading twice?** The first is taken to be the heading, so a second refuses the
-  file, like any other line there that isn't a current. If the lab's files repeat it, the lines down
-  to the last heading could be left out, but a sample that's commented out between them would be missed.
+- **What makes a line of a table a second heading?** It's taken to be what makes the first: any cell
+  that's exactly `current_column`. So if a column is named `1`, a row with the cell `1` refuses the file.
+  Without that, a repeated heading of numbers would be read as a sample.
 
 ## Rules that must always hold
 
@@ -19,15 +19,20 @@
 6. A run that was accepted is never lost or changed, and keeps its original file byte for byte.
 7. The nth sample is the current on the file's nth line of data, since its position is all that places
    it in time. No line between the heading or first sample and the last sample is ever skipped.
+8. Each row of a table is one sample, so a table gives exactly the steps of a plain file of its rounded
+   currents. A time never moves a sample.
+9. With a time column, no accepted row is half a sample interval or more out of place.
+10. Whatever the quiet time, no window includes a quiet sample or one taken at an edge.
 
 ## Other rules
 
 - The window is the last 25% of each half-period, unless the upload gives another `window_percent`.
   Each run keeps the value that it was split with.
-- A file is text with one current on each line, in whole picoamps. Other units and extra columns are
-  refused, not guessed. The last line needs no line end.
-- The first sample is taken at the edge that starts the first forward half-period, with no quiet time
-  before it.
+- A file is a table if the upload gives `current_column`, and otherwise it's plain. A plain file has one
+  current on each line, in whole picoamps. Other units and extra columns there are refused, not guessed.
+- A line ends with LF or CR LF, and the last needs no line end.
+- The first forward half-period starts `quiet_time_s` after the first sample. A sample taken exactly then
+  is at an edge, and isn't quiet.
 - There are no accounts, and a run can't be deleted. One with a mistyped parameter stays in the list,
   and its file can be uploaded again with the right one.
 - Stored runs aren't rechecked. A run still opens as it was, even if its file would now be refused.
@@ -38,7 +43,7 @@
 - A step's potential is the staircase's, without the pulse.
 - A sample taken exactly as a window opens is in it, unless that's also an edge.
 - A period is whole if the file has every sample that was due before its closing edge. A file with no
-  whole period is refused.
+  whole period is refused, naming `quiet_time_s` if it would have had one without that.
 - One empty window in any whole period refuses the run. The refusal names `window_percent` if the
   usual 25% would have worked, and otherwise `sample_rate_hz`. In a file with too many steps, only the
   first 100,000 periods' windows are looked at.
@@ -48,21 +53,36 @@
   and `25`. A fraction's numbers are digits alone, with spaces allowed around the slash.
 - A rate that 3 decimal places hold exactly is shown as a decimal, which the JSON writes with all 3, as
   in `25.000`. Any other is shown in lowest terms, as `100/3`, and is a string in the JSON.
-- A form with a field that isn't one of README.md's seven is refused, before any other complaint about
+- A form with a field that isn't one of README.md's twelve is refused, before any other complaint about
   a field. The refusal names the first that was sent, whether as text or as a file. A file input that
   was left empty counts as not sent.
-- A parameter that's sent twice, or as a file, is refused.
+- A parameter that's sent twice, or as a file, is refused. Spaces around one are dropped, even from a
+  column's name.
+- Without `current_column`, each of `current_unit`, `heading_lines` and `time_column` is refused unless
+  it's blank, even `heading_lines=1`.
 - The store holds up to 1,000,000 runs.
-- A current may be up to 1 A from zero, and spelled like `1.5e3` if that's a whole number.
+- A current may be up to 1 A from zero. In a plain file it may be spelled like `1.5e3` if that's a whole
+  number. In a table, it's the rounded current that has to be within 1 A.
 - A line that can't be read refuses the file, since skipping it would shift every later sample in
   time. The refusal gives the line's number.
 - From the heading, or from the first sample if there's none, down to the last sample, every line must
-  be a current. A comment or a second heading there refuses the file, by its line's number.
-- Above the heading and below the last sample, blank lines and `#` lines are left out. If there's no
-  heading, only comments may come above the first sample. A comment is any `#` line, including `#`
-  alone, apart from one word such as a spreadsheet's `#N/A`, or a line with a lone CR in it.
-- The list and an overlay's legend show each run's file name, six parameters and checksum, which is the
+  have a current. A comment there refuses the file, by its line's number, and so does a second heading.
+- In a plain file, blank lines and `#` lines above the heading and below the last sample are left out. If
+  there's no heading, only comments may come above the first sample. A comment is any `#` line, including
+  `#` alone, apart from one word such as a spreadsheet's `#N/A`, or a line with a lone CR in it.
+- In a table, a separator always ends a cell, even between quotes. A line of only spaces and tabs is
+  blank, but one of only commas or semicolons is a bad row.
+- A table's bad row is still a row, so a blank or `#` line above it is the first bad line. A row that's
+  both bad and out of place is reported as bad.
+- The lines that `heading_lines` takes in may hold anything but a number, of any size, in the current's
+  column.
+- Half a character in a UTF-16 table is read as U+FFFD, so a current or a time that has one is a bad row.
+- Times are compared up to 10^27 s from zero. A row is out of place if its time, or the first row's, is
+  beyond that.
+- The list and an overlay's legend show each run's file name, parameters and checksum, which is the
   first 8 digits of its file's SHA-256. So a corrected run can be told from the first.
+- No page or JSON shows a table's field or a quiet time that was left out or is at its default. Nor do
+  they show `quiet_samples` without a quiet time.
 - An overlay shows one kind of current for up to 16 runs.
 - A plot of over 2,000 steps is thinned, keeping its peaks. The CSV and the JSON have every step.
 - Uploads are split and saved one at a time. One that waits 25 s for its turn gets 503, and can be sent
