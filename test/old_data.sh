@@ -1,6 +1,5 @@
 #!/bin/sh
-# Opens a data folder that was written when rates were stored as decimals, and comments could come
-# between samples. Each run has to be just as that program showed it.
+# Opens data folders that earlier releases wrote. Each run has to be just as that program showed it.
 set -e
 
 start() {
@@ -57,6 +56,7 @@ expect_old_runs() {
   same "$(upload commented.txt 25)" file
 }
 
+# This one is from when rates were stored as decimals, and comments could come between samples.
 mkdir data
 tar -xzf "$(dirname "$0")/data/decimal_rates.tar.gz" -C data --no-same-owner
 trap 'kill $server 2>/dev/null || true' EXIT
@@ -71,3 +71,20 @@ wait $server
 start
 expect_old_runs
 get "/api/runs/$new" | cmp - new.json
+kill $server
+wait $server
+
+# This one is from before tables and quiet times. It comes with that program's answers.
+# expect_answers NAME FREQUENCY ID
+expect_answers() {
+  get "/api/runs/$3" | cmp - "answers/$1.json"
+  get "/runs/$3/currents.csv" | cmp - "answers/$1.csv"
+  get "/runs/$3/original" | cmp - "$1.txt"
+  same "$(upload "$1.txt" "$2")" "$3"
+}
+
+rm -r data
+tar -xzf "$(dirname "$0")/data/before_tables.tar.gz" --no-same-owner
+start
+expect_answers a 1000/30 06647c3931ac99fba32af63224407509
+expect_answers b 25 06647c3931df60ae51c5cb059018f6cb
