@@ -6,7 +6,8 @@ import server/verbs { Verbs }
 import ./rate { Spelling }
 import ./split { Step }
 import ./state { Run, database }
-import ./sweep { Millivolts, Sweep }
+import ./sweep { Millivolts, Seconds, Sweep }
+import ./timing { quiet_samples }
 import ./uploads
 
 pub fn add_routes(edit router: http.Router<()>) {
@@ -15,6 +16,7 @@ pub fn add_routes(edit router: http.Router<()>) {
   router.read("GET /api/runs/:id", show)
 }
 
+// A parameter that may be none is left out of the JSON when it has its default.
 data Parameters is Json {
   start_potential_mv: Millivolts,
   step_height_mv: Millivolts,
@@ -22,6 +24,7 @@ data Parameters is Json {
   frequency_hz: Spelling,
   sample_rate_hz: Spelling,
   window_percent: Int,
+  quiet_time_s: Seconds?,
 }
 
 fn parameters(sweep: Sweep) -> Parameters {
@@ -32,6 +35,7 @@ fn parameters(sweep: Sweep) -> Parameters {
     frequency_hz: sweep.frequency_hz.spelling(),
     sample_rate_hz: sweep.sample_rate_hz.spelling(),
     window_percent: sweep.window_percent,
+    quiet_time_s: if sweep.quiet_time_s > 0 { sweep.quiet_time_s } else { none },
   }
 }
 
@@ -43,6 +47,7 @@ data RunSummary is Json {
   parameters: Parameters,
   step_count: Int,
   sample_count: Int,
+  quiet_samples: Int?,
   unused_samples: Int,
 }
 
@@ -55,6 +60,7 @@ fn summary(id: Str, run: Run) -> RunSummary {
     parameters: parameters(run.sweep),
     step_count: run.step_count,
     sample_count: run.sample_count,
+    quiet_samples: if run.sweep.quiet_time_s > 0 { quiet_samples(run.sweep) } else { none },
     unused_samples: run.unused_samples,
   }
 }

@@ -14,6 +14,7 @@ const field_names: List<Text> = [
   "frequency_hz",
   "sample_rate_hz",
   "window_percent",
+  "quiet_time_s",
 ]
 
 // Fails with a 400 that names the first unknown field, before any other complaint about a field.

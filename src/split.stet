@@ -27,7 +27,12 @@ pub type Split {
     step.potential_mv.units == @sweep.start_potential_mv.units + index * @sweep.step_height_mv.units
   }
 
-pub type Refusal = sample_rate_too_low | window_too_narrow | no_whole_period | too_many_steps
+pub type Refusal =
+  | sample_rate_too_low
+  | window_too_narrow
+  | quiet_too_long
+  | no_whole_period
+  | too_many_steps
 
 pub fn split(sweep: Sweep, samples: [Picoamps]) -> Split {
   require samples.size <= max_samples
@@ -43,13 +48,19 @@ pub fn split(sweep: Sweep, samples: [Picoamps]) -> Split {
   spec usual_fills = fills_every_window(with_usual_window(sweep), periods.count)
   claim (fails :window_too_narrow) == (not fills and usual_fills)
   claim (fails :sample_rate_too_low) == (not fills and not usual_fills)
-  claim (fails :no_whole_period) == (periods.count == 0)
   claim (fails :too_many_steps) == (fills and periods.count > max_steps)
+
+  // The quiet time is blamed for leaving no whole period if the file is at least a period long.
+  spec lasts_a_period = timing.sample_time(sweep, samples.size) >= 2 * timing.half_period(sweep)
+  claim (fails :quiet_too_long) == (periods.count == 0 and lasts_a_period)
+  claim (fails :no_whole_period) == (periods.count == 0 and not lasts_a_period)
 
   // A chemist is never sent to mend a parameter that's fine: a window that they didn't narrow, or a
   // rate of 8 samples a period, which puts one in every quarter of a half-period.
   claim if fails :window_too_narrow { sweep.window_percent < 25 }
-  claim if fails :sample_rate_too_low { timing.edge_time(sweep, 2) < timing.sample_time(sweep, 8) }
+  claim if fails :sample_rate_too_low {
+    2 * timing.half_period(sweep) < timing.sample_time(sweep, 8)
+  }
 
   claim if succeeds {
     result.sweep == sweep and result.sample_count == samples.size
@@ -69,8 +80,19 @@ pub fn split(sweep: Sweep, samples: [Picoamps]) -> Split {
     }
   }
 
+  // The quiet samples aren't among the unused ones, and no window reaches into them either.
+  claim if succeeds {
+    timing.quiet_samples(sweep) < samples.size - result.unused_samples
+  }
+
+  claim if succeeds {
+    every half in 0..2 * result.steps.size {
+      timing.quiet_samples(sweep) <= window(sweep, half).first
+    }
+  }
+
   whole = whole_periods(sweep, samples.size)
-  if refusal(sweep, whole.count) is some(reason) { fail reason }
+  if refusal(sweep, samples.size, whole.count) is some(reason) { fail reason }
 
   var steps = List<Step>()
   for index in 0..whole.count {
@@ -115,8 +137,8 @@ spec fn is_window_mean(sweep: Sweep, samples: [Picoamps], half: Half, current: I
     and -count <= 2 * (current * count - samples[span.first..span.end].sum()) <= count
 }
 
-// Returns why a run with this many whole periods can't be split, or none if it can.
-fn refusal(sweep: Sweep, periods: Int) -> Refusal? {
+// Returns why a run with this many samples and whole periods can't be split, or none if it can.
+fn refusal(sweep: Sweep, sample_count: SampleCount, periods: Int) -> Refusal? {
   // The parameters come first, since a sample rate that's far too low also makes a file look too
   // long.
   if has_empty_window(sweep, periods) {
@@ -125,7 +147,12 @@ fn refusal(sweep: Sweep, periods: Int) -> Refusal? {
     return if has_empty_window(usual, periods) { :sample_rate_too_low } else { :window_too_narrow }
   }
 
-  if periods < 1 { :no_whole_period } else if periods > max_steps { :too_many_steps } else { none }
+  if periods < 1 {
+    without_quiet = whole_periods(Sweep { ..sweep, quiet_time_s: 0 }, sample_count)
+    return if without_quiet.count < 1 { :no_whole_period } else { :quiet_too_long }
+  }
+
+  if periods > max_steps { :too_many_steps } else { none }
 }
 
 // At an uneven sample rate, one window can be empty when the others aren't, so this tries each.

@@ -1,6 +1,6 @@
 import ./fixtures { sweep_at }
 import ./rate { Rate }
-import ./sweep { Percent }
+import ./sweep { Percent, Seconds }
 
 // Each sample's current is its own position, so a mean shows which samples were averaged.
 fn ramp(count: SampleCount) -> List<Picoamps> { List.filled_by(count, at => at) }
@@ -59,23 +59,34 @@ test "a run has from one step to the limit" {
   expect split(sweep_at(1, 4, 50), ramp(4 * max_steps + 4)) fails :too_many_steps
 }
 
-// A model that goes the other way: it asks of each sample where in the wave it fell. The two rates
-// may be in any one unit. Returns each whole half-period's averaged samples, and how many samples
-// came after the last whole period.
-fn model(frequency: Int, rate: Int, percent: Int, samples: [Picoamps]) -> (List<List<Int>>, Int) {
-  period_of_next_sample = samples.size * frequency / rate
-  var halves = List.filled(2 * period_of_next_sample, List<Int>()), unused = 0
+// Each whole half-period's averaged samples, and how many samples came before the first edge and
+// after the last whole period.
+data Modeled { halves: List<List<Int>>, quiet: Int, unused: Int }
+
+// A model that goes the other way: it asks of each sample where in the wave it fell. The three
+// times may be in any one unit.
+fn model(
+  half_period: Int,
+  interval: Int,
+  quiet_time: Int,
+  percent: Int,
+  samples: [Picoamps],
+) -> Modeled {
+  period_of_next_sample = max(samples.size * interval - quiet_time, 0) / (2 * half_period)
+  var halves = List.filled(2 * period_of_next_sample, List<Int>()), quiet = 0, unused = 0
   for at, current in samples {
-    half = 2 * at * frequency / rate
-    phase = 2 * at * frequency % rate  // from 0 at the edge, up to `rate` at the next one
-    if half >= halves.size {
+    time = at * interval - quiet_time
+    (half, phase) = (time / half_period, time % half_period)
+    if time < 0 {
+      quiet += 1
+    } else if half >= halves.size {
       unused += 1
-    } else if phase != 0 and 100 * phase >= (100 - percent) * rate {
+    } else if phase != 0 and 100 * phase >= (100 - percent) * half_period {
       halves[half].push(current)
     }
   }
 
-  (halves, unused)
+  Modeled { halves, quiet, unused }
 }
 
 fn model_mean(currents: [Int]) -> Int? {
@@ -86,6 +97,7 @@ type SmallFrequency = Int where 1 <= it <= 12
 type SmallRate = Int where 1 <= it <= 150
 type SmallDivisor = Int where 1 <= it <= 7
 type SmallCount = Int where 0 <= it <= 400
+type SmallTenths = Int where 1 <= it <= 60
 
 test "matches the model" (
   periods: SmallFrequency,
@@ -94,21 +106,27 @@ test "matches the model" (
   taken_seconds: SmallDivisor,
   percent: Percent,
   count: SmallCount,
+  tenths: SmallTenths,
 ) {
+  quiet_us = each(0, 100_000 * tenths, 100_000 * tenths - 1, 100_000 * tenths + 1)
   samples = List.filled_by<Picoamps>(count, at => at * at * 7_919 % 2_003 - 1_000)
   sweep = Sweep {
     ..sweep_at(1, 1, percent),
     frequency_hz: Rate(periods, period_seconds),
     sample_rate_hz: Rate(taken, taken_seconds),
+    quiet_time_s: Seconds.units(quiet_us),
   }
 
-  // The model is given how many periods and samples there are in period_seconds × taken_seconds.
-  (frequency, rate) = (periods * taken_seconds, taken * period_seconds)
-  (halves, unused) = model(frequency, rate, percent, samples)
-  if halves.is_empty() {
+  // The model's unit is a microsecond divided by periods × taken.
+  (half_period, interval) = (500_000 * period_seconds * taken, 1_000_000 * taken_seconds * periods)
+  quiet_time = quiet_us * periods * taken
+  Modeled { halves, quiet, unused } = model(half_period, interval, quiet_time, percent, samples)
+  if model(half_period, interval, 0, percent, samples).halves.is_empty() {
     expect split(sweep, samples) fails :no_whole_period
+  } else if halves.is_empty() {
+    expect split(sweep, samples) fails :quiet_too_long
   } else if halves.any(half => half.is_empty()) {
-    if model(frequency, rate, 25, samples).0.any(half => half.is_empty()) {
+    if model(half_period, interval, quiet_time, 25, samples).halves.any(half => half.is_empty()) {
       expect split(sweep, samples) fails :sample_rate_too_low
     } else {
       expect split(sweep, samples) fails :window_too_narrow
@@ -116,6 +134,7 @@ test "matches the model" (
   } else {
     done = split(sweep, samples)
     expect done.unused_samples == unused and 2 * done.steps.size == halves.size
+    expect timing.quiet_samples(sweep) == quiet
     for index, step in done.steps {
       expect step.forward_pa == model_mean(halves[2 * index])
       expect step.reverse_pa == model_mean(halves[2 * index + 1])

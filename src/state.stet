@@ -107,10 +107,12 @@ fn is_staircase(sweep: Sweep, steps: [Step]) -> Bool {
 fn Run.has_fitting_counts(self) -> Bool {
   if not (1 <= @step_count <= max_steps) { return false }
 
-  // In a unit of time of 1 / (the product of the rates' numerators), these are whole numbers.
-  period: i128 = @sweep.frequency_hz.denominator * @sweep.sample_rate_hz.numerator
-  sample_gap: i128 = @sweep.sample_rate_hz.denominator * @sweep.frequency_hz.numerator
-  last_edge = @step_count * period
+  // In a unit of time of 1 µs / (the product of the rates' numerators), these are whole numbers.
+  (frequency, rate) = (@sweep.frequency_hz, @sweep.sample_rate_hz)
+  quiet: i128 = @sweep.quiet_time_s.units * (frequency.numerator * rate.numerator)
+  period: i128 = 1_000_000 * (frequency.denominator * rate.numerator)
+  sample_gap: i128 = 1_000_000 * (rate.denominator * frequency.numerator)
+  last_edge = quiet + @step_count * period
   used = @sample_count - @unused_samples
   @sample_count * sample_gap < last_edge + period
     and (used - 1) * sample_gap < last_edge <= used * sample_gap

@@ -93,6 +93,16 @@ test "only one count of steps and of unused samples fits a run's samples" {
   }
 }
 
+test "a run's quiet samples count toward neither its steps nor its unused samples" {
+  // The first edge is between samples 5 and 6, so the periods end before samples 22, 38 and 54.
+  late = Run { ..good_run(), sweep: Sweep { ..sweep_at(25, 400), quiet_time_s: 0.013 } }
+  expect not allows_run(late, potentials)
+  for unused_samples in 0..=53 {
+    expect allows_run(Run { ..late, step_count: 2, unused_samples }, potentials[..2])
+      == (unused_samples == 15)
+  }
+}
+
 test "a run with no whole period isn't saved" {
   expect not allows_run(Run { ..good_run(), step_count: 0, sample_count: 5 }, [])
 }

@@ -4,12 +4,14 @@ import multipart
 import ./rate { Rate }
 
 pub type Millivolts = Decimal(6)
+pub type Seconds = Decimal(6)
 
 // These limits are far beyond what a potentiostat does. They keep the arithmetic in range.
 pub type StartPotential = Millivolts where -100_000 <= it <= 100_000
 pub type StepHeight = Millivolts where -100_000 <= it <= 100_000 and it != 0
 pub type Amplitude = Millivolts where 0 < it <= 100_000
 pub type Percent = Int where 1 <= it <= 100
+pub type QuietTime = Seconds where 0 <= it <= 10_000
 
 pub const default_window: Percent = 25
 
@@ -19,7 +21,8 @@ pub data Sweep {
   pulse_amplitude_mv: Amplitude,
   frequency_hz: Rate,
   sample_rate_hz: Rate,
-  window_percent: Percent,  // how much of each half-period is averaged, counted from its end
+  window_percent: Percent,      // how much of each half-period is averaged, counted from its end
+  quiet_time_s: QuietTime = 0,  // from the first sample to the first forward pulse
 }
 
 // Fails with a 400 that names the first field that's missing or invalid.
@@ -39,6 +42,15 @@ pub fn Sweep.read(fields: multipart.Fields) -> Sweep {
       result.window_percent == 25
     } else {
       percent.to_int() == result.window_percent
+    }
+  }
+
+  claim if succeeds {
+    quiet = typed(fields, "quiet_time_s")
+    if quiet.is_empty() {
+      result.quiet_time_s == 0
+    } else {
+      Seconds.read(quiet) == result.quiet_time_s
     }
   }
 
@@ -68,6 +80,12 @@ pub fn Sweep.read(fields: multipart.Fields) -> Sweep {
       "window_percent",
       text => if text.is_empty() { default_window } else { Percent.of(try text.to_int()) },
       "must be a whole number from 1 to 100",
+    ),
+    quiet_time_s: field<QuietTime>(
+      fields,
+      "quiet_time_s",
+      text => if text.is_empty() { 0 } else { QuietTime.of(try Seconds.read(text)) },
+      "must be a number from 0 to 10000, with at most 6 decimal places",
     ),
   }
 }

@@ -1,5 +1,5 @@
-// Says which samples each half-period averages. Sample 0 is taken at the edge that starts
-// half-period 0. Even half-periods are forward, and odd ones are reverse.
+// Says which samples each half-period averages. The edge that starts half-period 0 comes the quiet
+// time after sample 0. Even half-periods are forward, and odd ones are reverse.
 //
 // A period needn't be a whole number of samples, so each window is placed from the start of the
 // run, in whole numbers. Adding up rounded half-periods would drift across the edges.
@@ -16,14 +16,20 @@ pub data Window { first: Int, end: Int } where 0 <= first <= end
 
 pub fn Window.is_empty(self) -> Bool { @first == @end }
 
-// In seconds, sample n is at n / sample rate, and edge n is at n / (2 × frequency). The claims
-// multiply those by twice the product of the rates' numerators, which makes them whole numbers.
+// In seconds, sample n is at n / sample rate, and edge n is at the quiet time + n / (2 ×
+// frequency). Multiplying those by 2,000,000 times the product of the rates' numerators gives whole
+// ticks.
 pub spec fn sample_time(sweep: Sweep, sample: Int) -> Int {
-  sample * 2 * (sweep.sample_rate_hz.denominator * sweep.frequency_hz.numerator)
+  sample * (2_000_000 * (sweep.sample_rate_hz.denominator * sweep.frequency_hz.numerator))
 }
 
 pub spec fn edge_time(sweep: Sweep, edge: Int) -> Int {
-  edge * (sweep.frequency_hz.denominator * sweep.sample_rate_hz.numerator)
+  2 * sweep.quiet_time_s.units * (sweep.frequency_hz.numerator * sweep.sample_rate_hz.numerator)
+    + edge * half_period(sweep)
+}
+
+pub spec fn half_period(sweep: Sweep) -> Int {
+  1_000_000 * (sweep.frequency_hz.denominator * sweep.sample_rate_hz.numerator)
 }
 
 // Whether the sample was taken after the edge that starts this half-period, and before the next.
@@ -34,7 +40,7 @@ pub spec fn is_inside(sweep: Sweep, half: Int, sample: Int) -> Bool {
 // Whether it was also taken in the half-period's last `window_percent`.
 pub spec fn is_in_window(sweep: Sweep, half: Int, sample: Int) -> Bool {
   time_left = edge_time(sweep, half + 1) - sample_time(sweep, sample)
-  is_inside(sweep, half, sample) and 100 * time_left <= sweep.window_percent * edge_time(sweep, 1)
+  is_inside(sweep, half, sample) and 100 * time_left <= sweep.window_percent * half_period(sweep)
 }
 
 pub fn window(sweep: Sweep, half: Half) -> Window {
@@ -49,34 +55,62 @@ pub fn window(sweep: Sweep, half: Half) -> Window {
       or edge_time(sweep, edge) > sample_time(sweep, result.end - 1)
   }
 
-  (frequency, rate) = scaled_rates(sweep)
-  half_rate = 2 * frequency
-  after_edge = Int(half * rate / half_rate) + 1
-  opens = ceil_div((100 * (half + 1) - sweep.window_percent) * rate, 100 * half_rate)
-  Window { first: max(after_edge, opens), end: ceil_div((half + 1) * rate, half_rate) }
+  // Nor does it have a sample from the quiet time.
+  claim sample_time(sweep, result.first) > edge_time(sweep, 0)
+
+  ticks = ticks_of(sweep)
+  starts = ticks.quiet + half * ticks.half_period
+  ends = starts + ticks.half_period
+  after_edge = Int(starts / ticks.interval) + 1
+  opens = ceil_div(100 * ends - sweep.window_percent * ticks.half_period, 100 * ticks.interval)
+  Window { first: max(after_edge, opens), end: ceil_div(ends, ticks.interval) }
 }
 
-// The whole periods in a file, and how many of its samples they take up.
+// How many samples are taken before the first edge.
+pub fn quiet_samples(sweep: Sweep) -> Int {
+  claim every sample: Int {
+    (sample < result) == (sample_time(sweep, sample) < edge_time(sweep, 0))
+  }
+
+  ticks = ticks_of(sweep)
+  ceil_div(ticks.quiet, ticks.interval)
+}
+
+// The whole periods in a file, and how many of its samples they and the quiet time take up.
 pub data WholePeriods { count: Int, samples: SampleCount }
 
 // A period is whole if the file has every sample that was due before the edge that ends it.
 pub fn whole_periods(sweep: Sweep, sample_count: SampleCount) -> WholePeriods {
   claim result.count >= 0 and result.samples <= sample_count
-  claim edge_time(sweep, 2 * result.count) <= sample_time(sweep, sample_count)
   claim sample_time(sweep, sample_count) < edge_time(sweep, 2 * result.count + 2)
   claim sample_time(sweep, result.samples - 1) < edge_time(sweep, 2 * result.count)
-  claim edge_time(sweep, 2 * result.count) <= sample_time(sweep, result.samples)
+  claim if sample_time(sweep, sample_count) < edge_time(sweep, 0) {
+    result.count == 0 and result.samples == sample_count
+  } else {
+    edge_time(sweep, 2 * result.count) <= sample_time(sweep, sample_count)
+      and edge_time(sweep, 2 * result.count) <= sample_time(sweep, result.samples)
+  }
 
-  (frequency, rate) = scaled_rates(sweep)
-  count = Int(sample_count * frequency / rate)
-  WholePeriods { count, samples: ceil_div(count * rate, frequency) }
+  ticks = ticks_of(sweep)
+  after_quiet = sample_count * ticks.interval - ticks.quiet
+  if after_quiet < 0 { return WholePeriods { count: 0, samples: sample_count } }
+
+  period = 2 * ticks.half_period
+  count = Int(after_quiet / period)
+  WholePeriods { count, samples: ceil_div(ticks.quiet + count * period, ticks.interval) }
 }
 
-// The frequency and the sample rate over a common denominator. Only their ratio matters.
-fn scaled_rates(sweep: Sweep) -> (i128, i128) {
+// The quiet time, a half-period and the interval between samples.
+data Ticks { quiet: i128, half_period: i128, interval: i128 }
+
+fn ticks_of(sweep: Sweep) -> Ticks {
   frequency = sweep.frequency_hz
   rate = sweep.sample_rate_hz
-  (frequency.numerator * rate.denominator, rate.numerator * frequency.denominator)
+  Ticks {
+    quiet: 2 * sweep.quiet_time_s.units * (frequency.numerator * rate.numerator),
+    half_period: 1_000_000 * (frequency.denominator * rate.numerator),
+    interval: 2_000_000 * (rate.denominator * frequency.numerator),
+  }
 }
 
 fn ceil_div(dividend: i128, divisor: i128) -> Int { Int((dividend + divisor - 1) / divisor) }

@@ -40,6 +40,24 @@ test "the rates with the largest terms stay in range" {
   expect whole_periods(slow_samples, max_samples).count == 998_999_000_989_011_008
 }
 
+test "a quiet time makes every edge later, and needn't be a whole number of samples" {
+  on_a_sample = Sweep { ..sweep_at(25, 200, 100), quiet_time_s: 0.015 }
+  expect windows(on_a_sample, 2) == [(4, 7), (8, 11)] and quiet_samples(on_a_sample) == 3
+
+  between_samples = Sweep { ..on_a_sample, quiet_time_s: 0.014 }
+  expect windows(between_samples, 2) == [(3, 7), (7, 11)] and quiet_samples(between_samples) == 3
+  expect whole_periods(between_samples, 2) == WholePeriods { count: 0, samples: 2 }
+  expect whole_periods(between_samples, 10) == WholePeriods { count: 0, samples: 3 }
+  expect whole_periods(between_samples, 11) == WholePeriods { count: 1, samples: 11 }
+}
+
+test "the longest quiet time stays in range, at the rates with the largest terms" {
+  fast = Sweep { ..sweep_at(99_999_999.997, 99_999_999.999), quiet_time_s: 10_000 }
+  expect quiet_samples(fast) == 999_999_999_990
+  expect window(fast, 199_999).end == 1_000_000_099_991
+  expect whole_periods(fast, max_samples).count == 0
+}
+
 test "a period is whole once its last sample is there" {
   expect whole_periods(sweep_at(25, 400), 15) == WholePeriods { count: 0, samples: 0 }
   expect whole_periods(sweep_at(25, 400), 16) == WholePeriods { count: 1, samples: 16 }

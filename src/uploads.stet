@@ -142,6 +142,7 @@ fn explain(reason: Refusal) -> error.Error {
   claim error.field_of(result) == match reason {
     :sample_rate_too_low => "sample_rate_hz"
     :window_too_narrow => "window_percent"
+    :quiet_too_long => "quiet_time_s"
     :no_whole_period | :too_many_steps => "file"
   }
 
@@ -152,6 +153,8 @@ fn explain(reason: Refusal) -> error.Error {
     )
     :window_too_narrow =>
       invalid("window_percent", "is too small, and leaves an averaging window with no sample")
+    :quiet_too_long =>
+      invalid("quiet_time_s", "is too long, and leaves the file with less than one whole period")
     :no_whole_period =>
       invalid("file", "has less than one whole period at this frequency_hz and sample_rate_hz")
     :too_many_steps =>
