@@ -826,7 +826,8 @@ test "an unknown field is named even if a field's bytes aren't text, and its nam
 test "every input on the upload page is one that an upload takes" {
   with_server(() => {
     html = first_between(anonymous().get("/upload").body, "<form ", "</form>")
-    expect each_between(html, ` name="`, `"`) == ["file"] + corrections.map(((field, _)) => field)
+    expect each_between(html, ` name="`, `"`)
+      == ["file"] + corrections.map(((field, _)) => field) + ["quiet_time_s"]
   })
 }
 
@@ -916,5 +917,23 @@ test "no quiet sample or edge is averaged, whatever the quiet time" (
     ])
     expect split_of(reply) == (["-200 100 -40 140", "-197.5 100 -40 140"], 0)
     expect reply.int_at("quiet_samples") == times.count(ms => ms < 0)
+  })
+}
+
+test "a quiet time is on the run's page, in the list and in a legend, unless it's 0" {
+  with_server(() => {
+    ids = ["0", "0.014"].map(quiet_time => upload_r(quiet_time).text_at("id")).list()
+    expect details_on_page(ids[1]).last_items(5) == [
+      "Quiet time: 0.014 s",
+      "Steps: 1",
+      "Samples: 12",
+      "Quiet samples: 3",
+      "Unused: 1 sample in a partial period at the end of the file",
+    ]
+    expect not anonymous().get("/runs/{ids[0]}").contains("Quiet")
+
+    (names, rows) = legend_and_rows(ids)
+    expect names[1].contains("last 100%, quiet time 0.014 s, ") and not names[0].contains("quiet")
+    expect rows[0].contains("Quiet time: 0.014 s") and not rows[1].contains("Quiet")
   })
 }

@@ -9,6 +9,7 @@
   .problem { background: #fdecea; border-left: 4px solid #b3261e; padding: 0.5rem 1rem; }
   table { border-collapse: collapse; width: 100%; }
   th, td { text-align: left; padding: 0.3rem 0.6rem; border-bottom: 1px solid #dde2e8; }
+  td small { display: block; color: #566070; min-width: 10rem; overflow-wrap: anywhere; }
   dl { display: grid; grid-template-columns: max-content 1fr; gap: 0.25rem 1rem; }
   dt { color: #566070; }
   dd { margin: 0; }

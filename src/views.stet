@@ -5,7 +5,8 @@ import ./plot { Current, Curve }
 import ./rate { Rate }
 import ./split { Step }
 import ./state { Run }
-import ./sweep { default_window }
+import ./sweep { Sweep, default_window }
+import ./timing { quiet_samples }
 
 const style: Html = embed "style.html"
 
@@ -40,8 +41,8 @@ fn upload_form(notice: Html, typed: fn(Str) -> Text) -> Html {
     """
       {notice}
       <form method="post" action="/upload" enctype="multipart/form-data">
-        <p>The file has one current on each line, in whole picoamps. Its first sample is the one taken
-          at the start of the first forward pulse.</p>
+        <p>The file has one current on each line, in whole picoamps. The first forward pulse starts at
+          its first sample, unless you give a quiet time.</p>
         <p><label>Instrument file <input type="file" name="file" required></label></p>
         <div class="fields">
           <label>Start potential (mV)
@@ -60,6 +61,8 @@ fn upload_form(notice: Html, typed: fn(Str) -> Text) -> Html {
             <input name="sample_rate_hz" value="{typed("sample_rate_hz")}" required aria-describedby="exact"></label>
           <label>Window (last % of each half-period)
             <input name="window_percent" value="{typed("window_percent")}" placeholder="{default_window}"></label>
+          <label>Quiet time (s before the first pulse)
+            <input name="quiet_time_s" value="{typed("quiet_time_s")}" placeholder="0"></label>
         </div>
         <p><button>Upload and split</button></p>
       </form>
@@ -96,10 +99,11 @@ pub fn run_list(runs: [(Text, Run)], ticked: [Text], current: Current, next: Tex
 }
 
 fn run_row(id: Str, run: Run, is_ticked: Bool) -> Html {
+  given = options(run.sweep).map<Html>(((name, value)) => "<small>{name}: {value}</small>")
   """
     <tr>
       <td><input type="checkbox" name="run" value="{id}" checked={is_ticked} aria-label="Overlay {run.file_name}"></td>
-      <td><a href="/runs/{id}">{run.file_name}</a></td>
+      <td><a href="/runs/{id}">{run.file_name}</a>{given}</td>
       <td>{checksum(run)}</td>
       <td>{minute(run.uploaded_at)}</td>
       <td>{plain(run.sweep.start_potential_mv)}</td>
@@ -114,11 +118,11 @@ fn run_row(id: Str, run: Run, is_ticked: Bool) -> Html {
 }
 
 fn current_picker(chosen: Current) -> Html {
-  options = Current.all.map<Html>(current => {
+  choices = Current.all.map<Html>(current => {
     "<option value='{current.name}' selected={current == chosen}>{current.title}</option>"
   })
 
-  "<label>Current <select name='current'>{options}</select></label>"
+  "<label>Current <select name='current'>{choices}</select></label>"
 }
 
 pub fn overlay(ids: [Text], current: Current, curves: [Curve]) -> Html {
@@ -144,11 +148,18 @@ pub fn run_label(run: Run) -> Text {
     "{plain(sweep.pulse_amplitude_mv)} mV pulses at {exact(sweep.frequency_hz)} Hz",
     "sampled at {exact(sweep.sample_rate_hz)} Hz",
     "last {sweep.window_percent}%",
-    "checksum {checksum(run)}",
-    minute(run.uploaded_at),
   ]
 
-  "{run.file_name} ({details.join(", ")})"
+  given = options(sweep).map(((name, value)) => "{name.lower_ascii()} {value}")
+  upload = ["checksum {checksum(run)}", minute(run.uploaded_at)]
+  "{run.file_name} ({(details + given + upload).join(", ")})"
+}
+
+// The names and values of the parameters that are only shown if they aren't at their defaults.
+fn options(sweep: Sweep) -> List<(Text, Text)> {
+  var given = List<(Text, Text)>()
+  if sweep.quiet_time_s > 0 { given.push(("Quiet time", "{plain(sweep.quiet_time_s)} s")) }
+  given
 }
 
 fn checksum(run: Run) -> Text { run.original.sha256.first_bytes(8) }
@@ -156,6 +167,13 @@ fn checksum(run: Run) -> Text { run.original.sha256.first_bytes(8) }
 pub fn run_page(id: Str, run: Run, steps: [Step]) -> Html {
   curves = Current.all.map(current => Curve(current.title, steps, current))
   sweep = run.sweep
+  given = options(sweep).map<Html>(((name, value)) => "<dt>{name}</dt><dd>{value}</dd>")
+  quiet: Html = if sweep.quiet_time_s > 0 {
+    "<dt>Quiet samples</dt><dd>{quiet_samples(sweep).with_commas()}</dd>"
+  } else {
+    ""
+  }
+
   layout(run.file_name, """
     <nav>
       <a href="/runs/{id}/currents.csv">Download the currents (CSV)</a>
@@ -170,9 +188,9 @@ pub fn run_page(id: Str, run: Run, steps: [Step]) -> Html {
       <dt>Pulse amplitude</dt><dd>{plain(sweep.pulse_amplitude_mv)} mV</dd>
       <dt>Frequency</dt><dd>{exact(sweep.frequency_hz)} Hz</dd>
       <dt>Sample rate</dt><dd>{exact(sweep.sample_rate_hz)} Hz</dd>
-      <dt>Window</dt><dd>the last {sweep.window_percent}% of each half-period</dd>
+      <dt>Window</dt><dd>the last {sweep.window_percent}% of each half-period</dd>{given}
       <dt>Steps</dt><dd>{run.step_count.with_commas()}</dd>
-      <dt>Samples</dt><dd>{run.sample_count.with_commas()}</dd>
+      <dt>Samples</dt><dd>{run.sample_count.with_commas()}</dd>{quiet}
       <dt>Unused</dt><dd>{unused(run)}</dd>
     </dl>
     """)
