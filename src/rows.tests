@@ -1,0 +1,111 @@
+import ./layout { Unit }
+
+const in_picoamps = Layout { current_column: "I", current_unit: :picoamps }
+
+fn currents(file: [u8], layout: Layout = in_picoamps) -> List<Picoamps> { read(file, layout) }
+
+fn why_refused(file: [u8], layout: Layout = in_picoamps) -> Text {
+  _ = currents(file, layout) catch e { return e.public_message() }
+  "it was accepted"
+}
+
+test "the heading is the first line with the column's name, and anything may be above it" {
+  expect currents("I = 5\ni,II\n\n7,7\n# note\nI,E;x\nE,I\n0,1\r\n0,2") == [1, 2]
+  expect currents("# E, I\n0,1\n") == [1] and currents("I\n1\n") == [1]
+}
+
+test "the separator is a tab, or else a semicolon, or else a comma" {
+  expect currents("a;b,c\tI\n1;2,3\t4\n") == [4] and currents("a,b;I\n1,2;3\n") == [3]
+  expect why_refused("E;I\n0,1\n").starts_with("file: line 2 ")
+}
+
+test "spaces and then one pair of quotes are dropped from around a cell" {
+  expect currents(` "E" , "I" ` + "\n" + `x,  "1" , ""`) == [1]
+  for cell in [`""1""`, `" 1"`, `"1`, `"`] {
+    expect why_refused("I\n{cell}\n").starts_with("file: line 2 ")
+  }
+}
+
+test "a current is converted from its unit, and then rounded" {
+  in_each_unit = Unit.all.map(current_unit => {
+    currents("I\n0.0012345678905\n", Layout { ..in_picoamps, current_unit })[0]
+  })
+
+  expect in_each_unit == [1_234_567_891, 1_234_568, 1_235, 1, 0]
+}
+
+test "the rounded current has to be within 1 A" {
+  in_amps = Layout { ..in_picoamps, current_unit: :amps }
+  expect currents("I\n1.0000000000004\n-1\n", in_amps) == [1_000_000_000_000, -1_000_000_000_000]
+  current = each("1.0000000000005", "-1.000000000001", "1e20", "1e999999999")
+  expect why_refused("I\n{current}\n", in_amps)
+    == "file: line 2 must have a number within ±1 A in the current's column"
+}
+
+test "a comma is a decimal point, unless commas separate the cells" {
+  separator = each("\t", ";")
+  expect currents("E{separator}I\n0{separator}2,5\n0{separator}2.4\n") == [3, 2]
+  expect why_refused("E{separator}I\n0{separator}1.000,5\n").starts_with("file: line 2 ")
+  expect why_refused("I\n" + each("2,5", `"2,5"`)).starts_with("file: line 2 ")
+}
+
+test "a row reaches the heading's last name, and has only empty cells beyond" {
+  expect currents("I,,x,,\n1,,\n2,a,b\n3,a,b,, ,\n") == [1, 2, 3]
+  expect why_refused("I,,x,,\n" + each("1", "1,a", "1,a,b,c", "1,,,,,c"))
+    == "file: line 2 must have as many cells as the heading, which has 3"
+}
+
+test "the current's column has to be there, and only once" {
+  expect why_refused(each("", "E,i\n0,1\n"))
+    == "current_column: isn't a cell of any line in the file"
+  expect why_refused("note\nI,\"I\"\n0,1\nE,I\n")
+    == "current_column: is in the heading on line 2 twice"
+}
+
+test "a second heading is refused, even if it's all numbers" {
+  numbered = Layout { ..in_picoamps, current_column: "1" }
+  expect why_refused("0,1\n5,6\n0,1\n7,8\n", numbered) == "file: line 3 is a second heading"
+}
+
+test "a row isn't a # line for a # in a later cell, or blank for being empty cells" {
+  expect currents("a\tb\tI\n\t#1\t5\n\t\t\n # end\n") == [5]
+  expect why_refused("E,I\n0,1\n,\n").starts_with("file: line 3 ")
+}
+
+type Line = row | comment | blank | title | junk
+
+// Each current is its own line's number, so the result shows which lines were read.
+fn Line.text(self, number: Int) -> Text {
+  match self {
+    :row => "x,{number}"
+    :comment => "# x,{number}"
+    :blank => " "
+    :title => "E,I"
+    :junk => "{number}"
+  }
+}
+
+test "every table of five lines is read in order, or refused at its first bad line" {
+  lines = List.filled_by(5, _ => each(Line.all))
+  file = List.filled_by(5, at => lines[at].text(at + 1)).join(each("\n", "\r\n"))
+
+  numbers = List.filled_by(5, at => at + 1)
+  start = numbers.first_where(n => lines[n - 1] is :title) else {
+    expect why_refused(file).starts_with("current_column: ")
+    return
+  }
+
+  end = numbers.last_where(n => lines[n - 1] is :row | :title | :junk) else 0
+  if numbers.first_where(n => start < n <= end and lines[n - 1] is not :row) is some(bad) {
+    expect why_refused(file).starts_with("file: line {bad} ")
+  } else {
+    expect currents(file) == numbers[start..end]
+  }
+}
+
+test "any bytes are read or refused" (above: List<u8>, below: List<u8>) {
+  _ = currents(concat([above, each("", "\nI\n", "\nE\tI\n"), below])) catch e {
+    expect e.status == 400 and error.field_of(e) is "file" | "current_column"
+    return
+  }
+}
