@@ -24,6 +24,8 @@ data Parameters is Json {
   frequency_hz: Spelling,
   sample_rate_hz: Spelling,
   window_percent: Int,
+  current_column: Text?,
+  current_unit: Text?,
   quiet_time_s: Seconds?,
 }
 
@@ -35,6 +37,8 @@ fn parameters(sweep: Sweep) -> Parameters {
     frequency_hz: sweep.frequency_hz.spelling(),
     sample_rate_hz: sweep.sample_rate_hz.spelling(),
     window_percent: sweep.window_percent,
+    current_column: sweep.layout?.current_column,
+    current_unit: sweep.layout?.current_unit.symbol,
     quiet_time_s: if sweep.quiet_time_s > 0 { sweep.quiet_time_s } else { none },
   }
 }

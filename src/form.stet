@@ -14,6 +14,8 @@ const field_names: List<Text> = [
   "frequency_hz",
   "sample_rate_hz",
   "window_percent",
+  "current_column",
+  "current_unit",
   "quiet_time_s",
 ]
 
@@ -62,4 +64,19 @@ fn names_sent(content_type: Str?, body: [u8]) -> List<Text> {
   var names = reader.finish_as_bytes().map<Text>(((name, _)) => name)
   for (fields_before, name) in reverse files { names.insert(fields_before, name) }
   names
+}
+
+// A field that was left out is an empty one, which is how a browser sends a blank input.
+pub fn text_of(fields: multipart.Fields, name: Str) -> Str { (fields.get(name) else "").trim() }
+
+pub fn field<T>(fields: multipart.Fields, name: Str, parse: fn(Str) -> T?, rule: Literal) -> T {
+  error.check_field(name, parse(text_of(fields, name)), rule)
+}
+
+pub spec fn typed(fields: multipart.Fields, name: Str) -> Str {
+  if fields.get(name) returns some(text) { text.trim() } else { "" }
+}
+
+pub fn invalid(name: Str, take reason: error.Sentence) -> error.Error {
+  error.with_field(error.bad_request(reason), name)
 }

@@ -1,4 +1,6 @@
 // Where a table has its currents, and in what unit.
+import multipart
+import ./form { field, invalid, text_of }
 import ./number { Places }
 
 // `places` is how many of a current's decimal places make whole picoamps.
@@ -11,3 +13,25 @@ pub table Unit | symbol: Str | places: Places {
 }
 
 pub data Layout { current_column: Text, current_unit: Unit }
+
+// Returns none for a plain file. Fails with a 400 that names the first field that's at fault.
+pub fn Layout.read(fields: multipart.Fields) -> Layout? {
+  current_column = text_of(fields, "current_column")
+  if current_column.is_empty() {
+    if not text_of(fields, "current_unit").is_empty() {
+      fail invalid("current_unit", "is only for a table, so it needs a current_column")
+    }
+
+    return none
+  }
+
+  Layout {
+    current_column,
+    current_unit: field<Unit>(
+      fields,
+      "current_unit",
+      text => Unit.all.first_where(unit => unit.symbol == text),
+      "must be A, mA, uA, nA or pA for a table",
+    ),
+  }
+}

@@ -827,7 +827,9 @@ test "every input on the upload page is one that an upload takes" {
   with_server(() => {
     html = first_between(anonymous().get("/upload").body, "<form ", "</form>")
     expect each_between(html, ` name="`, `"`)
-      == ["file"] + corrections.map(((field, _)) => field) + ["quiet_time_s"]
+      == ["file"]
+        + corrections.map(((field, _)) => field)
+        + ["quiet_time_s", "current_column", "current_unit"]
   })
 }
 
@@ -935,5 +937,142 @@ test "a quiet time is on the run's page, in the list and in a legend, unless it'
     (names, rows) = legend_and_rows(ids)
     expect names[1].contains("last 100%, quiet time 0.014 s, ") and not names[0].contains("quiet")
     expect rows[0].contains("Quiet time: 0.014 s") and not rows[1].contains("Quiet")
+  })
+}
+
+const lines_t: List<Text> = [
+  "Square Wave Voltammetry",
+  "Init E (V) = -0.2",
+  "",
+  "Time/s, Potential/V, Current/A",
+  "0.000, -0.175, 9.000e-9",
+  "0.005, -0.175, 5.0E-010",
+  "0.010, -0.175, 1.104e-10",
+  "0.015, -0.175, +1.005e-10",
+  "0.020, -0.225, -0.000000009",
+  "0.025, -0.225, -5e-10",
+  "0.030, -0.225, -4.95e-11",
+  "0.035, -0.225, -4.0499999999999999999999e-11",
+  "0.040, -0.170, 9e-9",
+]
+
+const file_t = lines_t.join("\n") + "\n"
+
+// File T with these lines in place of one of its own.
+fn t_with(line_number: Int, lines: [Text]) -> Text {
+  (lines_t[..line_number - 1] + lines + lines_t[line_number..]).join("\n")
+}
+
+const fields_t: [(Str, Str)] = [
+  ("step_height_mv", "5"),
+  ("sample_rate_hz", "200"),
+  ("window_percent", "50"),
+  ("current_column", "Current/A"),
+  ("current_unit", "A"),
+]
+
+// Uploads a file with file T's fields, apart from those in `changes`.
+fn upload_t(file: [u8], changes: [(Str, Str)] = [], to: Str = "/api/runs") -> Reply {
+  kept = fields_t.filter(sent => not changes.any(change => change.0 == sent.0))
+  upload(file, kept + changes, to: to)
+}
+
+fn has_step_of_t(reply: Reply) -> Bool { split_of(reply) == (["-200 106 -45 151"], 1) }
+
+fn is_refusal_at(reply: Reply, field: Str, line_number: Int) -> Bool {
+  is_refusal_of(reply, field)
+    and reply.text_at("message").starts_with("{field}: line {line_number} ")
+}
+
+test "a table is split, and kept as it came with its fields" {
+  with_server(() => {
+    reply = upload_t(file_t)
+    id = reply.text_at("id")
+    power_loss()
+    start([])
+    expect has_step_of_t(reply) and anonymous().get("/runs/{id}/original").body == file_t
+
+    run = anonymous().get("/api/runs/{id}")
+    expect run.json_at("parameters")
+      .ends_with(`"window_percent":50,"current_column":"Current/A","current_unit":"A"}`)
+    expect not run.contains("quiet")
+    expect upload_t(file_t, [("quiet_time_s", "0.0")]).text_at("id") == id
+  })
+}
+
+test "a table in another unit is another run, which the pages tell from the first" {
+  with_server(() => {
+    id = upload_t(file_t).text_at("id")
+    other = upload_t(file_t, [("current_unit", "mA")])
+    expect split_of(other) == (["-200 0 0 0"], 1)
+
+    (names, rows) = legend_and_rows([id, other.text_at("id")])
+    expect names[0].contains("current column Current/A, current unit A, ")
+    expect names[1].contains("current column Current/A, current unit mA, ")
+    expect rows[0].contains("Current unit: mA") and rows[1].contains("Current unit: A")
+    expect details_on_page(id)[8..10] == ["Current column: Current/A", "Current unit: A"]
+  })
+}
+
+test "a bad row, or a line among the rows that isn't one, is refused by its number" {
+  with_server(() => {
+    for line in [
+      "",
+      "Time/s, Potential/V, Current/A",
+      "0.005, 5e-10",
+      "0.005, -0.175,",
+      "0.005, -0.175, 5,0e-10",
+      "0.005, -0.175, NaN",
+      "0.005, -0.175, 1.1",
+      "0.005, -0.175, 1e999999999",
+      "# 0.005, -0.175, 5e-10",
+    ] {
+      expect is_refusal_at(upload_t(t_with(6, [line])), "file", 6)
+    }
+
+    expect has_step_of_t(upload_t(t_with(6, ["0.005, overload, 1e-400,"])))
+    expect has_step_of_t(upload_t("{file_t}\n# end\n"))
+  })
+}
+
+test "a table's field that's wrong, missing or sent twice is refused by name" {
+  with_server(() => {
+    for (field, value) in [
+      ("current_column", "current/A"),
+      ("current_unit", ""),
+      ("current_unit", "MA"),
+      ("quiet_time_s", "-1"),
+      ("quiet_time_s", "0.0000001"),
+      ("quiet_time_s", "10000.000001"),
+    ] {
+      expect is_refusal_of(upload_t(file_t, [(field, value)]), field)
+      expect is_refusal_of(upload_t(file_t, [(field, ""), (field, "")]), field)
+    }
+
+    expect is_refusal_of(upload(file_t, [("current_column", "Current/A")]), "current_unit")
+    expect is_refusal_of(upload_t(file_t.replace("Potential/V", "Current/A")), "current_column")
+    expect run_count() == 0
+  })
+}
+
+test "a plain file is refused if it comes with a table's field, unless that's blank" {
+  with_server(() => {
+    blank = [("current_column", ""), ("current_unit", ""), ("quiet_time_s", "")]
+    expect split_of(upload_t(file_b, blank)) == (["-200 105 -45 150"], 1)
+    expect upload_at(file_b, "25", "200").body == upload_t(file_b, blank).body
+    for (field, value) in [("current_unit", "nA")] {
+      expect is_refusal_of(upload(file_b, [(field, value)]), field)
+    }
+  })
+}
+
+test "a refused form keeps what was typed and chosen for a table" {
+  with_server(() => {
+    typed = [("current_column", "I/<µA>"), ("quiet_time_s", "2.50")]
+    form = upload_t(file_t, typed + [("current_unit", "uA")], to: "/upload")
+    expect form.status() == 400 and form.contains("current_column: ")
+    for (field, value) in typed { expect form.contains("name=\"{field}\" value=\"{value}\"") }
+    expect form.body.contains(`value="uA" selected`) and form.body.count(" selected") == 1
+    expect not form.body.contains("<µA>") and not anonymous().get("/upload").contains("selected")
   })
 }

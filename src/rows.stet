@@ -1,6 +1,6 @@
 // Reads a table as the potentiostat exports it: any notes, a heading, and a row for each sample.
-import error
 import ./cells { cell_at, find_column, separator_of, width_of }
+import ./form { invalid }
 import ./layout { Layout }
 import ./number { Number, Places }
 import ./samples { Picoamps }
@@ -114,7 +114,3 @@ fn Heading.is_gap(self, line: [u8]) -> Bool {
 }
 
 fn without_cr(line: [u8]) -> [u8] { line.strip_suffix("\r") else line }
-
-fn invalid(field: Str, take reason: error.Sentence) -> error.Error {
-  error.with_field(error.bad_request(reason), field)
-}

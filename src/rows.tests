@@ -1,3 +1,4 @@
+import error
 import ./layout { Unit }
 
 const in_picoamps = Layout { current_column: "I", current_unit: :picoamps }

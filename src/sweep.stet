@@ -1,6 +1,7 @@
 // The parameters that a run was recorded with, each of which is exact.
-import error
 import multipart
+import ./form { field, typed }
+import ./layout { Layout }
 import ./rate { Rate }
 
 pub type Millivolts = Decimal(6)
@@ -22,6 +23,7 @@ pub data Sweep {
   frequency_hz: Rate,
   sample_rate_hz: Rate,
   window_percent: Percent,      // how much of each half-period is averaged, counted from its end
+  layout: Layout? = none,       // none for a plain file
   quiet_time_s: QuietTime = 0,  // from the first sample to the first forward pulse
 }
 
@@ -81,6 +83,7 @@ pub fn Sweep.read(fields: multipart.Fields) -> Sweep {
       text => if text.is_empty() { default_window } else { Percent.of(try text.to_int()) },
       "must be a whole number from 1 to 100",
     ),
+    layout: Layout.read(fields),
     quiet_time_s: field<QuietTime>(
       fields,
       "quiet_time_s",
@@ -90,10 +93,6 @@ pub fn Sweep.read(fields: multipart.Fields) -> Sweep {
   }
 }
 
-spec fn typed(fields: multipart.Fields, name: Str) -> Str {
-  if fields.get(name) returns some(text) { text.trim() } else { "" }
-}
-
 fn rate_field(fields: multipart.Fields, name: Str) -> Rate {
   field<Rate>(
     fields,
@@ -101,9 +100,4 @@ fn rate_field(fields: multipart.Fields, name: Str) -> Rate {
     text => Rate.read(text),
     "must be a number above 0 and up to 100000000, with at most 3 decimal places, or a fraction such as 1000/30 that's at least 0.001, of whole numbers from 1 to 1000000",
   )
-}
-
-// A field that was left out is parsed as an empty one, which is how a browser sends a blank input.
-fn field<T>(fields: multipart.Fields, name: Str, parse: fn(Str) -> T?, rule: Literal) -> T {
-  error.check_field(name, parse((fields.get(name) else "").trim()), rule)
 }

@@ -6,8 +6,9 @@ import server/attachments
 import server/http
 import server/rules
 import server/slots
-import ./form { read_form }
-import ./samples
+import ./form { invalid, read_form }
+import ./rows
+import ./samples { Picoamps }
 import ./split { Refusal, Split, split }
 import ./state { FileName, Results, Run, State, database }
 import ./sweep { Sweep }
@@ -120,14 +121,18 @@ fn split_file(request: http.Request, sweep: Sweep, file: [u8]) -> Split {
   claim if succeeds { is_split_of(sweep, file, result) }
 
   request.compute(() => {
-    currents = samples.read(file)
+    currents = read_samples(sweep, file)
     split(sweep, currents) catch reason { fail explain(reason) }
   })
 }
 
+fn read_samples(sweep: Sweep, file: [u8]) -> List<Picoamps> {
+  if sweep.layout is some(layout) { rows.read(file, layout) } else { samples.read(file) }
+}
+
 // Whether `done` is what `split` gives for the samples that are read from this file.
 spec fn is_split_of(sweep: Sweep, file: [u8], done: Split) -> Bool {
-  samples.read(file) returns currents
+  read_samples(sweep, file) returns currents
     and split(sweep, currents) returns expected
     and identical(done, expected)
 }
@@ -160,8 +165,4 @@ fn explain(reason: Refusal) -> error.Error {
     :too_many_steps =>
       invalid("file", "has more than {max_steps} steps at this frequency_hz and sample_rate_hz")
   }
-}
-
-fn invalid(field: Str, take reason: error.Sentence) -> error.Error {
-  error.with_field(error.bad_request(reason), field)
 }

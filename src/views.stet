@@ -1,6 +1,7 @@
 // The HTML of each page. The pages need no scripts.
 import markup
 import multipart
+import ./layout { Unit }
 import ./plot { Current, Curve }
 import ./rate { Rate }
 import ./split { Step }
@@ -36,13 +37,20 @@ pub fn refused_upload_form(message: Str, fields: multipart.Fields) -> Html {
 }
 
 fn upload_form(notice: Html, typed: fn(Str) -> Text) -> Html {
+  units = Unit.all.map<Html>(unit => {
+    is_chosen = unit.symbol == typed("current_unit").trim()
+    """
+      <option value="{unit.symbol}" selected={is_chosen}>{unit.symbol}</option>
+      """
+  })
+
   layout(
     "Upload a run",
     """
       {notice}
       <form method="post" action="/upload" enctype="multipart/form-data">
-        <p>The file has one current on each line, in whole picoamps. The first forward pulse starts at
-          its first sample, unless you give a quiet time.</p>
+        <p>The file is the instrument's table, or has one current on each line, in whole picoamps. The
+          first forward pulse starts at its first sample, unless you give a quiet time.</p>
         <p><label>Instrument file <input type="file" name="file" required></label></p>
         <div class="fields">
           <label>Start potential (mV)
@@ -63,6 +71,13 @@ fn upload_form(notice: Html, typed: fn(Str) -> Text) -> Html {
             <input name="window_percent" value="{typed("window_percent")}" placeholder="{default_window}"></label>
           <label>Quiet time (s before the first pulse)
             <input name="quiet_time_s" value="{typed("quiet_time_s")}" placeholder="0"></label>
+        </div>
+        <p>For a table, name its columns just as its heading does. For a plain file, leave these blank.</p>
+        <div class="fields">
+          <label>Current column
+            <input name="current_column" value="{typed("current_column")}"></label>
+          <label>Current unit
+            <select name="current_unit"><option value=""></option>{units}</select></label>
         </div>
         <p><button>Upload and split</button></p>
       </form>
@@ -158,6 +173,11 @@ pub fn run_label(run: Run) -> Text {
 // The names and values of the parameters that are only shown if they aren't at their defaults.
 fn options(sweep: Sweep) -> List<(Text, Text)> {
   var given = List<(Text, Text)>()
+  if sweep.layout is some(columns) {
+    given.push(("Current column", columns.current_column))
+    given.push(("Current unit", columns.current_unit.symbol))
+  }
+
   if sweep.quiet_time_s > 0 { given.push(("Quiet time", "{plain(sweep.quiet_time_s)} s")) }
   given
 }
