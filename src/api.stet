@@ -26,6 +26,7 @@ data Parameters is Json {
   window_percent: Int,
   current_column: Text?,
   current_unit: Text?,
+  heading_lines: Int?,
   quiet_time_s: Seconds?,
 }
 
@@ -39,6 +40,11 @@ fn parameters(sweep: Sweep) -> Parameters {
     window_percent: sweep.window_percent,
     current_column: sweep.layout?.current_column,
     current_unit: sweep.layout?.current_unit.symbol,
+    heading_lines: if sweep.layout?.heading_lines is some(lines) and lines > 1 {
+      lines
+    } else {
+      none
+    },
     quiet_time_s: if sweep.quiet_time_s > 0 { sweep.quiet_time_s } else { none },
   }
 }

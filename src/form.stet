@@ -16,6 +16,7 @@ const field_names: List<Text> = [
   "window_percent",
   "current_column",
   "current_unit",
+  "heading_lines",
   "quiet_time_s",
 ]
 

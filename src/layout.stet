@@ -12,14 +12,18 @@ pub table Unit | symbol: Str | places: Places {
   picoamps     | "pA"        | 0
 }
 
-pub data Layout { current_column: Text, current_unit: Unit }
+pub type HeadingLines = Int where 1 <= it <= 5
+
+pub data Layout { current_column: Text, current_unit: Unit, heading_lines: HeadingLines = 1 }
 
 // Returns none for a plain file. Fails with a 400 that names the first field that's at fault.
 pub fn Layout.read(fields: multipart.Fields) -> Layout? {
   current_column = text_of(fields, "current_column")
   if current_column.is_empty() {
-    if not text_of(fields, "current_unit").is_empty() {
-      fail invalid("current_unit", "is only for a table, so it needs a current_column")
+    for name in ["current_unit", "heading_lines"] {
+      if not text_of(fields, name).is_empty() {
+        fail invalid(name, "is only for a table, so it needs a current_column")
+      }
     }
 
     return none
@@ -32,6 +36,12 @@ pub fn Layout.read(fields: multipart.Fields) -> Layout? {
       "current_unit",
       text => Unit.all.first_where(unit => unit.symbol == text),
       "must be A, mA, uA, nA or pA for a table",
+    ),
+    heading_lines: field<HeadingLines>(
+      fields,
+      "heading_lines",
+      text => if text.is_empty() { 1 } else { HeadingLines.of(try text.to_int()) },
+      "must be a whole number from 1 to 5",
     ),
   }
 }

@@ -829,7 +829,7 @@ test "every input on the upload page is one that an upload takes" {
     expect each_between(html, ` name="`, `"`)
       == ["file"]
         + corrections.map(((field, _)) => field)
-        + ["quiet_time_s", "current_column", "current_unit"]
+        + ["quiet_time_s", "current_column", "current_unit", "heading_lines"]
   })
 }
 
@@ -996,7 +996,7 @@ test "a table is split, and kept as it came with its fields" {
     expect run.json_at("parameters")
       .ends_with(`"window_percent":50,"current_column":"Current/A","current_unit":"A"}`)
     expect not run.contains("quiet")
-    expect upload_t(file_t, [("quiet_time_s", "0.0")]).text_at("id") == id
+    expect upload_t(file_t, [("heading_lines", "1"), ("quiet_time_s", "0.0")]).text_at("id") == id
   })
 }
 
@@ -1041,6 +1041,8 @@ test "a table's field that's wrong, missing or sent twice is refused by name" {
       ("current_column", "current/A"),
       ("current_unit", ""),
       ("current_unit", "MA"),
+      ("heading_lines", "0"),
+      ("heading_lines", "6"),
       ("quiet_time_s", "-1"),
       ("quiet_time_s", "0.0000001"),
       ("quiet_time_s", "10000.000001"),
@@ -1057,10 +1059,15 @@ test "a table's field that's wrong, missing or sent twice is refused by name" {
 
 test "a plain file is refused if it comes with a table's field, unless that's blank" {
   with_server(() => {
-    blank = [("current_column", ""), ("current_unit", ""), ("quiet_time_s", "")]
+    blank = [
+      ("current_column", ""),
+      ("current_unit", ""),
+      ("heading_lines", ""),
+      ("quiet_time_s", ""),
+    ]
     expect split_of(upload_t(file_b, blank)) == (["-200 105 -45 150"], 1)
     expect upload_at(file_b, "25", "200").body == upload_t(file_b, blank).body
-    for (field, value) in [("current_unit", "nA")] {
+    for (field, value) in [("current_unit", "nA"), ("heading_lines", "1")] {
       expect is_refusal_of(upload(file_b, [(field, value)]), field)
     }
   })
@@ -1068,11 +1075,39 @@ test "a plain file is refused if it comes with a table's field, unless that's bl
 
 test "a refused form keeps what was typed and chosen for a table" {
   with_server(() => {
-    typed = [("current_column", "I/<µA>"), ("quiet_time_s", "2.50")]
+    typed = [("current_column", "I/<µA>"), ("heading_lines", "2"), ("quiet_time_s", "2.50")]
     form = upload_t(file_t, typed + [("current_unit", "uA")], to: "/upload")
     expect form.status() == 400 and form.contains("current_column: ")
     for (field, value) in typed { expect form.contains("name=\"{field}\" value=\"{value}\"") }
     expect form.body.contains(`value="uA" selected`) and form.body.count(" selected") == 1
     expect not form.body.contains("<µA>") and not anonymous().get("/upload").contains("selected")
+  })
+}
+
+const file_u = [
+  "\"t\"\t\"I/µA\"\t\r\ns\tµA\r\n",
+  "0\t9\r\n0,005\t0,5\r\n0,01\t0,11\r\n0,015\t0,1\r\n",
+  "0,02\t-9\r\n0,025\t-0,5\r\n0,03\t-5,0E-2\r\n0,035\t-0,04\r\n",
+].join("")
+
+fn upload_u(file: [u8], heading_lines: Str = "2") -> Reply {
+  upload_t(file, [
+    ("current_column", "I/µA"),
+    ("current_unit", "uA"),
+    ("heading_lines", heading_lines),
+  ])
+}
+
+const split_u: (List<Text>, Int) = (["-200 105000 -45000 150000"], 0)
+
+test "a heading may take in a line of units, but not a row" {
+  with_server(() => {
+    reply = upload_u(file_u)
+    expect split_of(reply) == split_u and split_of(upload_u(file_u.replace("\t", ";"))) == split_u
+    expect is_refusal_at(upload_u(file_u, ""), "file", 2)
+    expect is_refusal_at(upload_u(file_u, "3"), "heading_lines", 3)
+
+    expect reply.int_at("parameters.heading_lines") == 2
+    expect details_on_page(reply.text_at("id")).has("Heading lines: 2")
   })
 }

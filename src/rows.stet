@@ -21,6 +21,14 @@ pub fn read(text: [u8], layout: Layout) -> List<Picoamps> {
     if line_number <= heading.line_number { continue }
 
     line = without_cr(raw_line)
+    if line_number - heading.line_number < layout.heading_lines {
+      if heading.number_in(line, heading.current_at, 0) is none { continue }
+      fail invalid(
+        "heading_lines",
+        "line {line_number} has a current, so it isn't part of the heading",
+      )
+    }
+
     if heading.is_gap(line) {
       gap_at = gap_at else line_number
       continue

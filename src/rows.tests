@@ -73,6 +73,17 @@ test "a row isn't a # line for a # in a later cell, or blank for being empty cel
   expect why_refused("E,I\n0,1\n,\n").starts_with("file: line 3 ")
 }
 
+test "the heading may take in any lines that have no number in the current's column" {
+  three = Layout { ..in_picoamps, heading_lines: 3 }
+  expect currents("E;I\n" + each("V;pA\n\n", "5\n# note\n", "5;;5\nV;I\n") + "0;1\n", three) == [1]
+  expect currents("E;I\nV;pA", three).is_empty()
+  expect why_refused("E;I\nV;pA\n\n\n0;1\n", three).starts_with("file: line 4 ")
+
+  line = each("0;1", "# 0;1", `x; "2,5" ;x`, "0;1e20", "0;1e999999999")
+  expect why_refused("E;I\nV;pA\n{line}\n0;1\n", three)
+    == "heading_lines: line 3 has a current, so it isn't part of the heading"
+}
+
 type Line = row | comment | blank | title | junk
 
 // Each current is its own line's number, so the result shows which lines were read.

@@ -78,6 +78,8 @@ fn upload_form(notice: Html, typed: fn(Str) -> Text) -> Html {
             <input name="current_column" value="{typed("current_column")}"></label>
           <label>Current unit
             <select name="current_unit"><option value=""></option>{units}</select></label>
+          <label>Heading lines (with any units or blanks)
+            <input name="heading_lines" value="{typed("heading_lines")}" placeholder="1"></label>
         </div>
         <p><button>Upload and split</button></p>
       </form>
@@ -176,6 +178,7 @@ fn options(sweep: Sweep) -> List<(Text, Text)> {
   if sweep.layout is some(columns) {
     given.push(("Current column", columns.current_column))
     given.push(("Current unit", columns.current_unit.symbol))
+    if columns.heading_lines > 1 { given.push(("Heading lines", "{columns.heading_lines}")) }
   }
 
   if sweep.quiet_time_s > 0 { given.push(("Quiet time", "{plain(sweep.quiet_time_s)} s")) }
