@@ -5,6 +5,7 @@ import multipart
 import sha256
 import tasks
 import server/scenarios { Reply, anonymous, power_loss, set_disk_fault, start, wait }
+import ./fixtures { in_utf16 }
 
 with scenarios
 
@@ -1109,5 +1110,22 @@ test "a heading may take in a line of units, but not a row" {
 
     expect reply.int_at("parameters.heading_lines") == 2
     expect details_on_page(reply.text_at("id")).has("Heading lines: 2")
+  })
+}
+
+test "a table is the same in each encoding, and a plain file is read as it was" {
+  with_server(() => {
+    for file in [
+      concat(["\u{feff}", file_u]),
+      file_u.bytes.replace("µ", [0xb5]),
+      in_utf16(file_u, is_big_endian: false),
+      in_utf16(file_u, is_big_endian: true),
+    ] {
+      reply = upload_u(file)
+      expect split_of(reply) == split_u
+      expect anonymous().get("/runs/{reply.text_at("id")}/original").bytes() == file
+    }
+
+    expect is_refusal_at(upload(in_utf16(two_steps, is_big_endian: false)), "file", 1)
   })
 }

@@ -1,5 +1,6 @@
 // Reads a table as the potentiostat exports it: any notes, a heading, and a row for each sample.
 import ./cells { cell_at, find_column, separator_of, width_of }
+import ./encoding
 import ./form { invalid }
 import ./layout { Layout }
 import ./number { Number, Places }
@@ -8,7 +9,15 @@ import ./timing { max_samples }
 
 // Fails with a 400 that names the first line that can't be read. As in a plain file, a sample's
 // position is all that places it in time, so no row can be skipped.
-pub fn read(text: [u8], layout: Layout) -> List<Picoamps> {
+pub fn read(file: [u8], layout: Layout) -> List<Picoamps> {
+  if encoding.as_utf8(file) is some(text) {
+    read_text(text, layout)
+  } else {
+    read_text(encoding.decode(file), layout)
+  }
+}
+
+fn read_text(text: [u8], layout: Layout) -> List<Picoamps> {
   heading = find_heading(text, layout)
 
   // `gap_at` is a line that refuses the file if a row comes below it.

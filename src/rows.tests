@@ -1,4 +1,5 @@
 import error
+import ./fixtures { in_utf16 }
 import ./layout { Unit }
 
 const in_picoamps = Layout { current_column: "I", current_unit: :picoamps }
@@ -84,6 +85,22 @@ test "the heading may take in any lines that have no number in the current's col
     == "heading_lines: line 3 has a current, so it isn't part of the heading"
 }
 
+test "a line of UTF-16 ends at a line feed, and not at a byte that looks like one" {
+  file = in_utf16("\u{10a}\u{a01} 🧪\nE,I\n\u{a2c},1\nx\n", each(false, true))
+  expect why_refused(file).starts_with("file: line 4 ")
+}
+
+test "UTF-16 that's cut off inside a character of a current is refused" {
+  file = in_utf16("I\n1\n23", each(false, true))
+  expect currents(file) == [1, 23]
+  expect why_refused(file[..file.size - 1]).starts_with("file: line 3 ")
+}
+
+test "one byte that isn't UTF-8 makes the whole file Latin-1" {
+  file = concat(["µ\n1\n# ", [0xb5]])
+  expect currents(file, Layout { ..in_picoamps, current_column: "Âµ" }) == [1]
+}
+
 type Line = row | comment | blank | title | junk
 
 // Each current is its own line's number, so the result shows which lines were read.
@@ -116,7 +133,12 @@ test "every table of five lines is read in order, or refused at its first bad li
 }
 
 test "any bytes are read or refused" (above: List<u8>, below: List<u8>) {
-  _ = currents(concat([above, each("", "\nI\n", "\nE\tI\n"), below])) catch e {
+  _ = currents(concat([
+    each<List<u8>>([], [0xff, 0xfe]),
+    above,
+    each("", "\nI\n", "\nE\tI\n"),
+    below,
+  ])) catch e {
     expect e.status == 400 and error.field_of(e) is "file" | "current_column"
     return
   }
