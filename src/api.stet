@@ -27,6 +27,7 @@ data Parameters is Json {
   current_column: Text?,
   current_unit: Text?,
   heading_lines: Int?,
+  time_column: Text?,
   quiet_time_s: Seconds?,
 }
 
@@ -45,6 +46,7 @@ fn parameters(sweep: Sweep) -> Parameters {
     } else {
       none
     },
+    time_column: sweep.layout?.time_column,
     quiet_time_s: if sweep.quiet_time_s > 0 { sweep.quiet_time_s } else { none },
   }
 }

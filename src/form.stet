@@ -17,6 +17,7 @@ const field_names: List<Text> = [
   "current_column",
   "current_unit",
   "heading_lines",
+  "time_column",
   "quiet_time_s",
 ]
 

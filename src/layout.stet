@@ -1,4 +1,4 @@
-// Where a table has its currents, and in what unit.
+// Where a table has its currents and times, and the currents' unit.
 import multipart
 import ./form { field, invalid, text_of }
 import ./number { Places }
@@ -14,13 +14,18 @@ pub table Unit | symbol: Str | places: Places {
 
 pub type HeadingLines = Int where 1 <= it <= 5
 
-pub data Layout { current_column: Text, current_unit: Unit, heading_lines: HeadingLines = 1 }
+pub data Layout {
+  current_column: Text,
+  current_unit: Unit,
+  heading_lines: HeadingLines = 1,
+  time_column: Text? = none,
+}
 
 // Returns none for a plain file. Fails with a 400 that names the first field that's at fault.
 pub fn Layout.read(fields: multipart.Fields) -> Layout? {
   current_column = text_of(fields, "current_column")
   if current_column.is_empty() {
-    for name in ["current_unit", "heading_lines"] {
+    for name in ["current_unit", "heading_lines", "time_column"] {
       if not text_of(fields, name).is_empty() {
         fail invalid(name, "is only for a table, so it needs a current_column")
       }
@@ -43,5 +48,15 @@ pub fn Layout.read(fields: multipart.Fields) -> Layout? {
       text => if text.is_empty() { 1 } else { HeadingLines.of(try text.to_int()) },
       "must be a whole number from 1 to 5",
     ),
+    time_column: other_column(fields, "time_column", current_column),
   }
+}
+
+fn other_column(fields: multipart.Fields, name: Str, current_column: Str) -> Text? {
+  column = text_of(fields, name)
+  if column == current_column {
+    fail invalid(name, "must be another column than current_column")
+  }
+
+  if column.is_empty() { none } else { column }
 }

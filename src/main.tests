@@ -830,7 +830,7 @@ test "every input on the upload page is one that an upload takes" {
     expect each_between(html, ` name="`, `"`)
       == ["file"]
         + corrections.map(((field, _)) => field)
-        + ["quiet_time_s", "current_column", "current_unit", "heading_lines"]
+        + ["quiet_time_s", "current_column", "current_unit", "heading_lines", "time_column"]
   })
 }
 
@@ -970,6 +970,7 @@ const fields_t: [(Str, Str)] = [
   ("window_percent", "50"),
   ("current_column", "Current/A"),
   ("current_unit", "A"),
+  ("time_column", "Time/s"),
 ]
 
 // Uploads a file with file T's fields, apart from those in `changes`.
@@ -994,8 +995,9 @@ test "a table is split, and kept as it came with its fields" {
     expect has_step_of_t(reply) and anonymous().get("/runs/{id}/original").body == file_t
 
     run = anonymous().get("/api/runs/{id}")
-    expect run.json_at("parameters")
-      .ends_with(`"window_percent":50,"current_column":"Current/A","current_unit":"A"}`)
+    expect run.json_at("parameters").ends_with(
+      `"window_percent":50,"current_column":"Current/A","current_unit":"A","time_column":"Time/s"}`
+    )
     expect not run.contains("quiet")
     expect upload_t(file_t, [("heading_lines", "1"), ("quiet_time_s", "0.0")]).text_at("id") == id
   })
@@ -1011,7 +1013,8 @@ test "a table in another unit is another run, which the pages tell from the firs
     expect names[0].contains("current column Current/A, current unit A, ")
     expect names[1].contains("current column Current/A, current unit mA, ")
     expect rows[0].contains("Current unit: mA") and rows[1].contains("Current unit: A")
-    expect details_on_page(id)[8..10] == ["Current column: Current/A", "Current unit: A"]
+    expect details_on_page(id)[8..12]
+      == ["Current column: Current/A", "Current unit: A", "Time column: Time/s", "Steps: 1"]
   })
 }
 
@@ -1026,11 +1029,14 @@ test "a bad row, or a line among the rows that isn't one, is refused by its numb
       "0.005, -0.175, NaN",
       "0.005, -0.175, 1.1",
       "0.005, -0.175, 1e999999999",
+      "soon, -0.175, 5e-10",
       "# 0.005, -0.175, 5e-10",
     ] {
       expect is_refusal_at(upload_t(t_with(6, [line])), "file", 6)
     }
 
+    untimed = upload_t(t_with(6, ["# 0.005, -0.175, 5e-10"]), [("time_column", "")])
+    expect is_refusal_at(untimed, "file", 6)
     expect has_step_of_t(upload_t(t_with(6, ["0.005, overload, 1e-400,"])))
     expect has_step_of_t(upload_t("{file_t}\n# end\n"))
   })
@@ -1042,6 +1048,8 @@ test "a table's field that's wrong, missing or sent twice is refused by name" {
       ("current_column", "current/A"),
       ("current_unit", ""),
       ("current_unit", "MA"),
+      ("time_column", "Time"),
+      ("time_column", "Current/A"),
       ("heading_lines", "0"),
       ("heading_lines", "6"),
       ("quiet_time_s", "-1"),
@@ -1064,11 +1072,12 @@ test "a plain file is refused if it comes with a table's field, unless that's bl
       ("current_column", ""),
       ("current_unit", ""),
       ("heading_lines", ""),
+      ("time_column", ""),
       ("quiet_time_s", ""),
     ]
     expect split_of(upload_t(file_b, blank)) == (["-200 105 -45 150"], 1)
     expect upload_at(file_b, "25", "200").body == upload_t(file_b, blank).body
-    for (field, value) in [("current_unit", "nA"), ("heading_lines", "1")] {
+    for (field, value) in [("current_unit", "nA"), ("heading_lines", "1"), ("time_column", "t")] {
       expect is_refusal_of(upload(file_b, [(field, value)]), field)
     }
   })
@@ -1076,7 +1085,12 @@ test "a plain file is refused if it comes with a table's field, unless that's bl
 
 test "a refused form keeps what was typed and chosen for a table" {
   with_server(() => {
-    typed = [("current_column", "I/<µA>"), ("heading_lines", "2"), ("quiet_time_s", "2.50")]
+    typed = [
+      ("current_column", "I/<µA>"),
+      ("heading_lines", "2"),
+      ("time_column", "t"),
+      ("quiet_time_s", "2.50"),
+    ]
     form = upload_t(file_t, typed + [("current_unit", "uA")], to: "/upload")
     expect form.status() == 400 and form.contains("current_column: ")
     for (field, value) in typed { expect form.contains("name=\"{field}\" value=\"{value}\"") }
@@ -1095,6 +1109,7 @@ fn upload_u(file: [u8], heading_lines: Str = "2") -> Reply {
   upload_t(file, [
     ("current_column", "I/µA"),
     ("current_unit", "uA"),
+    ("time_column", "t"),
     ("heading_lines", heading_lines),
   ])
 }
@@ -1127,5 +1142,62 @@ test "a table is the same in each encoding, and a plain file is read as it was" 
     }
 
     expect is_refusal_at(upload(in_utf16(two_steps, is_big_endian: false)), "file", 1)
+  })
+}
+
+test "a row that's half an interval or more out of place is refused by its line" {
+  with_server(() => {
+    expect is_refusal_at(upload_t(t_with(6, [])), "time_column", 6)
+    expect is_refusal_at(upload_t(t_with(6, [lines_t[5], lines_t[5]])), "time_column", 7)
+    expect is_refusal_at(upload_t(file_t, [("sample_rate_hz", "250")]), "time_column", 7)
+    for time in ["0.0175", "0.0125"] {
+      expect is_refusal_at(upload_t(file_t.replace("0.015,", "{time},")), "time_column", 8)
+    }
+
+    for time in ["0.0174", "0.0126"] {
+      expect has_step_of_t(upload_t(file_t.replace("0.015,", "{time},")))
+    }
+
+    expect has_step_of_t(upload_t(file_t.replace("\n0.", "\n100.")))
+  })
+}
+
+// Two columns of times, and two of currents.
+const file_with_choices =
+  "t,u,I,J\n" + List.filled_by(12, at => "{5 * at}e-3,{5 * at}e-3,{at}e-4,{-at}e-4\n").join("")
+
+test "tables that differ in any one field are different runs, and look different" {
+  with_server(() => {
+    usual = [("current_column", "I"), ("time_column", "t")]
+    ids = [
+      ("current_column", "I"),
+      ("current_column", "J"),
+      ("current_unit", "uA"),
+      ("time_column", "u"),
+      ("time_column", ""),
+      ("quiet_time_s", "0.000001"),
+    ].map(change => {
+      fields = usual.filter(sent => sent.0 != change.0) + [change]
+      upload_t(file_with_choices, fields).text_at("id")
+    })
+
+    (names, rows) = legend_and_rows(ids)
+    expect Set.of(names).size == ids.size and Set.of(rows).size == ids.size
+  })
+}
+
+test "runs with a table's fields or a quiet time are the same after a restart" {
+  with_server(() => {
+    replies = [upload_t(file_t), upload_u(file_u), upload_r("0.014")]
+    paths = replies.flat_map(reply => {
+      id = reply.text_at("id")
+      ["/api/runs/{id}", "/runs/{id}", "/runs/{id}/currents.csv", "/runs/{id}/original"]
+    })
+
+    before = paths.map(path => anonymous().get(path).body)
+    power_loss()
+    start([])
+    expect paths.map(path => anonymous().get(path).body) == before
+    expect upload_u(file_u).body == replies[1].body and run_count() == 3
   })
 }

@@ -4,24 +4,26 @@ import ./encoding
 import ./form { invalid }
 import ./layout { Layout }
 import ./number { Number, Places }
+import ./rate { Rate }
 import ./samples { Picoamps }
-import ./timing { max_samples }
+import ./timing { SampleCount, is_on_time, max_samples }
 
 // Fails with a 400 that names the first line that can't be read. As in a plain file, a sample's
 // position is all that places it in time, so no row can be skipped.
-pub fn read(file: [u8], layout: Layout) -> List<Picoamps> {
+pub fn read(file: [u8], layout: Layout, rate: Rate) -> List<Picoamps> {
   if encoding.as_utf8(file) is some(text) {
-    read_text(text, layout)
+    read_text(text, layout, rate)
   } else {
-    read_text(encoding.decode(file), layout)
+    read_text(encoding.decode(file), layout, rate)
   }
 }
 
-fn read_text(text: [u8], layout: Layout) -> List<Picoamps> {
+fn read_text(text: [u8], layout: Layout, rate: Rate) -> List<Picoamps> {
   heading = find_heading(text, layout)
 
   // `gap_at` is a line that refuses the file if a row comes below it.
   var samples = List<Picoamps>(), line_number = 0, gap_at: Int? = none
+  var first_time: Number? = none
 
   // A list that grew by doubling would need over twice the memory for the largest file.
   samples.reserve(min(text.count(byte => byte == '\n'), max_samples))
@@ -51,14 +53,32 @@ fn read_text(text: [u8], layout: Layout) -> List<Picoamps> {
     }
 
     if samples.size >= max_samples { fail invalid("file", "has more than {max_samples} samples") }
-    samples.push(heading.read_row(line, line_number, layout))
+    row = heading.read_row(line, line_number, layout)
+    if row.time is some(time) {
+      if first_time is none {
+        first_time = time
+      } else if not is_in_place(rate, samples.size, first_time, time) {
+        fail invalid(
+          "time_column",
+          "line {line_number} is half a sample interval or more from where sample_rate_hz puts it",
+        )
+      }
+    }
+
+    samples.push(row.current)
   }
 
   samples
 }
 
+fn is_in_place(rate: Rate, sample: SampleCount, first_time: Number?, time: Number) -> Bool {
+  first_time is some(:rounded(first_ns))
+    and time is :rounded(ns)
+    and is_on_time(rate, sample, ns - first_ns)
+}
+
 // Lines are numbered from 1, and columns from 0. `width` leaves out any empty cells at the end.
-data Heading { line_number: Int, separator: u8, width: Int, current_at: Int }
+data Heading { line_number: Int, separator: u8, width: Int, current_at: Int, time_at: Int? }
 
 fn find_heading(text: [u8], layout: Layout) -> Heading {
   var line_number = 0
@@ -73,6 +93,11 @@ fn find_heading(text: [u8], layout: Layout) -> Heading {
       separator,
       width: width_of(line, separator).filled,
       current_at: only_column(line, line_number, "current_column", layout.current_column),
+      time_at: if layout.time_column is some(name) {
+        only_column(line, line_number, "time_column", name)
+      } else {
+        none
+      },
     }
   }
 
@@ -91,7 +116,10 @@ fn only_column(line: [u8], line_number: Int, field: Str, name: Str) -> Int {
   column
 }
 
-fn Heading.read_row(self, line: [u8], line_number: Int, layout: Layout) -> Picoamps {
+// `time` is in nanoseconds, and is none if there's no time column.
+data Row { current: Picoamps, time: Number? }
+
+fn Heading.read_row(self, line: [u8], line_number: Int, layout: Layout) -> Row {
   if find_column(line, @separator, layout.current_column) is not none {
     fail invalid("file", "line {line_number} is a second heading")
   }
@@ -104,10 +132,14 @@ fn Heading.read_row(self, line: [u8], line_number: Int, layout: Layout) -> Picoa
     )
   }
 
-  @current_in(line, layout) else fail invalid(
+  current = @current_in(line, layout) else fail invalid(
     "file",
     "line {line_number} must have a number within ±1 A in the current's column",
   )
+  time_at = @time_at else return Row { current, time: none }
+  time = @number_in(line, time_at, 9)
+    else fail invalid("file", "line {line_number} must have a number in the time's column")
+  Row { current, time }
 }
 
 fn Heading.current_in(self, line: [u8], layout: Layout) -> Picoamps? {

@@ -1,13 +1,19 @@
+import decimal
 import error
 import ./fixtures { in_utf16 }
 import ./layout { Unit }
 
 const in_picoamps = Layout { current_column: "I", current_unit: :picoamps }
 
-fn currents(file: [u8], layout: Layout = in_picoamps) -> List<Picoamps> { read(file, layout) }
+const timed = Layout { ..in_picoamps, time_column: "t" }
+const one_hertz = Rate(1, 1)
 
-fn why_refused(file: [u8], layout: Layout = in_picoamps) -> Text {
-  _ = currents(file, layout) catch e { return e.public_message() }
+fn currents(file: [u8], layout: Layout = in_picoamps, rate: Rate = one_hertz) -> List<Picoamps> {
+  read(file, layout, rate)
+}
+
+fn why_refused(file: [u8], layout: Layout = in_picoamps, rate: Rate = one_hertz) -> Text {
+  _ = currents(file, layout, rate) catch e { return e.public_message() }
   "it was accepted"
 }
 
@@ -99,6 +105,58 @@ test "UTF-16 that's cut off inside a character of a current is refused" {
 test "one byte that isn't UTF-8 makes the whole file Latin-1" {
   file = concat(["µ\n1\n# ", [0xb5]])
   expect currents(file, Layout { ..in_picoamps, current_column: "Âµ" }) == [1]
+}
+
+test "the time's column has to be in the heading, and only once" {
+  expect why_refused("t\nE,I\n", timed) == "time_column: isn't in the heading on line 2"
+  expect why_refused("t,I,t\n", timed) == "time_column: is in the heading on line 1 twice"
+}
+
+test "a time is rounded to the nanosecond before it's compared" {
+  expect currents("t;I\n0;1\n1,4999999994;2\n1,5000000005;3\n", timed) == [1, 2, 3]
+  expect why_refused("t;I\n" + each("0;1\n1,4999999995;2", "-5e-10;1\n1.499999999;2"), timed)
+    == "time_column: line 3 is half a sample interval or more from where sample_rate_hz puts it"
+}
+
+test "times are counted from the first row's, so small errors can't add up" {
+  expect why_refused("t,I\n0,1\n1.2,1\n2.4,1\n3.6,1\n", timed).starts_with("time_column: line 5 ")
+  expect currents("t,I\n-1,1\n0,2\n", timed) == [1, 2]
+  expect currents("t,I\n1e20,1\n100000000000000000001,2\n", timed) == [1, 2]
+}
+
+test "a time that's far away is out of place, and not a bad row" {
+  far = each("1e12", "1e27", "-1e27", "1e999999999")
+  rate = each(one_hertz, Rate(99_999_999_999, 1_000))
+  file = "t,I\n" + each("0,1\n{far},1", "{far},1\n1,1", "{far},1\n{far},1")
+  expect why_refused(file, timed, rate).starts_with("time_column: line 3 ")
+}
+
+test "the first bad line is reported, whether it's a bad row or out of place" {
+  expect why_refused("t,I\n0,1\n5,1\n2,x\n", timed).starts_with("time_column: line 3 ")
+  expect why_refused("t,I\n0,1\n" + each("1,x", "5,x", "x,1", ",1", "") + "\n5,1\n", timed)
+    .starts_with("file: line 3 ")
+}
+
+type Microseconds = Int where 1 <= it <= 40
+type Jitter = Int where -21_000 <= it <= 21_000
+
+// This instrument is set in microseconds, and stamps each row a few nanoseconds early or late.
+test "a table is read just if no row is half an interval out" (
+  start: i32,
+  interval: Microseconds,
+  jitters: List<Jitter>,
+) {
+  errors = [0] + jitters.map<Int>(jitter => jitter / 500 * 500 + jitter % 2)
+  lines = List.filled_by(errors.size, at => {
+    "{decimal.text(start + at * 1_000 * interval + errors[at], 9)},{at}\n"
+  })
+
+  (file, rate) = ("t,I\n" + lines.join(""), Rate(1_000_000, interval))
+  if errors.find_where(ns => ns.abs() >= 500 * interval) is some(at) {
+    expect why_refused(file, timed, rate).starts_with("time_column: line {at + 2} ")
+  } else {
+    expect currents(file, timed, rate) == List.filled_by(errors.size, at => at)
+  }
 }
 
 type Line = row | comment | blank | title | junk

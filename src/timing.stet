@@ -3,6 +3,7 @@
 //
 // A period needn't be a whole number of samples, so each window is placed from the start of the
 // run, in whole numbers. Adding up rounded half-periods would drift across the edges.
+import ./rate { Rate }
 import ./sweep { Sweep }
 
 pub const max_samples = 10_000_000
@@ -98,6 +99,18 @@ pub fn whole_periods(sweep: Sweep, sample_count: SampleCount) -> WholePeriods {
   period = 2 * ticks.half_period
   count = Int(after_quiet / period)
   WholePeriods { count, samples: ceil_div(ticks.quiet + count * period, ticks.interval) }
+}
+
+// Whether a sample that was taken this many nanoseconds after sample 0 is less than half an
+// interval from where the rate puts it.
+pub fn is_on_time(rate: Rate, sample: SampleCount, elapsed_ns: i128) -> Bool {
+  // No run lasts this long, and testing it first keeps the products in range.
+  longest_ns: i128 = 100_000_000_000_000_000_000
+  if not (-longest_ns < elapsed_ns < longest_ns) { return false }
+
+  // These are in nanoseconds times the rate's numerator.
+  interval: i128 = 1_000_000_000 * rate.denominator
+  2 * (elapsed_ns * rate.numerator - sample * interval).abs() < interval
 }
 
 // The quiet time, a half-period and the interval between samples.

@@ -58,6 +58,12 @@ test "the longest quiet time stays in range, at the rates with the largest terms
   expect whole_periods(fast, max_samples).count == 0
 }
 
+test "the last sample of the slowest run can be on time" {
+  due: i128 = 10_000_000_000_000_000_000
+  expect is_on_time(Rate(1, 1_000), max_samples, due + 499_999_999_999)
+  expect not is_on_time(Rate(1, 1_000), max_samples, due + 500_000_000_000)
+}
+
 test "a period is whole once its last sample is there" {
   expect whole_periods(sweep_at(25, 400), 15) == WholePeriods { count: 0, samples: 0 }
   expect whole_periods(sweep_at(25, 400), 16) == WholePeriods { count: 1, samples: 16 }

@@ -127,7 +127,11 @@ fn split_file(request: http.Request, sweep: Sweep, file: [u8]) -> Split {
 }
 
 fn read_samples(sweep: Sweep, file: [u8]) -> List<Picoamps> {
-  if sweep.layout is some(layout) { rows.read(file, layout) } else { samples.read(file) }
+  if sweep.layout is some(layout) {
+    rows.read(file, layout, sweep.sample_rate_hz)
+  } else {
+    samples.read(file)
+  }
 }
 
 // Whether `done` is what `split` gives for the samples that are read from this file.

@@ -80,6 +80,8 @@ fn upload_form(notice: Html, typed: fn(Str) -> Text) -> Html {
             <select name="current_unit"><option value=""></option>{units}</select></label>
           <label>Heading lines (with any units or blanks)
             <input name="heading_lines" value="{typed("heading_lines")}" placeholder="1"></label>
+          <label>Time column (s, to check the sample rate)
+            <input name="time_column" value="{typed("time_column")}"></label>
         </div>
         <p><button>Upload and split</button></p>
       </form>
@@ -179,6 +181,7 @@ fn options(sweep: Sweep) -> List<(Text, Text)> {
     given.push(("Current column", columns.current_column))
     given.push(("Current unit", columns.current_unit.symbol))
     if columns.heading_lines > 1 { given.push(("Heading lines", "{columns.heading_lines}")) }
+    if columns.time_column is some(name) { given.push(("Time column", name)) }
   }
 
   if sweep.quiet_time_s > 0 { given.push(("Quiet time", "{plain(sweep.quiet_time_s)} s")) }
