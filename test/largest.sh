@@ -87,6 +87,53 @@ grep -q '"step_count":99989,.*"unused_samples":90}' sevens.json || fail "the cou
 get "/runs/$(id_in sevens.json)/currents.csv" | tr -d '"\r' >currents.csv
 [ "$(grep -c ',7,7,0$' currents.csv)" = 99989 ] || fail "the currents at fractions are wrong"
 
+# upload_table FILE STATUS OPTIONS... leaves the reply in FILE.json.
+upload_table() {
+  file=$1 expected=$2
+  shift 2
+  status=$(curl -sS -o "$file.json" -w '%{http_code}' "$URL/api/runs" -F "file=@$file" \
+    -F start_potential_mv=-200 -F step_height_mv=0.001 -F pulse_amplitude_mv=25 -F window_percent=50 \
+    -F frequency_hz=10 -F sample_rate_hz=1000 -F current_column=I -F current_unit=A "$@")
+  [ "$status" = "$expected" ] || fail "$file got $status and not $expected: $(cat "$file.json")"
+}
+
+# expect_steps FILE COUNT CURRENT
+expect_steps() {
+  get "/runs/$(id_in "$1.json")/currents.csv" | tr -d '"\r' >currents.csv
+  [ "$(grep -c ",$3,$3,0\$" currents.csv)" = "$2" ] || fail "the currents of $1 are wrong"
+}
+
+# 2,000,000 rows with times, and a quiet time.
+awk 'BEGIN { print "t,I"; for (i = 0; i < 2000000; i++) printf "%d.%03d,1.5e-9\n", i / 1000, i % 1000 }' >timed.csv
+upload_table timed.csv 201 -F time_column=t -F quiet_time_s=2
+grep -q '"step_count":19980,"sample_count":2000000,"quiet_samples":2000,"unused_samples":0}' timed.csv.json ||
+  fail "the counts with a quiet time are wrong"
+expect_steps timed.csv 19980 1500
+
+# The most rows, in each encoding. A note above the heading fills the form, and grows as it's decoded.
+{ echo I; yes 2e-12 | head -n 10000000; } >utf8.csv
+{ head -c 46000000 /dev/zero | tr '\0' '\265'; printf '\nI\n'; cat samples.txt; } >latin1.csv
+{ printf '\377\376'; head -c 26000000 /dev/zero | tr '\0' N; printf '\nI\n' | cat - samples.txt | iconv -f ASCII -t UTF-16LE; } >utf16.csv
+upload_table utf8.csv 201 & first=$!
+upload_table latin1.csv 201 & second=$!
+upload_table utf16.csv 201
+wait $first
+wait $second
+expect_steps utf8.csv 100000 2
+expect_steps latin1.csv 100000 1000000000000
+expect_steps utf16.csv 100000 1000000000000
+
+echo 1 >>utf8.csv
+upload_table utf8.csv 400
+grep -q 'more than 10000000 samples' utf8.csv.json || fail "the extra row wasn't the reason"
+
+# The most cells in a line, and the most digits in a number.
+{ printf I; head -c 66000000 /dev/zero | tr '\0' ,; echo; head -n 100 samples.txt; } >wide.csv
+upload_table wide.csv 201
+{ printf 'I;\n'; head -n 99 samples.txt; printf 0,; head -c 66000000 /dev/zero | tr '\0' 9; } >long.csv
+upload_table long.csv 201
+expect_steps long.csv 1 1000000000000
+
 # One sample too many, and then too many bytes.
 echo 1 >>largest.txt
 upload largest.txt extra 2500 400
