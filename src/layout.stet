@@ -1,6 +1,6 @@
 // Where a table has its currents and times, and the currents' unit.
 import multipart
-import ./form { field, invalid, text_of }
+import ./form { field, invalid, text_of, typed }
 import ./number { Places }
 
 // `places` is how many of a current's decimal places make whole picoamps.
@@ -23,6 +23,30 @@ pub data Layout {
 
 // Returns none for a plain file. Fails with a 400 that names the first field that's at fault.
 pub fn Layout.read(fields: multipart.Fields) -> Layout? {
+  // Each part is just what was typed in its own field, and none that was typed is ignored.
+  spec column = typed(fields, "current_column")
+  spec unit = typed(fields, "current_unit")
+  spec lines = typed(fields, "heading_lines")
+  spec time = typed(fields, "time_column")
+  claim if succeeds {
+    match result {
+      some(layout) => not column.is_empty()
+        and layout.current_column == column
+        and layout.current_unit.symbol == unit
+        and (if lines.is_empty() {
+          layout.heading_lines == 1
+        } else {
+          lines.to_int() == layout.heading_lines
+        })
+        and (if time.is_empty() {
+          layout.time_column is none
+        } else {
+          layout.time_column == time and time != column
+        })
+      none => column.is_empty() and unit.is_empty() and lines.is_empty() and time.is_empty()
+    }
+  }
+
   current_column = text_of(fields, "current_column")
   if current_column.is_empty() {
     for name in ["current_unit", "heading_lines", "time_column"] {

@@ -1,16 +1,18 @@
 // Reads a table as the potentiostat exports it: any notes, a heading, and a row for each sample.
-import ./cells { cell_at, find_column, separator_of, width_of }
+import ./cells { cell_at, cells_of, find_column, separator_in, separator_of, width_of }
 import ./encoding
 import ./form { invalid }
 import ./layout { Layout }
 import ./number { Number, Places }
 import ./rate { Rate }
 import ./samples { Picoamps }
-import ./timing { SampleCount, is_on_time, max_samples }
+import ./timing { SampleCount, is_on_time, is_within_half_interval, max_samples }
 
 // Fails with a 400 that names the first line that can't be read. As in a plain file, a sample's
 // position is all that places it in time, so no row can be skipped.
 pub fn read(file: [u8], layout: Layout, rate: Rate) -> List<Picoamps> {
+  claim if succeeds { result.size <= max_samples }
+
   if encoding.as_utf8(file) is some(text) {
     read_text(text, layout, rate)
   } else {
@@ -19,7 +21,32 @@ pub fn read(file: [u8], layout: Layout, rate: Rate) -> List<Picoamps> {
 }
 
 fn read_text(text: [u8], layout: Layout, rate: Rate) -> List<Picoamps> {
-  heading = find_heading(text, layout)
+  find_heading(text, layout).read_rows(text, layout, rate)
+}
+
+fn Heading.read_rows(self, text: [u8], layout: Layout, rate: Rate) -> List<Picoamps> {
+  claim never panics
+
+  // The rows are all the lines from just below the heading to the last that isn't a gap.
+  spec lines = lines_of(text)
+  spec start = @line_number + layout.heading_lines - 1
+  spec end = (lines.find_last_where(line => not is_blank_or_comment(line, @separator)) else -1) + 1
+
+  // The nth sample is the current in the nth row, so none is skipped, repeated or moved.
+  claim if succeeds { result.size == max(end - start, 0) <= max_samples }
+  claim if succeeds {
+    every at, current in result { @current_on(lines[start + at], layout) == current }
+  }
+
+  // A table is read just if its heading took in no number, and each row is good and in its place.
+  claim succeeds
+    == (end - start <= max_samples
+      and (every at in @line_number..min(start, lines.size) {
+        @number_on(lines[at], @current_at, 0) is none
+      })
+      and every at in start..end {
+        @is_good_row(lines[at], layout) and @is_placed(lines[start], lines[at], at - start, rate)
+      })
 
   // `gap_at` is a line that refuses the file if a row comes below it.
   var samples = List<Picoamps>(), line_number = 0, gap_at: Int? = none
@@ -27,25 +54,52 @@ fn read_text(text: [u8], layout: Layout, rate: Rate) -> List<Picoamps> {
 
   // A list that grew by doubling would need over twice the memory for the largest file.
   samples.reserve(min(text.count(byte => byte == '\n'), max_samples))
+  spec parts = text.parts('\n')
   for raw_line in text.split('\n') {
+    invariant 0 <= line_number <= parts.size and parts[line_number..] == _rest.remaining()
+    invariant every at in @line_number..min(start, line_number) {
+      @number_on(lines[at], @current_at, 0) is none
+    }
+
+    invariant samples.size <= min(max(min(line_number, end) - start, 0), max_samples)
+    invariant (gap_at is none) == (line_number <= start + samples.size)
+    invariant every at in start + samples.size..line_number {
+      is_blank_or_comment(lines[at], @separator)
+    }
+
+    invariant every at, current in samples { @current_on(lines[start + at], layout) == current }
+    invariant every at in start..start + samples.size {
+      @is_good_row(lines[at], layout) and @is_placed(lines[start], lines[at], at - start, rate)
+    }
+
+    invariant if samples.is_empty() {
+      first_time is none
+    } else {
+      first_time == @time_on(lines[start])
+    }
+
+    prove line_number < parts.size and parts[line_number] == raw_line
     line_number += 1
-    if line_number <= heading.line_number { continue }
+    if line_number <= @line_number { continue }
 
     line = without_cr(raw_line)
-    if line_number - heading.line_number < layout.heading_lines {
-      if heading.number_in(line, heading.current_at, 0) is none { continue }
+    prove line == lines[line_number - 1]
+    if line_number - @line_number < layout.heading_lines {
+      if @number_in(line, @current_at, 0) is none { continue }
       fail invalid(
         "heading_lines",
         "line {line_number} has a current, so it isn't part of the heading",
       )
     }
 
-    if heading.is_gap(line) {
+    if @is_gap(line) {
       gap_at = gap_at else line_number
       continue
     }
 
+    prove start + samples.size < line_number <= end
     if gap_at is some(gap) {
+      prove not @is_good_row(lines[start + samples.size], layout)
       fail invalid(
         "file",
         "line {gap} is blank or a # line among the rows, so a sample may be missing",
@@ -53,7 +107,7 @@ fn read_text(text: [u8], layout: Layout, rate: Rate) -> List<Picoamps> {
     }
 
     if samples.size >= max_samples { fail invalid("file", "has more than {max_samples} samples") }
-    row = heading.read_row(line, line_number, layout)
+    row = @read_row(line, line_number, layout)
     if row.time is some(time) {
       if first_time is none {
         first_time = time
@@ -78,13 +132,31 @@ fn is_in_place(rate: Rate, sample: SampleCount, first_time: Number?, time: Numbe
 }
 
 // Lines are numbered from 1, and columns from 0. `width` leaves out any empty cells at the end.
-data Heading { line_number: Int, separator: u8, width: Int, current_at: Int, time_at: Int? }
+data Heading { line_number: Size, separator: u8, width: Int, current_at: Int, time_at: Int? }
 
 fn find_heading(text: [u8], layout: Layout) -> Heading {
+  claim never panics
+
+  // It's the first line with a cell that's the current's name, and it has each name just once.
+  spec lines = lines_of(text)
+  spec found =
+    lines.find_where(line => cells_of(line, separator_in(line)).has(layout.current_column))
+  claim if succeeds {
+    found is some(at) and result.line_number == at + 1 and result.describes(lines[at], layout)
+  }
+
+  spec parts = text.parts('\n')
   var line_number = 0
   for raw_line in text.split('\n') {
+    invariant 0 <= line_number <= parts.size and parts[line_number..] == _rest.remaining()
+    invariant every at in 0..line_number {
+      not cells_of(lines[at], separator_in(lines[at])).has(layout.current_column)
+    }
+
+    prove line_number < parts.size and parts[line_number] == raw_line
     line_number += 1
     line = without_cr(raw_line)
+    prove line == lines[line_number - 1]
     separator = separator_of(line)
     if find_column(line, separator, layout.current_column) is none { continue }
 
@@ -120,6 +192,13 @@ fn only_column(line: [u8], line_number: Int, field: Str, name: Str) -> Int {
 data Row { current: Picoamps, time: Number? }
 
 fn Heading.read_row(self, line: [u8], line_number: Int, layout: Layout) -> Row {
+  proved require not is_blank_or_comment(line, @separator)
+  claim never panics
+  claim succeeds == @is_good_row(line, layout)
+  claim if succeeds {
+    @current_on(line, layout) == result.current and @time_on(line) == result.time
+  }
+
   if find_column(line, @separator, layout.current_column) is not none {
     fail invalid("file", "line {line_number} is a second heading")
   }
@@ -147,9 +226,18 @@ fn Heading.current_in(self, line: [u8], layout: Layout) -> Picoamps? {
   Picoamps.of(try Int.of(units))
 }
 
-// A cell can only hold a comma if commas don't separate the cells, and then it's a decimal point.
 fn Heading.number_in(self, line: [u8], column: Int, places: Places) -> Number? {
-  cell = try (try cell_at(line, @separator, column)).utf8()
+  claim result == @number_on(line, column, places)
+
+  read_cell(try cell_at(line, @separator, column), places)
+}
+
+// A cell can only hold a comma if commas don't separate the cells, and then it's a decimal point.
+fn read_cell(bytes: [u8], places: Places) -> Number? {
+  claim never panics
+  claim terminates
+
+  cell = try bytes.utf8()
   if cell.has(',') {
     number.read(cell.replace(",", "."), places)
   } else {
@@ -159,7 +247,68 @@ fn Heading.number_in(self, line: [u8], column: Int, places: Places) -> Number? {
 
 // Whether it's a blank line or a # line. A # that follows a separating tab only starts a cell.
 fn Heading.is_gap(self, line: [u8]) -> Bool {
+  claim result == is_blank_or_comment(line, @separator)
+
   line.trim().is_empty() or line.cut(@separator).0.trim().starts_with("#")
 }
 
 fn without_cr(line: [u8]) -> [u8] { line.strip_suffix("\r") else line }
+
+spec fn lines_of(text: [u8]) -> List<List<u8>> {
+  text.parts('\n').map(line => line.strip_suffix("\r") else line)
+}
+
+spec fn is_blank_or_comment(line: [u8], separator: u8) -> Bool {
+  line.trim().size == 0 or line.cut(separator).0.trim().starts_with("#")
+}
+
+spec fn Heading.describes(self, line: [u8], layout: Layout) -> Bool {
+  cells = cells_of(line, @separator)
+  @separator == separator_in(line)
+    and 0 <= @width <= cells.size
+    and (@width == 0 or cells[@width - 1].size > 0)
+    and (every at in @width..cells.size { cells[at].size == 0 })
+    and is_only_at(cells, layout.current_column, @current_at)
+    and match layout.time_column {
+      some(name) => @time_at is some(column) and is_only_at(cells, name, column)
+      none => @time_at is none
+    }
+}
+
+spec fn is_only_at(cells: [List<u8>], name: [u8], column: Int) -> Bool {
+  0 <= column < cells.size and every at, cell in cells { (cell == name) == (at == column) }
+}
+
+spec fn Heading.is_good_row(self, line: [u8], layout: Layout) -> Bool {
+  cells = cells_of(line, @separator)
+  not is_blank_or_comment(line, @separator)
+    and not cells.has(layout.current_column)
+    and cells.size >= @width
+    and (every at, cell in cells { at < @width or cell.size == 0 })
+    and @current_on(line, layout) is not none
+    and (@time_at is none or @time_on(line) is not none)
+}
+
+// Whether this sample's row is less than half an interval from its place, if there's a time column.
+spec fn Heading.is_placed(self, first_row: [u8], row: [u8], sample: Int, rate: Rate) -> Bool {
+  @time_at is none
+    or sample == 0
+    or (@time_on(first_row) is some(:rounded(first_ns))
+      and @time_on(row) is some(:rounded(ns))
+      and is_within_half_interval(rate, sample, ns - first_ns))
+}
+
+spec fn Heading.current_on(self, line: [u8], layout: Layout) -> Int? {
+  :rounded(picoamps) =
+    try @number_on(line, @current_at, layout.current_unit.places) else return none
+  if -1_000_000_000_000 <= picoamps <= 1_000_000_000_000 { picoamps } else { none }
+}
+
+spec fn Heading.time_on(self, line: [u8]) -> Number? { @number_on(line, try @time_at, 9) }
+
+spec fn Heading.number_on(self, line: [u8], column: Int, places: Places) -> Number? {
+  cell = try cells_of(line, @separator).get(column)
+
+  // No real one is larger.
+  if cell.size <= Size.max_items() { read_cell(cell, places) } else { none }
+}

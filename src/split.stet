@@ -22,6 +22,7 @@ pub type Split {
 }
   claim 1 <= @steps.size <= max_steps and @steps.size == whole_periods(@sweep, @sample_count).count
   claim @unused_samples == @sample_count - whole_periods(@sweep, @sample_count).samples
+  claim timing.has_periods(@sweep, @sample_count, @steps.size, @sample_count - @unused_samples)
   claim fills_every_window(@sweep, @steps.size)
   claim every index, step in @steps {
     step.potential_mv.units == @sweep.start_potential_mv.units + index * @sweep.step_height_mv.units

@@ -5,7 +5,7 @@ import server/saved_state { Tx }
 import server/store
 import ./split { Step }
 import ./sweep { Sweep }
-import ./timing { SampleCount, max_steps, window }
+import ./timing { SampleCount, has_periods, max_steps, window }
 
 pub type FileName = Text where 1 <= it.size <= 1_000
 
@@ -105,6 +105,10 @@ fn is_staircase(sweep: Sweep, steps: [Step]) -> Bool {
 // Whether there's a step for each whole period, and the unused samples are just those that were
 // taken at or after the last step's closing edge.
 fn Run.has_fitting_counts(self) -> Bool {
+  claim result
+    == (1 <= @step_count <= max_steps
+      and has_periods(@sweep, @sample_count, @step_count, @sample_count - @unused_samples))
+
   if not (1 <= @step_count <= max_steps) { return false }
 
   // In a unit of time of 1 µs / (the product of the rates' numerators), these are whole numbers.

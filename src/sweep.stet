@@ -47,6 +47,7 @@ pub fn Sweep.read(fields: multipart.Fields) -> Sweep {
     }
   }
 
+  claim if succeeds { Layout.read(fields) == result.layout }
   claim if succeeds {
     quiet = typed(fields, "quiet_time_s")
     if quiet.is_empty() {

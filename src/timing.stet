@@ -44,6 +44,14 @@ pub spec fn is_in_window(sweep: Sweep, half: Int, sample: Int) -> Bool {
   is_inside(sweep, half, sample) and 100 * time_left <= sweep.window_percent * half_period(sweep)
 }
 
+// Whether a file of `sample_count` samples has just this many whole periods, of which the last ends
+// once `used` samples have been taken.
+pub spec fn has_periods(sweep: Sweep, sample_count: Int, periods: Int, used: Int) -> Bool {
+  opaque
+  sample_time(sweep, sample_count) < edge_time(sweep, 2 * periods + 2)
+    and sample_time(sweep, used - 1) < edge_time(sweep, 2 * periods) <= sample_time(sweep, used)
+}
+
 pub fn window(sweep: Sweep, half: Half) -> Window {
   claim every sample: Int {
     (result.first <= sample < result.end) == is_in_window(sweep, half, sample)
@@ -92,6 +100,10 @@ pub fn whole_periods(sweep: Sweep, sample_count: SampleCount) -> WholePeriods {
       and edge_time(sweep, 2 * result.count) <= sample_time(sweep, result.samples)
   }
 
+  claim if result.count > 0 {
+    has_periods(sweep, sample_count, result.count, result.samples)
+  }
+
   ticks = ticks_of(sweep)
   after_quiet = sample_count * ticks.interval - ticks.quiet
   if after_quiet < 0 { return WholePeriods { count: 0, samples: sample_count } }
@@ -104,6 +116,9 @@ pub fn whole_periods(sweep: Sweep, sample_count: SampleCount) -> WholePeriods {
 // Whether a sample that was taken this many nanoseconds after sample 0 is less than half an
 // interval from where the rate puts it.
 pub fn is_on_time(rate: Rate, sample: SampleCount, elapsed_ns: i128) -> Bool {
+  claim never panics
+  claim result == is_within_half_interval(rate, sample, elapsed_ns)
+
   // No run lasts this long, and testing it first keeps the products in range.
   longest_ns: i128 = 100_000_000_000_000_000_000
   if not (-longest_ns < elapsed_ns < longest_ns) { return false }
@@ -111,6 +126,13 @@ pub fn is_on_time(rate: Rate, sample: SampleCount, elapsed_ns: i128) -> Bool {
   // These are in nanoseconds times the rate's numerator.
   interval: i128 = 1_000_000_000 * rate.denominator
   2 * (elapsed_ns * rate.numerator - sample * interval).abs() < interval
+}
+
+// (sample - ½) / rate < the time in seconds < (sample + ½) / rate, in whole numbers.
+pub spec fn is_within_half_interval(rate: Rate, sample: Int, elapsed_ns: Int) -> Bool {
+  (2 * sample - 1) * rate.denominator * 500_000_000
+    < elapsed_ns * rate.numerator
+    < (2 * sample + 1) * rate.denominator * 500_000_000
 }
 
 // The quiet time, a half-period and the interval between samples.
