@@ -1,6 +1,7 @@
 // These tests run the real server on a simulated network, disk and clock.
 import codec
 import csv
+import decimal
 import multipart
 import sha256
 import tasks
@@ -1199,5 +1200,26 @@ test "runs with a table's fields or a quiet time are the same after a restart" {
     start([])
     expect paths.map(path => anonymous().get(path).body) == before
     expect upload_u(file_u).body == replies[1].body and run_count() == 3
+  })
+}
+
+// The table has femtoamps, written as nanoamps, and the plain file has them rounded by this test.
+test "a table gives the steps of a plain file of its rounded currents" (
+  drawn: List<i32>,
+  quiet: QuietMs,
+) {
+  femtoamps = drawn.map<Int>(current => current) + List.filled_by(28, at => 250 * at - 3_500)
+  plain = femtoamps.map(current => "{current.sign() * ((current.abs() + 500) / 1_000)}\n").join("")
+  rows = List.filled_by(femtoamps.size, at => "{5 * at}e-3;x;{decimal.text(femtoamps[at], 6)}\n")
+  exported = "Time/s;note;Current/A\n" + rows.join("").replace(".", ",")
+  with_server(() => {
+    from_table = upload_t(exported, [("current_unit", "nA"), ("quiet_time_s", "{quiet}e-3")])
+    from_plain = upload_t(plain, [
+      ("current_column", ""),
+      ("current_unit", ""),
+      ("time_column", ""),
+      ("quiet_time_s", "{quiet}e-3"),
+    ])
+    expect split_of(from_table) == split_of(from_plain)
   })
 }
