@@ -22,9 +22,7 @@ pub fn find_column(line: [u8], separator: u8, name: [u8], start: Size = 0) -> In
   var column = 0
   for part in line.split(separator) {
     invariant 0 <= column <= parts.size and parts[column..] == _rest.remaining()
-    invariant every at in start..column { cells[at] != name }
 
-    prove column < parts.size and parts[column] == part
     if column >= start and unwrapped(part) == name { return column }
     column += 1
   }
@@ -45,10 +43,8 @@ pub fn width_of(line: [u8], separator: u8) -> Width {
   var filled = 0, all = 0
   for part in line.split(separator) {
     invariant 0 <= filled <= all <= parts.size and parts[all..] == _rest.remaining()
-    invariant filled == 0 or cells[filled - 1].size > 0
     invariant every at in filled..all { cells[at].size == 0 }
 
-    prove all < parts.size and parts[all] == part
     all += 1
     if not unwrapped(part).is_empty() { filled = all }
   }

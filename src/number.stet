@@ -77,6 +77,7 @@ spec fn nearest(value: Int, power: Int) -> Int {
   value / divisor + if 2 * (value % divisor) >= divisor { 1 } else { 0 }
 }
 
+// The first digit that's dropped settles which way a number rounds, whatever comes after it.
 proof fn rounds_by_one_digit(digits: [u8], power: Int) {
   require every digit in digits { '0' <= digit <= '9' }
 
@@ -95,12 +96,9 @@ proof fn rounds_by_one_digit(digits: [u8], power: Int) {
     digits_split(digits, point + 1)
     spec unit = Int(10).power(-power - 1)
     spec (whole, digit) = (value_of_digits(digits[..point], 10), digits[point] - '0')
-    prove value_of_digits(digits[..point + 1], 10) == 10 * whole + digit
     spec dropped = value_of_digits(digits, 10) - whole * (10 * unit)
     prove digit * unit <= dropped < (digit + 1) * unit
-    prove 0 <= dropped < 10 * unit
     prove value_of_digits(digits, 10) / (10 * unit) == whole
-    prove value_of_digits(digits, 10) % (10 * unit) == dropped
   }
 }
 

@@ -63,11 +63,13 @@ fn Heading.read_rows(self, text: [u8], layout: Layout, rate: Rate) -> List<Picoa
 
     invariant samples.size <= min(max(min(line_number, end) - start, 0), max_samples)
     invariant (gap_at is none) == (line_number <= start + samples.size)
+
+    // The samples are the first rows' currents, and each line that's been seen since is a gap.
+    invariant every at, current in samples { @current_on(lines[start + at], layout) == current }
     invariant every at in start + samples.size..line_number {
       is_blank_or_comment(lines[at], @separator)
     }
 
-    invariant every at, current in samples { @current_on(lines[start + at], layout) == current }
     invariant every at in start..start + samples.size {
       @is_good_row(lines[at], layout) and @is_placed(lines[start], lines[at], at - start, rate)
     }
@@ -78,7 +80,6 @@ fn Heading.read_rows(self, text: [u8], layout: Layout, rate: Rate) -> List<Picoa
       first_time == @time_on(lines[start])
     }
 
-    prove line_number < parts.size and parts[line_number] == raw_line
     line_number += 1
     if line_number <= @line_number { continue }
 
@@ -153,7 +154,6 @@ fn find_heading(text: [u8], layout: Layout) -> Heading {
       not cells_of(lines[at], separator_in(lines[at])).has(layout.current_column)
     }
 
-    prove line_number < parts.size and parts[line_number] == raw_line
     line_number += 1
     line = without_cr(raw_line)
     prove line == lines[line_number - 1]
