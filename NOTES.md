@@ -5,6 +5,8 @@
 - **What makes a line of a table a second heading?** It's taken to be what makes the first: any cell
   that's exactly `current_column`. So if a column is named `1`, a row with the cell `1` refuses the file.
   Without that, a repeated heading of numbers would be read as a sample.
+- **Should a column's name have a limit?** None was given, so it has only the form's 1 MiB of text. Names
+  are kept in memory with their runs, and an overlay of 16 runs with names that long can get 507.
 
 ## Rules that must always hold
 
@@ -77,8 +79,8 @@
 - The lines that `heading_lines` takes in may hold anything but a number, of any size, in the current's
   column.
 - Half a character in a UTF-16 table is read as U+FFFD, so a current or a time that has one is a bad row.
-- Times are compared up to 10^27 s from zero. A row is out of place if its time, or the first row's, is
-  beyond that.
+- Times are compared up to 10^27 s from zero. A row below the first is out of place if its time, or the
+  first row's, is beyond that.
 - The list and an overlay's legend show each run's file name, parameters and checksum, which is the
   first 8 digits of its file's SHA-256. So a corrected run can be told from the first.
 - No page or JSON shows a table's field or a quiet time that was left out or is at its default. Nor do

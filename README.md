@@ -14,7 +14,8 @@ Nobody signs in, so anyone who can reach the server can upload runs and see all 
 
 Then open http://127.0.0.1:8080. `HOST` and `PORT` say where it listens, `HOSTS` lists the names that
 it answers to, and `DATA` is the folder for its data (data/ by default). Give it 1 GB of memory.
-A release that stores rates as decimals can't open this one's data, so back `DATA` up before you upgrade.
+An earlier release can't open data that has a table or a quiet time, so back `DATA` up before you upgrade.
+One that stores rates as decimals can't open this one's data at all.
 
 To upload a run from a program, and get its currents:
 
@@ -31,24 +32,55 @@ sample starts a period that never ends, so the run reports it as unused.
 
 | Field | What it is |
 |-|-|
-| `file` | One current on each line, in whole picoamps. It may have the heading `current_pA`. Comments such as `# cell 3` may come at the top, above any heading, or below the last sample. The first sample is the one taken at the start of the first forward pulse |
+| `file` | A table (below), or a plain file with one current on each line, in whole picoamps. That may have the heading `current_pA`. Comments such as `# cell 3` may come at the top, above any heading, or below the last sample |
 | `start_potential_mv` | The first step's potential |
 | `step_height_mv` | What each step adds. It's negative for a downward sweep |
 | `pulse_amplitude_mv` | Kept with the run. It doesn't affect the split |
 | `frequency_hz`, `sample_rate_hz` | Each is a decimal, or a fraction of two whole numbers from 1 to 1,000,000, and is at least 0.001. Don't round: type `1000/30` for 30 ms. The rate needn't be a multiple of the frequency |
 | `window_percent` | How much of the end of each half-period is averaged, from 1 to 100. It's 25 if left out |
+| `quiet_time_s` | The time from the first sample to the first forward pulse, from 0 to 10,000, with up to 6 decimal places. It's 0 if left out, and needn't be a whole number of samples |
+| `current_column` | The name of the column of currents. It makes the file a table, and the next three fields need it |
+| `current_unit` | `A`, `mA`, `uA`, `nA` or `pA`. A table has to have one |
+| `heading_lines` | How many lines the heading takes up, with any units or blanks below it, from 1 to 5. It's 1 if left out |
+| `time_column` | The name of a column of times in seconds, which are checked against the sample rate. It may be left out |
 
-A form with any other field is refused. An upload may have 64 MiB, 10,000,000 samples and 100,000
-steps.
+A blank field counts as left out, and a form with any other field is refused. An upload may have 64 MiB,
+10,000,000 samples and 100,000 steps.
+
+**A table** is the potentiostat's export as it comes. This one is sent with `current_column=Current/A`,
+`current_unit=A` and `time_column=Time/s`:
+
+    Square Wave Voltammetry
+    Init E (V) = -0.2
+
+    Time/s, Potential/V, Current/A
+    0.000, -0.175, 9.000e-9
+    0.005, -0.175, 5.0E-010
+    ...
+
+- It's UTF-16 if it starts with that byte order mark, else UTF-8 if it's valid, else Latin-1.
+- The heading is the first line with a cell that's exactly `current_column`, and anything may be above
+  it. Each column that's named has to be in it just once.
+- The separator is a tab if the heading has one, else a semicolon if it has one, else a comma. Spaces,
+  and then one pair of double quotes, are dropped from around a cell.
+- Each row is one sample. It needs cells as far as the heading's last non-empty one, and only empty
+  cells beyond. Blank and `#` lines may come below the last row, but not among the rows.
+- A current may have any decimals and an exponent. It's rounded to the nearest picoamp, with a tie going
+  away from zero. Unless commas separate the cells, a comma in a number is its decimal point.
+- A time is rounded likewise to the nanosecond. Counted from the first row's, it has to be less than half
+  a sample interval from where the sample rate puts it. Times never move a sample.
 
 **Some mistakes can't be detected,** and give wrong currents with no warning:
 - A rate that was rounded. A decimal means exactly what's typed, so `33.333` for a period of 30 ms puts
   edges in the windows.
 - A sample whose line was deleted, or a first sample that's commented out with no heading above it.
-  Every later sample is then placed too early.
+  Every later sample is then placed too early. A time column catches a row that's missing between two others.
+- A wrong `current_unit`.
+- A thousands separator. In a table with tabs or semicolons, `1,234` is read as 1.234, and so is `1.234`
+  in any table.
 - A file that's cut off inside a number, since the last line needs no line end. If `-100` is cut to `-10`
   and is the last sample of a period, it's averaged.
-- A file that starts before or after the first forward pulse does.
+- A wrong `quiet_time_s`, or a file that starts after the first forward pulse does.
 
 | Route | What it does |
 |-|-|
@@ -57,17 +89,20 @@ steps.
 | `GET /runs/ID/original` | The file as it was uploaded |
 | `POST /api/runs` | Takes the form above, and answers in JSON. A refusal is a 400 with the `field` at fault |
 | `GET /api/runs` | The newest 50 runs. For more, pass the reply's `next` as `?from=` |
-| `GET /api/runs/ID` | A run with its `steps` and `unused_samples`. A rate is a number, or a string such as `"100/3"` if three decimal places can't hold it |
+| `GET /api/runs/ID` | A run with its `steps` and `unused_samples`, and `quiet_samples` if it has a quiet time. Its `parameters` leave out a table's field or a quiet time that's at its default. A rate is a number, or a string such as `"100/3"` if three decimal places can't hold it |
 
 ## What's proved and what's tested
 
-**Proved of reading an upload** (src/form.stet, src/sweep.stet, src/rate.stet and src/samples.stet):
-- A form that's read has none but the seven fields, and no file in any field but `file`.
-- In a form that's accepted, each parameter is the number in its own field, and a blank window is 25%.
+**Proved of reading an upload** (src/form.stet, src/sweep.stet, src/layout.stet and src/rate.stet):
+- A form that's read has none but the twelve fields, and no file in any field but `file`.
+- In a form that's accepted, each parameter is what's in its own field. A blank window is 25%, a blank
+  quiet time is 0 and a blank `heading_lines` is 1. None of a table's fields is accepted for a plain file.
 - A rate's text is read if it's a decimal or a fraction within the limits, and not otherwise. The rate is
   exactly what was typed, and two rates are equal just when their values are.
 - The spelling that a rate is given for the pages and the JSON is exact. It's a decimal if three places
   can hold it, and otherwise a fraction in lowest terms.
+
+**Proved of reading a plain file** (src/samples.stet):
 - The nth sample is the current on the file's nth line of data, so none is skipped, repeated or moved.
   That leaves out only the heading, comments at the top, and blank or `#` lines above the heading or
   below the last sample. Anywhere else, a comment, a blank line or a spreadsheet's `#N/A` is a line of
@@ -76,10 +111,21 @@ steps.
 - A file is read if every line of data is a current and there aren't too many. Otherwise it gets a 400
   that names `file`. Reading it never panics.
 
-**Proved of the split,** for all parameters and samples within the limits, whether each rate is a
-decimal or a fraction (src/timing.stet and src/split.stet):
+**Proved of reading a table,** once it's been decoded (src/rows.stet, src/cells.stet and src/number.stet):
+- The heading that's used is the first line with a cell that's the current's name. Each named column is
+  in it just once, and is the one that's read.
+- The nth sample is the current in the nth row, so none is skipped, repeated or moved. The rows are all
+  the lines from below the heading to the last that isn't blank or a `#` line.
+- A number is rounded once, from its exact value, to the nearest unit, with a tie going away from zero.
+- With a time column, each accepted row's rounded time is less than half a sample interval from its place.
+- Once its heading is found, a table is read just if the heading took in no number, every row is good and
+  in its place, and there aren't too many. Finding the heading and reading the rows never panic.
+
+**Proved of the split,** for all parameters and samples within the limits, with any quiet time, and
+whether each rate is a decimal or a fraction (src/timing.stet and src/split.stet):
 - A window has exactly the samples that were taken in the last `window_percent` of its half-period,
   apart from one taken at an edge. No edge falls on a window or within it.
+- The quiet samples are just those taken before the first edge. None is in a window, or counted as unused.
 - Each forward and reverse current is within half a picoamp of its window's exact mean, and the
   difference is exactly forward minus reverse.
 - There's one step for each whole period, in order, at the start potential plus that many step heights.
@@ -88,30 +134,36 @@ decimal or a fraction (src/timing.stet and src/split.stet):
   having no whole period or too many, and it never panics.
 - An empty window is blamed on `window_percent` if 25% would have worked, and otherwise on
   `sample_rate_hz`. A window of 25% or more is never blamed, and nor is a rate of at least 8 samples a
-  period. The error that's made for each reason is a 400 that names that field.
+  period. Having no whole period is blamed on `quiet_time_s` just if the file is at least a period long.
+  The error that's made for each reason is a 400 that names that field.
 
 **Proved of saving an upload** (src/uploads.stet):
 - A new run has the parameters and file name of its form, and the steps and counts of that file's split.
-- An upload with the same SHA-256, file name and six parameters as a stored run gets that run, and
+- An upload with the same SHA-256, file name and parameters as a stored run gets that run, and
   changes no row. Any other that reaches the store is a new run.
 
 **Proved for every route, and also checked on every change to the store** (src/state.stet):
 - A run and its steps are saved together, and are never changed or removed.
 - Its steps are at the potentials that its parameters give, once each and in order.
-- It has one step for each whole period of its `sample_count`, and `unused_samples` is the rest.
+- It has one step for each whole period of its `sample_count` after the quiet time, and `unused_samples`
+  is what follows the last.
 - None of its windows is empty.
 
 **Where the proofs stop.** They start at the parsed form and end at the stored rows, and take Stet's
 libraries, such as the store and the reader of decimal numbers, at their word. The store's rules can't
 see the samples, so a new route that saved other currents wouldn't break them. Nor do they look at runs
-that are already stored. An edge is where the typed frequency and sample rate put it, which is only
+that are already stored. An edge is where the typed rates and quiet time put it, which is only
 where the instrument had it if those are exact and the file has every sample.
 
 **Only tested:**
 - Parsing the multipart form, accepting valid parameters, and refusing a malformed one by name.
 - That both routes refuse an unknown field, and name the first one before any other complaint.
 - That a refusal reaches the reply, its wording, and the line number that it gives.
-- Which way a tie rounds.
+- Which way a mean's tie rounds.
+- Of a table: decoding it, the size of each unit, decimal commas, that a good heading is accepted, and
+  which field and line a refusal names.
+- That an upload's file goes to the right reader, with the run's sample rate. So that a table gives the
+  steps of a plain file of its rounded currents is tested from end to end, and proved only in its parts.
 - That the original file, and so its SHA-256, is the one that was uploaded.
 - The JSON, the CSV and the pages, including each parameter that they show and each curve's name in the
   legend. The tests read the pages' HTML, and don't run a browser.

@@ -309,6 +309,6 @@ spec fn Heading.time_on(self, line: [u8]) -> Number? { @number_on(line, try @tim
 spec fn Heading.number_on(self, line: [u8], column: Int, places: Places) -> Number? {
   cell = try cells_of(line, @separator).get(column)
 
-  // No real one is larger.
+  // A proof's lists have no size limit, but no real cell is beyond this one.
   if cell.size <= Size.max_items() { read_cell(cell, places) } else { none }
 }

@@ -17,9 +17,8 @@ pub data Window { first: Int, end: Int } where 0 <= first <= end
 
 pub fn Window.is_empty(self) -> Bool { @first == @end }
 
-// In seconds, sample n is at n / sample rate, and edge n is at the quiet time + n / (2 ×
-// frequency). Multiplying those by 2,000,000 times the product of the rates' numerators gives whole
-// ticks.
+// In seconds, sample n is at n / sample rate, and edge n is at quiet time + n / (2 × frequency).
+// Multiplying those by 2,000,000 times the product of the rates' numerators gives whole ticks.
 pub spec fn sample_time(sweep: Sweep, sample: Int) -> Int {
   sample * (2_000_000 * (sweep.sample_rate_hz.denominator * sweep.frequency_hz.numerator))
 }
