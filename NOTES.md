@@ -2,11 +2,9 @@
 
 ## Open questions about the spec
 
-- **What makes a line of a table a second heading?** It's taken to be what makes the first: any cell
-  that's exactly `current_column`. So if a column is named `1`, a row with the cell `1` refuses the file.
-  Without that, a repeated heading of numbers would be read as a sample.
-- **Should a column's name have a limit?** None was given, so it has only the form's 1 MiB of text. Names
-  are kept in memory with their runs, and an overlay of 16 runs with names that long can get 507.
+- **What if a half-period has fewer samples than `window_samples`?** The ticket doesn't say. The run is
+  refused, since reaching back to the edge or past it would break rule 1, and averaging fewer would break
+  rule 11. A sample at the edge doesn't count, so at 25 Hz, sampled at 200 Hz, the most is 3 and not 4.
 
 ## Rules that must always hold
 
@@ -25,11 +23,17 @@
    currents. A time never moves a sample.
 9. With a time column, no accepted row is half a sample interval or more out of place.
 10. Whatever the quiet time, no window includes a quiet sample or one taken at an edge.
+11. In a run with `window_samples`, each forward and reverse current is the mean of just that many
+    samples.
+12. Stored runs, and uploads without `window_samples`, give the same currents as before it was added.
 
 ## Other rules
 
-- The window is the last 25% of each half-period, unless the upload gives another `window_percent`.
-  Each run keeps the value that it was split with.
+- The window is the last 25% of each half-period, unless the upload gives another `window_percent`, or
+  a count as `window_samples`. Each run keeps the one that it was split with, and shows only that. A count
+  and a percentage make different runs, even if they give the same currents.
+- An upload with both `window_samples` and `window_percent` is refused, naming `window_samples`, even if
+  the percentage is 25 or is malformed.
 - A file is a table if the upload gives `current_column`, and otherwise it's plain. A plain file has one
   current on each line, in whole picoamps. Other units and extra columns there are refused, not guessed.
 - A line ends with LF or CR LF, and the last needs no line end.
@@ -46,20 +50,23 @@
 - A sample taken exactly as a window opens is in it, unless that's also an edge.
 - A period is whole if the file has every sample that was due before its closing edge. A file with no
   whole period is refused, naming `quiet_time_s` if it would have had one without that.
-- One empty window in any whole period refuses the run. The refusal names `window_percent` if the
-  usual 25% would have worked, and otherwise `sample_rate_hz`. In a file with too many steps, only the
-  first 100,000 periods' windows are looked at.
+- One window that's empty, or short of `window_samples`, in any whole period refuses the run. The refusal
+  names `window_percent` if the usual 25% would have worked, `window_samples` if a smaller count would
+  have, and otherwise `sample_rate_hz`. In a file with too many steps, only the first 100,000 periods'
+  windows are looked at.
 - Potentials may have 6 decimal places and be up to 100 V from zero. A step height can't be 0, and an
   amplitude has to be positive. A decimal rate may have 3 places and be up to 100 MHz.
 - A rate is its value, however it's spelled, so `1000/30` and `100/3` make the same run, as do `50/2`
   and `25`. A fraction's numbers are digits alone, with spaces allowed around the slash.
 - A rate that 3 decimal places hold exactly is shown as a decimal, which the JSON writes with all 3, as
   in `25.000`. Any other is shown in lowest terms, as `100/3`, and is a string in the JSON.
-- A form with a field that isn't one of README.md's twelve is refused, before any other complaint about
+- A form with a field that isn't one of README.md's thirteen is refused, before any other complaint about
   a field. The refusal names the first that was sent, whether as text or as a file. A file input that
   was left empty counts as not sent.
 - A parameter that's sent twice, or as a file, is refused. Spaces around one are dropped, even from a
   column's name.
+- A column's name may have 200 bytes of UTF-8, once the spaces around it are dropped. A stored run with a
+  longer one still opens, but sending it again is refused.
 - Without `current_column`, each of `current_unit`, `heading_lines` and `time_column` is refused unless
   it's blank, even `heading_lines=1`.
 - The store holds up to 1,000,000 runs.
@@ -74,6 +81,8 @@
   `#` alone, apart from one word such as a spreadsheet's `#N/A`, or a line with a lone CR in it.
 - In a table, a separator always ends a cell, even between quotes. A line of only spaces and tabs is
   blank, but one of only commas or semicolons is a bad row.
+- Any row with a cell that's exactly `current_column` is a second heading. So if a column is named `1`, a
+  row with the cell `1` refuses the file.
 - A table's bad row is still a row, so a blank or `#` line above it is the first bad line. A row that's
   both bad and out of place is reported as bad.
 - The lines that `heading_lines` takes in may hold anything but a number, of any size, in the current's
