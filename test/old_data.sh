@@ -16,10 +16,10 @@ fail() { echo "$1" >&2; tail -n 40 server.log >&2; exit 1; }
 get() { curl -fsS "$URL$1"; }
 same() { [ "$1" = "$2" ] || fail "got $1, and not $2"; }
 
-# upload FILE FREQUENCY prints the run's id, or the field that was refused.
+# upload FILE FREQUENCY [WINDOW_FIELD] prints the run's id, or the field that was refused.
 upload() {
   curl -sS "$URL/api/runs" -F "file=@$1" -F start_potential_mv=-200 -F step_height_mv=5 \
-    -F pulse_amplitude_mv=25 -F "frequency_hz=$2" -F sample_rate_hz=200 -F window_percent=50 |
+    -F pulse_amplitude_mv=25 -F "frequency_hz=$2" -F sample_rate_hz=200 -F "${3:-window_percent=50}" |
     sed -E 's/.*"(id|field)":"([^"]*)".*/\2/'
 }
 
@@ -88,3 +88,29 @@ tar -xzf "$(dirname "$0")/data/before_tables.tar.gz" --no-same-owner
 start
 expect_answers a 1000/30 06647c3931ac99fba32af63224407509
 expect_answers b 25 06647c3931df60ae51c5cb059018f6cb
+kill $server
+wait $server
+
+# This one is from before window_samples, when a column's name had no limit. Its runs have the usual
+# window, a quiet time, and names of over 200 bytes.
+# expect_stored NAME ID
+expect_stored() {
+  get "/api/runs/$2" | cmp - "answers/$1.json"
+  get "/runs/$2/currents.csv" | cmp - "answers/$1.csv"
+  get "/runs/$2/original" | cmp - "$1.txt"
+  get "/runs/$2" | grep -q "% of each half-period" || fail "$1's page doesn't have its window"
+  get "/overlay?run=$2" | grep -q "$1.txt" || fail "$1 isn't in its overlay"
+}
+
+expect_percent_runs() {
+  expect_stored b 06647d66722c418cc38cd87eff1a795d
+  expect_stored r 06647d6672f378abaa8f3197293ceb39
+  expect_stored long 06647d6673a728f324cac912062dcc39
+  same "$(upload b.txt 25 window_percent=)" 06647d66722c418cc38cd87eff1a795d
+}
+
+rm -r data answers
+seq 0 10 110 >r.txt
+tar -xzf "$(dirname "$0")/data/before_counts.tar.gz" --no-same-owner
+start
+expect_percent_runs
