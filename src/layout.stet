@@ -14,6 +14,9 @@ pub table Unit | symbol: Str | places: Places {
 
 pub type HeadingLines = Int where 1 <= it <= 5
 
+// This limits an upload and not a Layout, since runs with longer names were stored before it.
+const max_name_bytes = 200
+
 pub data Layout {
   current_column: Text,
   current_unit: Unit,
@@ -47,7 +50,9 @@ pub fn Layout.read(fields: multipart.Fields) -> Layout? {
     }
   }
 
-  current_column = text_of(fields, "current_column")
+  claim if succeeds { column.size <= 200 and time.size <= 200 }
+
+  current_column = column_name(fields, "current_column")
   if current_column.is_empty() {
     for name in ["current_unit", "heading_lines", "time_column"] {
       if not text_of(fields, name).is_empty() {
@@ -77,10 +82,19 @@ pub fn Layout.read(fields: multipart.Fields) -> Layout? {
 }
 
 fn other_column(fields: multipart.Fields, name: Str, current_column: Str) -> Text? {
-  column = text_of(fields, name)
+  column = column_name(fields, name)
   if column == current_column {
     fail invalid(name, "must be another column than current_column")
   }
 
   if column.is_empty() { none } else { column }
+}
+
+fn column_name(fields: multipart.Fields, name: Str) -> Str {
+  column = text_of(fields, name)
+  if column.size > max_name_bytes {
+    fail invalid(name, "must have at most {max_name_bytes} bytes of UTF-8")
+  }
+
+  column
 }

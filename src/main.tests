@@ -1223,3 +1223,15 @@ test "a table gives the steps of a plain file of its rounded currents" (
     expect split_of(from_table) == split_of(from_plain)
   })
 }
+
+test "a column's name may have 200 bytes, without the spaces around it" {
+  (field, usual) = each(("current_column", "Current/A"), ("time_column", "Time/s"))
+  with_server(() => {
+    for name in ["x".repeat(200), "µ".repeat(100)] {
+      expect has_step_of_t(upload_t(file_t.replace(usual, name), [(field, "  {name} ")]))
+
+      refused = upload_t(file_t.replace(usual, "{name}x"), [(field, "{name}x")])
+      expect is_refusal_of(refused, field) and refused.contains("at most 200 bytes")
+    }
+  })
+}
