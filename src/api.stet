@@ -38,7 +38,9 @@ fn parameters(sweep: Sweep) -> Parameters {
     pulse_amplitude_mv: sweep.pulse_amplitude_mv,
     frequency_hz: sweep.frequency_hz.spelling(),
     sample_rate_hz: sweep.sample_rate_hz.spelling(),
-    window_percent: sweep.window_percent,
+    window_percent: match sweep.window_size {
+      :percent(percent) => percent
+    },
     current_column: sweep.layout?.current_column,
     current_unit: sweep.layout?.current_unit.symbol,
     heading_lines: if sweep.layout?.heading_lines is some(lines) and lines > 1 {

@@ -24,6 +24,6 @@ pub fn sweep_at(
     pulse_amplitude_mv: 25,
     frequency_hz: Rate.of_decimal(frequency),
     sample_rate_hz: Rate.of_decimal(sample_rate),
-    window_percent,
+    window_size: :percent(window_percent),
   }
 }

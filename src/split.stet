@@ -58,7 +58,7 @@ pub fn split(sweep: Sweep, samples: [Picoamps]) -> Split {
 
   // A chemist is never sent to mend a parameter that's fine: a window that they didn't narrow, or a
   // rate of 8 samples a period, which puts one in every quarter of a half-period.
-  claim if fails :window_too_narrow { sweep.window_percent < 25 }
+  claim if fails :window_too_narrow { sweep.window_size is :percent(percent) and percent < 25 }
   claim if fails :sample_rate_too_low {
     2 * timing.half_period(sweep) < timing.sample_time(sweep, 8)
   }
@@ -118,7 +118,7 @@ spec fn fills_every_window(sweep: Sweep, periods: Int) -> Bool {
   }
 }
 
-spec fn with_usual_window(sweep: Sweep) -> Sweep { Sweep { ..sweep, window_percent: 25 } }
+spec fn with_usual_window(sweep: Sweep) -> Sweep { Sweep { ..sweep, window_size: :percent(25) } }
 
 spec fn is_step_of(sweep: Sweep, samples: [Picoamps], index: Int, step: Step) -> Bool {
   0 <= index < max_steps
@@ -144,7 +144,7 @@ fn refusal(sweep: Sweep, sample_count: SampleCount, periods: Int) -> Refusal? {
   // long.
   if has_empty_window(sweep, periods) {
     // The window is only to blame if the chemist narrowed it, and the usual one would have done.
-    usual = Sweep { ..sweep, window_percent: default_window }
+    usual = Sweep { ..sweep, window_size: :percent(default_window) }
     return if has_empty_window(usual, periods) { :sample_rate_too_low } else { :window_too_narrow }
   }
 

@@ -1,5 +1,6 @@
 // The parameters that a run was recorded with, each of which is exact.
 import multipart
+import server/store
 import ./form { field, typed }
 import ./layout { Layout }
 import ./rate { Rate }
@@ -14,6 +15,9 @@ pub type Amplitude = Millivolts where 0 < it <= 100_000
 pub type Percent = Int where 1 <= it <= 100
 pub type QuietTime = Seconds where 0 <= it <= 10_000
 
+// How much of each half-period is averaged, counted from its end.
+pub type WindowSize = percent(Percent)
+
 pub const default_window: Percent = 25
 
 pub data Sweep {
@@ -22,10 +26,40 @@ pub data Sweep {
   pulse_amplitude_mv: Amplitude,
   frequency_hz: Rate,
   sample_rate_hz: Rate,
-  window_percent: Percent,      // how much of each half-period is averaged, counted from its end
+  window_size: WindowSize,
   layout: Layout? = none,       // none for a plain file
   quiet_time_s: QuietTime = 0,  // from the first sample to the first forward pulse
 }
+
+pub Sweep is store.Row {
+  version = 2
+  fn upgrade(take old: SweepV1) -> Sweep {
+    Sweep {
+      start_potential_mv: old.start_potential_mv,
+      step_height_mv: old.step_height_mv,
+      pulse_amplitude_mv: old.pulse_amplitude_mv,
+      frequency_hz: old.frequency_hz,
+      sample_rate_hz: old.sample_rate_hz,
+      window_size: :percent(old.window_percent),
+      layout: old.layout,
+      quiet_time_s: old.quiet_time_s,
+    }
+  }
+}
+
+// A sweep as it was stored when every window was a percentage.
+data SweepV1 {
+  start_potential_mv: StartPotential,
+  step_height_mv: StepHeight,
+  pulse_amplitude_mv: Amplitude,
+  frequency_hz: Rate,
+  sample_rate_hz: Rate,
+  window_percent: Percent,
+  layout: Layout? = none,
+  quiet_time_s: QuietTime = 0,
+}
+
+pub SweepV1 is store.Row
 
 // Fails with a 400 that names the first field that's missing or invalid.
 pub fn Sweep.read(fields: multipart.Fields) -> Sweep {
@@ -40,10 +74,8 @@ pub fn Sweep.read(fields: multipart.Fields) -> Sweep {
 
   claim if succeeds {
     percent = typed(fields, "window_percent")
-    if percent.is_empty() {
-      result.window_percent == 25
-    } else {
-      percent.to_int() == result.window_percent
+    match result.window_size {
+      :percent(size) => if percent.is_empty() { size == 25 } else { percent.to_int() == size }
     }
   }
 
@@ -78,12 +110,7 @@ pub fn Sweep.read(fields: multipart.Fields) -> Sweep {
     ),
     frequency_hz: rate_field(fields, "frequency_hz"),
     sample_rate_hz: rate_field(fields, "sample_rate_hz"),
-    window_percent: field<Percent>(
-      fields,
-      "window_percent",
-      text => if text.is_empty() { default_window } else { Percent.of(try text.to_int()) },
-      "must be a whole number from 1 to 100",
-    ),
+    window_size: window_field(fields),
     layout: Layout.read(fields),
     quiet_time_s: field<QuietTime>(
       fields,
@@ -92,6 +119,17 @@ pub fn Sweep.read(fields: multipart.Fields) -> Sweep {
       "must be a number from 0 to 10000, with at most 6 decimal places",
     ),
   }
+}
+
+fn window_field(fields: multipart.Fields) -> WindowSize {
+  :percent(
+    field<Percent>(
+      fields,
+      "window_percent",
+      text => if text.is_empty() { default_window } else { Percent.of(try text.to_int()) },
+      "must be a whole number from 1 to 100",
+    )
+  )
 }
 
 fn rate_field(fields: multipart.Fields, name: Str) -> Rate {

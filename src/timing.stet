@@ -40,7 +40,9 @@ pub spec fn is_inside(sweep: Sweep, half: Int, sample: Int) -> Bool {
 // Whether it was also taken in the half-period's last `window_percent`.
 pub spec fn is_in_window(sweep: Sweep, half: Int, sample: Int) -> Bool {
   time_left = edge_time(sweep, half + 1) - sample_time(sweep, sample)
-  is_inside(sweep, half, sample) and 100 * time_left <= sweep.window_percent * half_period(sweep)
+  is_inside(sweep, half, sample) and match sweep.window_size {
+    :percent(percent) => 100 * time_left <= percent * half_period(sweep)
+  }
 }
 
 // Whether a file of `sample_count` samples has just this many whole periods, of which the last ends
@@ -70,7 +72,10 @@ pub fn window(sweep: Sweep, half: Half) -> Window {
   starts = ticks.quiet + half * ticks.half_period
   ends = starts + ticks.half_period
   after_edge = Int(starts / ticks.interval) + 1
-  opens = ceil_div(100 * ends - sweep.window_percent * ticks.half_period, 100 * ticks.interval)
+  opens = match sweep.window_size {
+    :percent(percent) => ceil_div(100 * ends - percent * ticks.half_period, 100 * ticks.interval)
+  }
+
   Window { first: max(after_edge, opens), end: ceil_div(ends, ticks.interval) }
 }
 

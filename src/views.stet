@@ -130,7 +130,7 @@ fn run_row(id: Str, run: Run, is_ticked: Bool) -> Html {
       <td>{plain(run.sweep.pulse_amplitude_mv)}</td>
       <td>{exact(run.sweep.frequency_hz)}</td>
       <td>{exact(run.sweep.sample_rate_hz)}</td>
-      <td>{run.sweep.window_percent}%</td>
+      <td>{window_text(run.sweep)}</td>
       <td>{run.step_count.with_commas()}</td>
     </tr>
     """
@@ -166,7 +166,7 @@ pub fn run_label(run: Run) -> Text {
     "from {plain(sweep.start_potential_mv)} mV by {plain(sweep.step_height_mv)} mV",
     "{plain(sweep.pulse_amplitude_mv)} mV pulses at {exact(sweep.frequency_hz)} Hz",
     "sampled at {exact(sweep.sample_rate_hz)} Hz",
-    "last {sweep.window_percent}%",
+    "last {window_text(sweep)}",
   ]
 
   given = options(sweep).map(((name, value)) => "{name.lower_ascii()} {value}")
@@ -186,6 +186,12 @@ fn options(sweep: Sweep) -> List<(Text, Text)> {
 
   if sweep.quiet_time_s > 0 { given.push(("Quiet time", "{plain(sweep.quiet_time_s)} s")) }
   given
+}
+
+fn window_text(sweep: Sweep) -> Text {
+  match sweep.window_size {
+    :percent(percent) => "{percent}%"
+  }
 }
 
 fn checksum(run: Run) -> Text { run.original.sha256.first_bytes(8) }
@@ -214,7 +220,7 @@ pub fn run_page(id: Str, run: Run, steps: [Step]) -> Html {
       <dt>Pulse amplitude</dt><dd>{plain(sweep.pulse_amplitude_mv)} mV</dd>
       <dt>Frequency</dt><dd>{exact(sweep.frequency_hz)} Hz</dd>
       <dt>Sample rate</dt><dd>{exact(sweep.sample_rate_hz)} Hz</dd>
-      <dt>Window</dt><dd>the last {sweep.window_percent}% of each half-period</dd>{given}
+      <dt>Window</dt><dd>the last {window_text(sweep)} of each half-period</dd>{given}
       <dt>Steps</dt><dd>{run.step_count.with_commas()}</dd>
       <dt>Samples</dt><dd>{run.sample_count.with_commas()}</dd>{quiet}
       <dt>Unused</dt><dd>{unused(run)}</dd>
