@@ -16,14 +16,16 @@ pub fn add_routes(edit router: http.Router<()>) {
   router.read("GET /api/runs/:id", show)
 }
 
-// A parameter that may be none is left out of the JSON when it has its default.
+// A run has just one of the two windows. Any other parameter that may be none is left out of the
+// JSON when it has its default.
 data Parameters is Json {
   start_potential_mv: Millivolts,
   step_height_mv: Millivolts,
   pulse_amplitude_mv: Millivolts,
   frequency_hz: Spelling,
   sample_rate_hz: Spelling,
-  window_percent: Int,
+  window_percent: Int?,
+  window_samples: Int?,
   current_column: Text?,
   current_unit: Text?,
   heading_lines: Int?,
@@ -38,9 +40,8 @@ fn parameters(sweep: Sweep) -> Parameters {
     pulse_amplitude_mv: sweep.pulse_amplitude_mv,
     frequency_hz: sweep.frequency_hz.spelling(),
     sample_rate_hz: sweep.sample_rate_hz.spelling(),
-    window_percent: match sweep.window_size {
-      :percent(percent) => percent
-    },
+    window_percent: if sweep.window_size is :percent(percent) { percent } else { none },
+    window_samples: if sweep.window_size is :samples(count) { count } else { none },
     current_column: sweep.layout?.current_column,
     current_unit: sweep.layout?.current_unit.symbol,
     heading_lines: if sweep.layout?.heading_lines is some(lines) and lines > 1 {

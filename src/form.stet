@@ -14,6 +14,7 @@ const field_names: List<Text> = [
   "frequency_hz",
   "sample_rate_hz",
   "window_percent",
+  "window_samples",
   "current_column",
   "current_unit",
   "heading_lines",

@@ -1187,18 +1187,22 @@ test "tables that differ in any one field are different runs, and look different
   })
 }
 
+fn expect_same_after_restart(replies: [Reply]) {
+  paths = replies.flat_map(reply => {
+    id = reply.text_at("id")
+    ["/api/runs/{id}", "/runs/{id}", "/runs/{id}/currents.csv", "/runs/{id}/original"]
+  })
+
+  before = paths.map(path => anonymous().get(path).body)
+  power_loss()
+  start([])
+  expect paths.map(path => anonymous().get(path).body) == before
+}
+
 test "runs with a table's fields or a quiet time are the same after a restart" {
   with_server(() => {
     replies = [upload_t(file_t), upload_u(file_u), upload_r("0.014")]
-    paths = replies.flat_map(reply => {
-      id = reply.text_at("id")
-      ["/api/runs/{id}", "/runs/{id}", "/runs/{id}/currents.csv", "/runs/{id}/original"]
-    })
-
-    before = paths.map(path => anonymous().get(path).body)
-    power_loss()
-    start([])
-    expect paths.map(path => anonymous().get(path).body) == before
+    expect_same_after_restart(replies)
     expect upload_u(file_u).body == replies[1].body and run_count() == 3
   })
 }
@@ -1233,5 +1237,132 @@ test "a column's name may have 200 bytes, without the spaces around it" {
       refused = upload_t(file_t.replace(usual, "{name}x"), [(field, "{name}x")])
       expect is_refusal_of(refused, field) and refused.contains("at most 200 bytes")
     }
+  })
+}
+
+// Uploads a file at 200 samples a second and in steps of 5 mV, apart from what's in `changes`.
+fn upload_last(count: Str, file: [u8], changes: [(Str, Str)] = [], to: Str = "/api/runs") -> Reply {
+  usual: [(Str, Str)] = [("step_height_mv", "5"), ("sample_rate_hz", "200")]
+  kept = usual.filter(sent => not changes.any(change => change.0 == sent.0))
+  upload(file, kept + [("window_samples", count)] + changes, to: to)
+}
+
+test "a window may be a count of samples, which the JSON has in place of the percentage" {
+  with_server(() => {
+    reply = upload_last("2", file_b)
+    expect split_of(reply) == (["-200 105 -45 150"], 1)
+    expect reply.json_at("parameters").ends_with(`"sample_rate_hz":200.000,"window_samples":2}`)
+    expect anonymous().get("/api/runs").json_at("runs.0.parameters") == reply.json_at("parameters")
+    expect split_of(upload_last("1", file_b)) == (["-200 100 -40 140"], 1)
+  })
+}
+
+const long_ramp = List.filled_by(205, at => "{10 * at}\n").join("")
+const uneven_rates: [(Str, Str)] = [("frequency_hz", "15"), ("sample_rate_hz", "1000")]
+
+test "a count is steady where a percentage wouldn't be" {
+  with_server(() => {
+    reply = upload_last("20", long_ramp, uneven_rates)
+    expect split_of(reply)
+      == (["-200 235 565 -330", "-195 895 1235 -340", "-190 1565 1895 -330"], 5)
+    expect anonymous().get("/api/runs/{reply.text_at("id")}").json_at("steps.1")
+      == `{"potential_mv":-195.000000,"forward_pa":895,"reverse_pa":1235,"difference_pa":-340}`
+  })
+}
+
+test "a count works at a rate that's too low for the usual window" {
+  with_server(() => {
+    slow = [("sample_rate_hz", "150")]
+    expect is_refusal_of(upload_last("", file_r, slow), "sample_rate_hz")
+    expect split_of(upload_last("1", file_r, slow)) == (["-200 20 50 -30", "-195 80 110 -30"], 0)
+  })
+}
+
+fn upload_last_of_table(column: Str) -> Reply {
+  upload_last("2", "{column}\n{file_b}", [("current_column", column), ("current_unit", "nA")])
+}
+
+test "a count works with a quiet time, and with a table" {
+  with_server(() => {
+    late = upload_last("2", file_r, [("quiet_time_s", "0.015")])
+    expect split_of(late) == (["-200 55 95 -40"], 1) and late.int_at("quiet_samples") == 3
+    for column in ["I", "x".repeat(200)] {
+      expect split_of(upload_last_of_table(column)) == (["-200 105000 -45000 150000"], 1)
+    }
+
+    expect is_refusal_of(upload_last_of_table("x".repeat(201)), "current_column")
+  })
+}
+
+test "a count that's malformed, sent twice or given with a percentage is refused by name" {
+  with_server(() => {
+    for count in ["0", "-1", "2.5", "two", "1000001"] {
+      reply = upload_last(count, file_b)
+      expect is_refusal_of(reply, "window_samples") and reply.contains("must be a whole number")
+    }
+
+    for percent in ["50", "25", "half"] {
+      reply = upload_last("2", file_b, [("window_percent", percent)])
+      expect is_refusal_of(reply, "window_samples") and reply.contains("along with window_percent")
+    }
+
+    expect is_refusal_of(upload_last("2", file_b, [("window_samples", "2")]), "window_samples")
+    expect run_count() == 0
+  })
+}
+
+test "a count that would reach an edge is refused, and not cut short" {
+  with_server(() => {
+    // Each half-period has 4 samples, and the first is at its edge.
+    expect split_of(upload_last("3", file_b)) == (["-200 237 -197 434"], 1)
+    for count in ["4", "5", "1000000"] {
+      reply = upload_last(count, file_b)
+      expect is_refusal_of(reply, "window_samples") and reply.contains("is too large")
+    }
+
+    // With the edges between samples, all 4 can be averaged.
+    between = upload_last("4", file_r, [("quiet_time_s", "0.014")])
+    expect split_of(between) == (["-200 45 85 -40"], 1)
+
+    // Here every sample is at an edge, so no count would do.
+    for count in ["1", "2"] {
+      reply = upload_last(count, file_b, [("sample_rate_hz", "50")])
+      expect is_refusal_of(reply, "sample_rate_hz") and not reply.contains("window_percent")
+    }
+
+    expect run_count() == 2
+  })
+}
+
+test "uploads that differ in their window are different runs, even with the same currents" {
+  with_server(() => {
+    counted = upload_last("2", file_b)
+    expect upload_last(" 2 ", file_b, [("window_percent", " ")]).body == counted.body
+
+    by_percent = upload_last("", file_b, [("window_percent", "50")])
+    expect split_of(by_percent) == split_of(counted) and not by_percent.contains("window_samples")
+    expect upload_at(file_b, "25", "200").body == by_percent.body and run_count() == 2
+
+    // Nor is a count the same as a percentage with the same number, such as the usual 25.
+    for count in ["25", "", "24"] {
+      expect upload_last(count, long_ramp, uneven_rates).status() == 201
+    }
+
+    expect run_count() == 5
+  })
+}
+
+test "runs with a count are the same after a restart" {
+  with_server(() => {
+    replies = [
+      upload_last("2", file_b),
+      upload_last("1", file_b),
+      upload_last("20", long_ramp, uneven_rates),
+      upload_last("1", file_r, [("sample_rate_hz", "150")]),
+      upload_last("2", file_r, [("quiet_time_s", "0.015")]),
+      upload_last_of_table("I"),
+    ]
+    expect_same_after_restart(replies)
+    expect upload_last("2", file_b).body == replies[0].body and run_count() == 6
   })
 }

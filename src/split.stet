@@ -31,6 +31,8 @@ pub type Split {
 pub type Refusal =
   | sample_rate_too_low
   | window_too_narrow
+  | half_period_empty
+  | count_too_large
   | quiet_too_long
   | no_whole_period
   | too_many_steps
@@ -39,16 +41,21 @@ pub fn split(sweep: Sweep, samples: [Picoamps]) -> Split {
   require samples.size <= max_samples
   claim never panics
 
-  // A run is refused if a window is empty, and otherwise only for its length.
+  // A run is refused if a window is empty or short of its count, and otherwise only for its length.
   spec periods = whole_periods(sweep, samples.size)
   claim succeeds == (1 <= periods.count <= max_steps and fills_every_window(sweep, periods.count))
 
-  // An empty window is blamed on its width if the usual one would have done, and otherwise on the
-  // sample rate. The file's length is only blamed if the parameters aren't at fault.
+  // That's blamed on a percentage if the usual one would have done, on a count if 1 would have, and
+  // otherwise on the sample rate. The file's length is only blamed if the parameters aren't at
+  // fault.
+  spec is_count = sweep.window_size is :samples(_)
   spec fills = fills_every_window(sweep, periods.count)
   spec usual_fills = fills_every_window(with_usual_window(sweep), periods.count)
-  claim (fails :window_too_narrow) == (not fills and usual_fills)
-  claim (fails :sample_rate_too_low) == (not fills and not usual_fills)
+  spec one_fills = fills_every_window(with_one_sample(sweep), periods.count)
+  claim (fails :window_too_narrow) == (not is_count and not fills and usual_fills)
+  claim (fails :sample_rate_too_low) == (not is_count and not fills and not usual_fills)
+  claim (fails :count_too_large) == (is_count and not fills and one_fills)
+  claim (fails :half_period_empty) == (is_count and not fills and not one_fills)
   claim (fails :too_many_steps) == (fills and periods.count > max_steps)
 
   // The quiet time is blamed for leaving no whole period if the file is at least a period long.
@@ -63,6 +70,16 @@ pub fn split(sweep: Sweep, samples: [Picoamps]) -> Split {
     2 * timing.half_period(sweep) < timing.sample_time(sweep, 8)
   }
 
+  // Nor is a count blamed if it's 1, or if a half-period is longer than that many intervals. And
+  // with a count, a rate of over 2 samples a period isn't.
+  claim if fails :count_too_large {
+    sweep.window_size is :samples(count)
+      and count > 1
+      and timing.half_period(sweep) <= timing.sample_time(sweep, count)
+  }
+
+  claim if fails :half_period_empty { timing.half_period(sweep) <= timing.sample_time(sweep, 1) }
+
   claim if succeeds {
     result.sweep == sweep and result.sample_count == samples.size
   }
@@ -71,6 +88,13 @@ pub fn split(sweep: Sweep, samples: [Picoamps]) -> Split {
   claim if succeeds { result.steps.size == periods.count }
   claim if succeeds {
     every index, step in result.steps { is_step_of(sweep, samples, index, step) }
+  }
+
+  // With a count, each of those windows has just that many samples.
+  claim if succeeds and sweep.window_size is :samples(count) {
+    every half in 0..2 * result.steps.size {
+      window(sweep, half).end - window(sweep, half).first == count
+    }
   }
 
   // The rest of the file is reported as unused, and no window reaches into it.
@@ -114,11 +138,15 @@ pub fn split(sweep: Sweep, samples: [Picoamps]) -> Split {
 
 spec fn fills_every_window(sweep: Sweep, periods: Int) -> Bool {
   every half in 0..2 * min(periods, max_steps) {
-    window(sweep, half).first < window(sweep, half).end
+    span = window(sweep, half)
+    span.first < span.end
+      and if sweep.window_size is :samples(count) { span.end - span.first == count }
   }
 }
 
 spec fn with_usual_window(sweep: Sweep) -> Sweep { Sweep { ..sweep, window_size: :percent(25) } }
+
+spec fn with_one_sample(sweep: Sweep) -> Sweep { Sweep { ..sweep, window_size: :samples(1) } }
 
 spec fn is_step_of(sweep: Sweep, samples: [Picoamps], index: Int, step: Step) -> Bool {
   0 <= index < max_steps
@@ -142,10 +170,15 @@ spec fn is_window_mean(sweep: Sweep, samples: [Picoamps], half: Half, current: I
 fn refusal(sweep: Sweep, sample_count: SampleCount, periods: Int) -> Refusal? {
   // The parameters come first, since a sample rate that's far too low also makes a file look too
   // long.
-  if has_empty_window(sweep, periods) {
+  if has_short_window(sweep, periods) {
+    if sweep.window_size is :samples(_) {
+      smallest = Sweep { ..sweep, window_size: :samples(1) }
+      return if has_short_window(smallest, periods) { :half_period_empty } else { :count_too_large }
+    }
+
     // The window is only to blame if the chemist narrowed it, and the usual one would have done.
     usual = Sweep { ..sweep, window_size: :percent(default_window) }
-    return if has_empty_window(usual, periods) { :sample_rate_too_low } else { :window_too_narrow }
+    return if has_short_window(usual, periods) { :sample_rate_too_low } else { :window_too_narrow }
   }
 
   if periods < 1 {
@@ -156,12 +189,12 @@ fn refusal(sweep: Sweep, sample_count: SampleCount, periods: Int) -> Refusal? {
   if periods > max_steps { :too_many_steps } else { none }
 }
 
-// At an uneven sample rate, one window can be empty when the others aren't, so this tries each.
-fn has_empty_window(sweep: Sweep, periods: Int) -> Bool {
+// At an uneven sample rate, one window can be short when the others aren't, so this tries each.
+fn has_short_window(sweep: Sweep, periods: Int) -> Bool {
   claim result == not fills_every_window(sweep, periods)
 
   for half in 0..2 * min(periods, max_steps) {
-    if window(sweep, half).is_empty() { return true }
+    if window(sweep, half).size() < sweep.window_size.samples_needed() { return true }
   }
 
   false

@@ -1,7 +1,7 @@
 // The parameters that a run was recorded with, each of which is exact.
 import multipart
 import server/store
-import ./form { field, typed }
+import ./form { field, invalid, text_of, typed }
 import ./layout { Layout }
 import ./rate { Rate }
 
@@ -13,10 +13,16 @@ pub type StartPotential = Millivolts where -100_000 <= it <= 100_000
 pub type StepHeight = Millivolts where -100_000 <= it <= 100_000 and it != 0
 pub type Amplitude = Millivolts where 0 < it <= 100_000
 pub type Percent = Int where 1 <= it <= 100
+pub type WindowSamples = Int where 1 <= it <= 1_000_000
 pub type QuietTime = Seconds where 0 <= it <= 10_000
 
 // How much of each half-period is averaged, counted from its end.
-pub type WindowSize = percent(Percent)
+pub type WindowSize = percent(Percent) | samples(WindowSamples)
+
+// The fewest samples that each of a run's windows may have.
+pub fn WindowSize.samples_needed(self) -> WindowSamples {
+  if self is :samples(count) { count } else { 1 }
+}
 
 pub const default_window: Percent = 25
 
@@ -74,8 +80,11 @@ pub fn Sweep.read(fields: multipart.Fields) -> Sweep {
 
   claim if succeeds {
     percent = typed(fields, "window_percent")
+    count = typed(fields, "window_samples")
     match result.window_size {
-      :percent(size) => if percent.is_empty() { size == 25 } else { percent.to_int() == size }
+      :percent(size) => count.is_empty()
+        and (if percent.is_empty() { size == 25 } else { percent.to_int() == size })
+      :samples(size) => percent.is_empty() and count.to_int() == size
     }
   }
 
@@ -122,14 +131,27 @@ pub fn Sweep.read(fields: multipart.Fields) -> Sweep {
 }
 
 fn window_field(fields: multipart.Fields) -> WindowSize {
-  :percent(
-    field<Percent>(
+  if text_of(fields, "window_samples").is_empty() {
+    percent = field<Percent>(
       fields,
       "window_percent",
       text => if text.is_empty() { default_window } else { Percent.of(try text.to_int()) },
       "must be a whole number from 1 to 100",
     )
+    return :percent(percent)
+  }
+
+  if not text_of(fields, "window_percent").is_empty() {
+    fail invalid("window_samples", "can't be given along with window_percent")
+  }
+
+  count = field<WindowSamples>(
+    fields,
+    "window_samples",
+    text => WindowSamples.of(try text.to_int()),
+    "must be a whole number from 1 to 1000000",
   )
+  :samples(count)
 }
 
 fn rate_field(fields: multipart.Fields, name: Str) -> Rate {

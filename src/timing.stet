@@ -16,6 +16,7 @@ pub type Half = Int where 0 <= it < 2 * max_steps
 pub data Window { first: Int, end: Int } where 0 <= first <= end
 
 pub fn Window.is_empty(self) -> Bool { @first == @end }
+pub fn Window.size(self) -> Int { @end - @first }
 
 // In seconds, sample n is at n / sample rate, and edge n is at quiet time + n / (2 × frequency).
 // Multiplying those by 2,000,000 times the product of the rates' numerators gives whole ticks.
@@ -37,11 +38,13 @@ pub spec fn is_inside(sweep: Sweep, half: Int, sample: Int) -> Bool {
   edge_time(sweep, half) < sample_time(sweep, sample) < edge_time(sweep, half + 1)
 }
 
-// Whether it was also taken in the half-period's last `window_percent`.
+// Whether it was also taken in the half-period's last `window_percent`, or is one of its last
+// `window_samples`.
 pub spec fn is_in_window(sweep: Sweep, half: Int, sample: Int) -> Bool {
   time_left = edge_time(sweep, half + 1) - sample_time(sweep, sample)
   is_inside(sweep, half, sample) and match sweep.window_size {
     :percent(percent) => 100 * time_left <= percent * half_period(sweep)
+    :samples(count) => not is_inside(sweep, half, sample + count)
   }
 }
 
@@ -53,6 +56,7 @@ pub spec fn has_periods(sweep: Sweep, sample_count: Int, periods: Int, used: Int
     and sample_time(sweep, used - 1) < edge_time(sweep, 2 * periods) <= sample_time(sweep, used)
 }
 
+// A window never reaches back to its edge, so it may have fewer samples than the sweep asks for.
 pub fn window(sweep: Sweep, half: Half) -> Window {
   claim every sample: Int {
     (result.first <= sample < result.end) == is_in_window(sweep, half, sample)
@@ -72,11 +76,13 @@ pub fn window(sweep: Sweep, half: Half) -> Window {
   starts = ticks.quiet + half * ticks.half_period
   ends = starts + ticks.half_period
   after_edge = Int(starts / ticks.interval) + 1
+  end = ceil_div(ends, ticks.interval)
   opens = match sweep.window_size {
     :percent(percent) => ceil_div(100 * ends - percent * ticks.half_period, 100 * ticks.interval)
+    :samples(count) => end - count
   }
 
-  Window { first: max(after_edge, opens), end: ceil_div(ends, ticks.interval) }
+  Window { first: max(after_edge, opens), end }
 }
 
 // How many samples are taken before the first edge.

@@ -149,8 +149,9 @@ fn explain(reason: Refusal) -> error.Error {
   // The refusal names the field that's at fault.
   claim result.status == 400
   claim error.field_of(result) == match reason {
-    :sample_rate_too_low => "sample_rate_hz"
+    :sample_rate_too_low | :half_period_empty => "sample_rate_hz"
     :window_too_narrow => "window_percent"
+    :count_too_large => "window_samples"
     :quiet_too_long => "quiet_time_s"
     :no_whole_period | :too_many_steps => "file"
   }
@@ -162,6 +163,14 @@ fn explain(reason: Refusal) -> error.Error {
     )
     :window_too_narrow =>
       invalid("window_percent", "is too small, and leaves an averaging window with no sample")
+    :half_period_empty => invalid(
+      "sample_rate_hz",
+      "is too low for this frequency_hz, and leaves a half-period with no sample after its edge",
+    )
+    :count_too_large => invalid(
+      "window_samples",
+      "is too large, since a half-period has fewer samples after its edge",
+    )
     :quiet_too_long =>
       invalid("quiet_time_s", "is too long, and leaves the file with less than one whole period")
     :no_whole_period =>

@@ -191,6 +191,7 @@ fn options(sweep: Sweep) -> List<(Text, Text)> {
 fn window_text(sweep: Sweep) -> Text {
   match sweep.window_size {
     :percent(percent) => "{percent}%"
+    :samples(count) => count.with_noun("sample", "samples")
   }
 }
 
