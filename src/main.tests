@@ -831,6 +831,7 @@ test "every input on the upload page is one that an upload takes" {
     expect each_between(html, ` name="`, `"`)
       == ["file"]
         + corrections.map(((field, _)) => field)
+        + ["window_samples"]
         + ["quiet_time_s", "current_column", "current_unit", "heading_lines", "time_column"]
   })
 }
@@ -1364,5 +1365,31 @@ test "runs with a count are the same after a restart" {
     ]
     expect_same_after_restart(replies)
     expect upload_last("2", file_b).body == replies[0].body and run_count() == 6
+  })
+}
+
+test "a count is on the run's page, in the list and in a legend, in place of the percentage" {
+  (count, shown) = each(("2", "2 samples"), ("1", "1 sample"))
+  with_server(() => {
+    // A browser sends the percentage's input even when it's blank.
+    sent = upload_last(count, file_b, [("window_percent", "")], to: "/upload")
+    id = sent.header("location").trim_prefix("/runs/")
+    expect details_on_page(id)[7] == "Window: the last {shown} of each half-period"
+    expect each_between(anonymous().get("/").body, "<td>", "</td>")[9] == shown
+
+    (names, rows) = legend_and_rows([id])
+    expect names[0].contains("sampled at 200 Hz, last {shown}, checksum ")
+    expect not (names + rows + details_on_page(id)).any(text => text.contains("%"))
+  })
+}
+
+test "a refused form keeps what was typed for both windows" {
+  with_server(() => {
+    for (count, percent) in [("2", "50"), ("two", ""), ("4", "")] {
+      form = upload_last(count, file_b, [("window_percent", percent)], to: "/upload")
+      expect form.status() == 400 and form.contains("window_samples: ")
+      expect form.body.contains("name=\"window_samples\" value=\"{count}\"")
+      expect form.body.contains("name=\"window_percent\" value=\"{percent}\"")
+    }
   })
 }

@@ -69,6 +69,8 @@ fn upload_form(notice: Html, typed: fn(Str) -> Text) -> Html {
             <input name="sample_rate_hz" value="{typed("sample_rate_hz")}" required aria-describedby="exact"></label>
           <label>Window (last % of each half-period)
             <input name="window_percent" value="{typed("window_percent")}" placeholder="{default_window}"></label>
+          <label>Or window (number of samples)
+            <input name="window_samples" value="{typed("window_samples")}"></label>
           <label>Quiet time (s before the first pulse)
             <input name="quiet_time_s" value="{typed("quiet_time_s")}" placeholder="0"></label>
         </div>
