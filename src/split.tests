@@ -53,6 +53,19 @@ test "one empty window refuses the run, unless it's in the unused part" {
   expect split(sweep_at(15, 100), ramp(13)).unused_samples == 6
 }
 
+test "one half-period that's short of the count refuses the run, unless it's in the unused part" {
+  // Edges fall at samples 0.2, 2.7, 5.2, 7.7 and 10.2, so the half-periods have 2, 3, 2 and 3.
+  uneven = Sweep { ..sweep_at(20, 100), quiet_time_s: 0.002, window_size: :samples(2) }
+  expect split(uneven, ramp(11)).steps.map(step => (step.forward_pa, step.reverse_pa))
+    == [(2, 5), (7, 10)]
+  expect split(Sweep { ..uneven, window_size: :samples(3) }, ramp(11)) fails :count_too_large
+
+  // Here they fall at 0.58, 3.48, 6.38, 9.28, 12.18, 15.08 and 17.98, so only the sixth is short.
+  late = Sweep { ..sweep_at(10, 58), quiet_time_s: 0.01, window_size: :samples(3) }
+  expect split(late, ramp(17)).unused_samples == 4
+  expect split(late, ramp(18)) fails :count_too_large
+}
+
 test "a run has from one step to the limit" {
   expect split(sweep_at(25, 400), ramp(each(0, 15))) fails :no_whole_period
   expect split(sweep_at(1, 4, 50), ramp(4 * max_steps + 3)).steps.size == max_steps
@@ -138,6 +151,52 @@ test "matches the model" (
     for index, step in done.steps {
       expect step.forward_pa == model_mean(halves[2 * index])
       expect step.reverse_pa == model_mean(halves[2 * index + 1])
+    }
+  }
+}
+
+type SmallWindow = Int where 1 <= it <= 12
+
+test "matches the model, with a count" (
+  periods: SmallFrequency,
+  period_seconds: SmallDivisor,
+  taken: SmallRate,
+  taken_seconds: SmallDivisor,
+  drawn: SmallWindow,
+  count: SmallCount,
+  tenths: SmallTenths,
+) {
+  quiet_us = each(0, 100_000 * tenths, 100_000 * tenths - 1, 100_000 * tenths + 1)
+  samples = List.filled_by<Picoamps>(count, at => at * at * 7_919 % 2_003 - 1_000)
+  (half_period, interval) = (500_000 * period_seconds * taken, 1_000_000 * taken_seconds * periods)
+
+  // At 100%, the model has all of a half-period's samples but one at its edge.
+  Modeled { halves, unused, .. } =
+    model(half_period, interval, quiet_us * periods * taken, 100, samples)
+  fewest = halves.map(half => half.size).min() else 0
+  last = each(drawn, max(fewest, 1), fewest + 1)
+  sweep = Sweep {
+    ..sweep_at(1, 1),
+    frequency_hz: Rate(periods, period_seconds),
+    sample_rate_hz: Rate(taken, taken_seconds),
+    window_size: :samples(last),
+    quiet_time_s: Seconds.units(quiet_us),
+  }
+
+  if model(half_period, interval, 0, 100, samples).halves.is_empty() {
+    expect split(sweep, samples) fails :no_whole_period
+  } else if halves.is_empty() {
+    expect split(sweep, samples) fails :quiet_too_long
+  } else if fewest == 0 {
+    expect split(sweep, samples) fails :half_period_empty
+  } else if fewest < last {
+    expect split(sweep, samples) fails :count_too_large
+  } else {
+    done = split(sweep, samples)
+    expect done.unused_samples == unused and 2 * done.steps.size == halves.size
+    for index, step in done.steps {
+      expect step.forward_pa == model_mean(halves[2 * index].last_items(last))
+      expect step.reverse_pa == model_mean(halves[2 * index + 1].last_items(last))
     }
   }
 }
