@@ -91,6 +91,10 @@ pub State is saved_state.Stored {
     has_samples = runs.all_new_values(before.runs, run => run, run => run.has_no_empty_window())
     kept_has_samples = tx.keeps_rule("each of a run's windows has a sample", has_samples)
     proved require kept_has_samples
+
+    has_count = runs.all_new_values(before.runs, run => run, run => run.has_counted_windows())
+    kept_has_count = tx.keeps_rule("each of a run's windows has its window_samples", has_count)
+    proved require kept_has_count
   }
 }
 
@@ -124,4 +128,9 @@ fn Run.has_fitting_counts(self) -> Bool {
 
 fn Run.has_no_empty_window(self) -> Bool {
   every half in 0..2 * @step_count.clamp(0, max_steps) { not window(@sweep, half).is_empty() }
+}
+
+fn Run.has_counted_windows(self) -> Bool {
+  :samples(count) = @sweep.window_size else return true
+  every half in 0..2 * @step_count.clamp(0, max_steps) { window(@sweep, half).size() == count }
 }

@@ -2,7 +2,7 @@
 // weakened.
 import server/attachments { fake_file }
 import ./fixtures { sweep_at }
-import ./sweep { Millivolts }
+import ./sweep { Millivolts, QuietTime }
 
 fn steps_at(at: [Millivolts]) -> List<Step> {
   at.map(potential_mv => Step { potential_mv, forward_pa: 3, reverse_pa: 1, difference_pa: 2 })
@@ -112,4 +112,14 @@ test "a run with an empty window isn't saved" {
   run = Run { ..good_run(), step_count: 2, sample_count: 14, unused_samples: 0 }
   expect not allows_run(Run { ..run, sweep: sweep_at(15, 100) }, potentials[..2])
   expect allows_run(Run { ..run, sweep: sweep_at(15, 100, 50) }, potentials[..2])
+}
+
+test "a run with a window that's short of its count isn't saved" {
+  // The half-periods have 2, 3, 2 and 3 samples, or with the longer quiet time 3, 2, 3 and 2.
+  quiet_time_s: QuietTime = each(0.002, 0.007)
+  for count in 1..=4 {
+    sweep = Sweep { ..sweep_at(20, 100), quiet_time_s, window_size: :samples(count) }
+    run = Run { ..good_run(), sweep, step_count: 2, sample_count: 11, unused_samples: 0 }
+    expect allows_run(run, potentials[..2]) == (count <= 2)
+  }
 }
