@@ -87,6 +87,19 @@ grep -q '"step_count":99989,.*"unused_samples":90}' sevens.json || fail "the cou
 get "/runs/$(id_in sevens.json)/currents.csv" | tr -d '"\r' >currents.csv
 [ "$(grep -c ',7,7,0$' currents.csv)" = 99989 ] || fail "the currents at fractions are wrong"
 
+# upload_counted FREQUENCY COUNT STEPS CURRENTS sends the largest file with window_samples.
+upload_counted() {
+  curl -fsS -o counted.json "$URL/api/runs" -F file=@largest.txt -F start_potential_mv=-200 \
+    -F step_height_mv=0.001 -F pulse_amplitude_mv=25 -F "frequency_hz=$1" -F sample_rate_hz=2500 \
+    -F "window_samples=$2"
+  get "/runs/$(id_in counted.json)/currents.csv" | tr -d '"\r' >currents.csv
+  [ "$(grep -c ",$4\$" currents.csv)" = "$3" ] || fail "the currents of the last $2 are wrong"
+}
+
+# The most steps, and then the largest count, which is 10,000 of the file's cycles of 100 samples.
+upload_counted 25 12 100000 1234567,-765432,1999999
+upload_counted 0.001 1000000 4 132295,132295,0
+
 # upload_table FILE STATUS OPTIONS... leaves the reply in FILE.json.
 upload_table() {
   file=$1 expected=$2

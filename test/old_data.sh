@@ -114,3 +114,13 @@ seq 0 10 110 >r.txt
 tar -xzf "$(dirname "$0")/data/before_counts.tar.gz" --no-same-owner
 start
 expect_percent_runs
+
+# They're still the same beside a run with a count, after a restart.
+new=$(upload b.txt 25 window_samples=1)
+get "/api/runs/$new" >new.json
+grep -q '"window_samples":1}' new.json || fail "the new run doesn't have its count"
+kill $server
+wait $server
+start
+expect_percent_runs
+get "/api/runs/$new" | cmp - new.json
