@@ -117,10 +117,19 @@ pub fn split(sweep: Sweep, samples: [Picoamps]) -> Split {
   }
 
   whole = whole_periods(sweep, samples.size)
-  if refusal(sweep, samples.size, whole.count) is some(reason) { fail reason }
+  if refusal(sweep, samples.size, whole.count) is some(reason) {
+    proof wider_percent_fills(sweep, whole.count)
+    proof fast_rate_fills_usual(with_usual_window(sweep), whole.count)
+    proof long_half_fills_count(sweep, whole.count)
+    proof long_half_fills_count(with_one_sample(sweep), whole.count)
+    fail reason
+  }
 
   var steps = List<Step>()
   for index in 0..whole.count {
+    prove is_filled(sweep, 2 * index) and is_filled(sweep, 2 * index + 1)
+    proof ends_within_periods(sweep, samples.size, 2 * index)
+    proof ends_within_periods(sweep, samples.size, 2 * index + 1)
     prove window(sweep, 2 * index).first < window(sweep, 2 * index).end <= whole.samples
     prove window(sweep, 2 * index + 1).first < window(sweep, 2 * index + 1).end <= whole.samples
     forward_pa = window_mean(sweep, samples, 2 * index)
@@ -137,11 +146,13 @@ pub fn split(sweep: Sweep, samples: [Picoamps]) -> Split {
 }
 
 spec fn fills_every_window(sweep: Sweep, periods: Int) -> Bool {
-  every half in 0..2 * min(periods, max_steps) {
-    span = window(sweep, half)
-    span.first < span.end
-      and if sweep.window_size is :samples(count) { span.end - span.first == count }
-  }
+  every half in 0..2 * min(periods, max_steps) { is_filled(sweep, half) }
+}
+
+spec fn is_filled(sweep: Sweep, half: Half) -> Bool {
+  span = window(sweep, half)
+  span.first < span.end
+    and if sweep.window_size is :samples(count) { span.end - span.first == count }
 }
 
 spec fn with_usual_window(sweep: Sweep) -> Sweep { Sweep { ..sweep, window_size: :percent(25) } }
@@ -201,6 +212,9 @@ fn has_short_window(sweep: Sweep, periods: Int) -> Bool {
 }
 
 fn window_mean(sweep: Sweep, samples: [Picoamps], half: Half) -> Picoamps {
+  proved require samples.size <= max_samples
+  proved require window(sweep, half).first < window(sweep, half).end <= samples.size
+  claim never panics
   claim is_window_mean(sweep, samples, half, result)
 
   span = window(sweep, half)
@@ -218,4 +232,42 @@ fn mean(currents: [Picoamps]) -> Picoamps {
   count = i128(currents.size)
   away_from_zero = if total < 0 { -count } else { count }
   Int((2 * total + away_from_zero) / (2 * count))
+}
+
+proof fn wider_percent_fills(sweep: Sweep, periods: Int) {
+  claim if sweep.window_size is :percent(percent) and percent >= 25 {
+    if fills_every_window(with_usual_window(sweep), periods) { fills_every_window(sweep, periods) }
+  }
+
+  if sweep.window_size is :percent(percent) and percent >= 25 {
+    prove every half in 0..2 * min(periods, max_steps) {
+      if is_filled(with_usual_window(sweep), half) { is_filled(sweep, half) }
+    } by {
+      prove window(sweep, half).first <= window(with_usual_window(sweep), half).first
+      prove window(sweep, half).end == window(with_usual_window(sweep), half).end
+    }
+  }
+}
+
+proof fn fast_rate_fills_usual(sweep: Sweep, periods: Int) {
+  require sweep.window_size is :percent(25)
+  claim if 2 * timing.half_period(sweep) >= timing.sample_time(sweep, 8) {
+    fills_every_window(sweep, periods)
+  }
+}
+
+proof fn long_half_fills_count(sweep: Sweep, periods: Int) {
+  claim if sweep.window_size is :samples(count) {
+    if timing.half_period(sweep) > timing.sample_time(sweep, count) {
+      fills_every_window(sweep, periods)
+    }
+  }
+}
+
+proof fn ends_within_periods(sweep: Sweep, sample_count: SampleCount, half: Half) {
+  spec whole = whole_periods(sweep, sample_count)
+
+  require half < 2 * whole.count
+
+  claim window(sweep, half).end <= whole.samples
 }
