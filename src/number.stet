@@ -98,7 +98,6 @@ proof fn rounds_by_one_digit(digits: [u8], power: Int) {
     spec (whole, digit) = (value_of_digits(digits[..point], 10), digits[point] - '0')
     spec dropped = value_of_digits(digits, 10) - whole * (10 * unit)
     prove digit * unit <= dropped < (digit + 1) * unit
-    prove value_of_digits(digits, 10) / (10 * unit) == whole
   }
 }
 

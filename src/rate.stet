@@ -129,11 +129,11 @@ proof fn leaves_no_common_factor(a: Numerator, b: Denominator) {
   spec common = a.gcd(b)
   claim (a / common).gcd(b / common) == 1
 
-  // Whatever is left in both, times `common`, divides both, so it divides `common` itself.
+  // Whatever is left in both, times `common`, divides a.
   spec left = (a / common).gcd(b / common)
   divides_product(a, common, left)
-  divides_product(b, common, left)
-  prove common % (common * left) == 0
+  divides_product(b, common, left)     // It divides b too.
+  prove common % (common * left) == 0  // So it divides `common` itself.
 }
 
 proof fn divides_product(n: Int, first: Int, second: Int) {

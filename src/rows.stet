@@ -64,8 +64,10 @@ fn Heading.read_rows(self, text: [u8], layout: Layout, rate: Rate) -> List<Picoa
     invariant samples.size <= min(max(min(line_number, end) - start, 0), max_samples)
     invariant (gap_at is none) == (line_number <= start + samples.size)
 
-    // The samples are the first rows' currents, and each line that's been seen since is a gap.
+    // The samples are the first rows' currents.
     invariant every at, current in samples { @current_on(lines[start + at], layout) == current }
+
+    // Each line that's been seen since is a gap.
     invariant every at in start + samples.size..line_number {
       is_blank_or_comment(lines[at], @separator)
     }
@@ -98,7 +100,6 @@ fn Heading.read_rows(self, text: [u8], layout: Layout, rate: Rate) -> List<Picoa
       continue
     }
 
-    prove start + samples.size < line_number <= end
     if gap_at is some(gap) {
       prove not @is_good_row(lines[start + samples.size], layout)
       fail invalid(

@@ -234,6 +234,7 @@ fn mean(currents: [Picoamps]) -> Picoamps {
   Int((2 * total + away_from_zero) / (2 * count))
 }
 
+// A wider percentage has every sample that the usual one has.
 proof fn wider_percent_fills(sweep: Sweep, periods: Int) {
   claim if sweep.window_size is :percent(percent) and percent >= 25 {
     if fills_every_window(with_usual_window(sweep), periods) { fills_every_window(sweep, periods) }
@@ -249,6 +250,7 @@ proof fn wider_percent_fills(sweep: Sweep, periods: Int) {
   }
 }
 
+// At 8 samples a period, a quarter of a half-period is a whole interval.
 proof fn fast_rate_fills_usual(sweep: Sweep, periods: Int) {
   require sweep.window_size is :percent(25)
   claim if 2 * timing.half_period(sweep) >= timing.sample_time(sweep, 8) {
@@ -256,6 +258,7 @@ proof fn fast_rate_fills_usual(sweep: Sweep, periods: Int) {
   }
 }
 
+// A half-period that's longer than `count` intervals has that many samples, wherever it starts.
 proof fn long_half_fills_count(sweep: Sweep, periods: Int) {
   claim if sweep.window_size is :samples(count) {
     if timing.half_period(sweep) > timing.sample_time(sweep, count) {
