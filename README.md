@@ -14,8 +14,7 @@ Nobody signs in, so anyone who can reach the server can upload runs and see all 
 
 Then open http://127.0.0.1:8080. `HOST` and `PORT` say where it listens, `HOSTS` lists the names that
 it answers to, and `DATA` is the folder for its data (data/ by default). Give it 1 GB of memory.
-An earlier release can't open data that has a table or a quiet time, so back `DATA` up before you upgrade.
-One that stores rates as decimals can't open this one's data at all.
+A release from before `window_samples` can't open this one's data, so back `DATA` up before you upgrade.
 
 To upload a run from a program, and get its currents:
 
@@ -37,12 +36,13 @@ sample starts a period that never ends, so the run reports it as unused.
 | `step_height_mv` | What each step adds. It's negative for a downward sweep |
 | `pulse_amplitude_mv` | Kept with the run. It doesn't affect the split |
 | `frequency_hz`, `sample_rate_hz` | Each is a decimal, or a fraction of two whole numbers from 1 to 1,000,000, and is at least 0.001. Don't round: type `1000/30` for 30 ms. The rate needn't be a multiple of the frequency |
-| `window_percent` | How much of the end of each half-period is averaged, from 1 to 100. It's 25 if left out |
+| `window_percent` | How much of the end of each half-period is averaged, from 1 to 100. It's 25 if both this and `window_samples` are left out |
+| `window_samples` | How many samples at the end of each half-period are averaged, from 1 to 1,000,000. It can't be given along with `window_percent`. Each half-period has to have that many, not counting one taken at its edge |
 | `quiet_time_s` | The time from the first sample to the first forward pulse, from 0 to 10,000, with up to 6 decimal places. It's 0 if left out, and needn't be a whole number of samples |
-| `current_column` | The name of the column of currents. It makes the file a table, and the next three fields need it |
+| `current_column` | The name of the column of currents, in up to 200 bytes of UTF-8. It makes the file a table, and the next three fields need it |
 | `current_unit` | `A`, `mA`, `uA`, `nA` or `pA`. A table has to have one |
 | `heading_lines` | How many lines the heading takes up, with any units or blanks below it, from 1 to 5. It's 1 if left out |
-| `time_column` | The name of a column of times in seconds, which are checked against the sample rate. It may be left out |
+| `time_column` | The name of a column of times in seconds, which are checked against the sample rate. It has the same limit, and may be left out |
 
 A blank field counts as left out, and a form with any other field is refused. An upload may have 64 MiB,
 10,000,000 samples and 100,000 steps.
@@ -89,14 +89,17 @@ A blank field counts as left out, and a form with any other field is refused. An
 | `GET /runs/ID/original` | The file as it was uploaded |
 | `POST /api/runs` | Takes the form above, and answers in JSON. A refusal is a 400 with the `field` at fault |
 | `GET /api/runs` | The newest 50 runs. For more, pass the reply's `next` as `?from=` |
-| `GET /api/runs/ID` | A run with its `steps` and `unused_samples`, and `quiet_samples` if it has a quiet time. Its `parameters` leave out a table's field or a quiet time that's at its default. A rate is a number, or a string such as `"100/3"` if three decimal places can't hold it |
+| `GET /api/runs/ID` | A run with its `steps` and `unused_samples`, and `quiet_samples` if it has a quiet time. Its `parameters` have either `window_percent` or `window_samples`, and leave out a table's field or a quiet time that's at its default. A rate is a number, or a string such as `"100/3"` if three decimal places can't hold it |
 
 ## What's proved and what's tested
 
 **Proved of reading an upload** (src/form.stet, src/sweep.stet, src/layout.stet and src/rate.stet):
-- A form that's read has none but the twelve fields, and no file in any field but `file`.
-- In a form that's accepted, each parameter is what's in its own field. A blank window is 25%, a blank
-  quiet time is 0 and a blank `heading_lines` is 1. None of a table's fields is accepted for a plain file.
+- A form that's read has none but the thirteen fields, and no file in any field but `file`.
+- In a form that's accepted, each parameter is what's in its own field. The window is 25% if both of
+  its fields are blank, a blank quiet time is 0 and a blank `heading_lines` is 1. None of a table's fields
+  is accepted for a plain file.
+- No form that's accepted gives both `window_percent` and `window_samples`, or a column's name of over
+  200 bytes.
 - A rate's text is read if it's a decimal or a fraction within the limits, and not otherwise. The rate is
   exactly what was typed, and two rates are equal just when their values are.
 - The spelling that a rate is given for the pages and the JSON is exact. It's a decimal if three places
@@ -124,18 +127,24 @@ A blank field counts as left out, and a form with any other field is refused. An
 **Proved of the split,** for all parameters and samples within the limits, with any quiet time, and
 whether each rate is a decimal or a fraction (src/timing.stet and src/split.stet):
 - A window has exactly the samples that were taken in the last `window_percent` of its half-period,
-  apart from one taken at an edge. No edge falls on a window or within it.
+  or that are its last `window_samples`, apart from one taken at an edge. No edge falls on a window or
+  within it.
+- With `window_samples`, each window of a run that's accepted has just that many samples.
 - The quiet samples are just those taken before the first edge. None is in a window, or counted as unused.
 - Each forward and reverse current is within half a picoamp of its window's exact mean, and the
   difference is exactly forward minus reverse.
 - There's one step for each whole period, in order, at the start potential plus that many step heights.
 - The samples after the last whole period are counted as unused, and no window reaches them.
-- The split is refused if a whole period has a window with no sample. Otherwise it's only refused for
-  having no whole period or too many, and it never panics.
-- An empty window is blamed on `window_percent` if 25% would have worked, and otherwise on
-  `sample_rate_hz`. A window of 25% or more is never blamed, and nor is a rate of at least 8 samples a
-  period. Having no whole period is blamed on `quiet_time_s` just if the file is at least a period long.
-  The error that's made for each reason is a 400 that names that field.
+- The split is refused if a whole period has a window with no sample, or with fewer than `window_samples`.
+  Otherwise it's only refused for having no whole period or too many, and it never panics.
+- With a percentage, an empty window is blamed on `window_percent` if 25% would have worked, and otherwise
+  on `sample_rate_hz`. A window of 25% or more is never blamed, and nor is a rate of at least 8 samples a
+  period.
+- With a count, a short window is blamed on `window_samples` if 1 would have worked, and otherwise on
+  `sample_rate_hz`. A count is never blamed if a half-period is longer than that many sample intervals,
+  and nor is a rate of over 2 samples a period.
+- Having no whole period is blamed on `quiet_time_s` just if the file is at least a period long.
+- The error that's made for each of those reasons is a 400 that names that field.
 
 **Proved of saving an upload** (src/uploads.stet):
 - A new run has the parameters and file name of its form, and the steps and counts of that file's split.
@@ -147,7 +156,7 @@ whether each rate is a decimal or a fraction (src/timing.stet and src/split.stet
 - Its steps are at the potentials that its parameters give, once each and in order.
 - It has one step for each whole period of its `sample_count` after the quiet time, and `unused_samples`
   is what follows the last.
-- None of its windows is empty.
+- None of its windows is empty, and each has just its `window_samples` if it gives that.
 
 **Where the proofs stop.** They start at the parsed form and end at the stored rows, and take Stet's
 libraries, such as the store and the reader of decimal numbers, at their word. The store's rules can't
