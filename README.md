@@ -14,7 +14,8 @@ Nobody signs in, so anyone who can reach the server can upload runs and see all 
 
 Then open http://127.0.0.1:8080. `HOST` and `PORT` say where it listens, `HOSTS` lists the names that
 it answers to, and `DATA` is the folder for its data (data/ by default). Give it 1 GB of memory.
-A release from before `window_samples` can't open this one's data, so back `DATA` up before you upgrade.
+Once this release has saved any run, one from before `window_samples` can't open the data. So back `DATA`
+up before you upgrade.
 
 To upload a run from a program, and get its currents:
 
