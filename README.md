@@ -115,15 +115,24 @@ A blank field counts as left out, and a form with any other field is refused. An
 - A file is read if every line of data is a current and there aren't too many. Otherwise it gets a 400
   that names `file`. Reading it never panics.
 
-**Proved of reading a table,** once it's been decoded (src/rows.stet, src/cells.stet and src/number.stet):
-- The heading that's used is the first line with a cell that's the current's name. Each named column is
-  in it just once, and is the one that's read.
-- The nth sample is the current in the nth row, so none is skipped, repeated or moved. The rows are all
-  the lines from below the heading to the last that isn't blank or a `#` line.
+**Proved of each stage of reading a table** (src/rows.stet, src/cells.stet and src/number.stet):
+- The heading that's found is the first line with a cell that's the current's name. Each named column is
+  in it just once, and is found in its right place.
+- The nth sample comes from the current's cell in the nth row, so none is skipped, repeated or moved. The
+  rows are all the lines from below the heading to the last that isn't blank or a `#` line.
 - A number is rounded once, from its exact value, to the nearest unit, with a tie going away from zero.
-- With a time column, each accepted row's rounded time is less than half a sample interval from its place.
-- Once its heading is found, a table is read just if the heading took in no number, every row is good and
-  in its place, and there aren't too many. Finding the heading and reading the rows never panic.
+- With a time column, each accepted row's rounded time is less than half a sample interval from where the
+  sample rate puts it.
+- Once its heading is found, a table is refused only if `heading_lines` takes in a current, a row is bad or
+  out of place, or there are too many rows. Any of those does refuse it.
+- Finding the heading and reading the rows never panic.
+
+How those stages are joined is only tested: that the rows are read by the heading that was found, and that
+each cell's text reaches the rounding as it was written. So it isn't proved that a table's currents and times
+are the numbers in its columns.
+
+A separator ends a cell even between quotes, so a heading such as `"E, V",I,T` can get the wrong column read.
+And any line that starts with `#` is a `#` line, so last rows that start with `#N/A` are left out.
 
 **Proved of the split,** for all parameters and samples within the limits, with any quiet time, and
 whether each rate is a decimal or a fraction (src/timing.stet and src/split.stet):
@@ -138,14 +147,14 @@ whether each rate is a decimal or a fraction (src/timing.stet and src/split.stet
 - The samples after the last whole period are counted as unused, and no window reaches them.
 - The split is refused if a whole period has a window with no sample, or with fewer than `window_samples`.
   Otherwise it's only refused for having no whole period or too many, and it never panics.
-- With a percentage, an empty window is blamed on `window_percent` if 25% would have worked, and otherwise
-  on `sample_rate_hz`. A window of 25% or more is never blamed, and nor is a rate of at least 8 samples a
-  period.
-- With a count, a short window is blamed on `window_samples` if 1 would have worked, and otherwise on
-  `sample_rate_hz`. A count is never blamed if a half-period is longer than that many sample intervals,
-  and nor is a rate of over 2 samples a period.
-- Having no whole period is blamed on `quiet_time_s` just if the file is at least a period long.
-- The error that's made for each of those reasons is a 400 that names that field.
+- With a percentage, the refusal of an empty window names `window_percent` if 25% would have worked, and
+  otherwise `sample_rate_hz`. It never names a window of 25% or more, or a rate of at least 8 samples a period.
+- With a count, the refusal of a short window names `window_samples` if 1 would have worked, and otherwise
+  `sample_rate_hz`. It never names a rate of over 2 samples a period, or the count if a half-period is longer
+  than that many sample intervals.
+- The refusal of a file with no whole period names `quiet_time_s` if it would have had one without the quiet
+  time, and otherwise `file`.
+- Each of those refusals is a 400.
 
 **Proved of saving an upload** (src/uploads.stet):
 - A new run has the parameters and file name of its form, and the steps and counts of that file's split.
@@ -163,7 +172,8 @@ whether each rate is a decimal or a fraction (src/timing.stet and src/split.stet
 libraries, such as the store and the reader of decimal numbers, at their word. The store's rules can't
 see the samples, so a new route that saved other currents wouldn't break them. Nor do they look at runs
 that are already stored. An edge is where the typed rates and quiet time put it, which is only
-where the instrument had it if those are exact and the file has every sample.
+where the instrument had it if those are exact and the file has every sample. A sample's time comes from its
+position alone, so a row whose own time is just past an edge can still be averaged before that edge.
 
 **Only tested:**
 - Parsing the multipart form, accepting valid parameters, and refusing a malformed one by name.
@@ -172,8 +182,8 @@ where the instrument had it if those are exact and the file has every sample.
 - Which way a mean's tie rounds.
 - Of a table: decoding it, the size of each unit, decimal commas, that a good heading is accepted, and
   which field and line a refusal names.
-- That an upload's file goes to the right reader, with the run's sample rate. So that a table gives the
-  steps of a plain file of its rounded currents is tested from end to end, and proved only in its parts.
+- That an upload's file goes to the right reader, with the run's sample rate.
+- That a table gives the same steps as a plain file of its rounded currents.
 - That the original file, and so its SHA-256, is the one that was uploaded.
 - The JSON, the CSV and the pages, including each parameter that they show and each curve's name in the
   legend. The tests read the pages' HTML, and don't run a browser.
