@@ -42,3 +42,44 @@ and `current_unit=pA`. File N is README.md's nine lines, which should give 105, 
 8. **A damaged original can't be mended by sending it again.** Once its copy under `DATA` was altered, cut or
    removed, its download gave 503, and never wrong bytes. With it removed, uploading the same file gave 201 and
    the old run, whose download still gave 503. Under another name it would be a new run.
+
+## 2027-01-07, a second look
+
+**No bug found.** This tried what the review above didn't, on the built server. There was still no browser.
+
+- 1,000 plots and overlays, read back by their axes' labels and compared with the JSON. That took in flat and
+  thinned curves, single steps and downward sweeps.
+- Paging through the list and the API, with ticks carried across pages, and during 3,000 uploads. No run was
+  missed or repeated.
+- 1,525 uploads to both this release and the one before `window_samples`. Their currents and refusals were the
+  same. Going back to that release worked until a run was saved, as README.md says.
+- 400 runs of 100,000 steps, a kill and a restart, and 40 callers at once on each download and on the largest
+  overlay. None was refused, and the server stayed under 250 MB.
+- Each of the store's files cut, emptied, altered or removed. The server gave the right answers, gave 500 for
+  the damaged run, or wouldn't start. It never gave wrong currents.
+- Writes that begin to fail, `DATA` replaced while in use or reached by a link, and uploads that are cut off or
+  abandoned. No accepted run was lost, and no part of one was saved.
+- Resumed downloads, a form inside a file, files full of near-boundaries, and exports with footers and notes.
+
+### For the owner to decide
+
+These follow the written rules too, and have the same parameters as the cases above.
+
+9. **A quoted comma in one row can put another column's number in a window.** This is case 1 in a row, so
+   refusing such headings wouldn't cure it, and a time column doesn't catch it. Take the heading
+   `T,Note,E,I,Flag` over File N, in rows from `0.000,,-200,9000,` on, with `time_column=T`. If the third row is
+   `0.010,"bubble, small",-200,110,`, as a spreadsheet would save it, the run gives -50, -45 and -5. The
+   potential was averaged as a current. It takes an empty last column, and the note `bubble` gives the right
+   step. Should any line with a separator between quotes be refused?
+10. **A time column doesn't catch a rounded rate,** though the upload page says that it's "to check the sample
+    rate". Take `T,I` over File N's first eight lines 1,000 times, timed exactly 6 ms apart, at `1000/48` Hz
+    with `time_column=T`. A rate of `1000/6` gives 1,000 steps of 105, -45 and 150. `166.667` is accepted too,
+    and gives 999 steps of -4450, 4480 and -8930, since every window then has an edge's sample.
+11. **Without a time column, a label's row is a sample if it has a number under the current.**
+    - `Channel,1` between the heading `T,I` and File N's rows gives 305, -275 and 580. It can't be skipped,
+      since `heading_lines=2` is refused.
+    - `Mean,151` below File N's first seven rows completes a period, and gives 105, 51 and 54.
+12. **Some good headings are refused as if the column weren't there.** The reply is "isn't a cell of any line
+    in the file" for `T,I,Range (A; auto)`, for `"T"," I"`, and for lines that end in a lone CR. So it is for
+    `current_column=I – raw` in a Windows-1252 file. Nothing wrong is stored, but the chemist isn't told what
+    to mend.
