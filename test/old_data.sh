@@ -93,12 +93,12 @@ wait $server
 
 # This one is from before window_samples, when a column's name had no limit. Its runs have the usual
 # window, a quiet time, and names of over 200 bytes.
-# expect_stored NAME ID
+# expect_stored NAME ID [WINDOW]
 expect_stored() {
   get "/api/runs/$2" | cmp - "answers/$1.json"
   get "/runs/$2/currents.csv" | cmp - "answers/$1.csv"
   get "/runs/$2/original" | cmp - "$1.txt"
-  get "/runs/$2" | grep -q "% of each half-period" || fail "$1's page doesn't have its window"
+  get "/runs/$2" | grep -q "${3:-%} of each half-period" || fail "$1's page doesn't have its window"
   get "/overlay?run=$2" | grep -q "$1.txt" || fail "$1 isn't in its overlay"
 }
 
@@ -124,3 +124,43 @@ wait $server
 start
 expect_percent_runs
 get "/api/runs/$new" | cmp - new.json
+kill $server
+wait $server
+
+# This one is from before quotes held a cell together. Apart from m.txt, each of its files was
+# misread.
+printf '%s\n' 9000 500 110 100 -9000 -500 -50 -40 9000 >n.txt
+awk 'BEGIN { print "T,I" } { printf "%.3f,%s\n", (NR - 1) * 0.005, $0 }' n.txt >m.txt
+awk 'BEGIN { print "T,I" } { n[NR - 1] = $0 } END { for (i = 0; i < 8000; i++) printf "%.3f,%s\n", i * 0.006, n[i % 8] }' n.txt >rounded.txt
+sed '1s/.*/T,Note,E,I,Flag/; 2,$s/,\(.*\)/,,-200,\1,/; 4s/,,/,"bubble, small",/' m.txt >quoted.txt
+sed '2s/9000/OVERLOAD/' m.txt >overloaded.txt
+{ cat n.txt; echo '#N/A'; } >cut.txt
+
+# send NAME FIELDS... prints the run's id, or the field that was refused.
+send() {
+  file=$1.txt
+  shift
+  for field in start_potential_mv=-200 step_height_mv=5 pulse_amplitude_mv=25 window_samples=2 "$@"; do
+    echo "form = $field"
+  done | curl -sS -K - "$URL/api/runs" -F "file=@$file" | sed -E 's/.*"(id|field)":"([^"]*)".*/\2/'
+}
+
+rates="frequency_hz=25 sample_rate_hz=200"
+columns="current_column=I current_unit=pA"
+rounded="frequency_hz=1000/48 sample_rate_hz=166.667 time_column=T"
+m=06647f53c9eb316d3cb623f81fc7964f
+quoted=06647f53cad59022da7ba5309dd21654
+
+expect_misread_runs() {
+  expect_stored m $m "2 samples"
+  expect_stored rounded 06647f53ca6c18fd0a1a87116d19c1e7 "2 samples"
+  expect_stored quoted $quoted "2 samples"
+  expect_stored overloaded 06647f53cb373893bda8cfd9ca480235 "2 samples"
+  expect_stored cut 06647f53cb9cc820b58ad91502c6c179 "2 samples"
+}
+
+rm -r data answers
+tar -xzf "$(dirname "$0")/data/before_quotes.tar.gz" --no-same-owner
+start
+same "$(send m $rates $columns)" $m
+expect_misread_runs
