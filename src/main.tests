@@ -1393,3 +1393,72 @@ test "a refused form keeps what was typed for both windows" {
     }
   })
 }
+
+const currents_n: List<Int> = [9000, 500, 110, 100, -9000, -500, -50, -40, 9000]
+
+// A table of file B's currents. `row` is given each one's time, 5 ms after the last.
+fn table_of(heading: Str, row: fn(Text, Int) -> Text) -> Text {
+  rows = List.filled_by(9, at => row(decimal.text(5 * at, 3), currents_n[at]) + "\n")
+  "{heading}\n" + rows.join("")
+}
+
+const file_m = table_of("T,I", (time, current) => "{time},{current}")
+const by_time: [(Str, Str)] = [("time_column", "T")]
+
+// Uploads a table of picoamps in the column I, with a window of 2, apart from what's in `changes`.
+fn upload_m(file: [u8], changes: [(Str, Str)] = []) -> Reply {
+  usual: [(Str, Str)] = [("current_column", "I"), ("current_unit", "pA")]
+  kept = usual.filter(sent => not changes.any(change => change.0 == sent.0))
+  upload_last(
+    if changes.any(sent => sent.0 == "window_percent") { "" } else { "2" },
+    file,
+    kept + changes,
+  )
+}
+
+fn has_usual_step(reply: Reply) -> Bool { split_of(reply) == (["-200 105 -45 150"], 1) }
+
+test "a rounded rate is refused if the time column shows that it averages an edge's sample" {
+  rows = List.filled_by(8_000, at => "{decimal.text(6 * at, 3)},{currents_n[at % 8]}\n")
+  file = "T,I\n" + rows.join("")
+  with_server(() => {
+    timed = by_time + [("frequency_hz", "1000/48")]
+    expect is_refusal_at(upload_m(file, timed + [("sample_rate_hz", "166.667")]), "time_column", 6)
+    whole = upload_m(file, timed + [("sample_rate_hz", "166.666"), ("window_percent", "100")])
+    expect is_refusal_at(whole, "time_column", 6) and run_count() == 0
+
+    for rate in ["1000/6", "166.666"] {
+      expect split_of(upload_m(file, timed + [("sample_rate_hz", rate)])).0
+        == List.filled_by(1_000, at => "{5 * at - 200} 105 -45 150")
+    }
+
+    untimed = upload_m(file, [("frequency_hz", "1000/48"), ("sample_rate_hz", "166.667")])
+    expect split_of(untimed).0 == List.filled_by(999, at => "{5 * at - 200} -4450 4480 -8930")
+  })
+}
+
+test "an averaged row that's timed at or past its closing edge is refused by its line" {
+  whole_seconds = each("0", "100")
+  with_server(() => {
+    for (time, is_inside) in [("015", true), ("0159", true), ("016", false), ("017", false)] {
+      file = file_m.replace("0.015,", "0.{time},").replace("\n0.", "\n{whole_seconds}.")
+      reply = upload_m(file, by_time + [("frequency_hz", "1000/32")])
+      if is_inside {
+        expect split_of(reply) == (["-200 105 -275 380"], 2)
+      } else {
+        expect is_refusal_at(reply, "time_column", 5)
+      }
+    }
+  })
+}
+
+test "a row may be timed across an edge, unless it's averaged" {
+  with_server(() => {
+    for time in ["0.019,", "0.021,"] {
+      expect has_usual_step(upload_m(file_m.replace("0.020,", time), by_time))
+    }
+
+    late = upload_m(file_m.replace("0.020,", "0.021,"), by_time + [("quiet_time_s", "0.001")])
+    expect is_refusal_at(late, "time_column", 6)
+  })
+}
