@@ -1407,13 +1407,18 @@ const by_time: [(Str, Str)] = [("time_column", "T")]
 
 // Uploads a table of picoamps in the column I, with a window of 2, apart from what's in `changes`.
 fn upload_m(file: [u8], changes: [(Str, Str)] = []) -> Reply {
-  usual: [(Str, Str)] = [("current_column", "I"), ("current_unit", "pA")]
-  kept = usual.filter(sent => not changes.any(change => change.0 == sent.0))
-  upload_last(
-    if changes.any(sent => sent.0 == "window_percent") { "" } else { "2" },
-    file,
-    kept + changes,
-  )
+  usual: [(Str, Str)] = [
+    ("window_percent", ""),
+    ("window_samples", "2"),
+    ("current_column", "I"),
+    ("current_unit", "pA"),
+    ("time_column", ""),
+  ]
+  upload_t(file, usual.filter(sent => not changes.any(change => change.0 == sent.0)) + changes)
+}
+
+fn by_percent(percent: Str) -> List<(Str, Str)> {
+  [("window_percent", percent), ("window_samples", "")]
 }
 
 fn has_usual_step(reply: Reply) -> Bool { split_of(reply) == (["-200 105 -45 150"], 1) }
@@ -1424,7 +1429,7 @@ test "a rounded rate is refused if the time column shows that it averages an edg
   with_server(() => {
     timed = by_time + [("frequency_hz", "1000/48")]
     expect is_refusal_at(upload_m(file, timed + [("sample_rate_hz", "166.667")]), "time_column", 6)
-    whole = upload_m(file, timed + [("sample_rate_hz", "166.666"), ("window_percent", "100")])
+    whole = upload_m(file, timed + [("sample_rate_hz", "166.666")] + by_percent("100"))
     expect is_refusal_at(whole, "time_column", 6) and run_count() == 0
 
     for rate in ["1000/6", "166.666"] {
@@ -1460,5 +1465,64 @@ test "a row may be timed across an edge, unless it's averaged" {
 
     late = upload_m(file_m.replace("0.020,", "0.021,"), by_time + [("quiet_time_s", "0.001")])
     expect is_refusal_at(late, "time_column", 6)
+  })
+}
+
+type Window = whole | last_half | last_one
+
+fn Window.fields(self) -> List<(Str, Str)> {
+  match self {
+    :whole => by_percent("100")
+    :last_half => by_percent("50")
+    :last_one => [("window_samples", "1")]
+  }
+}
+
+// This instrument is set in milliseconds, and takes each sample up to half an interval early or
+// late. Its file ends in a partial period.
+test "a timed table is accepted just if each averaged row was taken inside its half-period" (
+  quiet: QuietMs,
+  extra: ExtraMs,
+  interval: IntervalMs,
+  window: Window,
+  start: i16,
+  errors: List<i8>,
+) {
+  half = 2 * interval + extra % (2 * interval)
+  due = List.filled_by((quiet + 5 * half).ceil_div(interval), at => at * interval)
+  drawn = errors.map<Int>(error => error % interval.ceil_div(2)) + [0]
+  taken = List.filled_by(due.size, at => if at == 0 { 0 } else { due[at] + drawn[at % drawn.size] })
+  rows = taken.map(ms => "{start + ms}e-3,1\n")
+
+  var bad_lines = List<Int>()
+  for index in 0..4 {
+    (opens, closes) = (quiet + index * half, quiet + (index + 1) * half)
+    for at, ms in due {
+      is_averaged = opens < ms < closes and match window {
+        :whole => true
+        :last_half => 2 * (closes - ms) <= half
+        :last_one => closes - ms <= interval
+      }
+
+      if is_averaged and not (opens < taken[at] < closes) { bad_lines.push(at + 3) }
+    }
+  }
+
+  with_server(() => {
+    reply = upload_m(
+      "A note\nT,I\n" + rows.join(""),
+      by_time
+        + [
+          ("frequency_hz", "1000/{2 * half}"),
+          ("sample_rate_hz", "1000/{interval}"),
+          ("quiet_time_s", "{quiet}e-3"),
+        ]
+        + window.fields(),
+    )
+    if bad_lines.first() is some(line) {
+      expect is_refusal_at(reply, "time_column", line)
+    } else {
+      expect split_of(reply).0 == ["-200 1 1 0", "-195 1 1 0"]
+    }
   })
 }
