@@ -2,9 +2,7 @@
 
 ## Open questions about the spec
 
-- **What if a half-period has fewer samples than `window_samples`?** The ticket doesn't say. The run is
-  refused, since reaching back to the edge or past it would break rule 1, and averaging fewer would break
-  rule 11. A sample at the edge doesn't count, so at 25 Hz, sampled at 200 Hz, the most is 3 and not 4.
+None.
 
 ## Rules that must always hold
 
@@ -25,7 +23,9 @@
 10. Whatever the quiet time, no window includes a quiet sample or one taken at an edge.
 11. In a run with `window_samples`, each forward and reverse current is the mean of just that many
     samples.
-12. Stored runs, and uploads without `window_samples`, give the same currents as before it was added.
+12. Stored runs open as they were, whichever release stored them.
+13. With a time column, no row is averaged unless its own time is inside its half-period, and not at an
+    edge.
 
 ## Other rules
 
@@ -53,7 +53,8 @@
 - One window that's empty, or short of `window_samples`, in any whole period refuses the run. The refusal
   names `window_percent` if the usual 25% would have worked, `window_samples` if a smaller count would
   have, and otherwise `sample_rate_hz`. In a file with too many steps, only the first 100,000 periods'
-  windows are looked at.
+  windows are looked at. A sample at the edge doesn't count, so at 25 Hz, sampled at 200 Hz, the largest
+  count is 3 and not 4.
 - Potentials may have 6 decimal places and be up to 100 V from zero. A step height can't be 0, and an
   amplitude has to be positive. A decimal rate may have 3 places and be up to 100 MHz.
 - A rate is its value, however it's spelled, so `1000/30` and `100/3` make the same run, as do `50/2`
@@ -85,6 +86,8 @@
   row with the cell `1` refuses the file.
 - A table's bad row is still a row, so a blank or `#` line above it is the first bad line. A row that's
   both bad and out of place is reported as bad.
+- An averaged row that's timed at or beyond an edge is only reported if nothing else refuses the upload,
+  even a bad row further down. A row in a partial period isn't averaged, so it isn't held to the edges.
 - The lines that `heading_lines` takes in may hold anything but a number, of any size, in the current's
   column.
 - Half a character in a UTF-16 table is read as U+FFFD, so a current or a time that has one is a bad row.

@@ -69,11 +69,14 @@ A blank field counts as left out, and a form with any other field is refused. An
 - A current may have any decimals and an exponent. It's rounded to the nearest picoamp, with a tie going
   away from zero. Unless commas separate the cells, a comma in a number is its decimal point.
 - A time is rounded likewise to the nanosecond. Counted from the first row's, it has to be less than half
-  a sample interval from where the sample rate puts it. Times never move a sample.
+  a sample interval from where the sample rate puts it. If the row is averaged, its time also has to be after
+  the edge that opens its half-period and before the one that closes it. So coarse or unsteady times can
+  refuse a good file. Times never move a sample.
 
 **Some mistakes can't be detected,** and give wrong currents with no warning:
 - A rate that was rounded. A decimal means exactly what's typed, so `33.333` for a period of 30 ms puts
-  edges in the windows.
+  edges in the windows. A time column catches a rounded sample rate that does that, but not a rounded
+  frequency, since the frequency is what says where the edges are.
 - A sample whose line was deleted, or a first sample that's commented out with no heading above it.
   Every later sample is then placed too early. A time column catches a row that's missing between two others.
 - A wrong `current_unit`.

@@ -1526,3 +1526,13 @@ test "a timed table is accepted just if each averaged row was taken inside its h
     }
   })
 }
+
+test "any other refusal comes before that of a row that's timed at an edge" {
+  with_server(() => {
+    (file, timed) = (file_m.replace("0.015,", "0.016,"), by_time + [("frequency_hz", "1000/32")])
+    expect is_refusal_at(upload_m("{file}oops", timed), "file", 11)
+    expect is_refusal_at(upload_m("{file}1,1", timed), "time_column", 11)
+    expect is_refusal_of(upload_m(file, timed + [("window_samples", "4")]), "window_samples")
+    expect upload_m(file.cut_text("0.020").0, timed).contains("less than one whole period")
+  })
+}

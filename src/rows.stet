@@ -6,25 +6,32 @@ import ./layout { Layout }
 import ./number { Number, Places }
 import ./rate { Rate }
 import ./samples { Picoamps }
-import ./timing { SampleCount, is_on_time, is_within_half_interval, max_samples }
+import ./sweep { Sweep }
+import ./timing { SampleCount, crosses_edge, is_on_time, is_within_half_interval, max_samples }
+
+// `mistimed` is the first row that a window has, though its own time isn't inside that window's
+// half-period. Only the split can say whether it's averaged, since its period may not be whole.
+pub data Reading { currents: List<Picoamps>, mistimed: Place? = none }
+
+pub data Place { sample: Int, line_number: Int }
 
 // Fails with a 400 that names the first line that can't be read. As in a plain file, a sample's
 // position is all that places it in time, so no row can be skipped.
-pub fn read(file: [u8], layout: Layout, rate: Rate) -> List<Picoamps> {
-  claim if succeeds { result.size <= max_samples }
+pub fn read(file: [u8], layout: Layout, sweep: Sweep) -> Reading {
+  claim if succeeds { result.currents.size <= max_samples }
 
   if encoding.as_utf8(file) is some(text) {
-    read_text(text, layout, rate)
+    read_text(text, layout, sweep)
   } else {
-    read_text(encoding.decode(file), layout, rate)
+    read_text(encoding.decode(file), layout, sweep)
   }
 }
 
-fn read_text(text: [u8], layout: Layout, rate: Rate) -> List<Picoamps> {
-  find_heading(text, layout).read_rows(text, layout, rate)
+fn read_text(text: [u8], layout: Layout, sweep: Sweep) -> Reading {
+  find_heading(text, layout).read_rows(text, layout, sweep)
 }
 
-fn Heading.read_rows(self, text: [u8], layout: Layout, rate: Rate) -> List<Picoamps> {
+fn Heading.read_rows(self, text: [u8], layout: Layout, sweep: Sweep) -> Reading {
   claim never panics
 
   // The rows are all the lines from just below the heading to the last that isn't a gap.
@@ -33,12 +40,13 @@ fn Heading.read_rows(self, text: [u8], layout: Layout, rate: Rate) -> List<Picoa
   spec end = (lines.find_last_where(line => not is_blank_or_comment(line, @separator)) else -1) + 1
 
   // The nth sample is the current in the nth row, so none is skipped, repeated or moved.
-  claim if succeeds { result.size == max(end - start, 0) <= max_samples }
+  claim if succeeds { result.currents.size == max(end - start, 0) <= max_samples }
   claim if succeeds {
-    every at, current in result { @current_on(lines[start + at], layout) == current }
+    every at, current in result.currents { @current_on(lines[start + at], layout) == current }
   }
 
   // A table is read just if its heading took in no number, and each row is good and in its place.
+  spec rate = sweep.sample_rate_hz
   claim succeeds
     == (end - start <= max_samples
       and (every at in @line_number..min(start, lines.size) {
@@ -50,7 +58,7 @@ fn Heading.read_rows(self, text: [u8], layout: Layout, rate: Rate) -> List<Picoa
 
   // `gap_at` is a line that refuses the file if a row comes below it.
   var samples = List<Picoamps>(), line_number = 0, gap_at: Int? = none
-  var first_time: Number? = none
+  var first_time: Number? = none, mistimed: Place? = none
 
   // A list that grew by doubling would need over twice the memory for the largest file.
   samples.reserve(min(text.count(byte => byte == '\n'), max_samples))
@@ -113,24 +121,29 @@ fn Heading.read_rows(self, text: [u8], layout: Layout, rate: Rate) -> List<Picoa
     if row.time is some(time) {
       if first_time is none {
         first_time = time
-      } else if not is_in_place(rate, samples.size, first_time, time) {
-        fail invalid(
-          "time_column",
-          "line {line_number} is half a sample interval or more from where sample_rate_hz puts it",
-        )
+      } else {
+        elapsed_ns = elapsed_if_in_place(sweep.sample_rate_hz, samples.size, first_time, time)
+          else fail invalid(
+            "time_column",
+            "line {line_number} is half a sample interval or more from where sample_rate_hz puts it",
+          )
+        if mistimed is none and crosses_edge(sweep, samples.size, elapsed_ns) {
+          mistimed = Place { sample: samples.size, line_number }
+        }
       }
     }
 
     samples.push(row.current)
   }
 
-  samples
+  Reading { currents: samples, mistimed }
 }
 
-fn is_in_place(rate: Rate, sample: SampleCount, first_time: Number?, time: Number) -> Bool {
-  first_time is some(:rounded(first_ns))
-    and time is :rounded(ns)
-    and is_on_time(rate, sample, ns - first_ns)
+// Returns the nanoseconds since the first row, or none if that puts this sample out of place.
+fn elapsed_if_in_place(rate: Rate, sample: SampleCount, first: Number?, time: Number) -> i128? {
+  :rounded(first_ns) = try first else return none
+  :rounded(ns) = time else return none
+  if is_on_time(rate, sample, ns - first_ns) { ns - first_ns } else { none }
 }
 
 // Lines are numbered from 1, and columns from 0. `width` leaves out any empty cells at the end.

@@ -1,6 +1,6 @@
 import decimal
 import error
-import ./fixtures { in_utf16 }
+import ./fixtures { in_utf16, sweep_at }
 import ./layout { Unit }
 
 const in_picoamps = Layout { current_column: "I", current_unit: :picoamps }
@@ -9,7 +9,7 @@ const timed = Layout { ..in_picoamps, time_column: "t" }
 const one_hertz = Rate(1, 1)
 
 fn currents(file: [u8], layout: Layout = in_picoamps, rate: Rate = one_hertz) -> List<Picoamps> {
-  read(file, layout, rate)
+  read(file, layout, Sweep { ..sweep_at(1, 1), sample_rate_hz: rate }).currents
 }
 
 fn why_refused(file: [u8], layout: Layout = in_picoamps, rate: Rate = one_hertz) -> Text {

@@ -123,14 +123,15 @@ pub fn whole_periods(sweep: Sweep, sample_count: SampleCount) -> WholePeriods {
   WholePeriods { count, samples: ceil_div(ticks.quiet + count * period, ticks.interval) }
 }
 
+// No run lasts this long, and keeping a time within it keeps the products in range.
+const longest_ns: i128 = 100_000_000_000_000_000_000
+
 // Whether a sample that was taken this many nanoseconds after sample 0 is less than half an
 // interval from where the rate puts it.
 pub fn is_on_time(rate: Rate, sample: SampleCount, elapsed_ns: i128) -> Bool {
   claim never panics
   claim result == is_within_half_interval(rate, sample, elapsed_ns)
 
-  // No run lasts this long, and testing it first keeps the products in range.
-  longest_ns: i128 = 100_000_000_000_000_000_000
   if not (-longest_ns < elapsed_ns < longest_ns) { return false }
 
   // These are in nanoseconds times the rate's numerator.
@@ -143,6 +144,41 @@ pub spec fn is_within_half_interval(rate: Rate, sample: Int, elapsed_ns: Int) ->
   (2 * sample - 1) * rate.denominator * 500_000_000
     < elapsed_ns * rate.numerator
     < (2 * sample + 1) * rate.denominator * 500_000_000
+}
+
+// Whether a window has this sample, though it was taken at or beyond an edge of that window's
+// half-period. A sample can be on time and still do that, since an edge may be very near it.
+pub fn crosses_edge(sweep: Sweep, sample: SampleCount, elapsed_ns: i128) -> Bool {
+  proved require is_within_half_interval(sweep.sample_rate_hz, sample, elapsed_ns)
+  claim never panics
+  claim result == is_mistimed(sweep, sample, elapsed_ns)
+
+  ticks = ticks_of(sweep)
+  after_quiet = sample * ticks.interval - ticks.quiet
+  if not (0 <= after_quiet < 2 * max_steps * ticks.half_period) { return false }
+  half = Int(after_quiet / ticks.half_period)
+
+  // These are in nanoseconds times the frequency's numerator.
+  half_period: i128 = 500_000_000 * sweep.frequency_hz.denominator
+  taken = (elapsed_ns - 1_000 * sweep.quiet_time_s.units) * sweep.frequency_hz.numerator
+  if half * half_period < taken < (half + 1) * half_period { return false }
+
+  span = window(sweep, half)
+  span.first <= sample < span.end
+}
+
+pub spec fn is_mistimed(sweep: Sweep, sample: Int, elapsed_ns: Int) -> Bool {
+  any half in 0..2 * max_steps {
+    is_in_window(sweep, half, sample) and not is_timed_inside(sweep, half, elapsed_ns)
+  }
+}
+
+// Whether this many nanoseconds after sample 0 is after the edge that starts this half-period, and
+// before the next. A nanosecond is 1/500 of the product of the rates' numerators, in ticks.
+pub spec fn is_timed_inside(sweep: Sweep, half: Int, elapsed_ns: Int) -> Bool {
+  500 * edge_time(sweep, half)
+    < elapsed_ns * (sweep.frequency_hz.numerator * sweep.sample_rate_hz.numerator)
+    < 500 * edge_time(sweep, half + 1)
 }
 
 // The quiet time, a half-period and the interval between samples.

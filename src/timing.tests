@@ -70,3 +70,10 @@ test "a period is whole once its last sample is there" {
   expect whole_periods(sweep_at(15, 100), 13) == WholePeriods { count: 1, samples: 7 }
   expect whole_periods(sweep_at(15, 100), 14) == WholePeriods { count: 2, samples: 14 }
 }
+
+test "a sample's own time is held to its edges to the nanosecond, even in the last half-period" {
+  // This half-period closes at 3,333⅓ s, and its last sample is due at 3,333.333 s.
+  sweep = sweep_at(30, 1_000)
+  expect not crosses_edge(sweep, 3_333_333, 3_333_333_333_333)
+  expect crosses_edge(sweep, 3_333_333, 3_333_333_333_334)
+}

@@ -7,8 +7,8 @@ import server/http
 import server/rules
 import server/slots
 import ./form { invalid, read_form }
-import ./rows
-import ./samples { Picoamps }
+import ./rows { Reading }
+import ./samples
 import ./split { Refusal, Split, split }
 import ./state { FileName, Results, Run, State, database }
 import ./sweep { Sweep }
@@ -121,23 +121,31 @@ fn split_file(request: http.Request, sweep: Sweep, file: [u8]) -> Split {
   claim if succeeds { is_split_of(sweep, file, result) }
 
   request.compute(() => {
-    currents = read_samples(sweep, file)
-    split(sweep, currents) catch reason { fail explain(reason) }
+    reading = read_samples(sweep, file)
+    done = split(sweep, reading.currents) catch reason { fail explain(reason) }
+    if reading.mistimed is some(row) and row.sample < done.sample_count - done.unused_samples {
+      fail invalid(
+        "time_column",
+        "line {row.line_number} would be averaged, but its time is at or beyond an edge of its half-period. Check that frequency_hz, sample_rate_hz and quiet_time_s are exact",
+      )
+    }
+
+    done
   })
 }
 
-fn read_samples(sweep: Sweep, file: [u8]) -> List<Picoamps> {
+fn read_samples(sweep: Sweep, file: [u8]) -> Reading {
   if sweep.layout is some(layout) {
-    rows.read(file, layout, sweep.sample_rate_hz)
+    rows.read(file, layout, sweep)
   } else {
-    samples.read(file)
+    Reading { currents: samples.read(file) }
   }
 }
 
 // Whether `done` is what `split` gives for the samples that are read from this file.
 spec fn is_split_of(sweep: Sweep, file: [u8], done: Split) -> Bool {
-  read_samples(sweep, file) returns currents
-    and split(sweep, currents) returns expected
+  read_samples(sweep, file) returns reading
+    and split(sweep, reading.currents) returns expected
     and identical(done, expected)
 }
 

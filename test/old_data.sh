@@ -163,4 +163,5 @@ rm -r data answers
 tar -xzf "$(dirname "$0")/data/before_quotes.tar.gz" --no-same-owner
 start
 same "$(send m $rates $columns)" $m
+same "$(send rounded $rounded $columns)" time_column
 expect_misread_runs
