@@ -1536,3 +1536,40 @@ test "any other refusal comes before that of a row that's timed at an edge" {
     expect upload_m(file.cut_text("0.020").0, timed).contains("less than one whole period")
   })
 }
+
+// A table with an empty last column, and with this note and current on line 4.
+fn with_note(note: Str, current: Str = "110") -> Text {
+  table_of("T,Note,E,I,Flag", (time, usual) => "{time},,-200,{usual},")
+    .replace(",,-200,110,", ",{note},-200,{current},")
+}
+
+test "a note may have a comma or a quote in it" {
+  with_server(() => {
+    for note in [`"bubble, small"`, `"a ""big"", slow one"`, `5" disk`] {
+      expect has_usual_step(upload_m(with_note(note)))
+      expect has_usual_step(upload_m(with_note(note), by_time))
+    }
+  })
+}
+
+test "a row is refused if a quote doesn't end its cell, or its current has a comma" {
+  with_server(() => {
+    for file in [with_note(`"bubble, small`), with_note(`"big" bubble`), with_note("", `"1,100"`)] {
+      expect is_refusal_at(upload_m(file), "file", 4)
+    }
+
+    expect is_refusal_at(upload_m(file_m.replace("0.010", `"0,010"`), by_time), "file", 4)
+  })
+}
+
+test "a heading's names may have commas in them" {
+  with_server(() => {
+    file = table_of(`"E, V",I,T`, (_, current) => "-0.2,{current},25,")
+    for variant in [file, file.replace(",\n", "\n"), "\"Notes, unfinished\n{file}"] {
+      expect has_usual_step(upload_m(variant))
+    }
+
+    names = [("current_column", "I, pA"), ("time_column", "t, s")]
+    expect has_usual_step(upload_m(file_m.replace("T,I", `"t, s","I, pA"`), names))
+  })
+}
