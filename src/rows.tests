@@ -201,3 +201,45 @@ test "any bytes are read or refused" (above: List<u8>, below: List<u8>) {
     return
   }
 }
+
+type Piece = comma | semicolon | tab | quote | space | digit | letter
+
+fn Piece.text(self) -> Str {
+  match self {
+    :comma => ","
+    :semicolon => ";"
+    :tab => "\t"
+    :quote => "\""
+    :space => " "
+    :digit => "7"
+    :letter => "x"
+  }
+}
+
+fn text_of(pieces: [Piece]) -> Text { pieces.map<Text>(piece => piece.text()).join("") }
+
+// This is how a spreadsheet saves a cell.
+fn in_quotes(text: Str) -> Text { `"` + text.replace(`"`, `""`) + `"` }
+
+// The other columns' cells come from `notes`, and the last column is empty, so a row that's read
+// with a cell too many still fits.
+test "the currents are the numbers in the named column, whatever is quoted in the other cells" (
+  name: List<Piece>,
+  notes: List<List<Piece>>,
+  before: Size,
+) {
+  separator = each(",", ";", "\t")
+  (space, columns) = (each("", "  "), before % 3)
+
+  // A tab or a semicolon anywhere in the heading makes that the separator.
+  named = text_of(name.filter(piece => piece is not :tab | :semicolon or piece.text() == separator))
+  titles = List.filled(columns, in_quotes("E{named}")) + [in_quotes("I{named}"), "T", "Flag"]
+  rows = List.filled_by(notes.size, at => {
+    note = space + in_quotes(text_of(notes[at])) + space
+    List.filled(columns, note) + ["{at}", note, ""]
+  })
+
+  file = ([titles] + rows).map(row => row.join(separator)).join("\n")
+  expect currents(file, Layout { ..in_picoamps, current_column: "I{named}" })
+    == List.filled_by(notes.size, at => at)
+}
