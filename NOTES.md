@@ -26,6 +26,7 @@ None.
 12. Stored runs open as they were, whichever release stored them.
 13. With a time column, no row is averaged unless its own time is inside its half-period, and not at an
     edge.
+14. A table's currents are the numbers in the named column, whatever is quoted in the other cells.
 
 ## Other rules
 
@@ -80,8 +81,9 @@ None.
 - In a plain file, blank lines and `#` lines above the heading and below the last sample are left out. If
   there's no heading, only comments may come above the first sample. A comment is any `#` line, including
   `#` alone, apart from one word such as a spreadsheet's `#N/A`, or a line with a lone CR in it.
-- In a table, a separator always ends a cell, even between quotes. A line of only spaces and tabs is
-  blank, but one of only commas or semicolons is a bad row.
+- In a table, a line of only spaces and tabs is blank, but one of only commas or semicolons is a bad row.
+- Quotes never run past the end of a line. A broken quote is allowed above the heading, and in a comment
+  below the last row. In a line that `heading_lines` would take in, it makes a bad row.
 - Any row with a cell that's exactly `current_column` is a second heading. So if a column is named `1`, a
   row with the cell `1` refuses the file.
 - A table's bad row is still a row, so a blank or `#` line above it is the first bad line. A row that's

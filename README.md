@@ -62,12 +62,15 @@ A blank field counts as left out, and a form with any other field is refused. An
 - It's UTF-16 if it starts with that byte order mark, else UTF-8 if it's valid, else Latin-1.
 - The heading is the first line with a cell that's exactly `current_column`, and anything may be above
   it. Each column that's named has to be in it just once.
-- The separator is a tab if the heading has one, else a semicolon if it has one, else a comma. Spaces,
-  and then one pair of double quotes, are dropped from around a cell.
+- The separator is a tab if the heading has one, else a semicolon if it has one, else a comma. That counts
+  one between quotes. Spaces are dropped from around a cell.
+- A cell that starts with a double quote runs to its closing quote, separators included, and inside it `""`
+  is one quote. Only spaces may follow it. A line where that fails is a bad row, and is never the heading.
 - Each row is one sample. It needs cells as far as the heading's last non-empty one, and only empty
   cells beyond. Blank and `#` lines may come below the last row, but not among the rows.
 - A current may have any decimals and an exponent. It's rounded to the nearest picoamp, with a tie going
-  away from zero. Unless commas separate the cells, a comma in a number is its decimal point.
+  away from zero. Unless commas separate the cells, a comma in a number is its decimal point. If they do, a
+  current or a time with a comma in it makes a bad row.
 - A time is rounded likewise to the nanosecond. Counted from the first row's, it has to be less than half
   a sample interval from where the sample rate puts it. If the row is averaged, its time also has to be after
   the edge that opens its half-period and before the one that closes it. So coarse or unsteady times can
@@ -134,8 +137,7 @@ How those stages are joined is only tested: that the rows are read by the headin
 each cell's text reaches the rounding as it was written. So it isn't proved that a table's currents and times
 are the numbers in its columns.
 
-A separator ends a cell even between quotes, so a heading such as `"E, V",I,T` can get the wrong column read.
-And any line that starts with `#` is a `#` line, so last rows that start with `#N/A` are left out.
+Any line that starts with `#` is a `#` line, so last rows that start with `#N/A` are left out.
 
 **Proved of the split,** for all parameters and samples within the limits, with any quiet time, and
 whether each rate is a decimal or a fraction (src/timing.stet and src/split.stet):

@@ -1,4 +1,6 @@
 // The cells of one line of a table. None of this lists them, since a line may have millions.
+//
+// A part is a cell as it's written, with any spaces and quotes around it.
 
 pub fn separator_of(line: [u8]) -> u8 {
   claim result == separator_in(line)
@@ -6,10 +8,19 @@ pub fn separator_of(line: [u8]) -> u8 {
   if line.has('\t') { '\t' } else if line.has(';') { ';' } else { ',' }
 }
 
-pub fn cell_at(line: [u8], separator: u8, column: Int) -> [u8]? {
-  claim result == cells_of(line, separator).get(column)
+// Whether each cell that starts with a quote has a closing one, with only spaces after it.
+pub fn has_good_quotes(line: [u8], separator: u8) -> Bool {
+  claim result == is_well_quoted(line, separator)
 
-  unwrapped(try line.split(separator).get(column))
+  not line.has('"') or Parts(line, separator).all(part => {
+    rest = part.trim_chars(" ").strip_prefix("\"") else return true
+    closing_quote(rest) == rest.size - 1
+  })
+}
+
+// Returns what `read` makes of this column's cell, or none if the line doesn't reach it.
+pub fn read_column<T: Owned>(line: [u8], separator: u8, column: Int, read: fn([u8]) -> T?) -> T? {
+  with_cell(try Parts(line, separator).get(column), read)
 }
 
 // Returns the first column, from `start` on, whose cell is exactly this name.
@@ -18,12 +29,12 @@ pub fn find_column(line: [u8], separator: u8, name: [u8], start: Size = 0) -> In
   claim if result is some(found) { start <= found < cells.size and cells[found] == name }
   claim every at in start..(result else cells.size) { cells[at] != name }
 
-  spec parts = line.parts(separator)
+  spec parts = parts_of(line, separator)
   var column = 0
-  for part in line.split(separator) {
+  for part in Parts(line, separator) {
     invariant 0 <= column <= parts.size and parts[column..] == _rest.remaining()
 
-    if column >= start and unwrapped(part) == name { return column }
+    if column >= start and with_cell(part, cell => cell == name) { return column }
     column += 1
   }
 
@@ -39,25 +50,78 @@ pub fn width_of(line: [u8], separator: u8) -> Width {
   claim result.filled == 0 or cells[result.filled - 1].size > 0
   claim every at in result.filled..cells.size { cells[at].size == 0 }
 
-  spec parts = line.parts(separator)
+  spec parts = parts_of(line, separator)
   var filled = 0, all = 0
-  for part in line.split(separator) {
+  for part in Parts(line, separator) {
     invariant 0 <= filled <= all <= parts.size and parts[all..] == _rest.remaining()
     invariant every at in filled..all { cells[at].size == 0 }
 
     all += 1
-    if not unwrapped(part).is_empty() { filled = all }
+    if not with_cell(part, cell => cell.is_empty()) { filled = all }
   }
 
   Width { filled, all }
 }
 
-fn unwrapped(part: [u8]) -> [u8] {
-  claim result == cell_of(part)
+// Passes a part's cell to `use`, and only copies one that has a quote between its quotes.
+fn with_cell<T: Owned>(part: [u8], use: fn([u8]) -> T) -> T {
+  bare = part.trim_chars(" ")
+  is_quoted = bare.size >= 2 and bare[0] == '"' and bare[bare.size - 1] == '"'
+  if not is_quoted { return use(bare) }
 
-  cell = part.trim_chars(" ")
-  is_quoted = cell.size >= 2 and cell[0] == '"' and cell[cell.size - 1] == '"'
-  if is_quoted { cell[1..cell.size - 1] } else { cell }
+  inside = bare[1..bare.size - 1]
+  if inside.has('"') { use(inside.replace(`""`, `"`)) } else { use(inside) }
+}
+
+// Goes through a line's parts. `rest` is none once the last has been given.
+type Parts { rest: [u8]?, separator: u8 }
+
+fn Parts.new(line: [u8], separator: u8) -> Parts { Parts { rest: line, separator } }
+
+Parts is Iterator {
+  fn next(edit self) -> [u8]? {
+    claim match result {
+      some(part) => (old self).remaining() == [part] + @remaining()
+      none => (old self).remaining().size == 0 and @remaining().size == 0
+    }
+
+    rest = try @rest
+    end = end_of_part(rest, @separator)
+    @rest = if end < rest.size { rest[end + 1..] } else { none }
+    rest[..end]
+  }
+}
+
+spec fn Parts.remaining(self) -> List<List<u8>> {
+  if @rest is some(rest) { parts_of(rest, @separator) } else { [] }
+}
+
+// Returns where the line's first part ends. If its quote is never closed, it takes the whole line.
+fn end_of_part(line: [u8], separator: u8) -> Int {
+  claim result == first_part_size(line, separator)
+
+  var at = line.skip(0, " ")
+  if line.get(at) == '"' { at += 1 + closing_quote(line[at + 1..]) }
+  at + line[at..].find_or_end(separator)
+}
+
+// Returns where the closing quote is in what follows an opening one, or its size if there's none.
+fn closing_quote(text: [u8]) -> Int {
+  claim result == quoted_size(text)
+
+  var at = 0
+  while at < text.size {
+    invariant 0 <= at <= text.size and quoted_size(text) == at + quoted_size(text[at..])
+
+    if text[at] == '"' {
+      if text.get(at + 1) != '"' { break }
+      at += 1
+    }
+
+    at += 1
+  }
+
+  at
 }
 
 pub spec fn separator_in(line: [u8]) -> u8 {
@@ -66,13 +130,47 @@ pub spec fn separator_in(line: [u8]) -> u8 {
 }
 
 pub spec fn cells_of(line: [u8], separator: u8) -> List<List<u8>> {
-  line.parts(separator).map(part => cell_of(part))
+  parts_of(line, separator).map(part => cell_of(part))
+}
+
+pub spec fn is_well_quoted(line: [u8], separator: u8) -> Bool {
+  every part in parts_of(line, separator) {
+    if part.trim_chars(" ").strip_prefix("\"") is some(rest) { quoted_size(rest) + 1 == rest.size }
+  }
+}
+
+spec fn parts_of(line: [u8], separator: u8) -> List<List<u8>> {
+  size = first_part_size(line, separator)
+  if size == line.size { [line] } else { [line[..size]] + parts_of(line[size + 1..], separator) }
+}
+
+// A part ends at its first separator, but one that starts with a quote runs to the closing one
+// first.
+spec fn first_part_size(line: [u8], separator: u8) -> Int {
+  claim 0 <= result <= line.size
+
+  spaces = line.skip(0, " ")
+  held = if line[spaces..].strip_prefix("\"") is some(rest) {
+    spaces + 1 + quoted_size(rest)
+  } else {
+    spaces
+  }
+
+  held + line[held..].find_or_end(separator)
+}
+
+// How much of the text comes before its first quote that isn't one of a pair.
+spec fn quoted_size(text: [u8]) -> Int {
+  claim 0 <= result <= text.size
+
+  if text.size >= 2 and text[0] == '"' and text[1] == '"' { return 2 + quoted_size(text[2..]) }
+  if text.size == 0 or text[0] == '"' { 0 } else { 1 + quoted_size(text[1..]) }
 }
 
 spec fn cell_of(part: [u8]) -> List<u8> {
   bare = part.trim_chars(" ")
   if bare.strip_prefix("\"") is some(rest) and rest.strip_suffix("\"") is some(inside) {
-    inside
+    inside.replace(`""`, `"`)
   } else {
     bare
   }

@@ -1,5 +1,9 @@
 // Reads a table as the potentiostat exports it: any notes, a heading, and a row for each sample.
-import ./cells { cell_at, cells_of, find_column, separator_in, separator_of, width_of }
+import error
+import ./cells {
+  cells_of, find_column, has_good_quotes, is_well_quoted, read_column, separator_in, separator_of,
+  width_of,
+}
 import ./encoding
 import ./form { invalid }
 import ./layout { Layout }
@@ -45,13 +49,12 @@ fn Heading.read_rows(self, text: [u8], layout: Layout, sweep: Sweep) -> Reading 
     every at, current in result.currents { @current_on(lines[start + at], layout) == current }
   }
 
-  // A table is read just if its heading took in no number, and each row is good and in its place.
+  // A table is read just if its heading may take in the lines that it does, and each row is good
+  // and in its place.
   spec rate = sweep.sample_rate_hz
   claim succeeds
     == (end - start <= max_samples
-      and (every at in @line_number..min(start, lines.size) {
-        @number_on(lines[at], @current_at, 0) is none
-      })
+      and (every at in @line_number..min(start, lines.size) { @may_take_in(lines[at]) })
       and every at in start..end {
         @is_good_row(lines[at], layout) and @is_placed(lines[start], lines[at], at - start, rate)
       })
@@ -65,9 +68,7 @@ fn Heading.read_rows(self, text: [u8], layout: Layout, sweep: Sweep) -> Reading 
   spec parts = text.parts('\n')
   for raw_line in text.split('\n') {
     invariant 0 <= line_number <= parts.size and parts[line_number..] == _rest.remaining()
-    invariant every at in @line_number..min(start, line_number) {
-      @number_on(lines[at], @current_at, 0) is none
-    }
+    invariant every at in @line_number..min(start, line_number) { @may_take_in(lines[at]) }
 
     invariant samples.size <= min(max(min(line_number, end) - start, 0), max_samples)
     invariant (gap_at is none) == (line_number <= start + samples.size)
@@ -96,11 +97,15 @@ fn Heading.read_rows(self, text: [u8], layout: Layout, sweep: Sweep) -> Reading 
     line = without_cr(raw_line)
     prove line == lines[line_number - 1]
     if line_number - @line_number < layout.heading_lines {
-      if @number_in(line, @current_at, 0) is none { continue }
-      fail invalid(
-        "heading_lines",
-        "line {line_number} has a current, so it isn't part of the heading",
-      )
+      if @number_in(line, @current_at, 0) is not none {
+        fail invalid(
+          "heading_lines",
+          "line {line_number} has a current, so it isn't part of the heading",
+        )
+      }
+
+      if not has_good_quotes(line, @separator) { fail bad_quotes(line_number) }
+      continue
     }
 
     if @is_gap(line) {
@@ -152,10 +157,10 @@ data Heading { line_number: Size, separator: u8, width: Int, current_at: Int, ti
 fn find_heading(text: [u8], layout: Layout) -> Heading {
   claim never panics
 
-  // It's the first line with a cell that's the current's name, and it has each name just once.
+  // It's the first line with good quotes and a cell that's the current's name, and it has each name
+  // just once.
   spec lines = lines_of(text)
-  spec found =
-    lines.find_where(line => cells_of(line, separator_in(line)).has(layout.current_column))
+  spec found = lines.find_where(line => is_heading(line, layout))
   claim if succeeds {
     found is some(at) and result.line_number == at + 1 and result.describes(lines[at], layout)
   }
@@ -164,15 +169,14 @@ fn find_heading(text: [u8], layout: Layout) -> Heading {
   var line_number = 0
   for raw_line in text.split('\n') {
     invariant 0 <= line_number <= parts.size and parts[line_number..] == _rest.remaining()
-    invariant every at in 0..line_number {
-      not cells_of(lines[at], separator_in(lines[at])).has(layout.current_column)
-    }
+    invariant every at in 0..line_number { not is_heading(lines[at], layout) }
 
     line_number += 1
     line = without_cr(raw_line)
     prove line == lines[line_number - 1]
     separator = separator_of(line)
     if find_column(line, separator, layout.current_column) is none { continue }
+    if not has_good_quotes(line, separator) { continue }
 
     return Heading {
       line_number,
@@ -213,6 +217,7 @@ fn Heading.read_row(self, line: [u8], line_number: Int, layout: Layout) -> Row {
     @current_on(line, layout) == result.current and @time_on(line) == result.time
   }
 
+  if not has_good_quotes(line, @separator) { fail bad_quotes(line_number) }
   if find_column(line, @separator, layout.current_column) is not none {
     fail invalid("file", "line {line_number} is a second heading")
   }
@@ -235,6 +240,13 @@ fn Heading.read_row(self, line: [u8], line_number: Int, layout: Layout) -> Row {
   Row { current, time }
 }
 
+fn bad_quotes(line_number: Int) -> error.Error {
+  invalid(
+    "file",
+    "line {line_number} has a cell that starts with a quote, but doesn't end at its closing one",
+  )
+}
+
 fn Heading.current_in(self, line: [u8], layout: Layout) -> Picoamps? {
   :rounded(units) = try @number_in(line, @current_at, layout.current_unit.places) else return none
   Picoamps.of(try Int.of(units))
@@ -243,10 +255,13 @@ fn Heading.current_in(self, line: [u8], layout: Layout) -> Picoamps? {
 fn Heading.number_in(self, line: [u8], column: Int, places: Places) -> Number? {
   claim result == @number_on(line, column, places)
 
-  read_cell(try cell_at(line, @separator, column), places)
+  // Where commas separate the cells, one in a number could as well be there to group its digits.
+  read_column(line, @separator, column, cell => {
+    if @separator == ',' and cell.has(',') { none } else { read_cell(cell, places) }
+  })
 }
 
-// A cell can only hold a comma if commas don't separate the cells, and then it's a decimal point.
+// A comma is a decimal point.
 fn read_cell(bytes: [u8], places: Places) -> Number? {
   claim never panics
   claim terminates
@@ -276,6 +291,15 @@ spec fn is_blank_or_comment(line: [u8], separator: u8) -> Bool {
   line.trim().size == 0 or line.cut(separator).0.trim().starts_with("#")
 }
 
+spec fn is_heading(line: [u8], layout: Layout) -> Bool {
+  is_well_quoted(line, separator_in(line))
+    and cells_of(line, separator_in(line)).has(layout.current_column)
+}
+
+spec fn Heading.may_take_in(self, line: [u8]) -> Bool {
+  is_well_quoted(line, @separator) and @number_on(line, @current_at, 0) is none
+}
+
 spec fn Heading.describes(self, line: [u8], layout: Layout) -> Bool {
   cells = cells_of(line, @separator)
   @separator == separator_in(line)
@@ -296,6 +320,7 @@ spec fn is_only_at(cells: [List<u8>], name: [u8], column: Int) -> Bool {
 spec fn Heading.is_good_row(self, line: [u8], layout: Layout) -> Bool {
   cells = cells_of(line, @separator)
   not is_blank_or_comment(line, @separator)
+    and is_well_quoted(line, @separator)
     and not cells.has(layout.current_column)
     and cells.size >= @width
     and (every at, cell in cells { at < @width or cell.size == 0 })
@@ -322,6 +347,7 @@ spec fn Heading.time_on(self, line: [u8]) -> Number? { @number_on(line, try @tim
 
 spec fn Heading.number_on(self, line: [u8], column: Int, places: Places) -> Number? {
   cell = try cells_of(line, @separator).get(column)
+  if @separator == ',' and cell.has(',') { return none }
 
   // A proof's lists have no size limit, but no real cell is beyond this one.
   if cell.size <= Size.max_items() { read_cell(cell, places) } else { none }

@@ -34,6 +34,25 @@ test "spaces and then one pair of quotes are dropped from around a cell" {
   }
 }
 
+test "only a quote at the start of a cell holds it together, and only there is a pair one quote" {
+  expect currents(`a"b,c",I` + "\n" + `5" disk,6",1`) == [1]
+  expect currents(`"a""b",a""b` + "\n1,2", Layout { ..in_picoamps, current_column: `a"b` }) == [1]
+  expect currents(`"a""b",a""b` + "\n1,2", Layout { ..in_picoamps, current_column: `a""b` }) == [2]
+  expect currents("E;I\n" + `"a;I;b" ;"2,5"`) == [3]
+}
+
+test "a line with a broken quote is a bad row, and never part of the heading" {
+  broken = each(`"a`, `"`, `"a""`, `"a" b`, ` "a" "b"`, `""a`, `"a,"b"`)
+  expect currents("I,{broken}\nE,I\n0,1") == [1]
+  for heading_lines in [1, 2] {
+    expect why_refused("I,E\nx,{broken}\n1,0", Layout { ..in_picoamps, heading_lines })
+      == "file: line 2 has a cell that starts with a quote, but doesn't end at its closing one"
+  }
+
+  expect why_refused("I,E\n1,{broken}").starts_with("file: line 2 ")
+  expect currents("I,E\n1,0\n# end,{broken}") == [1]
+}
+
 test "a current is converted from its unit, and then rounded" {
   in_each_unit = Unit.all.map(current_unit => {
     currents("I\n0.0012345678905\n", Layout { ..in_picoamps, current_unit })[0]
