@@ -149,12 +149,11 @@ rates="frequency_hz=25 sample_rate_hz=200"
 columns="current_column=I current_unit=pA"
 rounded="frequency_hz=1000/48 sample_rate_hz=166.667 time_column=T"
 m=06647f53c9eb316d3cb623f81fc7964f
-quoted=06647f53cad59022da7ba5309dd21654
 
 expect_misread_runs() {
   expect_stored m $m "2 samples"
   expect_stored rounded 06647f53ca6c18fd0a1a87116d19c1e7 "2 samples"
-  expect_stored quoted $quoted "2 samples"
+  expect_stored quoted 06647f53cad59022da7ba5309dd21654 "2 samples"
   expect_stored overloaded 06647f53cb373893bda8cfd9ca480235 "2 samples"
   expect_stored cut 06647f53cb9cc820b58ad91502c6c179 "2 samples"
 }
@@ -164,4 +163,10 @@ tar -xzf "$(dirname "$0")/data/before_quotes.tar.gz" --no-same-owner
 start
 same "$(send m $rates $columns)" $m
 same "$(send rounded $rounded $columns)" time_column
+expect_misread_runs
+
+# This file is now read rightly, so sending it again mustn't answer with the old run's currents.
+new=$(send quoted $rates $columns)
+get "/api/runs/$new" | grep -q '"difference_pa":150}' || fail "the misread currents came back"
+same "$(send quoted $rates $columns)" "$new"
 expect_misread_runs
