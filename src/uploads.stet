@@ -82,6 +82,9 @@ fn add_run(
       and is_upload_of(stored, original.sha256, file_name, done.sweep)
   }
 
+  // Its steps are this split's, however an earlier release read the file.
+  claim if succeeds { state.results.row(result.id) is some(saved) and saved.steps == done.steps }
+
   // A repeat changes nothing, and any other upload is stored with just what the split gave.
   spec is_repeat = any id: Text {
     (old state).runs.row(id) is some(stored)
