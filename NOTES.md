@@ -2,7 +2,9 @@
 
 ## Open questions about the spec
 
-None.
+- **What if a file whose quoted comma was misread is sent again?** The ticket doesn't say. It makes a new
+  run with the right currents, since answering with the old run would break rule 14. The old run stays as it
+  was, and in the list and a legend only the time of upload tells the two apart.
 
 ## Rules that must always hold
 
@@ -44,7 +46,7 @@ None.
   and its file can be uploaded again with the right one.
 - Stored runs aren't rechecked. A run still opens as it was, even if its file would now be refused.
 - An upload with the same contents, file name and parameters as a stored run gets that run, and adds
-  nothing. If any one of those differs, it's a new run.
+  nothing. If any one of those differs, it's a new run. So it is if the file now gives other currents.
 - A mean is rounded to the nearest picoamp, with a tie going away from zero. The difference is taken
   between the rounded currents.
 - A step's potential is the staircase's, without the pulse.

@@ -163,8 +163,9 @@ whether each rate is a decimal or a fraction (src/timing.stet and src/split.stet
 
 **Proved of saving an upload** (src/uploads.stet):
 - A new run has the parameters and file name of its form, and the steps and counts of that file's split.
-- An upload with the same SHA-256, file name and parameters as a stored run gets that run, and
-  changes no row. Any other that reaches the store is a new run.
+- An upload with the same SHA-256, file name, parameters and steps as a stored run gets that run, and
+  changes no row. Any other that reaches the store is a new run. So an upload is never answered with currents
+  that an earlier release misread.
 
 **Proved for every route, and also checked on every change to the store** (src/state.stet):
 - A run and its steps are saved together, and are never changed or removed.

@@ -45,10 +45,14 @@ pub fn State.newest_runs(self, cursor: Str) -> store.Page<(Text, Run)> {
   @runs.all().reversed().page<(Text, Run)>(cursor, runs_per_page, (id, run) => (id, run))
 }
 
-// Returns the id of a stored run with the same file, file name and parameters, if there is one.
-pub fn State.same_upload(self, run: Run) -> Text? {
+// Returns the id of a stored run with the same file, file name, parameters and steps, if there is
+// one. The steps can only differ if an earlier release misread the file.
+pub fn State.same_upload(self, run: Run, steps: [Step]) -> Text? {
   for row in @runs.all_with_key(it => it.file_sha256, run.original.sha256) {
-    if row.value().file_name == run.file_name and row.value().sweep == run.sweep {
+    if row.value().file_name == run.file_name
+        and row.value().sweep == run.sweep
+        and @results.get(row.key()) is some(saved)
+        and saved.steps == steps {
       return row.key()
     }
   }

@@ -83,12 +83,16 @@ fn add_run(
   }
 
   // Its steps are this split's, however an earlier release read the file.
-  claim if succeeds { state.results.row(result.id) is some(saved) and saved.steps == done.steps }
+  claim if succeeds {
+    state.results.row(result.id) is some(saved) and saved.steps == done.steps
+  }
 
   // A repeat changes nothing, and any other upload is stored with just what the split gave.
   spec is_repeat = any id: Text {
     (old state).runs.row(id) is some(stored)
       and is_upload_of(stored, original.sha256, file_name, done.sweep)
+      and (old state).results.row(id) is some(saved)
+      and saved.steps == done.steps
   }
 
   claim if is_repeat { identical(state, old state) }
@@ -97,8 +101,6 @@ fn add_run(
       and identical(result.run.original, original)
       and result.run.sample_count == done.sample_count
       and result.run.unused_samples == done.unused_samples
-      and state.results.row(new_id) is some(saved)
-      and saved.steps == done.steps
   }
 
   run = Run {
@@ -111,7 +113,7 @@ fn add_run(
     unused_samples: done.unused_samples,
   }
 
-  if state.same_upload(run) is some(earlier) {
+  if state.same_upload(run, done.steps) is some(earlier) {
     return Saved { id: earlier, run: state.run(earlier) }
   }
 
