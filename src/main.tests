@@ -1573,3 +1573,13 @@ test "a heading's names may have commas in them" {
     expect has_usual_step(upload_m(file_m.replace("T,I", `"t, s","I, pA"`), names))
   })
 }
+
+test "a heading may take in a line of units, but not an overloaded first sample" {
+  with_server(() => {
+    two_lines = [("heading_lines", "2")]
+    overloaded = file_m.replace("0.000,9000", "0.000,OVERLOAD")
+    expect is_refusal_at(upload_m(overloaded, two_lines), "heading_lines", 2)
+    expect is_refusal_at(upload_m(overloaded, two_lines + by_time), "heading_lines", 2)
+    expect has_usual_step(upload_m(file_m.replace("T,I\n", "T,I\ns,pA\n"), two_lines))
+  })
+}
