@@ -262,3 +262,19 @@ test "the currents are the numbers in the named column, whatever is quoted in th
   expect currents(file, Layout { ..in_picoamps, current_column: "I{named}" })
     == List.filled_by(notes.size, at => at)
 }
+
+// A row that the heading took in would be a lost sample, and any number in it may be all that
+// shows it to be a row.
+test "a line is taken into the heading just if none of its cells is a number" {
+  (words, numbers) = (["", "pA", `"V, 2"`, "#N/A"].list(), ["0", ` "-2,5" `, "1e999999999"].list())
+  cells = List.filled_by(each(1..=3), _ => each(words + numbers))
+  (separator, above) = (each(",", ";", "\t"), each(0, 3))
+  lines =
+    ["E{separator}I"] + List.filled<Text>(above, "") + [cells.join(separator), "0{separator}1"]
+  (file, layout) = (lines.join("\n"), Layout { ..in_picoamps, heading_lines: above + 2 })
+  if cells.any(cell => numbers.has(cell)) {
+    expect why_refused(file, layout).starts_with("heading_lines: line {above + 2} ")
+  } else {
+    expect currents(file, layout) == [1]
+  }
+}
