@@ -92,8 +92,8 @@
   both bad and out of place is reported as bad.
 - An averaged row that's timed at or beyond an edge is only reported if nothing else refuses the upload,
   even a bad row further down. A row in a partial period isn't averaged, so it isn't held to the edges.
-- The lines that `heading_lines` takes in may hold anything but a number, of any size, in the current's
-  column.
+- In a line that `heading_lines` takes in, a number of any size refuses the file, even in a `#` line or
+  beyond the heading's last column. So does one such as `"2,5"`, whatever the separator.
 - Half a character in a UTF-16 table is read as U+FFFD, so a current or a time that has one is a bad row.
 - Times are compared up to 10^27 s from zero. A row below the first is out of place if its time, or the
   first row's, is beyond that.

@@ -42,7 +42,7 @@ sample starts a period that never ends, so the run reports it as unused.
 | `quiet_time_s` | The time from the first sample to the first forward pulse, from 0 to 10,000, with up to 6 decimal places. It's 0 if left out, and needn't be a whole number of samples |
 | `current_column` | The name of the column of currents, in up to 200 bytes of UTF-8. It makes the file a table, and the next three fields need it |
 | `current_unit` | `A`, `mA`, `uA`, `nA` or `pA`. A table has to have one |
-| `heading_lines` | How many lines the heading takes up, with any units or blanks below it, from 1 to 5. It's 1 if left out |
+| `heading_lines` | How many lines the heading takes up, with any units or blanks below it, from 1 to 5. It's 1 if left out. The lines that it takes in may have no number in any cell |
 | `time_column` | The name of a column of times in seconds, which are checked against the sample rate. It has the same limit, and may be left out |
 
 A blank field counts as left out, and a form with any other field is refused. An upload may have 64 MiB,

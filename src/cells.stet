@@ -23,6 +23,10 @@ pub fn read_column<T: Owned>(line: [u8], separator: u8, column: Int, read: fn([u
   with_cell(try Parts(line, separator).get(column), read)
 }
 
+pub fn any_cell(line: [u8], separator: u8, is_wanted: fn([u8]) -> Bool) -> Bool {
+  Parts(line, separator).any(part => with_cell(part, is_wanted))
+}
+
 // Returns the first column, from `start` on, whose cell is exactly this name.
 pub fn find_column(line: [u8], separator: u8, name: [u8], start: Size = 0) -> Int? {
   spec cells = cells_of(line, separator)

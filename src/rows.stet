@@ -1,8 +1,8 @@
 // Reads a table as the potentiostat exports it: any notes, a heading, and a row for each sample.
 import error
 import ./cells {
-  cells_of, find_column, has_good_quotes, is_well_quoted, read_column, separator_in, separator_of,
-  width_of,
+  any_cell, cells_of, find_column, has_good_quotes, is_well_quoted, read_column, separator_in,
+  separator_of, width_of,
 }
 import ./encoding
 import ./form { invalid }
@@ -97,10 +97,10 @@ fn Heading.read_rows(self, text: [u8], layout: Layout, sweep: Sweep) -> Reading 
     line = without_cr(raw_line)
     prove line == lines[line_number - 1]
     if line_number - @line_number < layout.heading_lines {
-      if @number_in(line, @current_at, 0) is not none {
+      if @has_number(line) {
         fail invalid(
           "heading_lines",
-          "line {line_number} has a current, so it isn't part of the heading",
+          "line {line_number} has a number, so it isn't part of the heading",
         )
       }
 
@@ -252,6 +252,13 @@ fn Heading.current_in(self, line: [u8], layout: Layout) -> Picoamps? {
   Picoamps.of(try Int.of(units))
 }
 
+// A line of units has none, but a row usually does, even if its current was overloaded.
+fn Heading.has_number(self, line: [u8]) -> Bool {
+  claim result == any cell in cells_of(line, @separator) { number_of(cell, 0) is not none }
+
+  any_cell(line, @separator, cell => read_cell(cell, 0) is not none)
+}
+
 fn Heading.number_in(self, line: [u8], column: Int, places: Places) -> Number? {
   claim result == @number_on(line, column, places)
 
@@ -297,7 +304,8 @@ spec fn is_heading(line: [u8], layout: Layout) -> Bool {
 }
 
 spec fn Heading.may_take_in(self, line: [u8]) -> Bool {
-  is_well_quoted(line, @separator) and @number_on(line, @current_at, 0) is none
+  is_well_quoted(line, @separator)
+    and every cell in cells_of(line, @separator) { number_of(cell, 0) is none }
 }
 
 spec fn Heading.describes(self, line: [u8], layout: Layout) -> Bool {
@@ -347,8 +355,10 @@ spec fn Heading.time_on(self, line: [u8]) -> Number? { @number_on(line, try @tim
 
 spec fn Heading.number_on(self, line: [u8], column: Int, places: Places) -> Number? {
   cell = try cells_of(line, @separator).get(column)
-  if @separator == ',' and cell.has(',') { return none }
+  if @separator == ',' and cell.has(',') { none } else { number_of(cell, places) }
+}
 
+spec fn number_of(cell: [u8], places: Places) -> Number? {
   // A proof's lists have no size limit, but no real cell is beyond this one.
   if cell.size <= Size.max_items() { read_cell(cell, places) } else { none }
 }

@@ -99,15 +99,15 @@ test "a row isn't a # line for a # in a later cell, or blank for being empty cel
   expect why_refused("E,I\n0,1\n,\n").starts_with("file: line 3 ")
 }
 
-test "the heading may take in any lines that have no number in the current's column" {
+test "the heading may take in any lines that have no number" {
   three = Layout { ..in_picoamps, heading_lines: 3 }
-  expect currents("E;I\n" + each("V;pA\n\n", "5\n# note\n", "5;;5\nV;I\n") + "0;1\n", three) == [1]
+  expect currents("E;I\n" + each("V;pA\n\n", "x\n# note\n", "x;;x\nV;I\n") + "0;1\n", three) == [1]
   expect currents("E;I\nV;pA", three).is_empty()
   expect why_refused("E;I\nV;pA\n\n\n0;1\n", three).starts_with("file: line 4 ")
 
-  line = each("0;1", "# 0;1", `x; "2,5" ;x`, "0;1e20", "0;1e999999999")
+  line = each("0;1", "# 0;1", `x; "2,5" ;x`, "0;1e20", "0;1e999999999", "5", "5;;5")
   expect why_refused("E;I\nV;pA\n{line}\n0;1\n", three)
-    == "heading_lines: line 3 has a current, so it isn't part of the heading"
+    == "heading_lines: line 3 has a number, so it isn't part of the heading"
 }
 
 test "a line of UTF-16 ends at a line feed, and not at a byte that looks like one" {

@@ -163,6 +163,7 @@ tar -xzf "$(dirname "$0")/data/before_quotes.tar.gz" --no-same-owner
 start
 same "$(send m $rates $columns)" $m
 same "$(send rounded $rounded $columns)" time_column
+same "$(send overloaded $rates $columns heading_lines=2)" heading_lines
 expect_misread_runs
 
 # This file is now read rightly, so sending it again mustn't answer with the old run's currents.
