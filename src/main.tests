@@ -1583,3 +1583,21 @@ test "a heading may take in a line of units, but not an overloaded first sample"
     expect has_usual_step(upload_m(file_m.replace("T,I\n", "T,I\ns,pA\n"), two_lines))
   })
 }
+
+test "last rows that start with #N/A are refused, and don't shorten the sweep" {
+  potentials = List.filled_by<Text>(24, at => if at < 8 { "-200" } else { "#N/A" })
+  rows = List.filled_by(24, at => "{potentials[at]},{currents_n[at % 8]}\n")
+  swapped = List.filled_by(24, at => "{currents_n[at % 8]},{potentials[at]}\n")
+  with_server(() => {
+    expect is_refusal_at(upload_m("E,I\n" + rows.join("")), "file", 10)
+    expect upload_m("I,E\n" + swapped.join("")).int_at("step_count") == 3
+  })
+}
+
+test "comments and blank lines may end a file, but #N/A may not" {
+  with_server(() => {
+    expect has_usual_step(upload_last("2", "{file_b}#\n\n# end\n"))
+    expect has_usual_step(upload_m("{file_m}# Mean,151\n"))
+    expect is_refusal_at(upload_last("2", "{file_b}#N/A\n"), "file", 10)
+  })
+}
