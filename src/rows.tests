@@ -178,7 +178,7 @@ test "a table is read just if no row is half an interval out" (
   }
 }
 
-type Line = row | comment | blank | title | junk
+type Line = row | comment | blank | error_value | title | junk
 
 // Each current is its own line's number, so the result shows which lines were read.
 fn Line.text(self, number: Int) -> Text {
@@ -186,6 +186,7 @@ fn Line.text(self, number: Int) -> Text {
     :row => "x,{number}"
     :comment => "# x,{number}"
     :blank => " "
+    :error_value => "#N/A, {number}"
     :title => "E,I"
     :junk => "{number}"
   }
@@ -202,8 +203,10 @@ test "every table of five lines is read in order, or refused at its first bad li
   }
 
   end = numbers.last_where(n => lines[n - 1] is :row | :title | :junk) else 0
-  if numbers.first_where(n => start < n <= end and lines[n - 1] is not :row) is some(bad) {
-    expect why_refused(file).starts_with("file: line {bad} ")
+  bad = numbers.first_where(n => start < n <= end and lines[n - 1] is not :row)
+    else numbers.first_where(n => n > end and lines[n - 1] is :error_value)
+  if bad is some(number) {
+    expect why_refused(file).starts_with("file: line {number} ")
   } else {
     expect currents(file) == numbers[start..end]
   }

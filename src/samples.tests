@@ -57,8 +57,13 @@ test "any bytes are read or refused" (file: List<u8>) {
   }
 }
 
-// Whatever is around it, a sample that's lost may cut a run short, but mustn't move the others.
-test "no sample moves when another is lost" (first: Picoamps, rest: List<Picoamps>, pick: Size) {
+// Whatever is around it, a sample that's lost mustn't move the others. It may only cut a run short
+// if its line is blank or a comment.
+test "no sample moves or vanishes when one is lost" (
+  first: Picoamps,
+  rest: List<Picoamps>,
+  pick: Size,
+) {
   currents = [first] + rest
   lost = pick % currents.size
   var lines = currents.map(current => "{current}")
@@ -77,7 +82,7 @@ test "no sample moves when another is lost" (first: Picoamps, rest: List<Picoamp
   top = each("", "\u{feff}", "# cell 3\n", "current_pA\n", "#cell\n\n# note\ncurrent_pA\n")
   file = top + lines.join(each("\n", "\r\n"))
 
-  if lost == currents.size - 1 {
+  if lost == currents.size - 1 and (lines[lost].is_blank() or comments.has(lines[lost])) {
     expect read(file) == currents[..lost]
   } else if lost == 0 and comments.has(lines[0]) and not top.contains("current_pA") {
     expect read(file) == rest  // Nothing can tell this from a comment at the top of a file.
@@ -115,7 +120,7 @@ test "every file of five lines is read in order, or refused at its first bad lin
       :comment => n > first and lines[n..].has(:current)
       else => true
     }
-  )
+  ) else numbers.first_where(n => n > end and lines[n - 1] is :error_value)
 
   if bad is some(number) {
     expect why_refused(file).starts_with("file: line {number} ")
