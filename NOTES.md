@@ -80,9 +80,12 @@
   time. The refusal gives the line's number.
 - From the heading, or from the first sample if there's none, down to the last sample, every line must
   have a current. A comment there refuses the file, by its line's number, and so does a second heading.
-- In a plain file, blank lines and `#` lines above the heading and below the last sample are left out. If
-  there's no heading, only comments may come above the first sample. A comment is any `#` line, including
-  `#` alone, apart from one word such as a spreadsheet's `#N/A`, or a line with a lone CR in it.
+- In a plain file, blank lines and `#` lines above the heading are left out. If there's no heading, only
+  comments may come above the first sample.
+- A comment is any `#` line, including `#` alone, apart from one word such as `#N/A`, `#end` or `#,2`, a line
+  with a lone CR in it, or a table's line whose first cell is one such word. Below the last sample, the
+  first `#` line that isn't a comment refuses the file by its own number, even with a blank line above it.
+- A table's line that starts with a quoted `"#N/A"` is an ordinary row.
 - In a table, a line of only spaces and tabs is blank, but one of only commas or semicolons is a bad row.
 - Quotes never run past the end of a line. A broken quote is allowed above the heading, and in a comment
   below the last row. In a line that `heading_lines` would take in, it makes a bad row.

@@ -32,7 +32,7 @@ sample starts a period that never ends, so the run reports it as unused.
 
 | Field | What it is |
 |-|-|
-| `file` | A table (below), or a plain file with one current on each line, in whole picoamps. That may have the heading `current_pA`. Comments such as `# cell 3` may come at the top, above any heading, or below the last sample |
+| `file` | A table (below), or a plain file with one current on each line, in whole picoamps. That may have the heading `current_pA`. Comments such as `# cell 3` may come at the top, above any heading, or below the last sample. One word such as `#N/A` isn't a comment |
 | `start_potential_mv` | The first step's potential |
 | `step_height_mv` | What each step adds. It's negative for a downward sweep |
 | `pulse_amplitude_mv` | Kept with the run. It doesn't affect the split |
@@ -67,7 +67,8 @@ A blank field counts as left out, and a form with any other field is refused. An
 - A cell that starts with a double quote runs to its closing quote, separators included, and inside it `""`
   is one quote. Only spaces may follow it. A line where that fails is a bad row, and is never the heading.
 - Each row is one sample. It needs cells as far as the heading's last non-empty one, and only empty
-  cells beyond. Blank and `#` lines may come below the last row, but not among the rows.
+  cells beyond. Blank lines and comments may come below the last row, but not among the rows. A line
+  whose first cell is one word such as `#N/A` isn't a comment.
 - A current may have any decimals and an exponent. It's rounded to the nearest picoamp, with a tie going
   away from zero. Unless commas separate the cells, a comma in a number is its decimal point. If they do, a
   current or a time with a comma in it makes a bad row.
@@ -114,8 +115,8 @@ A blank field counts as left out, and a form with any other field is refused. An
 
 **Proved of reading a plain file** (src/samples.stet):
 - The nth sample is the current on the file's nth line of data, so none is skipped, repeated or moved.
-  That leaves out only the heading, comments at the top, and blank or `#` lines above the heading or
-  below the last sample. Anywhere else, a comment, a blank line or a spreadsheet's `#N/A` is a line of
+  That leaves out only the heading, comments at the top, blank or `#` lines above the heading, and blank
+  lines or comments below the last sample. Anywhere else, a comment, a blank line or a spreadsheet's `#N/A` is a line of
   data that isn't a current.
 - In a file that's read, every line between the heading or first sample and the last sample is a current.
 - A file is read if every line of data is a current and there aren't too many. Otherwise it gets a 400
@@ -125,7 +126,7 @@ A blank field counts as left out, and a form with any other field is refused. An
 - The heading that's found is the first line with a cell that's the current's name. Each named column is
   in it just once, and is found in its right place.
 - The nth sample comes from the current's cell in the nth row, so none is skipped, repeated or moved. The
-  rows are all the lines from below the heading to the last that isn't blank or a `#` line.
+  rows are all the lines from below the heading to the last that isn't blank or a comment.
 - A number is rounded once, from its exact value, to the nearest unit, with a tie going away from zero.
 - With a time column, each accepted row's rounded time is less than half a sample interval from where the
   sample rate puts it.
@@ -136,8 +137,6 @@ A blank field counts as left out, and a form with any other field is refused. An
 How those stages are joined is only tested: that the rows are read by the heading that was found, and that
 each cell's text reaches the rounding as it was written. So it isn't proved that a table's currents and times
 are the numbers in its columns.
-
-Any line that starts with `#` is a `#` line, so last rows that start with `#N/A` are left out.
 
 **Proved of the split,** for all parameters and samples within the limits, with any quiet time, and
 whether each rate is a decimal or a fraction (src/timing.stet and src/split.stet):

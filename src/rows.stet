@@ -9,7 +9,7 @@ import ./form { invalid }
 import ./layout { Layout }
 import ./number { Number, Places }
 import ./rate { Rate }
-import ./samples { Picoamps }
+import ./samples { Picoamps, is_comment, reads_as_comment }
 import ./sweep { Sweep }
 import ./timing { SampleCount, crosses_edge, is_on_time, is_within_half_interval, max_samples }
 
@@ -38,7 +38,8 @@ fn read_text(text: [u8], layout: Layout, sweep: Sweep) -> Reading {
 fn Heading.read_rows(self, text: [u8], layout: Layout, sweep: Sweep) -> Reading {
   claim never panics
 
-  // The rows are all the lines from just below the heading to the last that isn't a gap.
+  // The rows are all the lines from just below the heading to the last that isn't blank or a
+  // comment.
   spec lines = lines_of(text)
   spec start = @line_number + layout.heading_lines - 1
   spec end = (lines.find_last_where(line => not is_blank_or_comment(line, @separator)) else -1) + 1
@@ -59,8 +60,9 @@ fn Heading.read_rows(self, text: [u8], layout: Layout, sweep: Sweep) -> Reading 
         @is_good_row(lines[at], layout) and @is_placed(lines[start], lines[at], at - start, rate)
       })
 
-  // `gap_at` is a line that refuses the file if a row comes below it.
-  var samples = List<Picoamps>(), line_number = 0, gap_at: Int? = none
+  // `gap_at` is a line that refuses the file if a row comes below it. `hash_at` is a # line that
+  // isn't a comment, and refuses it even if none does.
+  var samples = List<Picoamps>(), line_number = 0, gap_at: Int? = none, hash_at: Int? = none
   var first_time: Number? = none, mistimed: Place? = none
 
   // A list that grew by doubling would need over twice the memory for the largest file.
@@ -78,7 +80,15 @@ fn Heading.read_rows(self, text: [u8], layout: Layout, sweep: Sweep) -> Reading 
 
     // Each line that's been seen since is a gap.
     invariant every at in start + samples.size..line_number {
-      is_blank_or_comment(lines[at], @separator)
+      is_blank_or_hash(lines[at], @separator)
+    }
+
+    invariant match hash_at {
+      some(hash) => start + samples.size < hash <= line_number
+        and not is_blank_or_comment(lines[hash - 1], @separator)
+      none => every at in start + samples.size..line_number {
+        is_blank_or_comment(lines[at], @separator)
+      }
     }
 
     invariant every at in start..start + samples.size {
@@ -110,6 +120,7 @@ fn Heading.read_rows(self, text: [u8], layout: Layout, sweep: Sweep) -> Reading 
 
     if @is_gap(line) {
       gap_at = gap_at else line_number
+      if not @may_follow_rows(line) { hash_at = hash_at else line_number }
       continue
     }
 
@@ -139,6 +150,13 @@ fn Heading.read_rows(self, text: [u8], layout: Layout, sweep: Sweep) -> Reading 
     }
 
     samples.push(row.current)
+  }
+
+  if hash_at is some(hash) {
+    fail invalid(
+      "file",
+      "line {hash} starts with # but isn't a comment, so a sample may be missing",
+    )
   }
 
   Reading { currents: samples, mistimed }
@@ -210,7 +228,7 @@ fn only_column(line: [u8], line_number: Int, field: Str, name: Str) -> Int {
 data Row { current: Picoamps, time: Number? }
 
 fn Heading.read_row(self, line: [u8], line_number: Int, layout: Layout) -> Row {
-  proved require not is_blank_or_comment(line, @separator)
+  proved require not is_blank_or_hash(line, @separator)
   claim never panics
   claim succeeds == @is_good_row(line, layout)
   claim if succeeds {
@@ -283,9 +301,18 @@ fn read_cell(bytes: [u8], places: Places) -> Number? {
 
 // Whether it's a blank line or a # line. A # that follows a separating tab only starts a cell.
 fn Heading.is_gap(self, line: [u8]) -> Bool {
-  claim result == is_blank_or_comment(line, @separator)
+  claim result == is_blank_or_hash(line, @separator)
 
   line.trim().is_empty() or line.cut(@separator).0.trim().starts_with("#")
+}
+
+// A row whose first cell is a spreadsheet's #N/A may have spaces further on, and is still no
+// comment.
+fn Heading.may_follow_rows(self, line: [u8]) -> Bool {
+  claim result == is_blank_or_comment(line, @separator)
+
+  line.trim().is_empty()
+    or (reads_as_comment(line.trim()) and reads_as_comment(line.cut(@separator).0.trim()))
 }
 
 fn without_cr(line: [u8]) -> [u8] { line.strip_suffix("\r") else line }
@@ -294,8 +321,12 @@ spec fn lines_of(text: [u8]) -> List<List<u8>> {
   text.parts('\n').map(line => line.strip_suffix("\r") else line)
 }
 
-spec fn is_blank_or_comment(line: [u8], separator: u8) -> Bool {
+spec fn is_blank_or_hash(line: [u8], separator: u8) -> Bool {
   line.trim().size == 0 or line.cut(separator).0.trim().starts_with("#")
+}
+
+spec fn is_blank_or_comment(line: [u8], separator: u8) -> Bool {
+  line.trim().size == 0 or (is_comment(line.trim()) and is_comment(line.cut(separator).0.trim()))
 }
 
 spec fn is_heading(line: [u8], layout: Layout) -> Bool {
@@ -327,7 +358,7 @@ spec fn is_only_at(cells: [List<u8>], name: [u8], column: Int) -> Bool {
 
 spec fn Heading.is_good_row(self, line: [u8], layout: Layout) -> Bool {
   cells = cells_of(line, @separator)
-  not is_blank_or_comment(line, @separator)
+  not is_blank_or_hash(line, @separator)
     and is_well_quoted(line, @separator)
     and not cells.has(layout.current_column)
     and cells.size >= @width

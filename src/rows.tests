@@ -99,6 +99,21 @@ test "a row isn't a # line for a # in a later cell, or blank for being empty cel
   expect why_refused("E,I\n0,1\n,\n").starts_with("file: line 3 ")
 }
 
+test "below the last row, a # line isn't a comment if it or its first cell is one word" {
+  separator = each(",", ";", "\t")
+  top = "E{separator}I\n0{separator}1\n\n"
+  for line in ["#", "# Mean|151", "#Mean of 8|151", "#| note"] {
+    expect currents(top + line.replace("|", separator)) == [1]
+  }
+
+  for line in ["#end", "#N/A|2", " #DIV/0! | 2", "#N/A|", "#Н/Д|a note", "# note\r0|2"] {
+    expect why_refused(top + line.replace("|", separator) + "\n# end")
+      == "file: line 4 starts with # but isn't a comment, so a sample may be missing"
+  }
+
+  expect why_refused("E,I\n0,1\n#,2").starts_with("file: line 3 ")
+}
+
 test "the heading may take in any lines that have no number" {
   three = Layout { ..in_picoamps, heading_lines: 3 }
   expect currents("E;I\n" + each("V;pA\n\n", "x\n# note\n", "x;;x\nV;I\n") + "0;1\n", three) == [1]

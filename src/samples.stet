@@ -41,8 +41,9 @@ pub fn read(file: [u8]) -> List<Picoamps> {
   spec var next = 0
 
   // `gap_at` and `comment_at` are lines that refuse the file if a sample comes below them.
+  // `hash_at` is a # line that isn't a comment, which is only allowed above the heading.
   var samples = List<Picoamps>(), line_number = 0, has_begun = false
-  var gap_at: Int? = none, comment_at: Int? = none
+  var gap_at: Int? = none, comment_at: Int? = none, hash_at: Int? = none
 
   // A list that grew by doubling would need over twice the memory for the largest file.
   samples.reserve(min(file.count(byte => byte == '\n') + 1, max_samples))
@@ -50,6 +51,11 @@ pub fn read(file: [u8]) -> List<Picoamps> {
     invariant 0 <= next <= line_number <= lines.size and lines[line_number..] == _rest.remaining()
     invariant (gap_at is none and comment_at is none) == (next == line_number)
     invariant every at in next..line_number { is_gap(lines[at].trim()) }
+    invariant match hash_at {
+      some(hash) => next < hash <= line_number and not is_blank_or_comment(lines[hash - 1].trim())
+      none => every at in next..line_number { is_blank_or_comment(lines[at].trim()) }
+    }
+
     invariant if has_begun {
       next == start + samples.size
     } else {
@@ -65,7 +71,7 @@ pub fn read(file: [u8]) -> List<Picoamps> {
     prove line_number < lines.size and lines[line_number] == raw_line
     line_number += 1
     line = raw_line.trim()
-    if line.starts_with("#") and not may_hide_sample(line) {
+    if reads_as_comment(line) {
       if has_begun and gap_at is none { comment_at = comment_at else line_number }
       spec next = if has_begun or gap_at is not none { next } else { line_number }
       continue
@@ -73,6 +79,7 @@ pub fn read(file: [u8]) -> List<Picoamps> {
 
     if line.is_empty() or line.starts_with("#") {
       gap_at = gap_at else line_number
+      if not line.is_empty() { hash_at = hash_at else line_number }
       continue
     }
 
@@ -80,13 +87,14 @@ pub fn read(file: [u8]) -> List<Picoamps> {
     if not has_begun and line.equals_no_case_ascii(heading) {
       has_begun = true
       gap_at = none
+      hash_at = none
       spec next = line_number
       continue
     }
 
     // This is a line of data, so the next sample's line is one too.
     prove next == start + samples.size
-    prove start < line_number <= size_without_last_gaps(lines)
+    prove start < line_number <= size_to_end_of_data(lines)
     prove samples.size < data_lines.size and data_lines[samples.size] == lines[next]
     proof gap_is_no_current(lines[next].trim())
     current = parse_current(line)
@@ -108,15 +116,19 @@ pub fn read(file: [u8]) -> List<Picoamps> {
     spec next = line_number
   }
 
+  if hash_at is some(hash) {
+    fail refusal("line {hash} has no current and isn't a comment, so a sample may be missing")
+  }
+
   samples
 }
 
 // A file's lines of data run from just below its heading, or from below the comments at its top if
-// it has none, to the last line that isn't a gap. So a gap that has a sample below it is one of
-// them.
+// it has none, to the last line that isn't blank or a comment. So a gap that has a sample below it
+// is one of them.
 pub spec fn data_lines_of(file: [u8]) -> List<List<u8>> {
   lines = lines_of(file)
-  end = size_without_last_gaps(lines)
+  end = size_to_end_of_data(lines)
   lines[min(size_above_data(lines), end)..end]
 }
 
@@ -131,11 +143,13 @@ spec fn lines_of(file: [u8]) -> List<List<u8>> {
   (file.strip_prefix("\u{feff}") else file).parts('\n')
 }
 
-spec fn is_comment(line: [u8]) -> Bool {
+pub spec fn is_comment(line: [u8]) -> Bool {
   line.starts_with("#")
     and (line.size == 1 or line.any(byte => byte.is_space()))
     and not line.has('\r')
 }
+
+spec fn is_blank_or_comment(line: [u8]) -> Bool { line.size == 0 or is_comment(line) }
 
 // A line that may stand where a sample should be, as an empty cell, a #N/A or a comment does.
 spec fn is_gap(line: [u8]) -> Bool { line.size == 0 or line.starts_with("#") }
@@ -152,8 +166,8 @@ spec fn size_above_data(lines: [List<u8>]) -> Int {
   }
 }
 
-spec fn size_without_last_gaps(lines: [List<u8>]) -> Int {
-  (lines.find_last_where(line => not is_gap(line.trim())) else -1) + 1
+spec fn size_to_end_of_data(lines: [List<u8>]) -> Int {
+  (lines.find_last_where(line => not is_blank_or_comment(line.trim())) else -1) + 1
 }
 
 // The whole number of picoamps that a line spells, if it's within 1 A of zero.
@@ -168,8 +182,12 @@ proof fn gap_is_no_current(line: [u8]) {
 
 // A spreadsheet's error values start with # too, but each is one word. And a line that has a lone
 // CR looks like two in an editor, of which the second may be a sample.
-fn may_hide_sample(line: [u8]) -> Bool {
-  (line.size > 1 and line.all(byte => not byte.is_space())) or line.has('\r')
+pub fn reads_as_comment(line: [u8]) -> Bool {
+  claim result == is_comment(line)
+
+  if not line.starts_with("#") { return false }
+  is_one_word = line.size > 1 and line.all(byte => not byte.is_space())
+  not is_one_word and not line.has('\r')
 }
 
 // A comment below the last sample is allowed, so it isn't blamed for a bad line that follows it.

@@ -12,8 +12,13 @@ test "a byte-order mark, comments, the heading, spaces and CR LF are allowed" {
 }
 
 test "a comment needs no space after its #, and above the heading it may be one word" {
-  expect read("#\n#Date: 2027-01-07\n#Rate\t400\n#cell on\n1\n2\n#end\n") == [1, 2]
+  expect read("#\n#Date: 2027-01-07\n#Rate\t400\n#cell on\n1\n2\n#the end\n") == [1, 2]
   expect read("#####\n#rate=400\n\ncurrent_pA\n1\n") == [1]
+}
+
+test "below the last sample, one word isn't a comment" {
+  expect why_refused("1\n\n# note\n#end\n#N/A\n")
+    == "file: line 4 has no current and isn't a comment, so a sample may be missing"
 }
 
 test "a comment needn't be UTF-8" { expect read(concat(["# 5 ", [0xb5], "M\n7\n"])) == [7] }

@@ -164,6 +164,7 @@ start
 same "$(send m $rates $columns)" $m
 same "$(send rounded $rounded $columns)" time_column
 same "$(send overloaded $rates $columns heading_lines=2)" heading_lines
+same "$(send cut $rates)" file
 expect_misread_runs
 
 # This file is now read rightly, so sending it again mustn't answer with the old run's currents.
