@@ -1601,3 +1601,29 @@ test "comments and blank lines may end a file, but #N/A may not" {
     expect is_refusal_at(upload_last("2", "{file_b}#N/A\n"), "file", 10)
   })
 }
+
+fn says_what_to_check(reply: Reply, field: Str) -> Bool {
+  is_refusal_of(reply, field)
+    and [
+      "spaces inside the name's quotes",
+      "a tab or semicolon elsewhere in the heading",
+      "lines that end in CR alone",
+      "saving the file as UTF-8",
+    ].all(advice => reply.text_at("message").contains(advice))
+}
+
+test "the refusal of a column that the chemist can see says what to check" {
+  with_server(() => {
+    for file in [
+      file_m.replace("T,I", `"T"," I"`),
+      table_of("T,I,Range (A; auto)", (time, current) => "{time},{current},1"),
+      file_m.replace("\n", "\r"),
+    ] {
+      expect says_what_to_check(upload_m(file), "current_column")
+    }
+
+    (file, name) = (file_m.replace("T,I", "T,I – raw"), [("current_column", "I – raw")])
+    expect says_what_to_check(upload_m(file.bytes.replace("–", [0x96]), name), "current_column")
+    expect has_usual_step(upload_m(file, name))
+  })
+}
