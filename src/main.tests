@@ -1627,3 +1627,17 @@ test "the refusal of a column that the chemist can see says what to check" {
     expect has_usual_step(upload_m(file, name))
   })
 }
+
+test "whichever column can't be found, and whatever hides it, the refusal says what to check" {
+  with_server(() => {
+    for (field, other) in [("current_column", "time_column"), ("time_column", "current_column")] {
+      for heading in [`A," – B"`, "A;x,– B", "A\tx,– B", "A,– B\r0,1"] {
+        reply = upload_m("{heading}\n", [(field, "– B"), (other, "A")])
+        expect says_what_to_check(reply, field)
+      }
+
+      in_windows_1252 = concat(["A,", [0x96], " B\n"])
+      expect says_what_to_check(upload_m(in_windows_1252, [(field, "– B"), (other, "A")]), field)
+    }
+  })
+}
