@@ -209,14 +209,19 @@ fn find_heading(text: [u8], layout: Layout) -> Heading {
     }
   }
 
-  fail invalid("current_column", "isn't a cell of any line in the file")
+  fail invalid("current_column", "isn't a cell of any line in the file. {what_to_check()}")
+}
+
+// Each of these can hide a column that the chemist sees in their file.
+fn what_to_check() -> error.Sentence {
+  "Check for spaces inside the name's quotes, a tab or semicolon elsewhere in the heading, a quote that doesn't end its cell, and lines that end in CR alone, and try saving the file as UTF-8"
 }
 
 // Returns the column that `field` names in the heading.
 fn only_column(line: [u8], line_number: Int, field: Str, name: Str) -> Int {
   separator = separator_of(line)
   column = find_column(line, separator, name)
-    else fail invalid(field, "isn't in the heading on line {line_number}")
+    else fail invalid(field, "isn't in the heading on line {line_number}. {what_to_check()}")
   if find_column(line, separator, name, start: column + 1) is not none {
     fail invalid(field, "is in the heading on line {line_number} twice")
   }

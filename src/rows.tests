@@ -84,7 +84,7 @@ test "a row reaches the heading's last name, and has only empty cells beyond" {
 
 test "the current's column has to be there, and only once" {
   expect why_refused(each("", "E,i\n0,1\n"))
-    == "current_column: isn't a cell of any line in the file"
+    == "current_column: isn't a cell of any line in the file. {what_to_check()}"
   expect why_refused("note\nI,\"I\"\n0,1\nE,I\n")
     == "current_column: is in the heading on line 2 twice"
 }
@@ -142,7 +142,8 @@ test "one byte that isn't UTF-8 makes the whole file Latin-1" {
 }
 
 test "the time's column has to be in the heading, and only once" {
-  expect why_refused("t\nE,I\n", timed) == "time_column: isn't in the heading on line 2"
+  expect why_refused("t\nE,I\n", timed)
+    == "time_column: isn't in the heading on line 2. {what_to_check()}"
   expect why_refused("t,I,t\n", timed) == "time_column: is in the heading on line 1 twice"
 }
 
