@@ -61,7 +61,7 @@ A blank field counts as left out, and a form with any other field is refused. An
 
 - It's UTF-16 if it starts with that byte order mark, else UTF-8 if it's valid, else Latin-1.
 - The heading is the first line with a cell that's exactly `current_column`, and anything may be above
-  it. Each column that's named has to be in it just once.
+  it. Each column that's named has to be in it just once. If one isn't found, the refusal says what to check.
 - The separator is a tab if the heading has one, else a semicolon if it has one, else a comma. That counts
   one between quotes. Spaces are dropped from around a cell.
 - A cell that starts with a double quote runs to its closing quote, separators included, and inside it `""`
@@ -82,13 +82,23 @@ A blank field counts as left out, and a form with any other field is refused. An
   edges in the windows. A time column catches a rounded sample rate that does that, but not a rounded
   frequency, since the frequency is what says where the edges are.
 - A sample whose line was deleted, or a first sample that's commented out with no heading above it.
-  Every later sample is then placed too early. A time column catches a row that's missing between two others.
+  Every later sample is then placed too early. A time column catches a row that's missing between two others,
+  but not a missing first row.
+- An overloaded first sample that `heading_lines` takes in, if it has no number beside it.
+- An extra separator that isn't in quotes, or a `#` that's a cell of its own before the heading, over rows
+  whose last cell is empty. The wrong column is then read.
+- A label's row with a number under the current, such as `Channel,1` or `Mean,151`. It's taken as a sample,
+  unless there's a time column.
+- Two plain runs in one file, which make one sweep.
 - A wrong `current_unit`.
 - A thousands separator. In a table with tabs or semicolons, `1,234` is read as 1.234, and so is `1.234`
   in any table.
 - A file that's cut off inside a number, since the last line needs no line end. If `-100` is cut to `-10`
-  and is the last sample of a period, it's averaged.
+  and is the last sample of a period, it's averaged. A cut exponent is worse: `1e-10` cut to `1e-1` is a
+  billion times too large.
 - A wrong `quiet_time_s`, or a file that starts after the first forward pulse does.
+
+If a stored original is damaged, its download gives 503, and sending the file again doesn't restore it.
 
 | Route | What it does |
 |-|-|
