@@ -147,6 +147,24 @@ upload_table wide.csv 201
 upload_table long.csv 201
 expect_steps long.csv 1 1000000000000
 
+# The most rows with a quoted quote, the longest quoted cell, and the most cells in a line of units.
+{ echo note,I; yes '"""",1' | head -n 9500000; } >quotes.csv
+upload_table quotes.csv 201
+expect_steps quotes.csv 95000 1000000000000
+{ printf 'note,I\n"'; yes '"",' | tr -d '\n' | head -c 66000000; echo '",1'; yes ,1 | head -n 99; } >note.csv
+upload_table note.csv 201
+expect_steps note.csv 1 1000000000000
+{ echo I; head -c 66000000 /dev/zero | tr '\0' ,; echo 0; head -n 100 samples.txt; } >units.csv
+upload_table units.csv 400 -F heading_lines=2
+grep -q 'line 2 has a number' units.csv.json || fail "the last cell's number wasn't the reason"
+
+# About the most rows with times. The quiet time puts the last edge just before the last row's time.
+awk 'BEGIN { print "t,I"; for (i = 0; i < 6099999; i++) printf "%d.%03d,1\n", i / 1000, i % 1000; print "6099.9993,1" }' >late.csv
+upload_table late.csv 201 -F time_column=t
+expect_steps late.csv 61000 1000000000000
+upload_table late.csv 400 -F time_column=t -F quiet_time_s=0.0992
+grep -q 'line 6100001 would be averaged' late.csv.json || fail "the late row wasn't the reason"
+
 # One sample too many, and then too many bytes.
 echo 1 >>largest.txt
 upload largest.txt extra 2500 400
