@@ -69,12 +69,20 @@ pub fn width_of(line: [u8], separator: u8) -> Width {
 
 // Passes a part's cell to `use`, and only copies one that has a quote between its quotes.
 fn with_cell<T: Owned>(part: [u8], use: fn([u8]) -> T) -> T {
+  (text, has_pairs) = unwrapped(part)
+  if has_pairs { use(text.replace(`""`, `"`)) } else { use(text) }
+}
+
+// Drops the spaces and quotes from around a part, and says if it has quotes left that are doubled.
+fn unwrapped(part: [u8]) -> ([u8], Bool) {
+  claim cell_of(part) == if result.1 { result.0.replace(`""`, `"`) } else { result.0 }
+
   bare = part.trim_chars(" ")
   is_quoted = bare.size >= 2 and bare[0] == '"' and bare[bare.size - 1] == '"'
-  if not is_quoted { return use(bare) }
+  if not is_quoted { return (bare, false) }
 
   inside = bare[1..bare.size - 1]
-  if inside.has('"') { use(inside.replace(`""`, `"`)) } else { use(inside) }
+  (inside, inside.has('"'))
 }
 
 // Goes through a line's parts. `rest` is none once the last has been given.
@@ -144,6 +152,11 @@ pub spec fn is_well_quoted(line: [u8], separator: u8) -> Bool {
 }
 
 spec fn parts_of(line: [u8], separator: u8) -> List<List<u8>> {
+  claim 1 <= result.size <= line.size + 1
+  claim if not line.has('"') {
+    every part in result { not part.has('"') }
+  }
+
   size = first_part_size(line, separator)
   if size == line.size { [line] } else { [line[..size]] + parts_of(line[size + 1..], separator) }
 }

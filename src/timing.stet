@@ -153,6 +153,7 @@ pub fn crosses_edge(sweep: Sweep, sample: SampleCount, elapsed_ns: i128) -> Bool
   claim never panics
   claim result == is_mistimed(sweep, sample, elapsed_ns)
 
+  prove -longest_ns < elapsed_ns < longest_ns
   ticks = ticks_of(sweep)
   after_quiet = sample * ticks.interval - ticks.quiet
   if not (0 <= after_quiet < 2 * max_steps * ticks.half_period) { return false }
