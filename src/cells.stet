@@ -184,6 +184,34 @@ spec fn quoted_size(text: [u8]) -> Int {
   if text.size == 0 or text[0] == '"' { 0 } else { 1 + quoted_size(text[1..]) }
 }
 
+// Whatever is in a cell that a spreadsheet has quoted, the parts after it stay in their columns.
+pub proof fn quoted_is_one_part(text: [u8], separator: u8, rest: [u8]) {
+  require separator != '"' and separator != ' '
+
+  spec part = ['"'] + doubled(text) + ['"']
+  claim parts_of(part + [separator] + rest, separator) == [part] + parts_of(rest, separator)
+
+  spec line = part + [separator] + rest
+  pairs_are_passed(text, ['"', separator] + rest)
+  prove line.skip(0, " ") == 0
+  prove line[1..] == doubled(text) + (['"', separator] + rest)
+  prove quoted_size(line[1..]) == part.size - 2
+  prove line[part.size - 1..].find_or_end(separator) == 1
+  prove first_part_size(line, separator) == part.size
+  prove line[..part.size] == part and line[part.size + 1..] == rest
+}
+
+spec fn doubled(text: [u8]) -> List<u8> {
+  first = text.first() else return []
+  (if first == '"' { [first, first] } else { [first] }) + doubled(text[1..])
+}
+
+proof fn pairs_are_passed(text: [u8], rest: [u8]) {
+  claim quoted_size(doubled(text) + rest) == doubled(text).size + quoted_size(rest)
+
+  if text.size > 0 { pairs_are_passed(text[1..], rest) }
+}
+
 spec fn cell_of(part: [u8]) -> List<u8> {
   bare = part.trim_chars(" ")
   if bare.strip_prefix("\"") is some(rest) and rest.strip_suffix("\"") is some(inside) {
