@@ -11,7 +11,9 @@ import ./number { Number, Places }
 import ./rate { Rate }
 import ./samples { Picoamps, is_comment, reads_as_comment }
 import ./sweep { Sweep }
-import ./timing { SampleCount, crosses_edge, is_on_time, is_within_half_interval, max_samples }
+import ./timing {
+  SampleCount, crosses_edge, is_mistimed, is_on_time, is_within_half_interval, max_samples,
+}
 
 // `mistimed` is the first row that a window has, though its own time isn't inside that window's
 // half-period. Only the split can say whether it's averaged, since its period may not be whole.
@@ -23,6 +25,7 @@ pub data Place { sample: Int, line_number: Int }
 // position is all that places it in time, so no row can be skipped.
 pub fn read(file: [u8], layout: Layout, sweep: Sweep) -> Reading {
   claim if succeeds { result.currents.size <= max_samples }
+  claim if succeeds { is_reading_of(text_of(file), layout, sweep, result) }
 
   if encoding.as_utf8(file) is some(text) {
     read_text(text, layout, sweep)
@@ -32,6 +35,8 @@ pub fn read(file: [u8], layout: Layout, sweep: Sweep) -> Reading {
 }
 
 fn read_text(text: [u8], layout: Layout, sweep: Sweep) -> Reading {
+  claim if succeeds { is_reading_of(text, layout, sweep, result) }
+
   find_heading(text, layout).read_rows(text, layout, sweep)
 }
 
@@ -48,6 +53,19 @@ fn Heading.read_rows(self, text: [u8], layout: Layout, sweep: Sweep) -> Reading 
   claim if succeeds { result.currents.size == max(end - start, 0) <= max_samples }
   claim if succeeds {
     every at, current in result.currents { @current_on(lines[start + at], layout) == current }
+  }
+
+  // The row that's reported as mistimed is the first that is.
+  claim if succeeds {
+    every at in 0..(result.mistimed?.sample else result.currents.size) {
+      not @is_mistimed_row(lines[start], lines[start + at], at, sweep)
+    }
+  }
+
+  claim if succeeds and result.mistimed is some(row) {
+    0 <= row.sample < result.currents.size
+      and row.line_number == start + row.sample + 1
+      and @is_mistimed_row(lines[start], lines[start + row.sample], row.sample, sweep)
   }
 
   // A table is read just if its heading may take in the lines that it does, and each row is good
@@ -93,6 +111,16 @@ fn Heading.read_rows(self, text: [u8], layout: Layout, sweep: Sweep) -> Reading 
 
     invariant every at in start..start + samples.size {
       @is_good_row(lines[at], layout) and @is_placed(lines[start], lines[at], at - start, rate)
+    }
+
+    invariant if mistimed is some(place) {
+      0 <= place.sample < samples.size
+        and place.line_number == start + place.sample + 1
+        and @is_mistimed_row(lines[start], lines[start + place.sample], place.sample, sweep)
+    }
+
+    invariant every at in 0..(mistimed?.sample else samples.size) {
+      not @is_mistimed_row(lines[start], lines[start + at], at, sweep)
     }
 
     invariant if samples.is_empty() {
@@ -174,6 +202,7 @@ data Heading { line_number: Size, separator: u8, width: Int, current_at: Int, ti
 
 fn find_heading(text: [u8], layout: Layout) -> Heading {
   claim never panics
+  claim terminates
 
   // It's the first line with good quotes and a cell that's the current's name, and it has each name
   // just once.
@@ -322,6 +351,40 @@ fn Heading.may_follow_rows(self, line: [u8]) -> Bool {
 
 fn without_cr(line: [u8]) -> [u8] { line.strip_suffix("\r") else line }
 
+// Whether each current is the number in its own row, under the current's name. With a time column,
+// each row but the first also has a time of its own, and none above `mistimed` is mistimed.
+pub spec fn is_reading_of(text: [u8], layout: Layout, sweep: Sweep, reading: Reading) -> Bool {
+  (every at, current in reading.currents { current_of(text, layout, at) == current })
+    and if layout.time_column is not none {
+      every at in 1..(reading.mistimed?.sample else reading.currents.size) {
+        time_of(text, layout, at) is some(ns) and not is_mistimed(sweep, at, ns)
+      }
+    }
+}
+
+pub spec fn text_of(file: [u8]) -> List<u8> {
+  if encoding.as_utf8(file) is some(text) { text.bytes } else { encoding.decode(file).bytes }
+}
+
+spec fn current_of(text: [u8], layout: Layout, sample: Int) -> Int? {
+  heading = try heading_of(text, layout)
+  heading.current_on(try heading.row(text, layout, sample), layout)
+}
+
+// The nanoseconds from the first row's time to that in this sample's row.
+pub spec fn time_of(text: [u8], layout: Layout, sample: Int) -> Int? {
+  heading = try heading_of(text, layout)
+  heading.time_between(try heading.row(text, layout, 0), try heading.row(text, layout, sample))
+}
+
+fn heading_of(text: [u8], layout: Layout) -> Heading? {
+  find_heading(text, layout) catch _ { return none }
+}
+
+spec fn Heading.row(self, text: [u8], layout: Layout, sample: Int) -> List<u8>? {
+  lines_of(text).get(@line_number + layout.heading_lines - 1 + sample)
+}
+
 spec fn lines_of(text: [u8]) -> List<List<u8>> {
   text.parts('\n').map(line => line.strip_suffix("\r") else line)
 }
@@ -376,9 +439,23 @@ spec fn Heading.is_good_row(self, line: [u8], layout: Layout) -> Bool {
 spec fn Heading.is_placed(self, first_row: [u8], row: [u8], sample: Int, rate: Rate) -> Bool {
   @time_at is none
     or sample == 0
-    or (@time_on(first_row) is some(:rounded(first_ns))
-      and @time_on(row) is some(:rounded(ns))
-      and is_within_half_interval(rate, sample, ns - first_ns))
+    or (@time_between(first_row, row) is some(ns) and is_within_half_interval(rate, sample, ns))
+}
+
+spec fn Heading.is_mistimed_row(
+  self,
+  first_row: [u8],
+  row: [u8],
+  sample: Int,
+  sweep: Sweep,
+) -> Bool {
+  sample > 0 and @time_between(first_row, row) is some(ns) and is_mistimed(sweep, sample, ns)
+}
+
+spec fn Heading.time_between(self, first_row: [u8], row: [u8]) -> Int? {
+  :rounded(first_ns) = try @time_on(first_row) else return none
+  :rounded(ns) = try @time_on(row) else return none
+  ns - first_ns
 }
 
 spec fn Heading.current_on(self, line: [u8], layout: Layout) -> Int? {

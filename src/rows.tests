@@ -254,7 +254,7 @@ fn Piece.text(self) -> Str {
   }
 }
 
-fn text_of(pieces: [Piece]) -> Text { pieces.map<Text>(piece => piece.text()).join("") }
+fn spelled(pieces: [Piece]) -> Text { pieces.map<Text>(piece => piece.text()).join("") }
 
 // This is how a spreadsheet saves a cell.
 fn in_quotes(text: Str) -> Text { `"` + text.replace(`"`, `""`) + `"` }
@@ -270,10 +270,10 @@ test "the currents are the numbers in the named column, whatever is quoted in th
   (space, columns) = (each("", "  "), before % 3)
 
   // A tab or a semicolon anywhere in the heading makes that the separator.
-  named = text_of(name.filter(piece => piece is not :tab | :semicolon or piece.text() == separator))
+  named = spelled(name.filter(piece => piece is not :tab | :semicolon or piece.text() == separator))
   titles = List.filled(columns, in_quotes("E{named}")) + [in_quotes("I{named}"), "T", "Flag"]
   rows = List.filled_by(notes.size, at => {
-    note = space + in_quotes(text_of(notes[at])) + space
+    note = space + in_quotes(spelled(notes[at])) + space
     List.filled(columns, note) + ["{at}", note, ""]
   })
 

@@ -12,7 +12,7 @@ import ./samples
 import ./split { Refusal, Split, split }
 import ./state { FileName, Results, Run, State, database }
 import ./sweep { Sweep }
-import ./timing { max_steps }
+import ./timing { is_in_window, is_timed_inside, max_steps, window }
 
 // The size of a whole form, nearly all of which is its file.
 const max_form_bytes = 64 << 20
@@ -37,6 +37,7 @@ fn save_form(request: http.Request, form: multipart.Form) -> Saved {
     form.file("file") is some(sent)
       and stored_name == sent.header.client_file_name
       and is_split_of(Sweep.read(form.fields), sent.content, stored)
+      and averages_no_mistimed_row(Sweep.read(form.fields), sent.content, stored.steps.size)
   }
 
   sweep = Sweep.read(form.fields)
@@ -124,6 +125,7 @@ fn add_run(
 
 fn split_file(request: http.Request, sweep: Sweep, file: [u8]) -> Split {
   claim if succeeds { is_split_of(sweep, file, result) }
+  claim if succeeds { averages_no_mistimed_row(sweep, file, result.steps.size) }
 
   request.compute(() => {
     reading = read_samples(sweep, file)
@@ -135,6 +137,13 @@ fn split_file(request: http.Request, sweep: Sweep, file: [u8]) -> Split {
       )
     }
 
+    proof windows_are_timed(
+      sweep,
+      file,
+      reading,
+      done.steps.size,
+      done.sample_count - done.unused_samples,
+    )
     done
   })
 }
@@ -152,6 +161,44 @@ spec fn is_split_of(sweep: Sweep, file: [u8], done: Split) -> Bool {
   read_samples(sweep, file) returns reading
     and split(sweep, reading.currents) returns expected
     and identical(done, expected)
+}
+
+// With a time column, each row in a step's windows has its own time inside that half-period.
+spec fn averages_no_mistimed_row(sweep: Sweep, file: [u8], step_count: Int) -> Bool {
+  opaque
+  if sweep.layout is some(layout) and layout.time_column is not none {
+    every half in 0..2 * step_count {
+      every sample: Int {
+        if is_in_window(sweep, half, sample) {
+          rows.time_of(rows.text_of(file), layout, sample) is some(ns)
+            and is_timed_inside(sweep, half, ns)
+        }
+      }
+    }
+  } else {
+    true
+  }
+}
+
+// No window reaches past the `used` samples, so a mistimed row after those isn't averaged.
+proof fn windows_are_timed(sweep: Sweep, file: [u8], reading: Reading, step_count: Int, used: Int) {
+  require if sweep.layout is some(layout) {
+    rows.is_reading_of(rows.text_of(file), layout, sweep, reading)
+  }
+
+  require step_count <= max_steps, used <= (reading.mistimed?.sample else reading.currents.size)
+  require every half in 0..2 * step_count { window(sweep, half).end <= used }
+  claim averages_no_mistimed_row(sweep, file, step_count)
+
+  if sweep.layout is some(layout) and layout.time_column is not none {
+    prove every half in 0..2 * step_count {
+      every sample: Int {
+        if is_in_window(sweep, half, sample) { 1 <= sample < used }
+      }
+    } by {
+      prove 1 <= window(sweep, half).first and window(sweep, half).end <= used
+    }
+  }
 }
 
 spec fn is_upload_of(run: Run, sha256: Str, file_name: Str, sweep: Sweep) -> Bool {
