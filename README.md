@@ -133,20 +133,21 @@ If a stored original is damaged, its download gives 503, and sending the file ag
   that names `file`. Reading it never panics.
 
 **Proved of each stage of reading a table** (src/rows.stet, src/cells.stet and src/number.stet):
-- The heading that's found is the first line with a cell that's the current's name. Each named column is
-  in it just once, and is found in its right place.
-- The nth sample comes from the current's cell in the nth row, so none is skipped, repeated or moved. The
+- A line is cut into cells by the rules above. A cell that's quoted as a spreadsheet does it is one cell,
+  whatever it holds, so it never moves the cells after it.
+- The heading that's found is the first line with no broken quote and a cell that's the current's name. Each
+  named column is in it just once, and is found in its right place.
+- The nth sample comes from that column's cell in the nth row, so none is skipped, repeated or moved. The
   rows are all the lines from below the heading to the last that isn't blank or a comment.
 - A number is rounded once, from its exact value, to the nearest unit, with a tie going away from zero.
 - With a time column, each accepted row's rounded time is less than half a sample interval from where the
   sample rate puts it.
-- Once its heading is found, a table is refused only if `heading_lines` takes in a current, a row is bad or
-  out of place, or there are too many rows. Any of those does refuse it.
+- Once its heading is found, reading a table fails only if `heading_lines` takes in a number or a broken
+  quote, a row is bad or out of place, or there are too many rows. Any of those does refuse it.
 - Finding the heading and reading the rows never panic.
 
-How those stages are joined is only tested: that the rows are read by the heading that was found, and that
-each cell's text reaches the rounding as it was written. So it isn't proved that a table's currents and times
-are the numbers in its columns.
+That a cell's text reaches the rounding as it was written is only tested. So it's proved that a table's
+currents and times come from the right cells, but not that they're the numbers which those cells spell.
 
 **Proved of the split,** for all parameters and samples within the limits, with any quiet time, and
 whether each rate is a decimal or a fraction (src/timing.stet and src/split.stet):
@@ -172,6 +173,8 @@ whether each rate is a decimal or a fraction (src/timing.stet and src/split.stet
 
 **Proved of saving an upload** (src/uploads.stet):
 - A new run has the parameters and file name of its form, and the steps and counts of that file's split.
+- With a time column, each row that's averaged has its own rounded time, counted from the first row's, after
+  its half-period's opening edge and before its closing one.
 - An upload with the same SHA-256, file name, parameters and steps as a stored run gets that run, and
   changes no row. Any other that reaches the store is a new run. So an upload is never answered with currents
   that an earlier release misread.
@@ -187,8 +190,8 @@ whether each rate is a decimal or a fraction (src/timing.stet and src/split.stet
 libraries, such as the store and the reader of decimal numbers, at their word. The store's rules can't
 see the samples, so a new route that saved other currents wouldn't break them. Nor do they look at runs
 that are already stored. An edge is where the typed rates and quiet time put it, which is only
-where the instrument had it if those are exact and the file has every sample. A sample's time comes from its
-position alone, so a row whose own time is just past an edge can still be averaged before that edge.
+where the instrument had it if those are exact and the file has every sample. Without a time column, a
+sample's time comes from its position alone.
 
 **Only tested:**
 - Parsing the multipart form, accepting valid parameters, and refusing a malformed one by name.
@@ -197,6 +200,8 @@ position alone, so a row whose own time is just past an edge can still be averag
 - Which way a mean's tie rounds.
 - Of a table: decoding it, the size of each unit, decimal commas, that a good heading is accepted, and
   which field and line a refusal names.
+- That a table is only refused for a time at or beyond an edge if that row would be averaged, and that any
+  other refusal comes first.
 - That an upload's file goes to the right reader, with the run's sample rate.
 - That a table gives the same steps as a plain file of its rounded currents.
 - That the original file, and so its SHA-256, is the one that was uploaded.
