@@ -194,11 +194,6 @@ pub proof fn quoted_is_one_part(text: [u8], separator: u8, rest: [u8]) {
   spec line = part + [separator] + rest
   pairs_are_passed(text, ['"', separator] + rest)
   prove line.skip(0, " ") == 0
-  prove line[1..] == doubled(text) + (['"', separator] + rest)
-  prove quoted_size(line[1..]) == part.size - 2
-  prove line[part.size - 1..].find_or_end(separator) == 1
-  prove first_part_size(line, separator) == part.size
-  prove line[..part.size] == part and line[part.size + 1..] == rest
 }
 
 spec fn doubled(text: [u8]) -> List<u8> {

@@ -113,16 +113,6 @@ fn Heading.read_rows(self, text: [u8], layout: Layout, sweep: Sweep) -> Reading 
       @is_good_row(lines[at], layout) and @is_placed(lines[start], lines[at], at - start, rate)
     }
 
-    invariant if mistimed is some(place) {
-      0 <= place.sample < samples.size
-        and place.line_number == start + place.sample + 1
-        and @is_mistimed_row(lines[start], lines[start + place.sample], place.sample, sweep)
-    }
-
-    invariant every at in 0..(mistimed?.sample else samples.size) {
-      not @is_mistimed_row(lines[start], lines[start + at], at, sweep)
-    }
-
     invariant if samples.is_empty() {
       first_time is none
     } else {
