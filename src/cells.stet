@@ -20,6 +20,11 @@ pub fn has_good_quotes(line: [u8], separator: u8) -> Bool {
 
 // Returns what `read` makes of this column's cell, or none if the line doesn't reach it.
 pub fn read_column<T: Owned>(line: [u8], separator: u8, column: Int, read: fn([u8]) -> T?) -> T? {
+  claim identical(
+    result,
+    if cells_of(line, separator).get(column) is some(cell) { read(cell) } else { none },
+  )
+
   with_cell(try Parts(line, separator).get(column), read)
 }
 
