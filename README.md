@@ -88,7 +88,7 @@ A blank field counts as left out, and a form with any other field is refused. An
 - An extra separator that isn't in quotes, or a `#` that's a cell of its own before the heading, over rows
   whose last cell is empty. The wrong column is then read.
 - A label's row with a number under the current, such as `Channel,1` or `Mean,151`. It's taken as a sample,
-  unless there's a time column.
+  unless a time column shows that it isn't one.
 - Two plain runs in one file, which make one sweep.
 - A wrong `current_unit`.
 - A thousands separator. In a table with tabs or semicolons, `1,234` is read as 1.234, and so is `1.234`
@@ -126,8 +126,8 @@ If a stored original is damaged, its download gives 503, and sending the file ag
 **Proved of reading a plain file** (src/samples.stet):
 - The nth sample is the current on the file's nth line of data, so none is skipped, repeated or moved.
   That leaves out only the heading, comments at the top, blank or `#` lines above the heading, and blank
-  lines or comments below the last sample. Anywhere else, a comment, a blank line or a spreadsheet's `#N/A` is a line of
-  data that isn't a current.
+  lines or comments below the last sample. Anywhere else, a comment, a blank line or a spreadsheet's `#N/A`
+  is a line of data that isn't a current.
 - In a file that's read, every line between the heading or first sample and the last sample is a current.
 - A file is read if every line of data is a current and there aren't too many. Otherwise it gets a 400
   that names `file`. Reading it never panics.
