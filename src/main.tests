@@ -20,8 +20,45 @@ fn post_form(path: Str, parts: [multipart.Part]) -> Reply {
     .call_with_bytes("POST", path, form.body)
 }
 
-// The usual parameters give 8 samples in each half-period, of which the last 2 are averaged.
-const usual_fields: List<(Text, Text)> = [
+// A form's text fields, as names and values.
+type Fields = [(Str, Str)]
+
+// Sends the file with `fields`, apart from those that `changes` replaces or adds.
+fn upload(
+  file: [u8],
+  fields: Fields,
+  changes: Fields = [],
+  name: Str = "run.txt",
+  to: Str = "/api/runs",
+) -> Reply {
+  post_form(to, [file_part(file, name)] + text_parts(changed(fields, changes)))
+}
+
+fn changed(fields: Fields, changes: Fields) -> List<(Str, Str)> {
+  fields.filter(sent => not changes.any(change => change.0 == sent.0)) + changes
+}
+
+fn file_part(file: [u8], name: Str = "run.txt") -> multipart.Part {
+  :file("file", name, "text/plain", file)
+}
+
+fn text_parts(fields: Fields) -> List<multipart.Part> {
+  var parts = List<multipart.Part>()
+  for (field, value) in fields { parts.push(:field(field, value)) }
+  parts
+}
+
+fn is_refusal_of(reply: Reply, field: Str) -> Bool {
+  reply.status() == 400 and reply.text_at("field") == field
+}
+
+fn is_refusal_at(reply: Reply, field: Str, line_number: Int) -> Bool {
+  is_refusal_of(reply, field)
+    and reply.text_at("message").starts_with("{field}: line {line_number} ")
+}
+
+// These give 8 samples in each half-period, of which the usual window has the last 2.
+const usual_fields: Fields = [
   ("start_potential_mv", "-200"),
   ("step_height_mv", "2.5"),
   ("pulse_amplitude_mv", "25"),
@@ -29,25 +66,17 @@ const usual_fields: List<(Text, Text)> = [
   ("sample_rate_hz", "400"),
 ]
 
-// Uploads a file with the usual parameters, apart from those in `changes`.
-fn upload(
-  file: [u8],
-  changes: [(Str, Str)] = [],
-  name: Str = "run.txt",
-  to: Str = "/api/runs",
-) -> Reply {
-  var parts: List<multipart.Part> = [:file("file", name, "text/plain", file)]
-  for (field, value) in usual_fields {
-    if not changes.any(change => change.0 == field) { parts.push(:field(field, value)) }
-  }
+// These give 4 samples in each half-period. The other sets of fields each add to them.
+const at_200_hz: Fields = [
+  ("start_potential_mv", "-200"),
+  ("step_height_mv", "5"),
+  ("pulse_amplitude_mv", "25"),
+  ("frequency_hz", "25"),
+  ("sample_rate_hz", "200"),
+]
 
-  for (field, value) in changes { parts.push(:field(field, value)) }
-  post_form(to, parts)
-}
-
-fn is_refusal_of(reply: Reply, field: Str) -> Bool {
-  reply.status() == 400 and reply.text_at("field") == field
-}
+const percent_fields: Fields = at_200_hz + [("window_percent", "50")]
+const count_fields: Fields = at_200_hz + [("window_samples", "2")]
 
 // Two whole periods, each half of which starts with a spike, and then three more samples.
 const two_steps = [
@@ -60,7 +89,7 @@ const two_steps = [
 
 test "an upload is stored with its file and parameters" {
   with_server(() => {
-    reply = upload(two_steps, [("frequency_hz", " 25.0 ")])
+    reply = upload(two_steps, usual_fields, [("frequency_hz", " 25.0 ")])
     expect reply.status() == 201
     expect reply.text_at("file_name") == "run.txt"
     expect reply.text_at("file_sha256") == codec.hex(sha256.sha256(two_steps))
@@ -72,9 +101,7 @@ test "an upload is stored with its file and parameters" {
 
 test "an upload needs a file" {
   with_server(() => {
-    var parts = List<multipart.Part>()
-    for (field, value) in usual_fields { parts.push(:field(field, value)) }
-    expect is_refusal_of(post_form("/api/runs", parts), "file")
+    expect is_refusal_of(post_form("/api/runs", text_parts(usual_fields)), "file")
   })
 }
 
@@ -82,18 +109,24 @@ test "a parameter that's blank, malformed or out of range is refused by name" {
   with_server(() => {
     for (field, _) in usual_fields {
       for value in ["", "fast", "1,5", "0.0000001", "100000001", "1e999"] {
-        expect is_refusal_of(upload(two_steps, [(field, value)]), field)
+        expect is_refusal_of(upload(two_steps, usual_fields, [(field, value)]), field)
       }
     }
 
     for field in ["pulse_amplitude_mv", "frequency_hz", "sample_rate_hz", "window_percent"] {
       for value in ["0", "-1"] {
-        expect is_refusal_of(upload(two_steps, [(field, value)]), field)
+        expect is_refusal_of(upload(two_steps, usual_fields, [(field, value)]), field)
       }
     }
 
-    expect is_refusal_of(upload(two_steps, [("step_height_mv", "0")]), "step_height_mv")
-    expect is_refusal_of(upload(two_steps, [("window_percent", "101")]), "window_percent")
+    expect is_refusal_of(
+      upload(two_steps, usual_fields, [("step_height_mv", "0")]),
+      "step_height_mv",
+    )
+    expect is_refusal_of(
+      upload(two_steps, usual_fields, [("window_percent", "101")]),
+      "window_percent",
+    )
   })
 }
 
@@ -109,23 +142,22 @@ test "a parameter may reach its limit, but not pass it" {
       ("frequency_hz", "25.001", "25.0001"),
       ("sample_rate_hz", "400.001", "400.0001"),
     ] {
-      expect upload(two_steps, [(field, at_limit)]).status() == 201
-      expect is_refusal_of(upload(two_steps, [(field, past_limit)]), field)
+      expect upload(two_steps, usual_fields, [(field, at_limit)]).status() == 201
+      expect is_refusal_of(upload(two_steps, usual_fields, [(field, past_limit)]), field)
     }
 
     frequency = ("frequency_hz", "6250000")
-    expect upload(two_steps, [frequency, ("sample_rate_hz", "100000000")]).status() == 201
-    expect is_refusal_of(
-      upload(two_steps, [frequency, ("sample_rate_hz", "100000000.001")]),
-      "sample_rate_hz",
-    )
+    fastest = upload(two_steps, usual_fields, [frequency, ("sample_rate_hz", "100000000")])
+    expect fastest.status() == 201
+    too_fast = upload(two_steps, usual_fields, [frequency, ("sample_rate_hz", "100000000.001")])
+    expect is_refusal_of(too_fast, "sample_rate_hz")
   })
 }
 
 test "a parameter that's sent twice is refused by name" {
   with_server(() => {
     for (field, value) in corrections {
-      expect is_refusal_of(upload(two_steps, [(field, value), (field, "50")]), field)
+      expect is_refusal_of(upload(two_steps, usual_fields, [(field, value), (field, "50")]), field)
     }
 
     expect run_count() == 0
@@ -138,7 +170,7 @@ const two_steps_json =
 
 test "a run's steps and unused samples are reported, and outlast a power failure" {
   with_server(() => {
-    id = upload(two_steps).text_at("id")
+    id = upload(two_steps, usual_fields).text_at("id")
     power_loss()
     start([])
     run = anonymous().get("/api/runs/{id}")
@@ -150,7 +182,7 @@ test "a run's steps and unused samples are reported, and outlast a power failure
 
 test "a run is split with the window that it gives" {
   with_server(() => {
-    id = upload(two_steps, [("window_percent", "100")]).text_at("id")
+    id = upload(two_steps, usual_fields, [("window_percent", "100")]).text_at("id")
 
     // That's every sample of the half-period but the spike at its edge.
     expect anonymous().get("/api/runs/{id}").int_at("steps.0.forward_pa") == 323
@@ -159,17 +191,20 @@ test "a run is split with the window that it gives" {
 
 test "parameters that leave a window empty are refused by name" {
   with_server(() => {
-    too_slow = upload(two_steps, [("sample_rate_hz", "100")])
+    too_slow = upload(two_steps, usual_fields, [("sample_rate_hz", "100")])
     expect is_refusal_of(too_slow, "sample_rate_hz")
     expect too_slow.text_at("message")
       .starts_with("sample_rate_hz: is too low for this frequency_hz")
-    expect is_refusal_of(upload(two_steps, [("window_percent", "10")]), "window_percent")
+    too_narrow = upload(two_steps, usual_fields, [("window_percent", "10")])
+    expect is_refusal_of(too_narrow, "window_percent")
   })
 }
 
 test "a file that's empty, short or unreadable is refused" {
   with_server(() => {
-    for file in ["", "1\n2\n", "{two_steps}oops\n"] { expect is_refusal_of(upload(file), "file") }
+    for file in ["", "1\n2\n", "{two_steps}oops\n"] {
+      expect is_refusal_of(upload(file, usual_fields), "file")
+    }
   })
 }
 
@@ -180,16 +215,14 @@ test "a file that has lost a sample is refused, and not split a sample early" {
       ("current_pA\n\n" + two_steps.trim_prefix("9000\n"), 2),
       ("# cell 3\r" + two_steps, 1),  // Only LF ends a line, so the comment runs over a sample.
     ] {
-      reply = upload(file)
-      expect is_refusal_of(reply, "file")
-      expect reply.text_at("message").starts_with("file: line {line} ")
+      expect is_refusal_at(upload(file, usual_fields), "file", line)
     }
   })
 }
 
 test "the currents download as a spreadsheet" {
   with_server(() => {
-    sheet = anonymous().get("/runs/{upload(two_steps).text_at("id")}/currents.csv")
+    sheet = anonymous().get("/runs/{upload(two_steps, usual_fields).text_at("id")}/currents.csv")
     expect sheet.header("content-disposition").contains("run-currents.csv")
     expect csv.rows(sheet.body, ',') == [
       ["potential_mV", "forward_pA", "reverse_pA", "difference_pA"],
@@ -204,7 +237,7 @@ test "the spreadsheet keeps the smallest potentials and the largest currents exa
   with_server(() => {
     period = "1e12\n".repeat(8) + "-999999999999\n".repeat(8)
     across_zero = [("start_potential_mv", "0.000001"), ("step_height_mv", "-0.000001")]
-    id = upload(period.repeat(3), across_zero).text_at("id")
+    id = upload(period.repeat(3), usual_fields, across_zero).text_at("id")
     expect csv.rows(anonymous().get("/runs/{id}/currents.csv").body, ',')[1..] == [
       ["0.000001", "1000000000000", "-999999999999", "1999999999999"],
       ["0", "1000000000000", "-999999999999", "1999999999999"],
@@ -217,14 +250,14 @@ test "the original file downloads byte for byte, whatever its name" {
   with_server(() => {
     file = concat(["# 5 ", [0xb5], "M\r\n", two_steps])
     for name in ["run.html", "../../journal", `5 µM "fresh".txt`, ".", "a".repeat(1_000)] {
-      id = upload(file, name: name).text_at("id")
+      id = upload(file, usual_fields, name: name).text_at("id")
       download = anonymous().get("/runs/{id}/original")
       expect download.bytes() == file
       expect download.header("content-disposition").starts_with("attachment")
       expect anonymous().get("/runs/{id}/currents.csv").status() == 200
     }
 
-    expect is_refusal_of(upload(file, name: "a".repeat(1_001)), "file")
+    expect is_refusal_of(upload(file, usual_fields, name: "a".repeat(1_001)), "file")
     expect anonymous().get("/runs/unknown/original").status() == 404
   })
 }
@@ -232,10 +265,10 @@ test "the original file downloads byte for byte, whatever its name" {
 test "runs are listed newest first, in pages, and refused ones aren't" {
   with_server(() => {
     for number in 1..=51 {
-      expect upload(two_steps, name: "{number}.txt").status() == 201
+      expect upload(two_steps, usual_fields, name: "{number}.txt").status() == 201
     }
 
-    expect upload("oops").status() == 400
+    expect upload("oops", usual_fields).status() == 400
 
     first = anonymous().get("/api/runs")
     expect first.int_at("runs.size") == 50 and first.text_at("runs.0.file_name") == "51.txt"
@@ -249,12 +282,12 @@ fn run_count() -> Int { anonymous().get("/api/runs").int_at("runs.size") }
 
 test "a repeat gets the first run, but other contents, names or parameters make a new one" {
   with_server(() => {
-    id = upload(two_steps).text_at("id")
-    expect upload(two_steps).text_at("id") == id and run_count() == 1
+    id = upload(two_steps, usual_fields).text_at("id")
+    expect upload(two_steps, usual_fields).text_at("id") == id and run_count() == 1
 
-    _ = upload("{two_steps}1\n")
-    _ = upload(two_steps, name: "again.txt")
-    _ = upload(two_steps, [("window_percent", "50")])
+    _ = upload("{two_steps}1\n", usual_fields)
+    _ = upload(two_steps, usual_fields, name: "again.txt")
+    _ = upload(two_steps, usual_fields, [("window_percent", "50")])
     expect run_count() == 4
   })
 }
@@ -271,24 +304,25 @@ const corrections: List<(Text, Text)> = [
 
 test "a run that's sent again with one parameter corrected is a new run, and the first is kept" {
   with_server(() => {
-    first_id = upload(two_steps).text_at("id")
+    first_id = upload(two_steps, usual_fields).text_at("id")
     first = anonymous().get("/api/runs/{first_id}").body
     for at, (field, value) in corrections {
-      id = upload(two_steps, [(field, value)]).text_at("id")
+      id = upload(two_steps, usual_fields, [(field, value)]).text_at("id")
       expect id != first_id and run_count() == at + 2
       expect anonymous().get("/api/runs/{id}").json_at("parameters.{field}") == value
-      expect upload(two_steps, [(field, value)]).text_at("id") == id
+      expect upload(two_steps, usual_fields, [(field, value)]).text_at("id") == id
     }
 
-    expect upload(two_steps).text_at("id") == first_id
+    expect upload(two_steps, usual_fields).text_at("id") == first_id
     expect anonymous().get("/api/runs/{first_id}").body == first
   })
 }
 
 test "the same parameters in another spelling are a repeat" {
   with_server(() => {
-    id = upload(two_steps).text_at("id")
-    respelled = upload(two_steps, [("sample_rate_hz", "4e2"), ("window_percent", "25")])
+    id = upload(two_steps, usual_fields).text_at("id")
+    respelled =
+      upload(two_steps, usual_fields, [("sample_rate_hz", "4e2"), ("window_percent", "25")])
     expect respelled.text_at("id") == id and run_count() == 1
   })
 }
@@ -296,7 +330,10 @@ test "the same parameters in another spelling are a repeat" {
 test "chemists who upload at once each get their own run, and a double click gets one" {
   with_server(() => {
     files = ["# ann\n{two_steps}", "# bo\n{two_steps}", "# bo\n{two_steps}"]
-    ids = simulate(only: [], () => tasks.map_index(3, at => upload(files[at]).text_at("id")))
+    ids = simulate(
+      only: [],
+      () => tasks.map_index(3, at => upload(files[at], usual_fields).text_at("id")),
+    )
     expect ids[0] != ids[1] and ids[1] == ids[2] and run_count() == 2
     for at, id in ids {
       expect anonymous().get("/runs/{id}/original").body == files[at]
@@ -306,13 +343,13 @@ test "chemists who upload at once each get their own run, and a double click get
 
 test "an upload waits until the one before it is saved, or gets 503 and can be sent again" {
   with_server(() => {
-    _ = upload(two_steps)  // This makes the folder for files.
+    _ = upload(two_steps, usual_fields)  // This makes the folder for files.
     set_disk_fault(:stalled("data/blobs"))
     (first, second) = tasks.all(
-      () => upload(two_steps, name: "first.txt"),
+      () => upload(two_steps, usual_fields, name: "first.txt"),
       () => {
         wait(1s)
-        reply = upload(two_steps, name: "second.txt")
+        reply = upload(two_steps, usual_fields, name: "second.txt")
         set_disk_fault(:ok)
         reply
       },
@@ -320,17 +357,17 @@ test "an upload waits until the one before it is saved, or gets 503 and can be s
 
     expect first.status() == 201 and second.status() == 503 and run_count() == 2
     expect second.header("retry-after") != ""
-    expect upload(two_steps, name: "second.txt").status() == 201 and run_count() == 3
+    expect upload(two_steps, usual_fields, name: "second.txt").status() == 201 and run_count() == 3
   })
 }
 
 test "whatever fails, an accepted run is kept whole, and a retry doesn't add another" {
   set_time_limit(120s)
   with_server(() => {
-    first = simulate(() => upload(two_steps))
+    first = simulate(() => upload(two_steps, usual_fields))
     power_loss()
     start([])
-    id = upload(two_steps).text_at("id")
+    id = upload(two_steps, usual_fields).text_at("id")
     if first.end is :status(201) { expect first.text_at("id") == id }
 
     expect run_count() == 1
@@ -345,7 +382,7 @@ test "the upload page's form leads to the run's page" {
     for (field, _) in usual_fields { expect form.body.contains("name=\"{field}\"") }
 
     // A browser sends the window's input even when it's blank.
-    sent = upload(two_steps, [("window_percent", "")], name: "<b>.txt", to: "/upload")
+    sent = upload(two_steps, usual_fields, [("window_percent", "")], name: "<b>.txt", to: "/upload")
     expect sent.status() == 303
     shown = anonymous().get(sent.header("location"))
     expect shown.body.contains("<h1>&lt;b&gt;.txt</h1>")
@@ -357,7 +394,7 @@ test "the upload page's form leads to the run's page" {
 
 test "a refused form names the parameter, and keeps what was typed" {
   with_server(() => {
-    form = upload(two_steps, [("sample_rate_hz", "100")], to: "/upload")
+    form = upload(two_steps, usual_fields, [("sample_rate_hz", "100")], to: "/upload")
     expect form.status() == 400 and form.contains("sample_rate_hz: is too low")
     expect form.body.contains(`name="step_height_mv" value="2.5"`) and run_count() == 0
   })
@@ -381,7 +418,10 @@ test "another site's page can't upload" {
 test "the front page links to the newest runs, and on to older ones" {
   with_server(() => {
     expect anonymous().get("/").contains("no runs yet")
-    ids = List.filled_by(51, number => upload(two_steps, name: "{number}.txt").text_at("id"))
+    ids = List.filled_by(
+      51,
+      number => upload(two_steps, usual_fields, name: "{number}.txt").text_at("id"),
+    )
 
     first = anonymous().get("/")
     expect first.contains("/runs/{ids[50]}") and not first.contains("/runs/{ids[0]}")
@@ -399,8 +439,8 @@ test "the front page links to the newest runs, and on to older ones" {
 
 test "an overlay draws the chosen current of each run, on shared axes" {
   with_server(() => {
-    a = upload(two_steps, name: "a.txt").text_at("id")
-    b = upload(two_steps, [("step_height_mv", "-2.5")], name: "b.txt").text_at("id")
+    a = upload(two_steps, usual_fields, name: "a.txt").text_at("id")
+    b = upload(two_steps, usual_fields, [("step_height_mv", "-2.5")], name: "b.txt").text_at("id")
 
     // The axes run from -202.5 to -197.5 mV, and from 100 to 800 pA.
     both = anonymous().get("/overlay?run={a}&run={b}&run={a}")
@@ -414,7 +454,10 @@ test "an overlay draws the chosen current of each run, on shared axes" {
 
 test "an overlay needs from 1 to 16 runs that exist" {
   with_server(() => {
-    runs = List.filled_by(17, number => "run={upload(two_steps, name: "{number}").text_at("id")}")
+    runs = List.filled_by(
+      17,
+      number => "run={upload(two_steps, usual_fields, name: "{number}").text_at("id")}",
+    )
     expect anonymous().get("/overlay?{runs[..16].join("&")}").body.count("<polyline") == 16
     expect anonymous().get("/overlay?{runs.join("&")}").status() == 400
     expect anonymous().get("/overlay").status() == 400
@@ -437,7 +480,7 @@ fn labeled(headings: [Text], values: [Text]) -> List<Text> {
 }
 
 // No two of these are alike, so a page can't show one in another's place. A period is 16 samples.
-const distinct_fields: [(Str, Str)] = [
+const distinct_fields: Fields = [
   ("start_potential_mv", "-150.000001"),
   ("step_height_mv", "-4.5"),
   ("pulse_amplitude_mv", "30"),
@@ -454,7 +497,7 @@ fn details_on_page(id: Str) -> List<Text> {
 test "a run's page shows each of its parameters and counts under its own name" {
   with_server(() => {
     id = upload(two_steps, distinct_fields).text_at("id")
-    whole_id = upload("1\n".repeat(16_000)).text_at("id")
+    whole_id = upload("1\n".repeat(16_000), usual_fields).text_at("id")
     expect details_on_page(id) == [
       "Checksum: 1a73a21d",
       "Uploaded: 2027-03-01 09:00 UTC",
@@ -477,7 +520,7 @@ test "each row of the list shows its own run's parameters, under their headings"
   with_server(() => {
     older = upload(two_steps, distinct_fields, name: "older.txt").text_at("id")
     wait(2h)
-    newer = upload("1\n".repeat(48), name: "newer.txt").text_at("id")
+    newer = upload("1\n".repeat(48), usual_fields, name: "newer.txt").text_at("id")
 
     [header, top, bottom] = each_between(anonymous().get("/").body, "<tr>", "</tr>")
       else panic("the list has a header and two rows")
@@ -557,7 +600,8 @@ fn legend_with_points(html: Str) -> List<Text> {
 
 test "each curve on a run's page is the current that the legend calls it" {
   with_server(() => {
-    expect legend_with_points(anonymous().get("/runs/{upload(two_steps).text_at("id")}").body) == [
+    id = upload(two_steps, usual_fields).text_at("id")
+    expect legend_with_points(anonymous().get("/runs/{id}").body) == [
       "Forward: 105 at -200.0, 401 at -197.5",
       "Reverse: -45 at -200.0, -301 at -197.5",
       "Difference: 150 at -200.0, 702 at -197.5",
@@ -567,7 +611,7 @@ test "each curve on a run's page is the current that the legend calls it" {
 
 test "each curve in an overlay is the run that the legend calls it" {
   with_server(() => {
-    a = upload(two_steps, name: "a.txt").text_at("id")
+    a = upload(two_steps, usual_fields, name: "a.txt").text_at("id")
     b = upload(two_steps, distinct_fields, name: "b.txt").text_at("id")
     html = anonymous().get("/overlay?run={b}&run={a}&current=forward").body
     expect html.contains("<h1>Forward current</h1>")
@@ -592,8 +636,8 @@ fn legend_and_rows(ids: [Text]) -> (List<Text>, List<Text>) {
 
 test "a run whose sample rate was corrected can be told from the first" {
   with_server(() => {
-    mistyped = upload(two_steps, [("sample_rate_hz", "420")]).text_at("id")
-    (names, rows) = legend_and_rows([mistyped, upload(two_steps).text_at("id")])
+    mistyped = upload(two_steps, usual_fields, [("sample_rate_hz", "420")]).text_at("id")
+    (names, rows) = legend_and_rows([mistyped, upload(two_steps, usual_fields).text_at("id")])
     expect names[0] != names[1]
     expect rows[0] != rows[1]
   })
@@ -601,23 +645,16 @@ test "a run whose sample rate was corrected can be told from the first" {
 
 test "runs that differ in any one way look different in the list and in a legend" {
   with_server(() => {
-    ids = [upload(two_steps), upload("{two_steps}1\n"), upload(two_steps, name: "again.txt")].map(
-      reply => reply.text_at("id")
-    ) + corrections.map(((field, value)) => upload(two_steps, [(field, value)]).text_at("id"))
+    replies = [
+      upload(two_steps, usual_fields),
+      upload("{two_steps}1\n", usual_fields),
+      upload(two_steps, usual_fields, name: "again.txt"),
+    ] + corrections.map(((field, value)) => upload(two_steps, usual_fields, [(field, value)]))
+    ids = replies.map(reply => reply.text_at("id"))
     (names, rows) = legend_and_rows(ids)
     expect Set.of(names).size == ids.size
     expect Set.of(rows).size == ids.size
   })
-}
-
-// Uploads a file with these rates, in steps of 5 mV and with a window of 50%.
-fn upload_at(file: [u8], frequency: Str, sample_rate: Str) -> Reply {
-  upload(file, [
-    ("step_height_mv", "5"),
-    ("frequency_hz", frequency),
-    ("sample_rate_hz", sample_rate),
-    ("window_percent", "50"),
-  ])
 }
 
 // Returns an accepted run's steps, as its spreadsheet has them, and its count of unused samples.
@@ -632,7 +669,7 @@ const file_a = "9000\n500\n100\n-9000\n-500\n-40\n9000\n500\n120\n-9000\n-500\n-
 
 test "a period of 30 ms can be entered" {
   with_server(() => {
-    expect split_of(upload_at(file_a, "1000/30", "200"))
+    expect split_of(upload(file_a, percent_fields, [("frequency_hz", "1000/30")]))
       == (["-200 100 -40 140", "-195 120 -30 150"], 0)
   })
 }
@@ -653,8 +690,11 @@ test "no edge is averaged, whatever the period and interval" (
     times.map(ms => if ms % half == 0 { 9000 } else if ms / half % 2 == 0 { 100 } else { -40 })
   file = currents.map(current => "{current}\n").join("")
   with_server(() => {
-    expect split_of(upload_at(file, "1000/{2 * half}", "1000/{interval}"))
-      == (["-200 100 -40 140", "-195 100 -40 140", "-190 100 -40 140"], 0)
+    reply = upload(file, percent_fields, [
+      ("frequency_hz", "1000/{2 * half}"),
+      ("sample_rate_hz", "1000/{interval}"),
+    ])
+    expect split_of(reply) == (["-200 100 -40 140", "-195 100 -40 140", "-190 100 -40 140"], 0)
   })
 }
 
@@ -665,9 +705,11 @@ fn rates_in(run: Reply) -> (Text, Text) {
 
 test "a fraction is shown in lowest terms, in the JSON and on every page" {
   with_server(() => {
-    expect rates_in(upload_at(file_a, "1000/30", "200")) == (`"100/3"`, "200.000")
+    one = upload(file_a, percent_fields, [("frequency_hz", "1000/30")])
+    expect rates_in(one) == (`"100/3"`, "200.000")
 
-    both = upload_at(file_a, "1000/36", "1000/6")
+    both =
+      upload(file_a, percent_fields, [("frequency_hz", "1000/36"), ("sample_rate_hz", "1000/6")])
     expect split_of(both) == (["-200 100 -40 140", "-195 120 -30 150"], 0)
     id = both.text_at("id")
     power_loss()
@@ -681,17 +723,19 @@ test "a fraction is shown in lowest terms, in the JSON and on every page" {
 }
 
 // One period of eight samples, and one more sample.
-const file_b = "9000\n500\n110\n100\n-9000\n-500\n-50\n-40\n9000\n"
+const currents_n: List<Int> = [9000, 500, 110, 100, -9000, -500, -50, -40, 9000]
+const file_b = currents_n.map(current => "{current}\n").join("")
 
 test "a rate of the same value is a repeat, and a rounded one means just what was typed" {
   with_server(() => {
-    id = upload_at(file_a, "1000/30", "200").text_at("id")
-    expect upload_at(file_a, "100 / 3", "200").text_at("id") == id
-    expect split_of(upload_at(file_a, "33.333", "200")) == (["-200 -4450 4480 -8930"], 5)
+    id = upload(file_a, percent_fields, [("frequency_hz", "1000/30")]).text_at("id")
+    expect upload(file_a, percent_fields, [("frequency_hz", "100 / 3")]).text_at("id") == id
+    expect split_of(upload(file_a, percent_fields, [("frequency_hz", "33.333")]))
+      == (["-200 -4450 4480 -8930"], 5)
 
-    halved = upload_at(file_b, "50/2", "200")
+    halved = upload(file_b, percent_fields, [("frequency_hz", "50/2")])
     expect rates_in(halved) == ("25.000", "200.000")
-    expect upload_at(file_b, "25", "200").text_at("id") == halved.text_at("id")
+    expect upload(file_b, percent_fields).text_at("id") == halved.text_at("id")
     expect run_count() == 3
   })
 }
@@ -700,19 +744,26 @@ test "a fraction that's malformed, out of range or not a rate is refused by name
   with_server(() => {
     for field in ["frequency_hz", "sample_rate_hz"] {
       for value in ["1/0", "0/3", "-100/3", "1.5/2", "1/2/3", "100/", "1000001/3", "1/1001"] {
-        reply = upload(file_b, [(field, value)])
+        reply = upload(file_b, usual_fields, [(field, value)])
         expect is_refusal_of(reply, field) and reply.contains("{field}: must be")
       }
     }
 
-    expect is_refusal_of(upload(file_b, [("step_height_mv", "10/2")]), "step_height_mv")
+    height = upload(file_b, usual_fields, [("step_height_mv", "10/2")])
+    expect is_refusal_of(height, "step_height_mv")
   })
 }
 
 test "fractions that leave a window empty, or no whole period, are refused by name" {
   with_server(() => {
-    expect is_refusal_of(upload_at(file_a, "1000/30", "1000/10"), "sample_rate_hz")
-    expect is_refusal_of(upload_at(file_a, "1/999", "99999999.999"), "file")
+    too_slow =
+      upload(file_a, percent_fields, [("frequency_hz", "1000/30"), ("sample_rate_hz", "1000/10")])
+    expect is_refusal_of(too_slow, "sample_rate_hz")
+    too_short = upload(file_a, percent_fields, [
+      ("frequency_hz", "1/999"),
+      ("sample_rate_hz", "99999999.999"),
+    ])
+    expect is_refusal_of(too_short, "file")
   })
 }
 
@@ -732,8 +783,7 @@ test "a sample that's commented out is refused by its line" {
       file_b.replace("\n500\n", "\n#\n"),
       "current_pA\n# 9000\n{file_b}",
     ] {
-      reply = upload_at(file, "25", "200")
-      expect is_refusal_of(reply, "file") and reply.text_at("message").starts_with("file: line 2 ")
+      expect is_refusal_at(upload(file, percent_fields), "file", 2)
     }
 
     expect run_count() == 0
@@ -743,7 +793,7 @@ test "a sample that's commented out is refused by its line" {
 test "comments may come above and below the samples" {
   with_server(() => {
     for file in ["# cell 3\ncurrent_pA\n{file_b}# end of run\n", "# cell 3\n{file_b}"] {
-      expect split_of(upload_at(file, "25", "200")) == (["-200 105 -45 150"], 1)
+      expect split_of(upload(file, percent_fields)) == (["-200 105 -45 150"], 1)
     }
   })
 }
@@ -751,19 +801,15 @@ test "comments may come above and below the samples" {
 test "a misspelled field is refused by name, before any other complaint" {
   with_server(() => {
     misspelled = [("sample_rate_hz", "200"), ("window_pct", "50")]
-    expect is_refusal_of(upload(file_b, misspelled), "window_pct")
+    expect is_refusal_of(upload(file_b, usual_fields, misspelled), "window_pct")
 
-    form = upload(file_b, misspelled, to: "/upload")
+    form = upload(file_b, usual_fields, misspelled, to: "/upload")
     expect form.status() == 400 and form.contains("window_pct: ")
     expect form.body.contains(`name="sample_rate_hz" value="200"`)
 
-    var parts: List<multipart.Part> = [:file("file", "run.txt", "text/plain", file_b)]
-    for (field, value) in usual_fields {
-      if field != "frequency_hz" { parts.push(:field(field, value)) }
-    }
-
-    parts.push(:field("window_pct", "50"))
-    expect is_refusal_of(post_form("/api/runs", parts), "window_pct") and run_count() == 0
+    incomplete = usual_fields.filter(((field, _)) => field != "frequency_hz")
+    expect is_refusal_of(upload(file_b, incomplete, [("window_pct", "50")]), "window_pct")
+    expect run_count() == 0
   })
 }
 
@@ -778,9 +824,8 @@ test "of any unknown fields, the first that was sent is named, whatever else is 
   others: List<Stray>,
   has_other_faults: Bool,
 ) {
-  var parts = List<multipart.Part>()
-  for (field, value) in usual_fields { parts.push(:field(field, value)) }
-  parts.insert(2, :file("file", "run.txt", "text/plain", two_steps))
+  var parts = text_parts(usual_fields)
+  parts.insert(2, file_part(two_steps))
   if has_other_faults {
     parts[0] = :field("frequency_hz", "fast")
     parts[1] = :file("file", "again.txt", "text/plain", "oops")
@@ -802,12 +847,8 @@ test "of any unknown fields, the first that was sent is named, whatever else is 
 test "a parameter that's sent as a file is refused by name, and not ignored" {
   with_server(() => {
     for (as_file, value) in corrections {
-      var parts: List<multipart.Part> = [
-        :file("file", "run.txt", "text/plain", two_steps),
-        :file(as_file, "a.txt", "", value),
-      ]
-      for (field, usual) in usual_fields { parts.push(:field(field, usual)) }
-      expect is_refusal_of(post_form("/api/runs", parts), as_file)
+      files = [file_part(two_steps), :file(as_file, "a.txt", "", value)]
+      expect is_refusal_of(post_form("/api/runs", files + text_parts(usual_fields)), as_file)
     }
   })
 }
@@ -838,14 +879,8 @@ test "every input on the upload page is one that an upload takes" {
 
 const file_r = List.filled_by(12, at => "{10 * at}\n").join("")
 
-fn upload_r(quiet_time: Str, sample_rate: Str = "200", window: Str = "100") -> Reply {
-  upload(file_r, [
-    ("step_height_mv", "5"),
-    ("sample_rate_hz", sample_rate),
-    ("window_percent", window),
-    ("quiet_time_s", quiet_time),
-  ])
-}
+// Every sample of a half-period is averaged, apart from one at its edge.
+const ramp_fields: Fields = at_200_hz + [("window_percent", "100")]
 
 test "a quiet time makes every edge later, and its samples are counted apart" {
   with_server(() => {
@@ -854,7 +889,7 @@ test "a quiet time makes every edge later, and its samples are counted apart" {
       ("0.014", "-200 45 85 -40", 3, 1),
       ("0.02", "-200 60 100 -40", 4, 0),
     ] {
-      reply = upload_r(quiet_time)
+      reply = upload(file_r, ramp_fields, [("quiet_time_s", quiet_time)])
       expect split_of(reply) == ([step], unused)
       expect reply.int_at("quiet_samples") == quiet and reply.int_at("sample_count") == 12
     }
@@ -865,8 +900,9 @@ test "a quiet time makes every edge later, and its samples are counted apart" {
 
 test "a quiet time of 0 is the same as none, and isn't in the JSON" {
   with_server(() => {
-    blank = upload_r(" ")
-    expect upload_r("0.0").body == blank.body and run_count() == 1
+    blank = upload(file_r, ramp_fields, [("quiet_time_s", " ")])
+    expect upload(file_r, ramp_fields, [("quiet_time_s", "0.0")]).body == blank.body
+      and run_count() == 1
     expect not blank.contains("quiet") and not anonymous().get("/api/runs").contains("quiet")
   })
 }
@@ -874,21 +910,25 @@ test "a quiet time of 0 is the same as none, and isn't in the JSON" {
 test "a quiet time is refused by name if it's out of range, or is why there's no whole period" {
   with_server(() => {
     for value in ["-1", "0.0000001", "10000.000001", "1/50", "soon"] {
-      expect is_refusal_of(upload_r(value), "quiet_time_s") and upload_r(value).contains("must be")
+      reply = upload(file_r, ramp_fields, [("quiet_time_s", value)])
+      expect is_refusal_of(reply, "quiet_time_s") and reply.contains("must be")
     }
 
     for value in ["0.020001", "10000"] {
-      expect is_refusal_of(upload_r(value), "quiet_time_s") and upload_r(value).contains("too long")
+      reply = upload(file_r, ramp_fields, [("quiet_time_s", value)])
+      expect is_refusal_of(reply, "quiet_time_s") and reply.contains("too long")
     }
 
-    expect is_refusal_of(upload_r("0.02", sample_rate: "400"), "file")
+    too_short = upload(file_r, ramp_fields, [("quiet_time_s", "0.02"), ("sample_rate_hz", "400")])
+    expect is_refusal_of(too_short, "file")
   })
 }
 
 test "a quiet time can bring a sample into each window" {
   with_server(() => {
-    expect is_refusal_of(upload_r("", "150", "25"), "sample_rate_hz")
-    reply = upload_r("0.001", "150", "25")
+    slow = changed(ramp_fields, [("sample_rate_hz", "150"), ("window_percent", "25")])
+    expect is_refusal_of(upload(file_r, slow, [("quiet_time_s", "")]), "sample_rate_hz")
+    reply = upload(file_r, slow, [("quiet_time_s", "0.001")])
     expect split_of(reply) == (["-200 30 60 -30"], 5) and reply.int_at("quiet_samples") == 1
   })
 }
@@ -914,7 +954,7 @@ test "no quiet sample or edge is averaged, whatever the quiet time" (
   })
 
   with_server(() => {
-    reply = upload(currents.map(current => "{current}\n").join(""), [
+    reply = upload(currents.map(current => "{current}\n").join(""), usual_fields, [
       ("frequency_hz", "1000/{2 * half}"),
       ("sample_rate_hz", "1000/{interval}"),
       ("window_percent", "100"),
@@ -927,7 +967,9 @@ test "no quiet sample or edge is averaged, whatever the quiet time" (
 
 test "a quiet time is on the run's page, in the list and in a legend, unless it's 0" {
   with_server(() => {
-    ids = ["0", "0.014"].map(quiet_time => upload_r(quiet_time).text_at("id")).list()
+    ids = ["0", "0.014"]
+      .map(quiet_time => upload(file_r, ramp_fields, [("quiet_time_s", quiet_time)]).text_at("id"))
+      .list()
     expect details_on_page(ids[1]).last_items(5) == [
       "Quiet time: 0.014 s",
       "Steps: 1",
@@ -966,31 +1008,18 @@ fn t_with(line_number: Int, lines: [Text]) -> Text {
   (lines_t[..line_number - 1] + lines + lines_t[line_number..]).join("\n")
 }
 
-const fields_t: [(Str, Str)] = [
-  ("step_height_mv", "5"),
-  ("sample_rate_hz", "200"),
+const export_fields: Fields = at_200_hz + [
   ("window_percent", "50"),
   ("current_column", "Current/A"),
   ("current_unit", "A"),
   ("time_column", "Time/s"),
 ]
 
-// Uploads a file with file T's fields, apart from those in `changes`.
-fn upload_t(file: [u8], changes: [(Str, Str)] = [], to: Str = "/api/runs") -> Reply {
-  kept = fields_t.filter(sent => not changes.any(change => change.0 == sent.0))
-  upload(file, kept + changes, to: to)
-}
-
 fn has_step_of_t(reply: Reply) -> Bool { split_of(reply) == (["-200 106 -45 151"], 1) }
-
-fn is_refusal_at(reply: Reply, field: Str, line_number: Int) -> Bool {
-  is_refusal_of(reply, field)
-    and reply.text_at("message").starts_with("{field}: line {line_number} ")
-}
 
 test "a table is split, and kept as it came with its fields" {
   with_server(() => {
-    reply = upload_t(file_t)
+    reply = upload(file_t, export_fields)
     id = reply.text_at("id")
     power_loss()
     start([])
@@ -1001,14 +1030,15 @@ test "a table is split, and kept as it came with its fields" {
       `"window_percent":50,"current_column":"Current/A","current_unit":"A","time_column":"Time/s"}`
     )
     expect not run.contains("quiet")
-    expect upload_t(file_t, [("heading_lines", "1"), ("quiet_time_s", "0.0")]).text_at("id") == id
+    with_defaults = upload(file_t, export_fields, [("heading_lines", "1"), ("quiet_time_s", "0.0")])
+    expect with_defaults.text_at("id") == id
   })
 }
 
 test "a table in another unit is another run, which the pages tell from the first" {
   with_server(() => {
-    id = upload_t(file_t).text_at("id")
-    other = upload_t(file_t, [("current_unit", "mA")])
+    id = upload(file_t, export_fields).text_at("id")
+    other = upload(file_t, export_fields, [("current_unit", "mA")])
     expect split_of(other) == (["-200 0 0 0"], 1)
 
     (names, rows) = legend_and_rows([id, other.text_at("id")])
@@ -1034,13 +1064,13 @@ test "a bad row, or a line among the rows that isn't one, is refused by its numb
       "soon, -0.175, 5e-10",
       "# 0.005, -0.175, 5e-10",
     ] {
-      expect is_refusal_at(upload_t(t_with(6, [line])), "file", 6)
+      expect is_refusal_at(upload(t_with(6, [line]), export_fields), "file", 6)
     }
 
-    untimed = upload_t(t_with(6, ["# 0.005, -0.175, 5e-10"]), [("time_column", "")])
+    untimed = upload(t_with(6, ["# 0.005, -0.175, 5e-10"]), export_fields, [("time_column", "")])
     expect is_refusal_at(untimed, "file", 6)
-    expect has_step_of_t(upload_t(t_with(6, ["0.005, overload, 1e-400,"])))
-    expect has_step_of_t(upload_t("{file_t}\n# end\n"))
+    expect has_step_of_t(upload(t_with(6, ["0.005, overload, 1e-400,"]), export_fields))
+    expect has_step_of_t(upload("{file_t}\n# end\n", export_fields))
   })
 }
 
@@ -1058,12 +1088,14 @@ test "a table's field that's wrong, missing or sent twice is refused by name" {
       ("quiet_time_s", "0.0000001"),
       ("quiet_time_s", "10000.000001"),
     ] {
-      expect is_refusal_of(upload_t(file_t, [(field, value)]), field)
-      expect is_refusal_of(upload_t(file_t, [(field, ""), (field, "")]), field)
+      expect is_refusal_of(upload(file_t, export_fields, [(field, value)]), field)
+      expect is_refusal_of(upload(file_t, export_fields, [(field, ""), (field, "")]), field)
     }
 
-    expect is_refusal_of(upload(file_t, [("current_column", "Current/A")]), "current_unit")
-    expect is_refusal_of(upload_t(file_t.replace("Potential/V", "Current/A")), "current_column")
+    no_unit = upload(file_t, usual_fields, [("current_column", "Current/A")])
+    expect is_refusal_of(no_unit, "current_unit")
+    named_twice = upload(file_t.replace("Potential/V", "Current/A"), export_fields)
+    expect is_refusal_of(named_twice, "current_column")
     expect run_count() == 0
   })
 }
@@ -1077,10 +1109,10 @@ test "a plain file is refused if it comes with a table's field, unless that's bl
       ("time_column", ""),
       ("quiet_time_s", ""),
     ]
-    expect split_of(upload_t(file_b, blank)) == (["-200 105 -45 150"], 1)
-    expect upload_at(file_b, "25", "200").body == upload_t(file_b, blank).body
+    expect split_of(upload(file_b, export_fields, blank)) == (["-200 105 -45 150"], 1)
+    expect upload(file_b, percent_fields).body == upload(file_b, export_fields, blank).body
     for (field, value) in [("current_unit", "nA"), ("heading_lines", "1"), ("time_column", "t")] {
-      expect is_refusal_of(upload(file_b, [(field, value)]), field)
+      expect is_refusal_of(upload(file_b, usual_fields, [(field, value)]), field)
     }
   })
 }
@@ -1093,7 +1125,7 @@ test "a refused form keeps what was typed and chosen for a table" {
       ("time_column", "t"),
       ("quiet_time_s", "2.50"),
     ]
-    form = upload_t(file_t, typed + [("current_unit", "uA")], to: "/upload")
+    form = upload(file_t, export_fields, typed + [("current_unit", "uA")], to: "/upload")
     expect form.status() == 400 and form.contains("current_column: ")
     for (field, value) in typed { expect form.contains("name=\"{field}\" value=\"{value}\"") }
     expect form.body.contains(`value="uA" selected`) and form.body.count(" selected") == 1
@@ -1107,23 +1139,24 @@ const file_u = [
   "0,02\t-9\r\n0,025\t-0,5\r\n0,03\t-5,0E-2\r\n0,035\t-0,04\r\n",
 ].join("")
 
-fn upload_u(file: [u8], heading_lines: Str = "2") -> Reply {
-  upload_t(file, [
-    ("current_column", "I/µA"),
-    ("current_unit", "uA"),
-    ("time_column", "t"),
-    ("heading_lines", heading_lines),
-  ])
-}
+const tabbed_fields: Fields = at_200_hz + [
+  ("window_percent", "50"),
+  ("current_column", "I/µA"),
+  ("current_unit", "uA"),
+  ("time_column", "t"),
+  ("heading_lines", "2"),
+]
 
 const split_u: (List<Text>, Int) = (["-200 105000 -45000 150000"], 0)
 
 test "a heading may take in a line of units, but not a row" {
   with_server(() => {
-    reply = upload_u(file_u)
-    expect split_of(reply) == split_u and split_of(upload_u(file_u.replace("\t", ";"))) == split_u
-    expect is_refusal_at(upload_u(file_u, ""), "file", 2)
-    expect is_refusal_at(upload_u(file_u, "3"), "heading_lines", 3)
+    reply = upload(file_u, tabbed_fields)
+    expect split_of(reply) == split_u
+      and split_of(upload(file_u.replace("\t", ";"), tabbed_fields)) == split_u
+    expect is_refusal_at(upload(file_u, tabbed_fields, [("heading_lines", "")]), "file", 2)
+    with_row = upload(file_u, tabbed_fields, [("heading_lines", "3")])
+    expect is_refusal_at(with_row, "heading_lines", 3)
 
     expect reply.int_at("parameters.heading_lines") == 2
     expect details_on_page(reply.text_at("id")).has("Heading lines: 2")
@@ -1138,29 +1171,32 @@ test "a table is the same in each encoding, and a plain file is read as it was" 
       in_utf16(file_u, is_big_endian: false),
       in_utf16(file_u, is_big_endian: true),
     ] {
-      reply = upload_u(file)
+      reply = upload(file, tabbed_fields)
       expect split_of(reply) == split_u
       expect anonymous().get("/runs/{reply.text_at("id")}/original").bytes() == file
     }
 
-    expect is_refusal_at(upload(in_utf16(two_steps, is_big_endian: false)), "file", 1)
+    expect is_refusal_at(upload(in_utf16(two_steps, is_big_endian: false), usual_fields), "file", 1)
   })
 }
 
 test "a row that's half an interval or more out of place is refused by its line" {
   with_server(() => {
-    expect is_refusal_at(upload_t(t_with(6, [])), "time_column", 6)
-    expect is_refusal_at(upload_t(t_with(6, [lines_t[5], lines_t[5]])), "time_column", 7)
-    expect is_refusal_at(upload_t(file_t, [("sample_rate_hz", "250")]), "time_column", 7)
+    expect is_refusal_at(upload(t_with(6, []), export_fields), "time_column", 6)
+    repeated = upload(t_with(6, [lines_t[5], lines_t[5]]), export_fields)
+    expect is_refusal_at(repeated, "time_column", 7)
+    too_fast = upload(file_t, export_fields, [("sample_rate_hz", "250")])
+    expect is_refusal_at(too_fast, "time_column", 7)
     for time in ["0.0175", "0.0125"] {
-      expect is_refusal_at(upload_t(file_t.replace("0.015,", "{time},")), "time_column", 8)
+      reply = upload(file_t.replace("0.015,", "{time},"), export_fields)
+      expect is_refusal_at(reply, "time_column", 8)
     }
 
     for time in ["0.0174", "0.0126"] {
-      expect has_step_of_t(upload_t(file_t.replace("0.015,", "{time},")))
+      expect has_step_of_t(upload(file_t.replace("0.015,", "{time},"), export_fields))
     }
 
-    expect has_step_of_t(upload_t(file_t.replace("\n0.", "\n100.")))
+    expect has_step_of_t(upload(file_t.replace("\n0.", "\n100."), export_fields))
   })
 }
 
@@ -1169,8 +1205,8 @@ const file_with_choices =
   "t,u,I,J\n" + List.filled_by(12, at => "{5 * at}e-3,{5 * at}e-3,{at}e-4,{-at}e-4\n").join("")
 
 test "tables that differ in any one field are different runs, and look different" {
+  fields = changed(export_fields, [("current_column", "I"), ("time_column", "t")])
   with_server(() => {
-    usual = [("current_column", "I"), ("time_column", "t")]
     ids = [
       ("current_column", "I"),
       ("current_column", "J"),
@@ -1178,10 +1214,7 @@ test "tables that differ in any one field are different runs, and look different
       ("time_column", "u"),
       ("time_column", ""),
       ("quiet_time_s", "0.000001"),
-    ].map(change => {
-      fields = usual.filter(sent => sent.0 != change.0) + [change]
-      upload_t(file_with_choices, fields).text_at("id")
-    })
+    ].map(change => upload(file_with_choices, fields, [change]).text_at("id"))
 
     (names, rows) = legend_and_rows(ids)
     expect Set.of(names).size == ids.size and Set.of(rows).size == ids.size
@@ -1202,9 +1235,13 @@ fn expect_same_after_restart(replies: [Reply]) {
 
 test "runs with a table's fields or a quiet time are the same after a restart" {
   with_server(() => {
-    replies = [upload_t(file_t), upload_u(file_u), upload_r("0.014")]
+    replies = [
+      upload(file_t, export_fields),
+      upload(file_u, tabbed_fields),
+      upload(file_r, ramp_fields, [("quiet_time_s", "0.014")]),
+    ]
     expect_same_after_restart(replies)
-    expect upload_u(file_u).body == replies[1].body and run_count() == 3
+    expect upload(file_u, tabbed_fields).body == replies[1].body and run_count() == 3
   })
 }
 
@@ -1218,8 +1255,9 @@ test "a table gives the steps of a plain file of its rounded currents" (
   rows = List.filled_by(femtoamps.size, at => "{5 * at}e-3;x;{decimal.text(femtoamps[at], 6)}\n")
   exported = "Time/s;note;Current/A\n" + rows.join("").replace(".", ",")
   with_server(() => {
-    from_table = upload_t(exported, [("current_unit", "nA"), ("quiet_time_s", "{quiet}e-3")])
-    from_plain = upload_t(plain, [
+    from_table =
+      upload(exported, export_fields, [("current_unit", "nA"), ("quiet_time_s", "{quiet}e-3")])
+    from_plain = upload(plain, export_fields, [
       ("current_column", ""),
       ("current_unit", ""),
       ("time_column", ""),
@@ -1233,37 +1271,32 @@ test "a column's name may have 200 bytes, without the spaces around it" {
   (field, usual) = each(("current_column", "Current/A"), ("time_column", "Time/s"))
   with_server(() => {
     for name in ["x".repeat(200), "µ".repeat(100)] {
-      expect has_step_of_t(upload_t(file_t.replace(usual, name), [(field, "  {name} ")]))
+      longest = upload(file_t.replace(usual, name), export_fields, [(field, "  {name} ")])
+      expect has_step_of_t(longest)
 
-      refused = upload_t(file_t.replace(usual, "{name}x"), [(field, "{name}x")])
+      refused = upload(file_t.replace(usual, "{name}x"), export_fields, [(field, "{name}x")])
       expect is_refusal_of(refused, field) and refused.contains("at most 200 bytes")
     }
   })
 }
 
-// Uploads a file at 200 samples a second and in steps of 5 mV, apart from what's in `changes`.
-fn upload_last(count: Str, file: [u8], changes: [(Str, Str)] = [], to: Str = "/api/runs") -> Reply {
-  usual: [(Str, Str)] = [("step_height_mv", "5"), ("sample_rate_hz", "200")]
-  kept = usual.filter(sent => not changes.any(change => change.0 == sent.0))
-  upload(file, kept + [("window_samples", count)] + changes, to: to)
-}
-
 test "a window may be a count of samples, which the JSON has in place of the percentage" {
   with_server(() => {
-    reply = upload_last("2", file_b)
+    reply = upload(file_b, count_fields)
     expect split_of(reply) == (["-200 105 -45 150"], 1)
     expect reply.json_at("parameters").ends_with(`"sample_rate_hz":200.000,"window_samples":2}`)
     expect anonymous().get("/api/runs").json_at("runs.0.parameters") == reply.json_at("parameters")
-    expect split_of(upload_last("1", file_b)) == (["-200 100 -40 140"], 1)
+    expect split_of(upload(file_b, count_fields, [("window_samples", "1")]))
+      == (["-200 100 -40 140"], 1)
   })
 }
 
 const long_ramp = List.filled_by(205, at => "{10 * at}\n").join("")
-const uneven_rates: [(Str, Str)] = [("frequency_hz", "15"), ("sample_rate_hz", "1000")]
+const uneven_rates: Fields = [("frequency_hz", "15"), ("sample_rate_hz", "1000")]
 
 test "a count is steady where a percentage wouldn't be" {
   with_server(() => {
-    reply = upload_last("20", long_ramp, uneven_rates)
+    reply = upload(long_ramp, count_fields, [("window_samples", "20")] + uneven_rates)
     expect split_of(reply)
       == (["-200 235 565 -330", "-195 895 1235 -340", "-190 1565 1895 -330"], 5)
     expect anonymous().get("/api/runs/{reply.text_at("id")}").json_at("steps.1")
@@ -1274,40 +1307,43 @@ test "a count is steady where a percentage wouldn't be" {
 test "a count works at a rate that's too low for the usual window" {
   with_server(() => {
     slow = [("sample_rate_hz", "150")]
-    expect is_refusal_of(upload_last("", file_r, slow), "sample_rate_hz")
-    expect split_of(upload_last("1", file_r, slow)) == (["-200 20 50 -30", "-195 80 110 -30"], 0)
+    uncounted = upload(file_r, count_fields, [("window_samples", "")] + slow)
+    expect is_refusal_of(uncounted, "sample_rate_hz")
+    expect split_of(upload(file_r, count_fields, [("window_samples", "1")] + slow))
+      == (["-200 20 50 -30", "-195 80 110 -30"], 0)
   })
-}
-
-fn upload_last_of_table(column: Str) -> Reply {
-  upload_last("2", "{column}\n{file_b}", [("current_column", column), ("current_unit", "nA")])
 }
 
 test "a count works with a quiet time, and with a table" {
   with_server(() => {
-    late = upload_last("2", file_r, [("quiet_time_s", "0.015")])
+    late = upload(file_r, count_fields, [("quiet_time_s", "0.015")])
     expect split_of(late) == (["-200 55 95 -40"], 1) and late.int_at("quiet_samples") == 3
-    for column in ["I", "x".repeat(200)] {
-      expect split_of(upload_last_of_table(column)) == (["-200 105000 -45000 150000"], 1)
+    for column in ["I", "x".repeat(200), "x".repeat(201)] {
+      in_nanoamps: Fields = [("current_column", column), ("current_unit", "nA")]
+      reply = upload("{column}\n{file_b}", count_fields, in_nanoamps)
+      if column.size <= 200 {
+        expect split_of(reply) == (["-200 105000 -45000 150000"], 1)
+      } else {
+        expect is_refusal_of(reply, "current_column")
+      }
     }
-
-    expect is_refusal_of(upload_last_of_table("x".repeat(201)), "current_column")
   })
 }
 
 test "a count that's malformed, sent twice or given with a percentage is refused by name" {
   with_server(() => {
     for count in ["0", "-1", "2.5", "two", "1000001"] {
-      reply = upload_last(count, file_b)
+      reply = upload(file_b, count_fields, [("window_samples", count)])
       expect is_refusal_of(reply, "window_samples") and reply.contains("must be a whole number")
     }
 
     for percent in ["50", "25", "half"] {
-      reply = upload_last("2", file_b, [("window_percent", percent)])
+      reply = upload(file_b, count_fields, [("window_percent", percent)])
       expect is_refusal_of(reply, "window_samples") and reply.contains("along with window_percent")
     }
 
-    expect is_refusal_of(upload_last("2", file_b, [("window_samples", "2")]), "window_samples")
+    twice = upload(file_b, count_fields, [("window_samples", "2"), ("window_samples", "2")])
+    expect is_refusal_of(twice, "window_samples")
     expect run_count() == 0
   })
 }
@@ -1315,19 +1351,20 @@ test "a count that's malformed, sent twice or given with a percentage is refused
 test "a count that would reach an edge is refused, and not cut short" {
   with_server(() => {
     // Each half-period has 4 samples, and the first is at its edge.
-    expect split_of(upload_last("3", file_b)) == (["-200 237 -197 434"], 1)
+    expect split_of(upload(file_b, count_fields, [("window_samples", "3")]))
+      == (["-200 237 -197 434"], 1)
     for count in ["4", "5", "1000000"] {
-      reply = upload_last(count, file_b)
+      reply = upload(file_b, count_fields, [("window_samples", count)])
       expect is_refusal_of(reply, "window_samples") and reply.contains("is too large")
     }
 
     // With the edges between samples, all 4 can be averaged.
-    between = upload_last("4", file_r, [("quiet_time_s", "0.014")])
+    between = upload(file_r, count_fields, [("window_samples", "4"), ("quiet_time_s", "0.014")])
     expect split_of(between) == (["-200 45 85 -40"], 1)
 
     // Here every sample is at an edge, so no count would do.
     for count in ["1", "2"] {
-      reply = upload_last(count, file_b, [("sample_rate_hz", "50")])
+      reply = upload(file_b, count_fields, [("window_samples", count), ("sample_rate_hz", "50")])
       expect is_refusal_of(reply, "sample_rate_hz") and not reply.contains("window_percent")
     }
 
@@ -1337,16 +1374,18 @@ test "a count that would reach an edge is refused, and not cut short" {
 
 test "uploads that differ in their window are different runs, even with the same currents" {
   with_server(() => {
-    counted = upload_last("2", file_b)
-    expect upload_last(" 2 ", file_b, [("window_percent", " ")]).body == counted.body
+    counted = upload(file_b, count_fields)
+    spaced = upload(file_b, count_fields, [("window_samples", " 2 "), ("window_percent", " ")])
+    expect spaced.body == counted.body
 
-    by_percent = upload_last("", file_b, [("window_percent", "50")])
+    by_percent = upload(file_b, count_fields, [("window_samples", ""), ("window_percent", "50")])
     expect split_of(by_percent) == split_of(counted) and not by_percent.contains("window_samples")
-    expect upload_at(file_b, "25", "200").body == by_percent.body and run_count() == 2
+    expect upload(file_b, percent_fields).body == by_percent.body and run_count() == 2
 
     // Nor is a count the same as a percentage with the same number, such as the usual 25.
     for count in ["25", "", "24"] {
-      expect upload_last(count, long_ramp, uneven_rates).status() == 201
+      reply = upload(long_ramp, count_fields, [("window_samples", count)] + uneven_rates)
+      expect reply.status() == 201
     }
 
     expect run_count() == 5
@@ -1356,15 +1395,15 @@ test "uploads that differ in their window are different runs, even with the same
 test "runs with a count are the same after a restart" {
   with_server(() => {
     replies = [
-      upload_last("2", file_b),
-      upload_last("1", file_b),
-      upload_last("20", long_ramp, uneven_rates),
-      upload_last("1", file_r, [("sample_rate_hz", "150")]),
-      upload_last("2", file_r, [("quiet_time_s", "0.015")]),
-      upload_last_of_table("I"),
+      upload(file_b, count_fields),
+      upload(file_b, count_fields, [("window_samples", "1")]),
+      upload(long_ramp, count_fields, [("window_samples", "20")] + uneven_rates),
+      upload(file_r, count_fields, [("window_samples", "1"), ("sample_rate_hz", "150")]),
+      upload(file_r, count_fields, [("quiet_time_s", "0.015")]),
+      upload("I\n{file_b}", count_fields, [("current_column", "I"), ("current_unit", "nA")]),
     ]
     expect_same_after_restart(replies)
-    expect upload_last("2", file_b).body == replies[0].body and run_count() == 6
+    expect upload(file_b, count_fields).body == replies[0].body and run_count() == 6
   })
 }
 
@@ -1372,7 +1411,12 @@ test "a count is on the run's page, in the list and in a legend, in place of the
   (count, shown) = each(("2", "2 samples"), ("1", "1 sample"))
   with_server(() => {
     // A browser sends the percentage's input even when it's blank.
-    sent = upload_last(count, file_b, [("window_percent", "")], to: "/upload")
+    sent = upload(
+      file_b,
+      count_fields,
+      [("window_samples", count), ("window_percent", "")],
+      to: "/upload",
+    )
     id = sent.header("location").trim_prefix("/runs/")
     expect details_on_page(id)[7] == "Window: the last {shown} of each half-period"
     expect each_between(anonymous().get("/").body, "<td>", "</td>")[9] == shown
@@ -1386,15 +1430,18 @@ test "a count is on the run's page, in the list and in a legend, in place of the
 test "a refused form keeps what was typed for both windows" {
   with_server(() => {
     for (count, percent) in [("2", "50"), ("two", ""), ("4", "")] {
-      form = upload_last(count, file_b, [("window_percent", percent)], to: "/upload")
+      form = upload(
+        file_b,
+        count_fields,
+        [("window_samples", count), ("window_percent", percent)],
+        to: "/upload",
+      )
       expect form.status() == 400 and form.contains("window_samples: ")
       expect form.body.contains("name=\"window_samples\" value=\"{count}\"")
       expect form.body.contains("name=\"window_percent\" value=\"{percent}\"")
     }
   })
 }
-
-const currents_n: List<Int> = [9000, 500, 110, 100, -9000, -500, -50, -40, 9000]
 
 // A table of file B's currents. `row` is given each one's time, 5 ms after the last.
 fn table_of(heading: Str, row: fn(Text, Int) -> Text) -> Text {
@@ -1403,19 +1450,16 @@ fn table_of(heading: Str, row: fn(Text, Int) -> Text) -> Text {
 }
 
 const file_m = table_of("T,I", (time, current) => "{time},{current}")
-const by_time: [(Str, Str)] = [("time_column", "T")]
+const by_time: Fields = [("time_column", "T")]
 
-// Uploads a table of picoamps in the column I, with a window of 2, apart from what's in `changes`.
-fn upload_m(file: [u8], changes: [(Str, Str)] = []) -> Reply {
-  usual: [(Str, Str)] = [
-    ("window_percent", ""),
-    ("window_samples", "2"),
-    ("current_column", "I"),
-    ("current_unit", "pA"),
-    ("time_column", ""),
-  ]
-  upload_t(file, usual.filter(sent => not changes.any(change => change.0 == sent.0)) + changes)
-}
+// A table of picoamps in the column I, from a browser, which sends its blank inputs too.
+const table_fields: Fields = at_200_hz + [
+  ("window_percent", ""),
+  ("window_samples", "2"),
+  ("current_column", "I"),
+  ("current_unit", "pA"),
+  ("time_column", ""),
+]
 
 fn by_percent(percent: Str) -> List<(Str, Str)> {
   [("window_percent", percent), ("window_samples", "")]
@@ -1428,16 +1472,18 @@ test "a rounded rate is refused if the time column shows that it averages an edg
   file = "T,I\n" + rows.join("")
   with_server(() => {
     timed = by_time + [("frequency_hz", "1000/48")]
-    expect is_refusal_at(upload_m(file, timed + [("sample_rate_hz", "166.667")]), "time_column", 6)
-    whole = upload_m(file, timed + [("sample_rate_hz", "166.666")] + by_percent("100"))
+    rounded = upload(file, table_fields, timed + [("sample_rate_hz", "166.667")])
+    expect is_refusal_at(rounded, "time_column", 6)
+    whole = upload(file, table_fields, timed + [("sample_rate_hz", "166.666")] + by_percent("100"))
     expect is_refusal_at(whole, "time_column", 6) and run_count() == 0
 
     for rate in ["1000/6", "166.666"] {
-      expect split_of(upload_m(file, timed + [("sample_rate_hz", rate)])).0
+      expect split_of(upload(file, table_fields, timed + [("sample_rate_hz", rate)])).0
         == List.filled_by(1_000, at => "{5 * at - 200} 105 -45 150")
     }
 
-    untimed = upload_m(file, [("frequency_hz", "1000/48"), ("sample_rate_hz", "166.667")])
+    untimed =
+      upload(file, table_fields, [("frequency_hz", "1000/48"), ("sample_rate_hz", "166.667")])
     expect split_of(untimed).0 == List.filled_by(999, at => "{5 * at - 200} -4450 4480 -8930")
   })
 }
@@ -1447,7 +1493,7 @@ test "an averaged row that's timed at or past its closing edge is refused by its
   with_server(() => {
     for (time, is_inside) in [("015", true), ("0159", true), ("016", false), ("017", false)] {
       file = file_m.replace("0.015,", "0.{time},").replace("\n0.", "\n{whole_seconds}.")
-      reply = upload_m(file, by_time + [("frequency_hz", "1000/32")])
+      reply = upload(file, table_fields, by_time + [("frequency_hz", "1000/32")])
       if is_inside {
         expect split_of(reply) == (["-200 105 -275 380"], 2)
       } else {
@@ -1460,10 +1506,14 @@ test "an averaged row that's timed at or past its closing edge is refused by its
 test "a row may be timed across an edge, unless it's averaged" {
   with_server(() => {
     for time in ["0.019,", "0.021,"] {
-      expect has_usual_step(upload_m(file_m.replace("0.020,", time), by_time))
+      expect has_usual_step(upload(file_m.replace("0.020,", time), table_fields, by_time))
     }
 
-    late = upload_m(file_m.replace("0.020,", "0.021,"), by_time + [("quiet_time_s", "0.001")])
+    late = upload(
+      file_m.replace("0.020,", "0.021,"),
+      table_fields,
+      by_time + [("quiet_time_s", "0.001")],
+    )
     expect is_refusal_at(late, "time_column", 6)
   })
 }
@@ -1509,8 +1559,9 @@ test "a timed table is accepted just if each averaged row was taken inside its h
   }
 
   with_server(() => {
-    reply = upload_m(
+    reply = upload(
       "A note\nT,I\n" + rows.join(""),
+      table_fields,
       by_time
         + [
           ("frequency_hz", "1000/{2 * half}"),
@@ -1530,10 +1581,12 @@ test "a timed table is accepted just if each averaged row was taken inside its h
 test "any other refusal comes before that of a row that's timed at an edge" {
   with_server(() => {
     (file, timed) = (file_m.replace("0.015,", "0.016,"), by_time + [("frequency_hz", "1000/32")])
-    expect is_refusal_at(upload_m("{file}oops", timed), "file", 11)
-    expect is_refusal_at(upload_m("{file}1,1", timed), "time_column", 11)
-    expect is_refusal_of(upload_m(file, timed + [("window_samples", "4")]), "window_samples")
-    expect upload_m(file.cut_text("0.020").0, timed).contains("less than one whole period")
+    expect is_refusal_at(upload("{file}oops", table_fields, timed), "file", 11)
+    expect is_refusal_at(upload("{file}1,1", table_fields, timed), "time_column", 11)
+    too_many = upload(file, table_fields, timed + [("window_samples", "4")])
+    expect is_refusal_of(too_many, "window_samples")
+    expect upload(file.cut_text("0.020").0, table_fields, timed)
+      .contains("less than one whole period")
   })
 }
 
@@ -1546,8 +1599,8 @@ fn with_note(note: Str, current: Str = "110") -> Text {
 test "a note may have a comma or a quote in it" {
   with_server(() => {
     for note in [`"bubble, small"`, `"a ""big"", slow one"`, `5" disk`] {
-      expect has_usual_step(upload_m(with_note(note)))
-      expect has_usual_step(upload_m(with_note(note), by_time))
+      expect has_usual_step(upload(with_note(note), table_fields))
+      expect has_usual_step(upload(with_note(note), table_fields, by_time))
     }
   })
 }
@@ -1555,10 +1608,11 @@ test "a note may have a comma or a quote in it" {
 test "a row is refused if a quote doesn't end its cell, or its current has a comma" {
   with_server(() => {
     for file in [with_note(`"bubble, small`), with_note(`"big" bubble`), with_note("", `"1,100"`)] {
-      expect is_refusal_at(upload_m(file), "file", 4)
+      expect is_refusal_at(upload(file, table_fields), "file", 4)
     }
 
-    expect is_refusal_at(upload_m(file_m.replace("0.010", `"0,010"`), by_time), "file", 4)
+    in_time = upload(file_m.replace("0.010", `"0,010"`), table_fields, by_time)
+    expect is_refusal_at(in_time, "file", 4)
   })
 }
 
@@ -1566,11 +1620,11 @@ test "a heading's names may have commas in them" {
   with_server(() => {
     file = table_of(`"E, V",I,T`, (_, current) => "-0.2,{current},25,")
     for variant in [file, file.replace(",\n", "\n"), "\"Notes, unfinished\n{file}"] {
-      expect has_usual_step(upload_m(variant))
+      expect has_usual_step(upload(variant, table_fields))
     }
 
     names = [("current_column", "I, pA"), ("time_column", "t, s")]
-    expect has_usual_step(upload_m(file_m.replace("T,I", `"t, s","I, pA"`), names))
+    expect has_usual_step(upload(file_m.replace("T,I", `"t, s","I, pA"`), table_fields, names))
   })
 }
 
@@ -1578,9 +1632,9 @@ test "a heading may take in a line of units, but not an overloaded first sample"
   with_server(() => {
     two_lines = [("heading_lines", "2")]
     overloaded = file_m.replace("0.000,9000", "0.000,OVERLOAD")
-    expect is_refusal_at(upload_m(overloaded, two_lines), "heading_lines", 2)
-    expect is_refusal_at(upload_m(overloaded, two_lines + by_time), "heading_lines", 2)
-    expect has_usual_step(upload_m(file_m.replace("T,I\n", "T,I\ns,pA\n"), two_lines))
+    expect is_refusal_at(upload(overloaded, table_fields, two_lines), "heading_lines", 2)
+    expect is_refusal_at(upload(overloaded, table_fields, two_lines + by_time), "heading_lines", 2)
+    expect has_usual_step(upload(file_m.replace("T,I\n", "T,I\ns,pA\n"), table_fields, two_lines))
   })
 }
 
@@ -1589,16 +1643,16 @@ test "last rows that start with #N/A are refused, and don't shorten the sweep" {
   rows = List.filled_by(24, at => "{potentials[at]},{currents_n[at % 8]}\n")
   swapped = List.filled_by(24, at => "{currents_n[at % 8]},{potentials[at]}\n")
   with_server(() => {
-    expect is_refusal_at(upload_m("E,I\n" + rows.join("")), "file", 10)
-    expect upload_m("I,E\n" + swapped.join("")).int_at("step_count") == 3
+    expect is_refusal_at(upload("E,I\n" + rows.join(""), table_fields), "file", 10)
+    expect upload("I,E\n" + swapped.join(""), table_fields).int_at("step_count") == 3
   })
 }
 
 test "comments and blank lines may end a file, but #N/A may not" {
   with_server(() => {
-    expect has_usual_step(upload_last("2", "{file_b}#\n\n# end\n"))
-    expect has_usual_step(upload_m("{file_m}# Mean,151\n"))
-    expect is_refusal_at(upload_last("2", "{file_b}#N/A\n"), "file", 10)
+    expect has_usual_step(upload("{file_b}#\n\n# end\n", count_fields))
+    expect has_usual_step(upload("{file_m}# Mean,151\n", table_fields))
+    expect is_refusal_at(upload("{file_b}#N/A\n", count_fields), "file", 10)
   })
 }
 
@@ -1619,12 +1673,13 @@ test "the refusal of a column that the chemist can see says what to check" {
       table_of("T,I,Range (A; auto)", (time, current) => "{time},{current},1"),
       file_m.replace("\n", "\r"),
     ] {
-      expect says_what_to_check(upload_m(file), "current_column")
+      expect says_what_to_check(upload(file, table_fields), "current_column")
     }
 
-    (file, name) = (file_m.replace("T,I", "T,I – raw"), [("current_column", "I – raw")])
-    expect says_what_to_check(upload_m(file.bytes.replace("–", [0x96]), name), "current_column")
-    expect has_usual_step(upload_m(file, name))
+    (file, column) = (file_m.replace("T,I", "T,I – raw"), [("current_column", "I – raw")])
+    in_windows_1252 = upload(file.bytes.replace("–", [0x96]), table_fields, column)
+    expect says_what_to_check(in_windows_1252, "current_column")
+    expect has_usual_step(upload(file, table_fields, column))
   })
 }
 
@@ -1632,12 +1687,13 @@ test "whichever column can't be found, and whatever hides it, the refusal says w
   with_server(() => {
     for (field, other) in [("current_column", "time_column"), ("time_column", "current_column")] {
       for heading in [`A," – B"`, "A;x,– B", "A\tx,– B", "A,– B\r0,1"] {
-        reply = upload_m("{heading}\n", [(field, "– B"), (other, "A")])
+        reply = upload("{heading}\n", table_fields, [(field, "– B"), (other, "A")])
         expect says_what_to_check(reply, field)
       }
 
       in_windows_1252 = concat(["A,", [0x96], " B\n"])
-      expect says_what_to_check(upload_m(in_windows_1252, [(field, "– B"), (other, "A")]), field)
+      undecoded = upload(in_windows_1252, table_fields, [(field, "– B"), (other, "A")])
+      expect says_what_to_check(undecoded, field)
     }
   })
 }
