@@ -57,7 +57,7 @@ fn is_refusal_at(reply: Reply, field: Str, line_number: Int) -> Bool {
     and reply.text_at("message").starts_with("{field}: line {line_number} ")
 }
 
-// These give 8 samples in each half-period, of which the usual window has the last 2.
+// These give `two_steps` 8 samples in each half-period, of which the usual window has the last 2.
 const usual_fields: Fields = [
   ("start_potential_mv", "-200"),
   ("step_height_mv", "2.5"),
@@ -154,9 +154,20 @@ test "a parameter may reach its limit, but not pass it" {
   })
 }
 
+// Each field but the file, in the upload page's order, with a value that it may have.
+const parameters: Fields = usual_fields + [
+  ("window_percent", "26"),
+  ("window_samples", "2"),
+  ("quiet_time_s", "0.01"),
+  ("current_column", "I"),
+  ("current_unit", "pA"),
+  ("heading_lines", "2"),
+  ("time_column", "T"),
+]
+
 test "a parameter that's sent twice is refused by name" {
   with_server(() => {
-    for (field, value) in corrections {
+    for (field, value) in parameters {
       expect is_refusal_of(upload(two_steps, usual_fields, [(field, value), (field, "50")]), field)
     }
 
@@ -292,7 +303,7 @@ test "a repeat gets the first run, but other contents, names or parameters make 
   })
 }
 
-// Each field with a value that differs from the usual one in its last place, as the API writes it.
+// Each of `usual_fields` and the usual window, changed in its last place, as the API writes it.
 const corrections: List<(Text, Text)> = [
   ("start_potential_mv", "-200.000001"),
   ("step_height_mv", "2.500001"),
@@ -664,12 +675,12 @@ fn split_of(reply: Reply) -> (List<Text>, Int) {
   (csv.rows(sheet.body, ',')[1..].map(row => row.join(" ")), reply.int_at("unused_samples"))
 }
 
-// Two periods of six samples each.
-const file_a = "9000\n500\n100\n-9000\n-500\n-40\n9000\n500\n120\n-9000\n-500\n-30\n"
+// Two periods of 30 ms, which at 200 Hz are six samples each.
+const two_of_30_ms = "9000\n500\n100\n-9000\n-500\n-40\n9000\n500\n120\n-9000\n-500\n-30\n"
 
 test "a period of 30 ms can be entered" {
   with_server(() => {
-    expect split_of(upload(file_a, percent_fields, [("frequency_hz", "1000/30")]))
+    expect split_of(upload(two_of_30_ms, percent_fields, [("frequency_hz", "1000/30")]))
       == (["-200 100 -40 140", "-195 120 -30 150"], 0)
   })
 }
@@ -705,11 +716,13 @@ fn rates_in(run: Reply) -> (Text, Text) {
 
 test "a fraction is shown in lowest terms, in the JSON and on every page" {
   with_server(() => {
-    one = upload(file_a, percent_fields, [("frequency_hz", "1000/30")])
+    one = upload(two_of_30_ms, percent_fields, [("frequency_hz", "1000/30")])
     expect rates_in(one) == (`"100/3"`, "200.000")
 
-    both =
-      upload(file_a, percent_fields, [("frequency_hz", "1000/36"), ("sample_rate_hz", "1000/6")])
+    both = upload(two_of_30_ms, percent_fields, [
+      ("frequency_hz", "1000/36"),
+      ("sample_rate_hz", "1000/6"),
+    ])
     expect split_of(both) == (["-200 100 -40 140", "-195 120 -30 150"], 0)
     id = both.text_at("id")
     power_loss()
@@ -723,19 +736,19 @@ test "a fraction is shown in lowest terms, in the JSON and on every page" {
 }
 
 // One period of eight samples, and one more sample.
-const currents_n: List<Int> = [9000, 500, 110, 100, -9000, -500, -50, -40, 9000]
-const file_b = currents_n.map(current => "{current}\n").join("")
+const one_step_currents: List<Int> = [9000, 500, 110, 100, -9000, -500, -50, -40, 9000]
+const one_step = one_step_currents.map(current => "{current}\n").join("")
 
 test "a rate of the same value is a repeat, and a rounded one means just what was typed" {
   with_server(() => {
-    id = upload(file_a, percent_fields, [("frequency_hz", "1000/30")]).text_at("id")
-    expect upload(file_a, percent_fields, [("frequency_hz", "100 / 3")]).text_at("id") == id
-    expect split_of(upload(file_a, percent_fields, [("frequency_hz", "33.333")]))
+    id = upload(two_of_30_ms, percent_fields, [("frequency_hz", "1000/30")]).text_at("id")
+    expect upload(two_of_30_ms, percent_fields, [("frequency_hz", "100 / 3")]).text_at("id") == id
+    expect split_of(upload(two_of_30_ms, percent_fields, [("frequency_hz", "33.333")]))
       == (["-200 -4450 4480 -8930"], 5)
 
-    halved = upload(file_b, percent_fields, [("frequency_hz", "50/2")])
+    halved = upload(one_step, percent_fields, [("frequency_hz", "50/2")])
     expect rates_in(halved) == ("25.000", "200.000")
-    expect upload(file_b, percent_fields).text_at("id") == halved.text_at("id")
+    expect upload(one_step, percent_fields).text_at("id") == halved.text_at("id")
     expect run_count() == 3
   })
 }
@@ -744,22 +757,24 @@ test "a fraction that's malformed, out of range or not a rate is refused by name
   with_server(() => {
     for field in ["frequency_hz", "sample_rate_hz"] {
       for value in ["1/0", "0/3", "-100/3", "1.5/2", "1/2/3", "100/", "1000001/3", "1/1001"] {
-        reply = upload(file_b, usual_fields, [(field, value)])
+        reply = upload(one_step, usual_fields, [(field, value)])
         expect is_refusal_of(reply, field) and reply.contains("{field}: must be")
       }
     }
 
-    height = upload(file_b, usual_fields, [("step_height_mv", "10/2")])
+    height = upload(one_step, usual_fields, [("step_height_mv", "10/2")])
     expect is_refusal_of(height, "step_height_mv")
   })
 }
 
 test "fractions that leave a window empty, or no whole period, are refused by name" {
   with_server(() => {
-    too_slow =
-      upload(file_a, percent_fields, [("frequency_hz", "1000/30"), ("sample_rate_hz", "1000/10")])
+    too_slow = upload(two_of_30_ms, percent_fields, [
+      ("frequency_hz", "1000/30"),
+      ("sample_rate_hz", "1000/10"),
+    ])
     expect is_refusal_of(too_slow, "sample_rate_hz")
-    too_short = upload(file_a, percent_fields, [
+    too_short = upload(two_of_30_ms, percent_fields, [
       ("frequency_hz", "1/999"),
       ("sample_rate_hz", "99999999.999"),
     ])
@@ -779,9 +794,9 @@ test "the upload page says not to round, beside the two rates" {
 test "a sample that's commented out is refused by its line" {
   with_server(() => {
     for file in [
-      file_b.replace("\n500\n", "\n# 500\n"),
-      file_b.replace("\n500\n", "\n#\n"),
-      "current_pA\n# 9000\n{file_b}",
+      one_step.replace("\n500\n", "\n# 500\n"),
+      one_step.replace("\n500\n", "\n#\n"),
+      "current_pA\n# 9000\n{one_step}",
     ] {
       expect is_refusal_at(upload(file, percent_fields), "file", 2)
     }
@@ -792,7 +807,7 @@ test "a sample that's commented out is refused by its line" {
 
 test "comments may come above and below the samples" {
   with_server(() => {
-    for file in ["# cell 3\ncurrent_pA\n{file_b}# end of run\n", "# cell 3\n{file_b}"] {
+    for file in ["# cell 3\ncurrent_pA\n{one_step}# end of run\n", "# cell 3\n{one_step}"] {
       expect split_of(upload(file, percent_fields)) == (["-200 105 -45 150"], 1)
     }
   })
@@ -801,14 +816,14 @@ test "comments may come above and below the samples" {
 test "a misspelled field is refused by name, before any other complaint" {
   with_server(() => {
     misspelled = [("sample_rate_hz", "200"), ("window_pct", "50")]
-    expect is_refusal_of(upload(file_b, usual_fields, misspelled), "window_pct")
+    expect is_refusal_of(upload(one_step, usual_fields, misspelled), "window_pct")
 
-    form = upload(file_b, usual_fields, misspelled, to: "/upload")
+    form = upload(one_step, usual_fields, misspelled, to: "/upload")
     expect form.status() == 400 and form.contains("window_pct: ")
     expect form.body.contains(`name="sample_rate_hz" value="200"`)
 
     incomplete = usual_fields.filter(((field, _)) => field != "frequency_hz")
-    expect is_refusal_of(upload(file_b, incomplete, [("window_pct", "50")]), "window_pct")
+    expect is_refusal_of(upload(one_step, incomplete, [("window_pct", "50")]), "window_pct")
     expect run_count() == 0
   })
 }
@@ -846,7 +861,7 @@ test "of any unknown fields, the first that was sent is named, whatever else is 
 
 test "a parameter that's sent as a file is refused by name, and not ignored" {
   with_server(() => {
-    for (as_file, value) in corrections {
+    for (as_file, value) in parameters {
       files = [file_part(two_steps), :file(as_file, "a.txt", "", value)]
       expect is_refusal_of(post_form("/api/runs", files + text_parts(usual_fields)), as_file)
     }
@@ -870,14 +885,11 @@ test "every input on the upload page is one that an upload takes" {
   with_server(() => {
     html = first_between(anonymous().get("/upload").body, "<form ", "</form>")
     expect each_between(html, ` name="`, `"`)
-      == ["file"]
-        + corrections.map(((field, _)) => field)
-        + ["window_samples"]
-        + ["quiet_time_s", "current_column", "current_unit", "heading_lines", "time_column"]
+      == ["file"] + parameters.map<Text>(((field, _)) => field)
   })
 }
 
-const file_r = List.filled_by(12, at => "{10 * at}\n").join("")
+const short_ramp = List.filled_by(12, at => "{10 * at}\n").join("")
 
 // Every sample of a half-period is averaged, apart from one at its edge.
 const ramp_fields: Fields = at_200_hz + [("window_percent", "100")]
@@ -889,7 +901,7 @@ test "a quiet time makes every edge later, and its samples are counted apart" {
       ("0.014", "-200 45 85 -40", 3, 1),
       ("0.02", "-200 60 100 -40", 4, 0),
     ] {
-      reply = upload(file_r, ramp_fields, [("quiet_time_s", quiet_time)])
+      reply = upload(short_ramp, ramp_fields, [("quiet_time_s", quiet_time)])
       expect split_of(reply) == ([step], unused)
       expect reply.int_at("quiet_samples") == quiet and reply.int_at("sample_count") == 12
     }
@@ -900,8 +912,8 @@ test "a quiet time makes every edge later, and its samples are counted apart" {
 
 test "a quiet time of 0 is the same as none, and isn't in the JSON" {
   with_server(() => {
-    blank = upload(file_r, ramp_fields, [("quiet_time_s", " ")])
-    expect upload(file_r, ramp_fields, [("quiet_time_s", "0.0")]).body == blank.body
+    blank = upload(short_ramp, ramp_fields, [("quiet_time_s", " ")])
+    expect upload(short_ramp, ramp_fields, [("quiet_time_s", "0.0")]).body == blank.body
       and run_count() == 1
     expect not blank.contains("quiet") and not anonymous().get("/api/runs").contains("quiet")
   })
@@ -910,16 +922,17 @@ test "a quiet time of 0 is the same as none, and isn't in the JSON" {
 test "a quiet time is refused by name if it's out of range, or is why there's no whole period" {
   with_server(() => {
     for value in ["-1", "0.0000001", "10000.000001", "1/50", "soon"] {
-      reply = upload(file_r, ramp_fields, [("quiet_time_s", value)])
+      reply = upload(short_ramp, ramp_fields, [("quiet_time_s", value)])
       expect is_refusal_of(reply, "quiet_time_s") and reply.contains("must be")
     }
 
     for value in ["0.020001", "10000"] {
-      reply = upload(file_r, ramp_fields, [("quiet_time_s", value)])
+      reply = upload(short_ramp, ramp_fields, [("quiet_time_s", value)])
       expect is_refusal_of(reply, "quiet_time_s") and reply.contains("too long")
     }
 
-    too_short = upload(file_r, ramp_fields, [("quiet_time_s", "0.02"), ("sample_rate_hz", "400")])
+    too_short =
+      upload(short_ramp, ramp_fields, [("quiet_time_s", "0.02"), ("sample_rate_hz", "400")])
     expect is_refusal_of(too_short, "file")
   })
 }
@@ -927,8 +940,8 @@ test "a quiet time is refused by name if it's out of range, or is why there's no
 test "a quiet time can bring a sample into each window" {
   with_server(() => {
     slow = changed(ramp_fields, [("sample_rate_hz", "150"), ("window_percent", "25")])
-    expect is_refusal_of(upload(file_r, slow, [("quiet_time_s", "")]), "sample_rate_hz")
-    reply = upload(file_r, slow, [("quiet_time_s", "0.001")])
+    expect is_refusal_of(upload(short_ramp, slow, [("quiet_time_s", "")]), "sample_rate_hz")
+    reply = upload(short_ramp, slow, [("quiet_time_s", "0.001")])
     expect split_of(reply) == (["-200 30 60 -30"], 5) and reply.int_at("quiet_samples") == 1
   })
 }
@@ -968,7 +981,9 @@ test "no quiet sample or edge is averaged, whatever the quiet time" (
 test "a quiet time is on the run's page, in the list and in a legend, unless it's 0" {
   with_server(() => {
     ids = ["0", "0.014"]
-      .map(quiet_time => upload(file_r, ramp_fields, [("quiet_time_s", quiet_time)]).text_at("id"))
+      .map(
+        quiet_time => upload(short_ramp, ramp_fields, [("quiet_time_s", quiet_time)]).text_at("id")
+      )
       .list()
     expect details_on_page(ids[1]).last_items(5) == [
       "Quiet time: 0.014 s",
@@ -985,7 +1000,8 @@ test "a quiet time is on the run's page, in the list and in a legend, unless it'
   })
 }
 
-const lines_t: List<Text> = [
+// A table as a potentiostat exports it, with notes above the heading and currents in amps.
+const export_lines: List<Text> = [
   "Square Wave Voltammetry",
   "Init E (V) = -0.2",
   "",
@@ -1001,11 +1017,11 @@ const lines_t: List<Text> = [
   "0.040, -0.170, 9e-9",
 ]
 
-const file_t = lines_t.join("\n") + "\n"
+const export_table = export_lines.join("\n") + "\n"
 
-// File T with these lines in place of one of its own.
-fn t_with(line_number: Int, lines: [Text]) -> Text {
-  (lines_t[..line_number - 1] + lines + lines_t[line_number..]).join("\n")
+// The exported table, with these lines in place of one of its own.
+fn export_with(line_number: Int, lines: [Text]) -> Text {
+  (export_lines[..line_number - 1] + lines + export_lines[line_number..]).join("\n")
 }
 
 const export_fields: Fields = at_200_hz + [
@@ -1015,30 +1031,31 @@ const export_fields: Fields = at_200_hz + [
   ("time_column", "Time/s"),
 ]
 
-fn has_step_of_t(reply: Reply) -> Bool { split_of(reply) == (["-200 106 -45 151"], 1) }
+fn has_export_step(reply: Reply) -> Bool { split_of(reply) == (["-200 106 -45 151"], 1) }
 
 test "a table is split, and kept as it came with its fields" {
   with_server(() => {
-    reply = upload(file_t, export_fields)
+    reply = upload(export_table, export_fields)
     id = reply.text_at("id")
     power_loss()
     start([])
-    expect has_step_of_t(reply) and anonymous().get("/runs/{id}/original").body == file_t
+    expect has_export_step(reply) and anonymous().get("/runs/{id}/original").body == export_table
 
     run = anonymous().get("/api/runs/{id}")
     expect run.json_at("parameters").ends_with(
       `"window_percent":50,"current_column":"Current/A","current_unit":"A","time_column":"Time/s"}`
     )
     expect not run.contains("quiet")
-    with_defaults = upload(file_t, export_fields, [("heading_lines", "1"), ("quiet_time_s", "0.0")])
+    with_defaults =
+      upload(export_table, export_fields, [("heading_lines", "1"), ("quiet_time_s", "0.0")])
     expect with_defaults.text_at("id") == id
   })
 }
 
 test "a table in another unit is another run, which the pages tell from the first" {
   with_server(() => {
-    id = upload(file_t, export_fields).text_at("id")
-    other = upload(file_t, export_fields, [("current_unit", "mA")])
+    id = upload(export_table, export_fields).text_at("id")
+    other = upload(export_table, export_fields, [("current_unit", "mA")])
     expect split_of(other) == (["-200 0 0 0"], 1)
 
     (names, rows) = legend_and_rows([id, other.text_at("id")])
@@ -1064,13 +1081,14 @@ test "a bad row, or a line among the rows that isn't one, is refused by its numb
       "soon, -0.175, 5e-10",
       "# 0.005, -0.175, 5e-10",
     ] {
-      expect is_refusal_at(upload(t_with(6, [line]), export_fields), "file", 6)
+      expect is_refusal_at(upload(export_with(6, [line]), export_fields), "file", 6)
     }
 
-    untimed = upload(t_with(6, ["# 0.005, -0.175, 5e-10"]), export_fields, [("time_column", "")])
+    untimed =
+      upload(export_with(6, ["# 0.005, -0.175, 5e-10"]), export_fields, [("time_column", "")])
     expect is_refusal_at(untimed, "file", 6)
-    expect has_step_of_t(upload(t_with(6, ["0.005, overload, 1e-400,"]), export_fields))
-    expect has_step_of_t(upload("{file_t}\n# end\n", export_fields))
+    expect has_export_step(upload(export_with(6, ["0.005, overload, 1e-400,"]), export_fields))
+    expect has_export_step(upload("{export_table}\n# end\n", export_fields))
   })
 }
 
@@ -1088,13 +1106,13 @@ test "a table's field that's wrong, missing or sent twice is refused by name" {
       ("quiet_time_s", "0.0000001"),
       ("quiet_time_s", "10000.000001"),
     ] {
-      expect is_refusal_of(upload(file_t, export_fields, [(field, value)]), field)
-      expect is_refusal_of(upload(file_t, export_fields, [(field, ""), (field, "")]), field)
+      expect is_refusal_of(upload(export_table, export_fields, [(field, value)]), field)
+      expect is_refusal_of(upload(export_table, export_fields, [(field, ""), (field, "")]), field)
     }
 
-    no_unit = upload(file_t, usual_fields, [("current_column", "Current/A")])
+    no_unit = upload(export_table, usual_fields, [("current_column", "Current/A")])
     expect is_refusal_of(no_unit, "current_unit")
-    named_twice = upload(file_t.replace("Potential/V", "Current/A"), export_fields)
+    named_twice = upload(export_table.replace("Potential/V", "Current/A"), export_fields)
     expect is_refusal_of(named_twice, "current_column")
     expect run_count() == 0
   })
@@ -1109,10 +1127,10 @@ test "a plain file is refused if it comes with a table's field, unless that's bl
       ("time_column", ""),
       ("quiet_time_s", ""),
     ]
-    expect split_of(upload(file_b, export_fields, blank)) == (["-200 105 -45 150"], 1)
-    expect upload(file_b, percent_fields).body == upload(file_b, export_fields, blank).body
+    expect split_of(upload(one_step, export_fields, blank)) == (["-200 105 -45 150"], 1)
+    expect upload(one_step, percent_fields).body == upload(one_step, export_fields, blank).body
     for (field, value) in [("current_unit", "nA"), ("heading_lines", "1"), ("time_column", "t")] {
-      expect is_refusal_of(upload(file_b, usual_fields, [(field, value)]), field)
+      expect is_refusal_of(upload(one_step, usual_fields, [(field, value)]), field)
     }
   })
 }
@@ -1125,7 +1143,7 @@ test "a refused form keeps what was typed and chosen for a table" {
       ("time_column", "t"),
       ("quiet_time_s", "2.50"),
     ]
-    form = upload(file_t, export_fields, typed + [("current_unit", "uA")], to: "/upload")
+    form = upload(export_table, export_fields, typed + [("current_unit", "uA")], to: "/upload")
     expect form.status() == 400 and form.contains("current_column: ")
     for (field, value) in typed { expect form.contains("name=\"{field}\" value=\"{value}\"") }
     expect form.body.contains(`value="uA" selected`) and form.body.count(" selected") == 1
@@ -1133,7 +1151,8 @@ test "a refused form keeps what was typed and chosen for a table" {
   })
 }
 
-const file_u = [
+// A table with tabs, decimal commas, CR LF and a line of units.
+const tabbed_table = [
   "\"t\"\t\"I/µA\"\t\r\ns\tµA\r\n",
   "0\t9\r\n0,005\t0,5\r\n0,01\t0,11\r\n0,015\t0,1\r\n",
   "0,02\t-9\r\n0,025\t-0,5\r\n0,03\t-5,0E-2\r\n0,035\t-0,04\r\n",
@@ -1147,15 +1166,15 @@ const tabbed_fields: Fields = at_200_hz + [
   ("heading_lines", "2"),
 ]
 
-const split_u: (List<Text>, Int) = (["-200 105000 -45000 150000"], 0)
+const tabbed_split: (List<Text>, Int) = (["-200 105000 -45000 150000"], 0)
 
 test "a heading may take in a line of units, but not a row" {
   with_server(() => {
-    reply = upload(file_u, tabbed_fields)
-    expect split_of(reply) == split_u
-      and split_of(upload(file_u.replace("\t", ";"), tabbed_fields)) == split_u
-    expect is_refusal_at(upload(file_u, tabbed_fields, [("heading_lines", "")]), "file", 2)
-    with_row = upload(file_u, tabbed_fields, [("heading_lines", "3")])
+    reply = upload(tabbed_table, tabbed_fields)
+    expect split_of(reply) == tabbed_split
+      and split_of(upload(tabbed_table.replace("\t", ";"), tabbed_fields)) == tabbed_split
+    expect is_refusal_at(upload(tabbed_table, tabbed_fields, [("heading_lines", "")]), "file", 2)
+    with_row = upload(tabbed_table, tabbed_fields, [("heading_lines", "3")])
     expect is_refusal_at(with_row, "heading_lines", 3)
 
     expect reply.int_at("parameters.heading_lines") == 2
@@ -1166,13 +1185,13 @@ test "a heading may take in a line of units, but not a row" {
 test "a table is the same in each encoding, and a plain file is read as it was" {
   with_server(() => {
     for file in [
-      concat(["\u{feff}", file_u]),
-      file_u.bytes.replace("µ", [0xb5]),
-      in_utf16(file_u, is_big_endian: false),
-      in_utf16(file_u, is_big_endian: true),
+      concat(["\u{feff}", tabbed_table]),
+      tabbed_table.bytes.replace("µ", [0xb5]),
+      in_utf16(tabbed_table, is_big_endian: false),
+      in_utf16(tabbed_table, is_big_endian: true),
     ] {
       reply = upload(file, tabbed_fields)
-      expect split_of(reply) == split_u
+      expect split_of(reply) == tabbed_split
       expect anonymous().get("/runs/{reply.text_at("id")}/original").bytes() == file
     }
 
@@ -1182,21 +1201,21 @@ test "a table is the same in each encoding, and a plain file is read as it was" 
 
 test "a row that's half an interval or more out of place is refused by its line" {
   with_server(() => {
-    expect is_refusal_at(upload(t_with(6, []), export_fields), "time_column", 6)
-    repeated = upload(t_with(6, [lines_t[5], lines_t[5]]), export_fields)
+    expect is_refusal_at(upload(export_with(6, []), export_fields), "time_column", 6)
+    repeated = upload(export_with(6, [export_lines[5], export_lines[5]]), export_fields)
     expect is_refusal_at(repeated, "time_column", 7)
-    too_fast = upload(file_t, export_fields, [("sample_rate_hz", "250")])
+    too_fast = upload(export_table, export_fields, [("sample_rate_hz", "250")])
     expect is_refusal_at(too_fast, "time_column", 7)
     for time in ["0.0175", "0.0125"] {
-      reply = upload(file_t.replace("0.015,", "{time},"), export_fields)
+      reply = upload(export_table.replace("0.015,", "{time},"), export_fields)
       expect is_refusal_at(reply, "time_column", 8)
     }
 
     for time in ["0.0174", "0.0126"] {
-      expect has_step_of_t(upload(file_t.replace("0.015,", "{time},"), export_fields))
+      expect has_export_step(upload(export_table.replace("0.015,", "{time},"), export_fields))
     }
 
-    expect has_step_of_t(upload(file_t.replace("\n0.", "\n100."), export_fields))
+    expect has_export_step(upload(export_table.replace("\n0.", "\n100."), export_fields))
   })
 }
 
@@ -1236,12 +1255,12 @@ fn expect_same_after_restart(replies: [Reply]) {
 test "runs with a table's fields or a quiet time are the same after a restart" {
   with_server(() => {
     replies = [
-      upload(file_t, export_fields),
-      upload(file_u, tabbed_fields),
-      upload(file_r, ramp_fields, [("quiet_time_s", "0.014")]),
+      upload(export_table, export_fields),
+      upload(tabbed_table, tabbed_fields),
+      upload(short_ramp, ramp_fields, [("quiet_time_s", "0.014")]),
     ]
     expect_same_after_restart(replies)
-    expect upload(file_u, tabbed_fields).body == replies[1].body and run_count() == 3
+    expect upload(tabbed_table, tabbed_fields).body == replies[1].body and run_count() == 3
   })
 }
 
@@ -1271,10 +1290,10 @@ test "a column's name may have 200 bytes, without the spaces around it" {
   (field, usual) = each(("current_column", "Current/A"), ("time_column", "Time/s"))
   with_server(() => {
     for name in ["x".repeat(200), "µ".repeat(100)] {
-      longest = upload(file_t.replace(usual, name), export_fields, [(field, "  {name} ")])
-      expect has_step_of_t(longest)
+      longest = upload(export_table.replace(usual, name), export_fields, [(field, "  {name} ")])
+      expect has_export_step(longest)
 
-      refused = upload(file_t.replace(usual, "{name}x"), export_fields, [(field, "{name}x")])
+      refused = upload(export_table.replace(usual, "{name}x"), export_fields, [(field, "{name}x")])
       expect is_refusal_of(refused, field) and refused.contains("at most 200 bytes")
     }
   })
@@ -1282,11 +1301,11 @@ test "a column's name may have 200 bytes, without the spaces around it" {
 
 test "a window may be a count of samples, which the JSON has in place of the percentage" {
   with_server(() => {
-    reply = upload(file_b, count_fields)
+    reply = upload(one_step, count_fields)
     expect split_of(reply) == (["-200 105 -45 150"], 1)
     expect reply.json_at("parameters").ends_with(`"sample_rate_hz":200.000,"window_samples":2}`)
     expect anonymous().get("/api/runs").json_at("runs.0.parameters") == reply.json_at("parameters")
-    expect split_of(upload(file_b, count_fields, [("window_samples", "1")]))
+    expect split_of(upload(one_step, count_fields, [("window_samples", "1")]))
       == (["-200 100 -40 140"], 1)
   })
 }
@@ -1307,20 +1326,20 @@ test "a count is steady where a percentage wouldn't be" {
 test "a count works at a rate that's too low for the usual window" {
   with_server(() => {
     slow = [("sample_rate_hz", "150")]
-    uncounted = upload(file_r, count_fields, [("window_samples", "")] + slow)
+    uncounted = upload(short_ramp, count_fields, [("window_samples", "")] + slow)
     expect is_refusal_of(uncounted, "sample_rate_hz")
-    expect split_of(upload(file_r, count_fields, [("window_samples", "1")] + slow))
+    expect split_of(upload(short_ramp, count_fields, [("window_samples", "1")] + slow))
       == (["-200 20 50 -30", "-195 80 110 -30"], 0)
   })
 }
 
 test "a count works with a quiet time, and with a table" {
   with_server(() => {
-    late = upload(file_r, count_fields, [("quiet_time_s", "0.015")])
+    late = upload(short_ramp, count_fields, [("quiet_time_s", "0.015")])
     expect split_of(late) == (["-200 55 95 -40"], 1) and late.int_at("quiet_samples") == 3
     for column in ["I", "x".repeat(200), "x".repeat(201)] {
       in_nanoamps: Fields = [("current_column", column), ("current_unit", "nA")]
-      reply = upload("{column}\n{file_b}", count_fields, in_nanoamps)
+      reply = upload("{column}\n{one_step}", count_fields, in_nanoamps)
       if column.size <= 200 {
         expect split_of(reply) == (["-200 105000 -45000 150000"], 1)
       } else {
@@ -1333,16 +1352,16 @@ test "a count works with a quiet time, and with a table" {
 test "a count that's malformed, sent twice or given with a percentage is refused by name" {
   with_server(() => {
     for count in ["0", "-1", "2.5", "two", "1000001"] {
-      reply = upload(file_b, count_fields, [("window_samples", count)])
+      reply = upload(one_step, count_fields, [("window_samples", count)])
       expect is_refusal_of(reply, "window_samples") and reply.contains("must be a whole number")
     }
 
     for percent in ["50", "25", "half"] {
-      reply = upload(file_b, count_fields, [("window_percent", percent)])
+      reply = upload(one_step, count_fields, [("window_percent", percent)])
       expect is_refusal_of(reply, "window_samples") and reply.contains("along with window_percent")
     }
 
-    twice = upload(file_b, count_fields, [("window_samples", "2"), ("window_samples", "2")])
+    twice = upload(one_step, count_fields, [("window_samples", "2"), ("window_samples", "2")])
     expect is_refusal_of(twice, "window_samples")
     expect run_count() == 0
   })
@@ -1351,20 +1370,20 @@ test "a count that's malformed, sent twice or given with a percentage is refused
 test "a count that would reach an edge is refused, and not cut short" {
   with_server(() => {
     // Each half-period has 4 samples, and the first is at its edge.
-    expect split_of(upload(file_b, count_fields, [("window_samples", "3")]))
+    expect split_of(upload(one_step, count_fields, [("window_samples", "3")]))
       == (["-200 237 -197 434"], 1)
     for count in ["4", "5", "1000000"] {
-      reply = upload(file_b, count_fields, [("window_samples", count)])
+      reply = upload(one_step, count_fields, [("window_samples", count)])
       expect is_refusal_of(reply, "window_samples") and reply.contains("is too large")
     }
 
     // With the edges between samples, all 4 can be averaged.
-    between = upload(file_r, count_fields, [("window_samples", "4"), ("quiet_time_s", "0.014")])
+    between = upload(short_ramp, count_fields, [("window_samples", "4"), ("quiet_time_s", "0.014")])
     expect split_of(between) == (["-200 45 85 -40"], 1)
 
     // Here every sample is at an edge, so no count would do.
     for count in ["1", "2"] {
-      reply = upload(file_b, count_fields, [("window_samples", count), ("sample_rate_hz", "50")])
+      reply = upload(one_step, count_fields, [("window_samples", count), ("sample_rate_hz", "50")])
       expect is_refusal_of(reply, "sample_rate_hz") and not reply.contains("window_percent")
     }
 
@@ -1374,13 +1393,13 @@ test "a count that would reach an edge is refused, and not cut short" {
 
 test "uploads that differ in their window are different runs, even with the same currents" {
   with_server(() => {
-    counted = upload(file_b, count_fields)
-    spaced = upload(file_b, count_fields, [("window_samples", " 2 "), ("window_percent", " ")])
+    counted = upload(one_step, count_fields)
+    spaced = upload(one_step, count_fields, [("window_samples", " 2 "), ("window_percent", " ")])
     expect spaced.body == counted.body
 
-    by_percent = upload(file_b, count_fields, [("window_samples", ""), ("window_percent", "50")])
+    by_percent = upload(one_step, count_fields, [("window_samples", ""), ("window_percent", "50")])
     expect split_of(by_percent) == split_of(counted) and not by_percent.contains("window_samples")
-    expect upload(file_b, percent_fields).body == by_percent.body and run_count() == 2
+    expect upload(one_step, percent_fields).body == by_percent.body and run_count() == 2
 
     // Nor is a count the same as a percentage with the same number, such as the usual 25.
     for count in ["25", "", "24"] {
@@ -1395,15 +1414,15 @@ test "uploads that differ in their window are different runs, even with the same
 test "runs with a count are the same after a restart" {
   with_server(() => {
     replies = [
-      upload(file_b, count_fields),
-      upload(file_b, count_fields, [("window_samples", "1")]),
+      upload(one_step, count_fields),
+      upload(one_step, count_fields, [("window_samples", "1")]),
       upload(long_ramp, count_fields, [("window_samples", "20")] + uneven_rates),
-      upload(file_r, count_fields, [("window_samples", "1"), ("sample_rate_hz", "150")]),
-      upload(file_r, count_fields, [("quiet_time_s", "0.015")]),
-      upload("I\n{file_b}", count_fields, [("current_column", "I"), ("current_unit", "nA")]),
+      upload(short_ramp, count_fields, [("window_samples", "1"), ("sample_rate_hz", "150")]),
+      upload(short_ramp, count_fields, [("quiet_time_s", "0.015")]),
+      upload("I\n{one_step}", count_fields, [("current_column", "I"), ("current_unit", "nA")]),
     ]
     expect_same_after_restart(replies)
-    expect upload(file_b, count_fields).body == replies[0].body and run_count() == 6
+    expect upload(one_step, count_fields).body == replies[0].body and run_count() == 6
   })
 }
 
@@ -1412,7 +1431,7 @@ test "a count is on the run's page, in the list and in a legend, in place of the
   with_server(() => {
     // A browser sends the percentage's input even when it's blank.
     sent = upload(
-      file_b,
+      one_step,
       count_fields,
       [("window_samples", count), ("window_percent", "")],
       to: "/upload",
@@ -1431,7 +1450,7 @@ test "a refused form keeps what was typed for both windows" {
   with_server(() => {
     for (count, percent) in [("2", "50"), ("two", ""), ("4", "")] {
       form = upload(
-        file_b,
+        one_step,
         count_fields,
         [("window_samples", count), ("window_percent", percent)],
         to: "/upload",
@@ -1443,13 +1462,13 @@ test "a refused form keeps what was typed for both windows" {
   })
 }
 
-// A table of file B's currents. `row` is given each one's time, 5 ms after the last.
+// A table of `one_step_currents`. `row` is given each one's time, 5 ms after the last.
 fn table_of(heading: Str, row: fn(Text, Int) -> Text) -> Text {
-  rows = List.filled_by(9, at => row(decimal.text(5 * at, 3), currents_n[at]) + "\n")
+  rows = List.filled_by(9, at => row(decimal.text(5 * at, 3), one_step_currents[at]) + "\n")
   "{heading}\n" + rows.join("")
 }
 
-const file_m = table_of("T,I", (time, current) => "{time},{current}")
+const timed_table = table_of("T,I", (time, current) => "{time},{current}")
 const by_time: Fields = [("time_column", "T")]
 
 // A table of picoamps in the column I, from a browser, which sends its blank inputs too.
@@ -1461,20 +1480,21 @@ const table_fields: Fields = at_200_hz + [
   ("time_column", ""),
 ]
 
-fn by_percent(percent: Str) -> List<(Str, Str)> {
+fn percent_window(percent: Str) -> List<(Str, Str)> {
   [("window_percent", percent), ("window_samples", "")]
 }
 
 fn has_usual_step(reply: Reply) -> Bool { split_of(reply) == (["-200 105 -45 150"], 1) }
 
 test "a rounded rate is refused if the time column shows that it averages an edge's sample" {
-  rows = List.filled_by(8_000, at => "{decimal.text(6 * at, 3)},{currents_n[at % 8]}\n")
+  rows = List.filled_by(8_000, at => "{decimal.text(6 * at, 3)},{one_step_currents[at % 8]}\n")
   file = "T,I\n" + rows.join("")
   with_server(() => {
     timed = by_time + [("frequency_hz", "1000/48")]
     rounded = upload(file, table_fields, timed + [("sample_rate_hz", "166.667")])
     expect is_refusal_at(rounded, "time_column", 6)
-    whole = upload(file, table_fields, timed + [("sample_rate_hz", "166.666")] + by_percent("100"))
+    whole =
+      upload(file, table_fields, timed + [("sample_rate_hz", "166.666")] + percent_window("100"))
     expect is_refusal_at(whole, "time_column", 6) and run_count() == 0
 
     for rate in ["1000/6", "166.666"] {
@@ -1492,7 +1512,7 @@ test "an averaged row that's timed at or past its closing edge is refused by its
   whole_seconds = each("0", "100")
   with_server(() => {
     for (time, is_inside) in [("015", true), ("0159", true), ("016", false), ("017", false)] {
-      file = file_m.replace("0.015,", "0.{time},").replace("\n0.", "\n{whole_seconds}.")
+      file = timed_table.replace("0.015,", "0.{time},").replace("\n0.", "\n{whole_seconds}.")
       reply = upload(file, table_fields, by_time + [("frequency_hz", "1000/32")])
       if is_inside {
         expect split_of(reply) == (["-200 105 -275 380"], 2)
@@ -1506,11 +1526,11 @@ test "an averaged row that's timed at or past its closing edge is refused by its
 test "a row may be timed across an edge, unless it's averaged" {
   with_server(() => {
     for time in ["0.019,", "0.021,"] {
-      expect has_usual_step(upload(file_m.replace("0.020,", time), table_fields, by_time))
+      expect has_usual_step(upload(timed_table.replace("0.020,", time), table_fields, by_time))
     }
 
     late = upload(
-      file_m.replace("0.020,", "0.021,"),
+      timed_table.replace("0.020,", "0.021,"),
       table_fields,
       by_time + [("quiet_time_s", "0.001")],
     )
@@ -1522,8 +1542,8 @@ type Window = whole | last_half | last_one
 
 fn Window.fields(self) -> List<(Str, Str)> {
   match self {
-    :whole => by_percent("100")
-    :last_half => by_percent("50")
+    :whole => percent_window("100")
+    :last_half => percent_window("50")
     :last_one => [("window_samples", "1")]
   }
 }
@@ -1580,7 +1600,8 @@ test "a timed table is accepted just if each averaged row was taken inside its h
 
 test "any other refusal comes before that of a row that's timed at an edge" {
   with_server(() => {
-    (file, timed) = (file_m.replace("0.015,", "0.016,"), by_time + [("frequency_hz", "1000/32")])
+    (file, timed) =
+      (timed_table.replace("0.015,", "0.016,"), by_time + [("frequency_hz", "1000/32")])
     expect is_refusal_at(upload("{file}oops", table_fields, timed), "file", 11)
     expect is_refusal_at(upload("{file}1,1", table_fields, timed), "time_column", 11)
     too_many = upload(file, table_fields, timed + [("window_samples", "4")])
@@ -1611,7 +1632,7 @@ test "a row is refused if a quote doesn't end its cell, or its current has a com
       expect is_refusal_at(upload(file, table_fields), "file", 4)
     }
 
-    in_time = upload(file_m.replace("0.010", `"0,010"`), table_fields, by_time)
+    in_time = upload(timed_table.replace("0.010", `"0,010"`), table_fields, by_time)
     expect is_refusal_at(in_time, "file", 4)
   })
 }
@@ -1624,24 +1645,26 @@ test "a heading's names may have commas in them" {
     }
 
     names = [("current_column", "I, pA"), ("time_column", "t, s")]
-    expect has_usual_step(upload(file_m.replace("T,I", `"t, s","I, pA"`), table_fields, names))
+    expect has_usual_step(upload(timed_table.replace("T,I", `"t, s","I, pA"`), table_fields, names))
   })
 }
 
 test "a heading may take in a line of units, but not an overloaded first sample" {
   with_server(() => {
     two_lines = [("heading_lines", "2")]
-    overloaded = file_m.replace("0.000,9000", "0.000,OVERLOAD")
+    overloaded = timed_table.replace("0.000,9000", "0.000,OVERLOAD")
     expect is_refusal_at(upload(overloaded, table_fields, two_lines), "heading_lines", 2)
     expect is_refusal_at(upload(overloaded, table_fields, two_lines + by_time), "heading_lines", 2)
-    expect has_usual_step(upload(file_m.replace("T,I\n", "T,I\ns,pA\n"), table_fields, two_lines))
+    expect has_usual_step(
+      upload(timed_table.replace("T,I\n", "T,I\ns,pA\n"), table_fields, two_lines)
+    )
   })
 }
 
 test "last rows that start with #N/A are refused, and don't shorten the sweep" {
   potentials = List.filled_by<Text>(24, at => if at < 8 { "-200" } else { "#N/A" })
-  rows = List.filled_by(24, at => "{potentials[at]},{currents_n[at % 8]}\n")
-  swapped = List.filled_by(24, at => "{currents_n[at % 8]},{potentials[at]}\n")
+  rows = List.filled_by(24, at => "{potentials[at]},{one_step_currents[at % 8]}\n")
+  swapped = List.filled_by(24, at => "{one_step_currents[at % 8]},{potentials[at]}\n")
   with_server(() => {
     expect is_refusal_at(upload("E,I\n" + rows.join(""), table_fields), "file", 10)
     expect upload("I,E\n" + swapped.join(""), table_fields).int_at("step_count") == 3
@@ -1650,9 +1673,9 @@ test "last rows that start with #N/A are refused, and don't shorten the sweep" {
 
 test "comments and blank lines may end a file, but #N/A may not" {
   with_server(() => {
-    expect has_usual_step(upload("{file_b}#\n\n# end\n", count_fields))
-    expect has_usual_step(upload("{file_m}# Mean,151\n", table_fields))
-    expect is_refusal_at(upload("{file_b}#N/A\n", count_fields), "file", 10)
+    expect has_usual_step(upload("{one_step}#\n\n# end\n", count_fields))
+    expect has_usual_step(upload("{timed_table}# Mean,151\n", table_fields))
+    expect is_refusal_at(upload("{one_step}#N/A\n", count_fields), "file", 10)
   })
 }
 
@@ -1669,14 +1692,14 @@ fn says_what_to_check(reply: Reply, field: Str) -> Bool {
 test "the refusal of a column that the chemist can see says what to check" {
   with_server(() => {
     for file in [
-      file_m.replace("T,I", `"T"," I"`),
+      timed_table.replace("T,I", `"T"," I"`),
       table_of("T,I,Range (A; auto)", (time, current) => "{time},{current},1"),
-      file_m.replace("\n", "\r"),
+      timed_table.replace("\n", "\r"),
     ] {
       expect says_what_to_check(upload(file, table_fields), "current_column")
     }
 
-    (file, column) = (file_m.replace("T,I", "T,I – raw"), [("current_column", "I – raw")])
+    (file, column) = (timed_table.replace("T,I", "T,I – raw"), [("current_column", "I – raw")])
     in_windows_1252 = upload(file.bytes.replace("–", [0x96]), table_fields, column)
     expect says_what_to_check(in_windows_1252, "current_column")
     expect has_usual_step(upload(file, table_fields, column))
