@@ -2,90 +2,23 @@
 import codec
 import csv
 import decimal
-import multipart
 import sha256
 import tasks
 import server/scenarios { Reply, anonymous, power_loss, set_disk_fault, start, wait }
 import ./fixtures { in_utf16 }
+import ./scenes/client {
+  Fields, changed, file_part, is_refusal_at, is_refusal_of, post_form, run_count, split_of,
+  text_parts, upload, with_server,
+}
+import ./scenes/html { details_on_page, each_between, first_between, labeled, legend_and_rows }
+import ./scenes/inputs {
+  ExtraMs, IntervalMs, QuietMs, by_time, corrections, count_fields, distinct_fields, export_fields,
+  export_lines, export_table, export_with, has_export_step, has_usual_step, long_ramp, one_step,
+  one_step_currents, percent_fields, ramp_fields, short_ramp, tabbed_fields, tabbed_table,
+  table_fields, table_of, timed_table, two_steps, uneven_rates, usual_fields,
+}
 
 with scenarios
-
-fn with_server(scene: fn()) { scenarios.run(main, scene) }
-
-fn post_form(path: Str, parts: [multipart.Part]) -> Reply {
-  form = multipart.encode(parts) catch _ { panic("the test's form is valid") }
-  anonymous()
-    .with_header("content-type", form.content_type)
-    .with_timeout(1m)
-    .call_with_bytes("POST", path, form.body)
-}
-
-// A form's text fields, as names and values.
-type Fields = [(Str, Str)]
-
-// Sends the file with `fields`, apart from those that `changes` replaces or adds.
-fn upload(
-  file: [u8],
-  fields: Fields,
-  changes: Fields = [],
-  name: Str = "run.txt",
-  to: Str = "/api/runs",
-) -> Reply {
-  post_form(to, [file_part(file, name)] + text_parts(changed(fields, changes)))
-}
-
-fn changed(fields: Fields, changes: Fields) -> List<(Str, Str)> {
-  fields.filter(sent => not changes.any(change => change.0 == sent.0)) + changes
-}
-
-fn file_part(file: [u8], name: Str = "run.txt") -> multipart.Part {
-  :file("file", name, "text/plain", file)
-}
-
-fn text_parts(fields: Fields) -> List<multipart.Part> {
-  var parts = List<multipart.Part>()
-  for (field, value) in fields { parts.push(:field(field, value)) }
-  parts
-}
-
-fn is_refusal_of(reply: Reply, field: Str) -> Bool {
-  reply.status() == 400 and reply.text_at("field") == field
-}
-
-fn is_refusal_at(reply: Reply, field: Str, line_number: Int) -> Bool {
-  is_refusal_of(reply, field)
-    and reply.text_at("message").starts_with("{field}: line {line_number} ")
-}
-
-// These give `two_steps` 8 samples in each half-period, of which the usual window has the last 2.
-const usual_fields: Fields = [
-  ("start_potential_mv", "-200"),
-  ("step_height_mv", "2.5"),
-  ("pulse_amplitude_mv", "25"),
-  ("frequency_hz", "25"),
-  ("sample_rate_hz", "400"),
-]
-
-// These give 4 samples in each half-period. The other sets of fields each add to them.
-const at_200_hz: Fields = [
-  ("start_potential_mv", "-200"),
-  ("step_height_mv", "5"),
-  ("pulse_amplitude_mv", "25"),
-  ("frequency_hz", "25"),
-  ("sample_rate_hz", "200"),
-]
-
-const percent_fields: Fields = at_200_hz + [("window_percent", "50")]
-const count_fields: Fields = at_200_hz + [("window_samples", "2")]
-
-// Two whole periods, each half of which starts with a spike, and then three more samples.
-const two_steps = [
-  "9000\n900\n500\n300\n200\n150\n110\n100\n",
-  "-9000\n-900\n-500\n-300\n-200\n-90\n-50\n-40\n",
-  "9000\n900\n700\n600\n500\n450\n401\n400\n",
-  "-9000\n-900\n-700\n-600\n-500\n-350\n-301\n-300\n",
-  "9000\n900\n500\n",
-].join("")
 
 test "an upload is stored with its file and parameters" {
   with_server(() => {
@@ -289,8 +222,6 @@ test "runs are listed newest first, in pages, and refused ones aren't" {
   })
 }
 
-fn run_count() -> Int { anonymous().get("/api/runs").int_at("runs.size") }
-
 test "a repeat gets the first run, but other contents, names or parameters make a new one" {
   with_server(() => {
     id = upload(two_steps, usual_fields).text_at("id")
@@ -302,16 +233,6 @@ test "a repeat gets the first run, but other contents, names or parameters make 
     expect run_count() == 4
   })
 }
-
-// Each of `usual_fields` and the usual window, changed in its last place, as the API writes it.
-const corrections: List<(Text, Text)> = [
-  ("start_potential_mv", "-200.000001"),
-  ("step_height_mv", "2.500001"),
-  ("pulse_amplitude_mv", "25.000001"),
-  ("frequency_hz", "25.001"),
-  ("sample_rate_hz", "400.001"),
-  ("window_percent", "26"),
-]
 
 test "a run that's sent again with one parameter corrected is a new run, and the first is kept" {
   with_server(() => {
@@ -477,34 +398,6 @@ test "an overlay needs from 1 to 16 runs that exist" {
   })
 }
 
-// Returns the text from each `open` to the `close` that follows it.
-fn each_between(html: Str, open: Str, close: Str) -> List<Text> {
-  html.split_text(open)[1..].map<Text>(rest => rest.cut_text(close).0)
-}
-
-fn first_between(html: Str, open: Str, close: Str) -> Text { each_between(html, open, close)[0] }
-
-// Pairs each heading with the value in the same position.
-fn labeled(headings: [Text], values: [Text]) -> List<Text> {
-  expect headings.size == values.size
-  List.filled_by(values.size, at => "{headings[at]}: {values[at]}")
-}
-
-// No two of these are alike, so a page can't show one in another's place. A period is 16 samples.
-const distinct_fields: Fields = [
-  ("start_potential_mv", "-150.000001"),
-  ("step_height_mv", "-4.5"),
-  ("pulse_amplitude_mv", "30"),
-  ("frequency_hz", "12.5"),
-  ("sample_rate_hz", "200"),
-  ("window_percent", "40"),
-]
-
-fn details_on_page(id: Str) -> List<Text> {
-  html = anonymous().get("/runs/{id}").body
-  labeled(each_between(html, "<dt>", "</dt>"), each_between(html, "<dd>", "</dd>"))
-}
-
 test "a run's page shows each of its parameters and counts under its own name" {
   with_server(() => {
     id = upload(two_steps, distinct_fields).text_at("id")
@@ -635,16 +528,6 @@ test "each curve in an overlay is the run that the legend calls it" {
   })
 }
 
-// Returns the names in the legend of these runs' overlay, and the text of their rows in the list.
-fn legend_and_rows(ids: [Text]) -> (List<Text>, List<Text>) {
-  overlay = anonymous().get("/overlay?run={ids.join("&run=")}").body
-  rows = each_between(anonymous().get("/").body, "<tr>", "</tr>")[1..]
-  (
-    each_between(overlay, "<li>", "</li>").map(entry => first_between(entry, "</svg> ", "<")),
-    rows.map(row => each_between(row, ">", "<").join("")),
-  )
-}
-
 test "a run whose sample rate was corrected can be told from the first" {
   with_server(() => {
     mistyped = upload(two_steps, usual_fields, [("sample_rate_hz", "420")]).text_at("id")
@@ -668,13 +551,6 @@ test "runs that differ in any one way look different in the list and in a legend
   })
 }
 
-// Returns an accepted run's steps, as its spreadsheet has them, and its count of unused samples.
-fn split_of(reply: Reply) -> (List<Text>, Int) {
-  expect reply.status() == 201
-  sheet = anonymous().get("/runs/{reply.text_at("id")}/currents.csv")
-  (csv.rows(sheet.body, ',')[1..].map(row => row.join(" ")), reply.int_at("unused_samples"))
-}
-
 // Two periods of 30 ms, which at 200 Hz are six samples each.
 const two_of_30_ms = "9000\n500\n100\n-9000\n-500\n-40\n9000\n500\n120\n-9000\n-500\n-30\n"
 
@@ -684,10 +560,6 @@ test "a period of 30 ms can be entered" {
       == (["-200 100 -40 140", "-195 120 -30 150"], 0)
   })
 }
-
-type ExtraMs = Int where 0 <= it <= 60
-type IntervalMs = Int where 1 <= it <= 15
-type QuietMs = Int where 1 <= it <= 100
 
 // This instrument is set in milliseconds, and knows nothing of rates. Its current is 100 pA forward
 // and -40 pA reverse, apart from a spike at each edge.
@@ -734,10 +606,6 @@ test "a fraction is shown in lowest terms, in the JSON and on every page" {
     expect legend_and_rows([id]).0[0].contains("pulses at 250/9 Hz, sampled at 500/3 Hz")
   })
 }
-
-// One period of eight samples, and one more sample.
-const one_step_currents: List<Int> = [9000, 500, 110, 100, -9000, -500, -50, -40, 9000]
-const one_step = one_step_currents.map(current => "{current}\n").join("")
 
 test "a rate of the same value is a repeat, and a rounded one means just what was typed" {
   with_server(() => {
@@ -889,11 +757,6 @@ test "every input on the upload page is one that an upload takes" {
   })
 }
 
-const short_ramp = List.filled_by(12, at => "{10 * at}\n").join("")
-
-// Every sample of a half-period is averaged, apart from one at its edge.
-const ramp_fields: Fields = at_200_hz + [("window_percent", "100")]
-
 test "a quiet time makes every edge later, and its samples are counted apart" {
   with_server(() => {
     for (quiet_time, step, quiet, unused) in [
@@ -999,39 +862,6 @@ test "a quiet time is on the run's page, in the list and in a legend, unless it'
     expect rows[0].contains("Quiet time: 0.014 s") and not rows[1].contains("Quiet")
   })
 }
-
-// A table as a potentiostat exports it, with notes above the heading and currents in amps.
-const export_lines: List<Text> = [
-  "Square Wave Voltammetry",
-  "Init E (V) = -0.2",
-  "",
-  "Time/s, Potential/V, Current/A",
-  "0.000, -0.175, 9.000e-9",
-  "0.005, -0.175, 5.0E-010",
-  "0.010, -0.175, 1.104e-10",
-  "0.015, -0.175, +1.005e-10",
-  "0.020, -0.225, -0.000000009",
-  "0.025, -0.225, -5e-10",
-  "0.030, -0.225, -4.95e-11",
-  "0.035, -0.225, -4.0499999999999999999999e-11",
-  "0.040, -0.170, 9e-9",
-]
-
-const export_table = export_lines.join("\n") + "\n"
-
-// The exported table, with these lines in place of one of its own.
-fn export_with(line_number: Int, lines: [Text]) -> Text {
-  (export_lines[..line_number - 1] + lines + export_lines[line_number..]).join("\n")
-}
-
-const export_fields: Fields = at_200_hz + [
-  ("window_percent", "50"),
-  ("current_column", "Current/A"),
-  ("current_unit", "A"),
-  ("time_column", "Time/s"),
-]
-
-fn has_export_step(reply: Reply) -> Bool { split_of(reply) == (["-200 106 -45 151"], 1) }
 
 test "a table is split, and kept as it came with its fields" {
   with_server(() => {
@@ -1150,21 +980,6 @@ test "a refused form keeps what was typed and chosen for a table" {
     expect not form.body.contains("<µA>") and not anonymous().get("/upload").contains("selected")
   })
 }
-
-// A table with tabs, decimal commas, CR LF and a line of units.
-const tabbed_table = [
-  "\"t\"\t\"I/µA\"\t\r\ns\tµA\r\n",
-  "0\t9\r\n0,005\t0,5\r\n0,01\t0,11\r\n0,015\t0,1\r\n",
-  "0,02\t-9\r\n0,025\t-0,5\r\n0,03\t-5,0E-2\r\n0,035\t-0,04\r\n",
-].join("")
-
-const tabbed_fields: Fields = at_200_hz + [
-  ("window_percent", "50"),
-  ("current_column", "I/µA"),
-  ("current_unit", "uA"),
-  ("time_column", "t"),
-  ("heading_lines", "2"),
-]
 
 const tabbed_split: (List<Text>, Int) = (["-200 105000 -45000 150000"], 0)
 
@@ -1309,9 +1124,6 @@ test "a window may be a count of samples, which the JSON has in place of the per
       == (["-200 100 -40 140"], 1)
   })
 }
-
-const long_ramp = List.filled_by(205, at => "{10 * at}\n").join("")
-const uneven_rates: Fields = [("frequency_hz", "15"), ("sample_rate_hz", "1000")]
 
 test "a count is steady where a percentage wouldn't be" {
   with_server(() => {
@@ -1462,29 +1274,9 @@ test "a refused form keeps what was typed for both windows" {
   })
 }
 
-// A table of `one_step_currents`. `row` is given each one's time, 5 ms after the last.
-fn table_of(heading: Str, row: fn(Text, Int) -> Text) -> Text {
-  rows = List.filled_by(9, at => row(decimal.text(5 * at, 3), one_step_currents[at]) + "\n")
-  "{heading}\n" + rows.join("")
-}
-
-const timed_table = table_of("T,I", (time, current) => "{time},{current}")
-const by_time: Fields = [("time_column", "T")]
-
-// A table of picoamps in the column I, from a browser, which sends its blank inputs too.
-const table_fields: Fields = at_200_hz + [
-  ("window_percent", ""),
-  ("window_samples", "2"),
-  ("current_column", "I"),
-  ("current_unit", "pA"),
-  ("time_column", ""),
-]
-
 fn percent_window(percent: Str) -> List<(Str, Str)> {
   [("window_percent", percent), ("window_samples", "")]
 }
-
-fn has_usual_step(reply: Reply) -> Bool { split_of(reply) == (["-200 105 -45 150"], 1) }
 
 test "a rounded rate is refused if the time column shows that it averages an edge's sample" {
   rows = List.filled_by(8_000, at => "{decimal.text(6 * at, 3)},{one_step_currents[at % 8]}\n")
