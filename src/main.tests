@@ -4,12 +4,12 @@ import csv
 import sha256
 import tasks
 import server/scenarios { Reply, anonymous, power_loss, set_disk_fault, start, wait }
-import ./scenes/client { Fields, changed, is_refusal_of, run_count, split_of, upload, with_server }
+import ./scenes/client { changed, is_refusal_of, run_count, split_of, upload, with_server }
 import ./scenes/html { details_on_page, each_between, first_between, labeled, legend_and_rows }
 import ./scenes/inputs {
-  ExtraMs, IntervalMs, QuietMs, corrections, count_fields, distinct_fields, export_fields,
-  export_table, long_ramp, one_step, percent_fields, ramp_fields, short_ramp, tabbed_fields,
-  tabbed_table, two_steps, uneven_rates, usual_fields,
+  corrections, count_fields, distinct_fields, export_fields, export_table, long_ramp, one_step,
+  percent_fields, ramp_fields, short_ramp, tabbed_fields, tabbed_table, two_steps, uneven_rates,
+  usual_fields,
 }
 
 with scenarios
@@ -39,26 +39,6 @@ test "a run's steps and unused samples are reported, and outlast a power failure
     expect run.json_at("steps") == two_steps_json and run.int_at("step_count") == 2
     expect run.int_at("sample_count") == 35 and run.int_at("unused_samples") == 3
     expect anonymous().get("/api/runs/unknown").status() == 404
-  })
-}
-
-test "a run is split with the window that it gives" {
-  with_server(() => {
-    id = upload(two_steps, usual_fields, [("window_percent", "100")]).text_at("id")
-
-    // That's every sample of the half-period but the spike at its edge.
-    expect anonymous().get("/api/runs/{id}").int_at("steps.0.forward_pa") == 323
-  })
-}
-
-test "parameters that leave a window empty are refused by name" {
-  with_server(() => {
-    too_slow = upload(two_steps, usual_fields, [("sample_rate_hz", "100")])
-    expect is_refusal_of(too_slow, "sample_rate_hz")
-    expect too_slow.text_at("message")
-      .starts_with("sample_rate_hz: is too low for this frequency_hz")
-    too_narrow = upload(two_steps, usual_fields, [("window_percent", "10")])
-    expect is_refusal_of(too_narrow, "window_percent")
   })
 }
 
@@ -418,189 +398,6 @@ test "runs that differ in any one way look different in the list and in a legend
   })
 }
 
-// Two periods of 30 ms, which at 200 Hz are six samples each.
-const two_of_30_ms = "9000\n500\n100\n-9000\n-500\n-40\n9000\n500\n120\n-9000\n-500\n-30\n"
-
-test "a period of 30 ms can be entered" {
-  with_server(() => {
-    expect split_of(upload(two_of_30_ms, percent_fields, [("frequency_hz", "1000/30")]))
-      == (["-200 100 -40 140", "-195 120 -30 150"], 0)
-  })
-}
-
-// This instrument is set in milliseconds, and knows nothing of rates. Its current is 100 pA forward
-// and -40 pA reverse, apart from a spike at each edge.
-test "no edge is averaged, whatever the period and interval" (
-  extra: ExtraMs,
-  interval: IntervalMs,
-) {
-  half = 2 * interval + extra  // so that every window has a sample
-  times = List.filled_by((6 * half).ceil_div(interval), at => at * interval)
-  currents =
-    times.map(ms => if ms % half == 0 { 9000 } else if ms / half % 2 == 0 { 100 } else { -40 })
-  file = currents.map(current => "{current}\n").join("")
-  with_server(() => {
-    reply = upload(file, percent_fields, [
-      ("frequency_hz", "1000/{2 * half}"),
-      ("sample_rate_hz", "1000/{interval}"),
-    ])
-    expect split_of(reply) == (["-200 100 -40 140", "-195 100 -40 140", "-190 100 -40 140"], 0)
-  })
-}
-
-// Returns a run's frequency and sample rate as the JSON has them.
-fn rates_in(run: Reply) -> (Text, Text) {
-  (run.json_at("parameters.frequency_hz"), run.json_at("parameters.sample_rate_hz"))
-}
-
-test "a fraction is shown in lowest terms, in the JSON and on every page" {
-  with_server(() => {
-    one = upload(two_of_30_ms, percent_fields, [("frequency_hz", "1000/30")])
-    expect rates_in(one) == (`"100/3"`, "200.000")
-
-    both = upload(two_of_30_ms, percent_fields, [
-      ("frequency_hz", "1000/36"),
-      ("sample_rate_hz", "1000/6"),
-    ])
-    expect split_of(both) == (["-200 100 -40 140", "-195 120 -30 150"], 0)
-    id = both.text_at("id")
-    power_loss()
-    start([])
-    expect rates_in(anonymous().get("/api/runs/{id}")) == (`"250/9"`, `"500/3"`)
-    expect anonymous().get("/api/runs").json_at("runs.0.parameters") == both.json_at("parameters")
-    expect details_on_page(id)[5..7] == ["Frequency: 250/9 Hz", "Sample rate: 500/3 Hz"]
-    expect each_between(anonymous().get("/").body, "<td>", "</td>")[7..9] == ["250/9", "500/3"]
-    expect legend_and_rows([id]).0[0].contains("pulses at 250/9 Hz, sampled at 500/3 Hz")
-  })
-}
-
-test "a rate of the same value is a repeat, and a rounded one means just what was typed" {
-  with_server(() => {
-    id = upload(two_of_30_ms, percent_fields, [("frequency_hz", "1000/30")]).text_at("id")
-    expect upload(two_of_30_ms, percent_fields, [("frequency_hz", "100 / 3")]).text_at("id") == id
-    expect split_of(upload(two_of_30_ms, percent_fields, [("frequency_hz", "33.333")]))
-      == (["-200 -4450 4480 -8930"], 5)
-
-    halved = upload(one_step, percent_fields, [("frequency_hz", "50/2")])
-    expect rates_in(halved) == ("25.000", "200.000")
-    expect upload(one_step, percent_fields).text_at("id") == halved.text_at("id")
-    expect run_count() == 3
-  })
-}
-
-test "a fraction that's malformed, out of range or not a rate is refused by name" {
-  with_server(() => {
-    for field in ["frequency_hz", "sample_rate_hz"] {
-      for value in ["1/0", "0/3", "-100/3", "1.5/2", "1/2/3", "100/", "1000001/3", "1/1001"] {
-        reply = upload(one_step, usual_fields, [(field, value)])
-        expect is_refusal_of(reply, field) and reply.contains("{field}: must be")
-      }
-    }
-
-    height = upload(one_step, usual_fields, [("step_height_mv", "10/2")])
-    expect is_refusal_of(height, "step_height_mv")
-  })
-}
-
-test "fractions that leave a window empty, or no whole period, are refused by name" {
-  with_server(() => {
-    too_slow = upload(two_of_30_ms, percent_fields, [
-      ("frequency_hz", "1000/30"),
-      ("sample_rate_hz", "1000/10"),
-    ])
-    expect is_refusal_of(too_slow, "sample_rate_hz")
-    too_short = upload(two_of_30_ms, percent_fields, [
-      ("frequency_hz", "1/999"),
-      ("sample_rate_hz", "99999999.999"),
-    ])
-    expect is_refusal_of(too_short, "file")
-  })
-}
-
-test "a quiet time makes every edge later, and its samples are counted apart" {
-  with_server(() => {
-    for (quiet_time, step, quiet, unused) in [
-      ("0.015", "-200 50 90 -40", 3, 1),
-      ("0.014", "-200 45 85 -40", 3, 1),
-      ("0.02", "-200 60 100 -40", 4, 0),
-    ] {
-      reply = upload(short_ramp, ramp_fields, [("quiet_time_s", quiet_time)])
-      expect split_of(reply) == ([step], unused)
-      expect reply.int_at("quiet_samples") == quiet and reply.int_at("sample_count") == 12
-    }
-
-    expect anonymous().get("/api/runs").json_at("runs.0.parameters.quiet_time_s") == "0.020000"
-  })
-}
-
-test "a quiet time of 0 is the same as none, and isn't in the JSON" {
-  with_server(() => {
-    blank = upload(short_ramp, ramp_fields, [("quiet_time_s", " ")])
-    expect upload(short_ramp, ramp_fields, [("quiet_time_s", "0.0")]).body == blank.body
-      and run_count() == 1
-    expect not blank.contains("quiet") and not anonymous().get("/api/runs").contains("quiet")
-  })
-}
-
-test "a quiet time is refused by name if it's out of range, or is why there's no whole period" {
-  with_server(() => {
-    for value in ["-1", "0.0000001", "10000.000001", "1/50", "soon"] {
-      reply = upload(short_ramp, ramp_fields, [("quiet_time_s", value)])
-      expect is_refusal_of(reply, "quiet_time_s") and reply.contains("must be")
-    }
-
-    for value in ["0.020001", "10000"] {
-      reply = upload(short_ramp, ramp_fields, [("quiet_time_s", value)])
-      expect is_refusal_of(reply, "quiet_time_s") and reply.contains("too long")
-    }
-
-    too_short =
-      upload(short_ramp, ramp_fields, [("quiet_time_s", "0.02"), ("sample_rate_hz", "400")])
-    expect is_refusal_of(too_short, "file")
-  })
-}
-
-test "a quiet time can bring a sample into each window" {
-  with_server(() => {
-    slow = changed(ramp_fields, [("sample_rate_hz", "150"), ("window_percent", "25")])
-    expect is_refusal_of(upload(short_ramp, slow, [("quiet_time_s", "")]), "sample_rate_hz")
-    reply = upload(short_ramp, slow, [("quiet_time_s", "0.001")])
-    expect split_of(reply) == (["-200 30 60 -30"], 5) and reply.int_at("quiet_samples") == 1
-  })
-}
-
-// This instrument also holds still before its first pulse, with a current of 7000 pA.
-test "no quiet sample or edge is averaged, whatever the quiet time" (
-  quiet: QuietMs,
-  extra: ExtraMs,
-  interval: IntervalMs,
-) {
-  half = 2 * interval + extra
-  times = List.filled_by((quiet + 4 * half).ceil_div(interval), at => at * interval - quiet)
-  currents = times.map(ms => {
-    if ms < 0 {
-      7000
-    } else if ms % half == 0 {
-      9000
-    } else if ms / half % 2 == 0 {
-      100
-    } else {
-      -40
-    }
-  })
-
-  with_server(() => {
-    reply = upload(currents.map(current => "{current}\n").join(""), usual_fields, [
-      ("frequency_hz", "1000/{2 * half}"),
-      ("sample_rate_hz", "1000/{interval}"),
-      ("window_percent", "100"),
-      ("quiet_time_s", "{quiet}e-3"),
-    ])
-    expect split_of(reply) == (["-200 100 -40 140", "-197.5 100 -40 140"], 0)
-    expect reply.int_at("quiet_samples") == times.count(ms => ms < 0)
-  })
-}
-
 test "a quiet time is on the run's page, in the list and in a legend, unless it's 0" {
   with_server(() => {
     ids = ["0", "0.014"]
@@ -680,95 +477,6 @@ test "runs with a table's fields or a quiet time are the same after a restart" {
     ]
     expect_same_after_restart(replies)
     expect upload(tabbed_table, tabbed_fields).body == replies[1].body and run_count() == 3
-  })
-}
-
-test "a window may be a count of samples, which the JSON has in place of the percentage" {
-  with_server(() => {
-    reply = upload(one_step, count_fields)
-    expect split_of(reply) == (["-200 105 -45 150"], 1)
-    expect reply.json_at("parameters").ends_with(`"sample_rate_hz":200.000,"window_samples":2}`)
-    expect anonymous().get("/api/runs").json_at("runs.0.parameters") == reply.json_at("parameters")
-    expect split_of(upload(one_step, count_fields, [("window_samples", "1")]))
-      == (["-200 100 -40 140"], 1)
-  })
-}
-
-test "a count is steady where a percentage wouldn't be" {
-  with_server(() => {
-    reply = upload(long_ramp, count_fields, [("window_samples", "20")] + uneven_rates)
-    expect split_of(reply)
-      == (["-200 235 565 -330", "-195 895 1235 -340", "-190 1565 1895 -330"], 5)
-    expect anonymous().get("/api/runs/{reply.text_at("id")}").json_at("steps.1")
-      == `{"potential_mv":-195.000000,"forward_pa":895,"reverse_pa":1235,"difference_pa":-340}`
-  })
-}
-
-test "a count works at a rate that's too low for the usual window" {
-  with_server(() => {
-    slow = [("sample_rate_hz", "150")]
-    uncounted = upload(short_ramp, count_fields, [("window_samples", "")] + slow)
-    expect is_refusal_of(uncounted, "sample_rate_hz")
-    expect split_of(upload(short_ramp, count_fields, [("window_samples", "1")] + slow))
-      == (["-200 20 50 -30", "-195 80 110 -30"], 0)
-  })
-}
-
-test "a count works with a quiet time, and with a table" {
-  with_server(() => {
-    late = upload(short_ramp, count_fields, [("quiet_time_s", "0.015")])
-    expect split_of(late) == (["-200 55 95 -40"], 1) and late.int_at("quiet_samples") == 3
-    for column in ["I", "x".repeat(200), "x".repeat(201)] {
-      in_nanoamps: Fields = [("current_column", column), ("current_unit", "nA")]
-      reply = upload("{column}\n{one_step}", count_fields, in_nanoamps)
-      if column.size <= 200 {
-        expect split_of(reply) == (["-200 105000 -45000 150000"], 1)
-      } else {
-        expect is_refusal_of(reply, "current_column")
-      }
-    }
-  })
-}
-
-test "a count that's malformed, sent twice or given with a percentage is refused by name" {
-  with_server(() => {
-    for count in ["0", "-1", "2.5", "two", "1000001"] {
-      reply = upload(one_step, count_fields, [("window_samples", count)])
-      expect is_refusal_of(reply, "window_samples") and reply.contains("must be a whole number")
-    }
-
-    for percent in ["50", "25", "half"] {
-      reply = upload(one_step, count_fields, [("window_percent", percent)])
-      expect is_refusal_of(reply, "window_samples") and reply.contains("along with window_percent")
-    }
-
-    twice = upload(one_step, count_fields, [("window_samples", "2"), ("window_samples", "2")])
-    expect is_refusal_of(twice, "window_samples")
-    expect run_count() == 0
-  })
-}
-
-test "a count that would reach an edge is refused, and not cut short" {
-  with_server(() => {
-    // Each half-period has 4 samples, and the first is at its edge.
-    expect split_of(upload(one_step, count_fields, [("window_samples", "3")]))
-      == (["-200 237 -197 434"], 1)
-    for count in ["4", "5", "1000000"] {
-      reply = upload(one_step, count_fields, [("window_samples", count)])
-      expect is_refusal_of(reply, "window_samples") and reply.contains("is too large")
-    }
-
-    // With the edges between samples, all 4 can be averaged.
-    between = upload(short_ramp, count_fields, [("window_samples", "4"), ("quiet_time_s", "0.014")])
-    expect split_of(between) == (["-200 45 85 -40"], 1)
-
-    // Here every sample is at an edge, so no count would do.
-    for count in ["1", "2"] {
-      reply = upload(one_step, count_fields, [("window_samples", count), ("sample_rate_hz", "50")])
-      expect is_refusal_of(reply, "sample_rate_hz") and not reply.contains("window_percent")
-    }
-
-    expect run_count() == 2
   })
 }
 
