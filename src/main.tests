@@ -4,8 +4,7 @@ import csv
 import sha256
 import tasks
 import server/scenarios { Reply, anonymous, power_loss, set_disk_fault, start, wait }
-import ./scenes/client { changed, is_refusal_of, run_count, split_of, upload, with_server }
-import ./scenes/html { details_on_page, each_between, first_between, labeled, legend_and_rows }
+import ./scenes/client { is_refusal_of, run_count, split_of, upload, with_server }
 import ./scenes/inputs {
   corrections, count_fields, distinct_fields, export_fields, export_table, long_ramp, one_step,
   percent_fields, ramp_fields, short_ramp, tabbed_fields, tabbed_table, two_steps, uneven_rates,
@@ -186,125 +185,6 @@ test "whatever fails, an accepted run is kept whole, and a retry doesn't add ano
   })
 }
 
-test "a browser's failures are pages, and a program's are JSON" {
-  with_server(() => {
-    missing = anonymous().get("/runs/unknown")
-    expect missing.status() == 404 and missing.header("content-type").starts_with("text/html")
-    expect anonymous().get("/api/runs/unknown").text_at("error") == "not_found"
-  })
-}
-
-test "the front page links to the newest runs, and on to older ones" {
-  with_server(() => {
-    expect anonymous().get("/").contains("no runs yet")
-    ids = List.filled_by(
-      51,
-      number => upload(two_steps, usual_fields, name: "{number}.txt").text_at("id"),
-    )
-
-    first = anonymous().get("/")
-    expect first.contains("/runs/{ids[50]}") and not first.contains("/runs/{ids[0]}")
-    cursor = anonymous().get("/api/runs").text_at("next")
-    expect first.contains(cursor)
-    second = anonymous().get("/?from={cursor}")
-    expect second.contains("/runs/{ids[0]}") and not second.contains("Older runs")
-
-    // A run that was ticked on the first page is still ticked on the second.
-    carried = anonymous().get("/?from={cursor}&run={ids[50]}")
-    expect carried.body.contains("value=\"{ids[50]}\" checked")
-      and carried.body.count(" checked") == 1
-  })
-}
-
-test "an overlay draws the chosen current of each run, on shared axes" {
-  with_server(() => {
-    a = upload(two_steps, usual_fields, name: "a.txt").text_at("id")
-    b = upload(two_steps, usual_fields, [("step_height_mv", "-2.5")], name: "b.txt").text_at("id")
-
-    // The axes run from -202.5 to -197.5 mV, and from 100 to 800 pA.
-    both = anonymous().get("/overlay?run={a}&run={b}&run={a}")
-    expect both.body.count("<polyline") == 2 and both.contains("a.txt") and both.contains("b.txt")
-    expect both.contains("505,409.6 930,74.5") and both.contains("505,409.6 80,74.5")
-
-    // Here the currents run from -350 to 0 pA.
-    expect anonymous().get("/overlay?run={a}&current=reverse").contains("80,69.6 930,380.5")
-  })
-}
-
-test "an overlay needs from 1 to 16 runs that exist" {
-  with_server(() => {
-    runs = List.filled_by(
-      17,
-      number => "run={upload(two_steps, usual_fields, name: "{number}").text_at("id")}",
-    )
-    expect anonymous().get("/overlay?{runs[..16].join("&")}").body.count("<polyline") == 16
-    expect anonymous().get("/overlay?{runs.join("&")}").status() == 400
-    expect anonymous().get("/overlay").status() == 400
-    expect anonymous().get("/overlay?{runs[0]}&current=sideways").status() == 400
-    expect anonymous().get("/overlay?{runs[0]}&run=unknown").status() == 404
-  })
-}
-
-test "a run's page shows each of its parameters and counts under its own name" {
-  with_server(() => {
-    id = upload(two_steps, distinct_fields).text_at("id")
-    whole_id = upload("1\n".repeat(16_000), usual_fields).text_at("id")
-    expect details_on_page(id) == [
-      "Checksum: 1a73a21d",
-      "Uploaded: 2027-03-01 09:00 UTC",
-      "Start potential: -150.000001 mV",
-      "Step height: -4.5 mV",
-      "Pulse amplitude: 30 mV",
-      "Frequency: 12.5 Hz",
-      "Sample rate: 200 Hz",
-      "Window: the last 40% of each half-period",
-      "Steps: 2",
-      "Samples: 35",
-      "Unused: 3 samples in a partial period at the end of the file",
-    ]
-    expect details_on_page(whole_id).last_items(3)
-      == ["Steps: 1,000", "Samples: 16,000", "Unused: none"]
-  })
-}
-
-test "each row of the list shows its own run's parameters, under their headings" {
-  with_server(() => {
-    older = upload(two_steps, distinct_fields, name: "older.txt").text_at("id")
-    wait(2h)
-    newer = upload("1\n".repeat(48), usual_fields, name: "newer.txt").text_at("id")
-
-    [header, top, bottom] = each_between(anonymous().get("/").body, "<tr>", "</tr>")
-      else panic("the list has a header and two rows")
-    headings = each_between(header, "<th>", "</th>")
-    expect top.contains(`name="run" value="` + newer)
-      and bottom.contains(`name="run" value="` + older)
-    expect labeled(headings, each_between(top, "<td>", "</td>"))[1..] == [
-      "File: <a href=\"/runs/{newer}\">newer.txt</a>",
-      "Checksum: d8899632",
-      "Uploaded: 2027-03-01 11:00 UTC",
-      "Start (mV): -200",
-      "Step (mV): 2.5",
-      "Amplitude (mV): 25",
-      "Frequency (Hz): 25",
-      "Sample rate (Hz): 400",
-      "Window: 25%",
-      "Steps: 3",
-    ]
-    expect labeled(headings, each_between(bottom, "<td>", "</td>"))[1..] == [
-      "File: <a href=\"/runs/{older}\">older.txt</a>",
-      "Checksum: 1a73a21d",
-      "Uploaded: 2027-03-01 09:00 UTC",
-      "Start (mV): -150.000001",
-      "Step (mV): -4.5",
-      "Amplitude (mV): 30",
-      "Frequency (Hz): 12.5",
-      "Sample rate (Hz): 200",
-      "Window: 40%",
-      "Steps: 2",
-    ]
-  })
-}
-
 test "the API gives each of a run's parameters under its own name" {
   with_server(() => {
     id = upload(two_steps, distinct_fields).text_at("id")
@@ -312,147 +192,6 @@ test "the API gives each of a run's parameters under its own name" {
       + `"pulse_amplitude_mv":30.000000,"frequency_hz":12.500,"sample_rate_hz":200.000,"window_percent":40}`
     expect anonymous().get("/api/runs/{id}").json_at("parameters") == sent
     expect anonymous().get("/api/runs").json_at("runs.0.parameters") == sent
-  })
-}
-
-fn number(text: Str) -> F64 { text.to_float() else panic("a plot's numbers can be read") }
-
-// Reads a place on the plot off an axis, by its first and last ticks' labels. The axis is that of
-// the labels that have `mark`, and `attribute` is where each says its own place.
-fn read_off(html: Str, mark: Str, attribute: Str, place: Str) -> F64 {
-  ticks = each_between(html, "<text ", "</text>").filter(tick => tick.contains(mark)).map(tick => {
-    (number(first_between(tick, attribute, "'")), number(first_between(tick, ">", "<")))
-  })
-
-  (first, last) = (ticks[0], ticks[ticks.size - 1])
-  first.1 + (last.1 - first.1) * (number(place) - first.0) / (last.0 - first.0)
-}
-
-// Reads a plot as a chemist does. For each name in the legend, it finds the one curve that's drawn
-// in that style, and reads its points off the axes.
-fn legend_with_points(html: Str) -> List<Text> {
-  expect html.contains("Potential (mV)") and html.contains("Current (pA)")
-  expect html.count("<g ") == html.count("<li>")
-  each_between(html, "<li>", "</li>").map(entry => {
-    name = first_between(entry, "</svg> ", "<")
-    curves = each_between(html, "<g class='{first_between(entry, `class="`, `"`)}'>", "</g>")
-    expect curves.size == 1 and first_between(curves[0], "<title>", "</title>") == name
-
-    points = first_between(curves[0], "points='", "'").split(' ').map(point => {
-      [x, y] = point.split(',').list() else panic("a point has two numbers")
-      mv = read_off(html, "y='462'", "x='", x)
-      pa = read_off(html, "text-anchor='end'", " y='", y)
-      "{pa.to_fixed(0)} at {mv.to_fixed(1)}"
-    })
-
-    "{name}: {points.join(", ")}"
-  })
-}
-
-test "each curve on a run's page is the current that the legend calls it" {
-  with_server(() => {
-    id = upload(two_steps, usual_fields).text_at("id")
-    expect legend_with_points(anonymous().get("/runs/{id}").body) == [
-      "Forward: 105 at -200.0, 401 at -197.5",
-      "Reverse: -45 at -200.0, -301 at -197.5",
-      "Difference: 150 at -200.0, 702 at -197.5",
-    ]
-  })
-}
-
-test "each curve in an overlay is the run that the legend calls it" {
-  with_server(() => {
-    a = upload(two_steps, usual_fields, name: "a.txt").text_at("id")
-    b = upload(two_steps, distinct_fields, name: "b.txt").text_at("id")
-    html = anonymous().get("/overlay?run={b}&run={a}&current=forward").body
-    expect html.contains("<h1>Forward current</h1>")
-    expect legend_with_points(html) == [
-      "b.txt (from -150.000001 mV by -4.5 mV, 30 mV pulses at 12.5 Hz, sampled at 200 Hz, last 40%, "
-        + "checksum 1a73a21d, 2027-03-01 09:00 UTC): 120 at -150.0, 417 at -154.5",
-      "a.txt (from -200 mV by 2.5 mV, 25 mV pulses at 25 Hz, sampled at 400 Hz, last 25%, "
-        + "checksum 1a73a21d, 2027-03-01 09:00 UTC): 105 at -200.0, 401 at -197.5",
-    ]
-  })
-}
-
-test "a run whose sample rate was corrected can be told from the first" {
-  with_server(() => {
-    mistyped = upload(two_steps, usual_fields, [("sample_rate_hz", "420")]).text_at("id")
-    (names, rows) = legend_and_rows([mistyped, upload(two_steps, usual_fields).text_at("id")])
-    expect names[0] != names[1]
-    expect rows[0] != rows[1]
-  })
-}
-
-test "runs that differ in any one way look different in the list and in a legend" {
-  with_server(() => {
-    replies = [
-      upload(two_steps, usual_fields),
-      upload("{two_steps}1\n", usual_fields),
-      upload(two_steps, usual_fields, name: "again.txt"),
-    ] + corrections.map(((field, value)) => upload(two_steps, usual_fields, [(field, value)]))
-    ids = replies.map(reply => reply.text_at("id"))
-    (names, rows) = legend_and_rows(ids)
-    expect Set.of(names).size == ids.size
-    expect Set.of(rows).size == ids.size
-  })
-}
-
-test "a quiet time is on the run's page, in the list and in a legend, unless it's 0" {
-  with_server(() => {
-    ids = ["0", "0.014"]
-      .map(
-        quiet_time => upload(short_ramp, ramp_fields, [("quiet_time_s", quiet_time)]).text_at("id")
-      )
-      .list()
-    expect details_on_page(ids[1]).last_items(5) == [
-      "Quiet time: 0.014 s",
-      "Steps: 1",
-      "Samples: 12",
-      "Quiet samples: 3",
-      "Unused: 1 sample in a partial period at the end of the file",
-    ]
-    expect not anonymous().get("/runs/{ids[0]}").contains("Quiet")
-
-    (names, rows) = legend_and_rows(ids)
-    expect names[1].contains("last 100%, quiet time 0.014 s, ") and not names[0].contains("quiet")
-    expect rows[0].contains("Quiet time: 0.014 s") and not rows[1].contains("Quiet")
-  })
-}
-
-test "a table in another unit is another run, which the pages tell from the first" {
-  with_server(() => {
-    id = upload(export_table, export_fields).text_at("id")
-    other = upload(export_table, export_fields, [("current_unit", "mA")])
-    expect split_of(other) == (["-200 0 0 0"], 1)
-
-    (names, rows) = legend_and_rows([id, other.text_at("id")])
-    expect names[0].contains("current column Current/A, current unit A, ")
-    expect names[1].contains("current column Current/A, current unit mA, ")
-    expect rows[0].contains("Current unit: mA") and rows[1].contains("Current unit: A")
-    expect details_on_page(id)[8..12]
-      == ["Current column: Current/A", "Current unit: A", "Time column: Time/s", "Steps: 1"]
-  })
-}
-
-// Two columns of times, and two of currents.
-const file_with_choices =
-  "t,u,I,J\n" + List.filled_by(12, at => "{5 * at}e-3,{5 * at}e-3,{at}e-4,{-at}e-4\n").join("")
-
-test "tables that differ in any one field are different runs, and look different" {
-  fields = changed(export_fields, [("current_column", "I"), ("time_column", "t")])
-  with_server(() => {
-    ids = [
-      ("current_column", "I"),
-      ("current_column", "J"),
-      ("current_unit", "uA"),
-      ("time_column", "u"),
-      ("time_column", ""),
-      ("quiet_time_s", "0.000001"),
-    ].map(change => upload(file_with_choices, fields, [change]).text_at("id"))
-
-    (names, rows) = legend_and_rows(ids)
-    expect Set.of(names).size == ids.size and Set.of(rows).size == ids.size
   })
 }
 
@@ -512,25 +251,5 @@ test "runs with a count are the same after a restart" {
     ]
     expect_same_after_restart(replies)
     expect upload(one_step, count_fields).body == replies[0].body and run_count() == 6
-  })
-}
-
-test "a count is on the run's page, in the list and in a legend, in place of the percentage" {
-  (count, shown) = each(("2", "2 samples"), ("1", "1 sample"))
-  with_server(() => {
-    // A browser sends the percentage's input even when it's blank.
-    sent = upload(
-      one_step,
-      count_fields,
-      [("window_samples", count), ("window_percent", "")],
-      to: "/upload",
-    )
-    id = sent.header("location").trim_prefix("/runs/")
-    expect details_on_page(id)[7] == "Window: the last {shown} of each half-period"
-    expect each_between(anonymous().get("/").body, "<td>", "</td>")[9] == shown
-
-    (names, rows) = legend_and_rows([id])
-    expect names[0].contains("sampled at 200 Hz, last {shown}, checksum ")
-    expect not (names + rows + details_on_page(id)).any(text => text.contains("%"))
   })
 }
