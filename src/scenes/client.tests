@@ -37,10 +37,14 @@ pub fn text_parts(fields: Fields) -> List<multipart.Part> {
 
 pub fn post_form(path: Str, parts: [multipart.Part]) -> Reply {
   form = multipart.encode(parts) catch _ { panic("the test's form is valid") }
+  post_body(path, form.content_type, form.body)
+}
+
+pub fn post_body(path: Str, content_type: Str, body: [u8]) -> Reply {
   anonymous()
-    .with_header("content-type", form.content_type)
+    .with_header("content-type", content_type)
     .with_timeout(1m)
-    .call_with_bytes("POST", path, form.body)
+    .call_with_bytes("POST", path, body)
 }
 
 pub fn is_refusal_of(reply: Reply, field: Str) -> Bool {

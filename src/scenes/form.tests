@@ -1,18 +1,38 @@
 // Which fields an upload's form may have, and how one that's wrong is refused.
-import server/scenarios { anonymous }
+import multipart
+import server/scenarios { Reply, anonymous }
 import ./client {
-  Fields, file_part, is_refusal_of, post_form, run_count, split_of, text_parts, upload, with_server,
+  Fields, file_part, is_refusal_of, post_body, post_form, run_count, split_of, text_parts, upload,
+  with_server,
 }
 import ./html { each_between, first_between }
 import ./inputs {
-  export_fields, export_table, has_export_step, one_step, percent_fields, two_steps, usual_fields,
+  count_fields, export_fields, export_table, has_export_step, has_usual_step, one_step,
+  percent_fields, two_steps, usual_fields,
 }
 
 with scenarios
 
-test "an upload needs a file" {
+test "an upload needs just one file" {
   with_server(() => {
     expect is_refusal_of(post_form("/api/runs", text_parts(usual_fields)), "file")
+
+    two_files = [file_part(one_step), file_part(one_step)] + text_parts(count_fields)
+    expect is_refusal_of(post_form("/api/runs", two_files), "file")
+  })
+}
+
+// A browser sends a file input that was left empty with no file name, which `encode` won't write.
+fn post_with_empty_input(input: Str, parts: [multipart.Part]) -> Reply {
+  form = multipart.encode(parts + [:file(input, "to remove", "", "")])
+  post_body("/api/runs", form.content_type, form.body.replace("to remove", ""))
+}
+
+test "a file input that was left empty counts as not sent" {
+  with_server(() => {
+    fields = text_parts(count_fields)
+    expect has_usual_step(post_with_empty_input("photo", [file_part(one_step)] + fields))
+    expect is_refusal_of(post_with_empty_input("file", fields), "file")
   })
 }
 
@@ -30,14 +50,9 @@ test "a parameter that's blank, malformed or out of range is refused by name" {
       }
     }
 
-    expect is_refusal_of(
-      upload(two_steps, usual_fields, [("step_height_mv", "0")]),
-      "step_height_mv",
-    )
-    expect is_refusal_of(
-      upload(two_steps, usual_fields, [("window_percent", "101")]),
-      "window_percent",
-    )
+    for (field, value) in [("step_height_mv", "0"), ("window_percent", "101")] {
+      expect is_refusal_of(upload(two_steps, usual_fields, [(field, value)]), field)
+    }
   })
 }
 
@@ -91,6 +106,9 @@ test "a parameter that's sent as a file is refused by name, and not ignored" {
     for (as_file, value) in parameters {
       files = [file_part(two_steps), :file(as_file, "a.txt", "", value)]
       expect is_refusal_of(post_form("/api/runs", files + text_parts(usual_fields)), as_file)
+
+      counted = [file_part(one_step), :file(as_file, "a.txt", "", "2")] + text_parts(count_fields)
+      expect is_refusal_of(post_form("/api/runs", counted), as_file)
     }
   })
 }
@@ -146,10 +164,10 @@ test "an unknown field is named even if a field's bytes aren't text, and its nam
     part = `--x` + "\r\ncontent-disposition: form-data; name="
     body =
       concat([part, "frequency_hz\r\n\r\n", [0xb5], "\r\n", part, "\"<b>\"\r\n\r\n\r\n--x--\r\n"])
-    client = anonymous().with_header("content-type", "multipart/form-data; boundary=x")
-    expect is_refusal_of(client.call_with_bytes("POST", "/api/runs", body), "<b>")
+    content_type = "multipart/form-data; boundary=x"
+    expect is_refusal_of(post_body("/api/runs", content_type, body), "<b>")
 
-    shown = client.call_with_bytes("POST", "/upload", body)
+    shown = post_body("/upload", content_type, body)
     expect shown.status() == 400 and shown.body.contains("&lt;b&gt;: ")
   })
 }

@@ -2,7 +2,7 @@
 import server/scenarios { anonymous }
 import ./client { upload, with_server }
 import ./html { each_between, first_between }
-import ./inputs { distinct_fields, two_steps, usual_fields }
+import ./inputs { distinct_fields, table_fields, two_steps, usual_fields }
 
 with scenarios
 
@@ -48,6 +48,16 @@ test "each curve on a run's page is the current that the legend calls it" {
       "Reverse: -45 at -200.0, -301 at -197.5",
       "Difference: 150 at -200.0, 702 at -197.5",
     ]
+  })
+}
+
+test "a plot's axis is in the unit that suits its currents" {
+  file = "I\n900\n50\n11\n10\n-900\n-50\n-5\n-4\n900\n"
+  with_server(() => {
+    for (unit, shown) in [("pA", "pA"), ("nA", "nA"), ("uA", "µA"), ("mA", "mA")] {
+      id = upload(file, table_fields, [("current_unit", unit)]).text_at("id")
+      expect anonymous().get("/runs/{id}").contains("Current ({shown})")
+    }
   })
 }
 

@@ -72,6 +72,27 @@ test "a table is the same in each encoding, and a plain file is read as it was" 
   })
 }
 
+test "a table in UTF-16 may have quoted names, decimal commas, times and a quiet time at once" {
+  picoamps = [7000, 7000].list() + one_step_currents[..8] + one_step_currents.map(pa => 2 * pa)
+  rows = List.filled_by(19, at => {
+    "{decimal.text(5 * at, 3)};\"{decimal.text(picoamps[at], 3)}\"\r\n".replace(".", ",")
+  })
+
+  file = in_utf16(`"t; s";"I ""raw"""` + "\r\n" + rows.join(""), is_big_endian: true)
+  with_server(() => {
+    reply = upload(file, table_fields, [
+      ("current_column", `I "raw"`),
+      ("time_column", "t; s"),
+      ("current_unit", "nA"),
+      ("quiet_time_s", "0.01"),
+      ("start_potential_mv", "2.5"),
+      ("step_height_mv", "-5"),
+    ])
+    expect split_of(reply) == (["2.5 105 -45 150", "-2.5 210 -90 300"], 1)
+    expect reply.int_at("sample_count") == 19 and reply.int_at("quiet_samples") == 2
+  })
+}
+
 test "a heading may take in a line of units, but not a row" {
   with_server(() => {
     reply = upload(tabbed_table, tabbed_fields)
@@ -95,6 +116,17 @@ test "a heading may take in a line of units, but not an overloaded first sample"
     expect has_usual_step(
       upload(timed_table.replace("T,I\n", "T,I\ns,pA\n"), table_fields, two_lines)
     )
+  })
+}
+
+test "a heading may take in blank and # lines, and needs rows below it" {
+  file = timed_table.replace("T,I\n", "T,I\ns,pA\n\n# cell 3\n#N/A\n")
+  with_server(() => {
+    expect has_usual_step(upload(file, table_fields, by_time + [("heading_lines", "5")]))
+    expect is_refusal_at(upload(file, table_fields, by_time + [("heading_lines", "4")]), "file", 5)
+
+    no_rows = upload("T,I\n", table_fields, by_time)
+    expect is_refusal_of(no_rows, "file") and not no_rows.text_at("message").contains("line")
   })
 }
 
@@ -172,6 +204,14 @@ test "last rows that start with #N/A are refused, and don't shorten the sweep" {
   with_server(() => {
     expect is_refusal_at(upload("E,I\n" + rows.join(""), table_fields), "file", 10)
     expect upload("I,E\n" + swapped.join(""), table_fields).int_at("step_count") == 3
+  })
+}
+
+test "a row may start with #N/A only if it's quoted" {
+  with_server(() => {
+    quoted = table_of("E,I", (_, current) => "\"#N/A\",{current}")
+    expect has_usual_step(upload(quoted, table_fields))
+    expect is_refusal_at(upload(quoted.replace(`"`, ""), table_fields), "file", 2)
   })
 }
 

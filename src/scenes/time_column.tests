@@ -150,10 +150,22 @@ test "any other refusal comes before that of a row that's timed at an edge" {
     (file, timed) =
       (timed_table.replace("0.015,", "0.016,"), by_time + [("frequency_hz", "1000/32")])
     expect is_refusal_at(upload("{file}oops", table_fields, timed), "file", 11)
+    expect is_refusal_at(upload("{file}#N/A", table_fields, timed), "file", 11)
     expect is_refusal_at(upload("{file}1,1", table_fields, timed), "time_column", 11)
     too_many = upload(file, table_fields, timed + [("window_samples", "4")])
     expect is_refusal_of(too_many, "window_samples")
     expect upload(file.cut_text("0.020").0, table_fields, timed)
       .contains("less than one whole period")
+  })
+}
+
+test "a row that's timed at an edge is refused above a comment, and on the upload page" {
+  (file, timed) = (timed_table.replace("0.015,", "0.016,"), by_time + [("frequency_hz", "1000/32")])
+  with_server(() => {
+    expect is_refusal_at(upload("{file}# end", table_fields, timed), "time_column", 5)
+
+    form = upload(file, table_fields, timed, to: "/upload")
+    expect form.status() == 400 and form.contains("time_column: line 5 would be averaged")
+    expect form.contains(`name="frequency_hz" value="1000/32"`)
   })
 }
