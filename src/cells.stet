@@ -74,20 +74,23 @@ pub fn width_of(line: [u8], separator: u8) -> Width {
 
 // Passes a part's cell to `use`, and only copies one that has a quote between its quotes.
 fn with_cell<T: Owned>(part: [u8], use: fn([u8]) -> T) -> T {
-  (text, has_pairs) = unwrapped(part)
-  if has_pairs { use(text.replace(`""`, `"`)) } else { use(text) }
+  cell = unwrapped(part)
+  if cell.has_doubled_quotes { use(cell.text.replace(`""`, `"`)) } else { use(cell.text) }
 }
 
-// Drops the spaces and quotes from around a part, and says if it has quotes left that are doubled.
-fn unwrapped(part: [u8]) -> ([u8], Bool) {
-  claim cell_of(part) == if result.1 { result.0.replace(`""`, `"`) } else { result.0 }
+// A part without the spaces and quotes around it.
+data Unwrapped { text: [u8], has_doubled_quotes: Bool }
+
+fn unwrapped(part: [u8]) -> Unwrapped {
+  claim cell_of(part)
+    == if result.has_doubled_quotes { result.text.replace(`""`, `"`) } else { result.text }
 
   bare = part.trim_chars(" ")
   is_quoted = bare.size >= 2 and bare[0] == '"' and bare[bare.size - 1] == '"'
-  if not is_quoted { return (bare, false) }
+  if not is_quoted { return Unwrapped { text: bare, has_doubled_quotes: false } }
 
   inside = bare[1..bare.size - 1]
-  (inside, inside.has('"'))
+  Unwrapped { text: inside, has_doubled_quotes: inside.has('"') }
 }
 
 // Goes through a line's parts. `rest` is none once the last has been given.

@@ -70,10 +70,10 @@ fn names_sent(content_type: Str?, body: [u8]) -> List<Text> {
 }
 
 // A field that was left out is an empty one, which is how a browser sends a blank input.
-pub fn text_of(fields: multipart.Fields, name: Str) -> Str { (fields.get(name) else "").trim() }
+pub fn field_text(fields: multipart.Fields, name: Str) -> Str { (fields.get(name) else "").trim() }
 
 pub fn field<T>(fields: multipart.Fields, name: Str, parse: fn(Str) -> T?, rule: Literal) -> T {
-  error.check_field(name, parse(text_of(fields, name)), rule)
+  error.check_field(name, parse(field_text(fields, name)), rule)
 }
 
 pub spec fn typed(fields: multipart.Fields, name: Str) -> Str {

@@ -1,6 +1,6 @@
 // Where a table has its currents and times, and the currents' unit.
 import multipart
-import ./form { field, invalid, text_of, typed }
+import ./form { field, invalid, field_text, typed }
 import ./number { Places }
 
 // `places` is how many of a current's decimal places make whole picoamps.
@@ -55,7 +55,7 @@ pub fn Layout.read(fields: multipart.Fields) -> Layout? {
   current_column = column_name(fields, "current_column")
   if current_column.is_empty() {
     for name in ["current_unit", "heading_lines", "time_column"] {
-      if not text_of(fields, name).is_empty() {
+      if not field_text(fields, name).is_empty() {
         fail invalid(name, "is only for a table, so it needs a current_column")
       }
     }
@@ -91,7 +91,7 @@ fn other_column(fields: multipart.Fields, name: Str, current_column: Str) -> Tex
 }
 
 fn column_name(fields: multipart.Fields, name: Str) -> Str {
-  column = text_of(fields, name)
+  column = field_text(fields, name)
   if column.size > max_name_bytes {
     fail invalid(name, "must have at most {max_name_bytes} bytes of UTF-8")
   }

@@ -88,16 +88,16 @@ fn Axis.label(self, tick: Int, unit: F64) -> Text {
   (@value(tick) / unit).to_fixed(max(places, 0))
 }
 
-table Unit | symbol: Str | picoamps: F64 {
-  pico     | "pA"        | 1.0
-  nano     | "nA"        | 1e3
-  micro    | "µA"        | 1e6
-  milli    | "mA"        | 1e9
+table AxisUnit | symbol: Str | picoamps: F64 {
+  pico         | "pA"        | 1.0
+  nano         | "nA"        | 1e3
+  micro        | "µA"        | 1e6
+  milli        | "mA"        | 1e9
 }
 
-fn Unit.for_axis(axis: Axis) -> Unit {
+fn AxisUnit.for_axis(axis: Axis) -> AxisUnit {
   largest = axis.value(max(axis.first.abs(), axis.last.abs()))
-  Unit.all.last_where(unit => unit.picoamps <= largest) else :pico
+  AxisUnit.all.last_where(unit => unit.picoamps <= largest) else :pico
 }
 
 // style.html has a color and a dash pattern for this many curves.
@@ -137,7 +137,7 @@ fn line(curve: Curve, across: Axis, up: Axis) -> Html {
 }
 
 fn grid(across: Axis, up: Axis) -> List<Html> {
-  unit = Unit.for_axis(up)
+  unit = AxisUnit.for_axis(up)
   var parts: List<Html> = [
     "<text x='505' y='490' text-anchor='middle'>Potential (mV)</text>",
     "<text transform='translate(16 228) rotate(-90)' text-anchor='middle'>Current ({unit.symbol})</text>",

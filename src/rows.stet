@@ -25,7 +25,7 @@ pub data Place { sample: Int, line_number: Int }
 // position is all that places it in time, so no row can be skipped.
 pub fn read(file: [u8], layout: Layout, sweep: Sweep) -> Reading {
   claim if succeeds { result.currents.size <= max_samples }
-  claim if succeeds { is_reading_of(text_of(file), layout, sweep, result) }
+  claim if succeeds { is_reading_of(decoded(file), layout, sweep, result) }
 
   if encoding.as_utf8(file) is some(text) {
     read_text(text, layout, sweep)
@@ -352,7 +352,7 @@ pub spec fn is_reading_of(text: [u8], layout: Layout, sweep: Sweep, reading: Rea
     }
 }
 
-pub spec fn text_of(file: [u8]) -> List<u8> {
+pub spec fn decoded(file: [u8]) -> List<u8> {
   if encoding.as_utf8(file) is some(text) { text.bytes } else { encoding.decode(file).bytes }
 }
 

@@ -1,7 +1,7 @@
 // The parameters that a run was recorded with, each of which is exact.
 import multipart
 import server/store
-import ./form { field, invalid, text_of, typed }
+import ./form { field, invalid, field_text, typed }
 import ./layout { Layout }
 import ./rate { Rate }
 
@@ -131,7 +131,7 @@ pub fn Sweep.read(fields: multipart.Fields) -> Sweep {
 }
 
 fn window_field(fields: multipart.Fields) -> WindowSize {
-  if text_of(fields, "window_samples").is_empty() {
+  if field_text(fields, "window_samples").is_empty() {
     percent = field<Percent>(
       fields,
       "window_percent",
@@ -141,7 +141,7 @@ fn window_field(fields: multipart.Fields) -> WindowSize {
     return :percent(percent)
   }
 
-  if not text_of(fields, "window_percent").is_empty() {
+  if not field_text(fields, "window_percent").is_empty() {
     fail invalid("window_samples", "can't be given along with window_percent")
   }
 

@@ -170,7 +170,7 @@ spec fn averages_no_mistimed_row(sweep: Sweep, file: [u8], step_count: Int) -> B
     every half in 0..2 * step_count {
       every sample: Int {
         if is_in_window(sweep, half, sample) {
-          rows.time_of(rows.text_of(file), layout, sample) is some(ns)
+          rows.time_of(rows.decoded(file), layout, sample) is some(ns)
             and is_timed_inside(sweep, half, ns)
         }
       }
@@ -183,7 +183,7 @@ spec fn averages_no_mistimed_row(sweep: Sweep, file: [u8], step_count: Int) -> B
 // No window reaches past the `used` samples, so a mistimed row after those isn't averaged.
 proof fn windows_are_timed(sweep: Sweep, file: [u8], reading: Reading, step_count: Int, used: Int) {
   require if sweep.layout is some(layout) {
-    rows.is_reading_of(rows.text_of(file), layout, sweep, reading)
+    rows.is_reading_of(rows.decoded(file), layout, sweep, reading)
   }
 
   require step_count <= max_steps, used <= (reading.mistimed?.sample else reading.currents.size)

@@ -11,7 +11,7 @@ import ./timing { quiet_samples }
 
 const style: Html = embed "style.html"
 
-fn layout(title: Str, content: Html) -> Html {
+fn frame(title: Str, content: Html) -> Html {
   """
     <!doctype html>
     <html lang="en">
@@ -25,7 +25,7 @@ fn layout(title: Str, content: Html) -> Html {
     """
 }
 
-pub fn problem(message: Str) -> Html { layout("That didn't work", alert(message)) }
+pub fn problem(message: Str) -> Html { frame("That didn't work", alert(message)) }
 
 fn alert(message: Str) -> Html { "<p class='problem' role='alert'>{message}</p>" }
 
@@ -44,7 +44,7 @@ fn upload_form(notice: Html, typed: fn(Str) -> Text) -> Html {
       """
   })
 
-  layout(
+  frame(
     "Upload a run",
     """
       {notice}
@@ -93,7 +93,7 @@ fn upload_form(notice: Html, typed: fn(Str) -> Text) -> Html {
 
 // `next` is the cursor for older runs. It's sent by a button, so that the ticks go along with it.
 pub fn run_list(runs: [(Text, Run)], ticked: [Text], current: Current, next: Text?) -> Html {
-  if runs.is_empty() { return layout("Runs", "<p>There are no runs yet.</p>") }
+  if runs.is_empty() { return frame("Runs", "<p>There are no runs yet.</p>") }
 
   rows = runs.map(((id, run)) => run_row(id, run, ticked.has(id)))
   older: Html = if next is some(cursor) {
@@ -102,7 +102,7 @@ pub fn run_list(runs: [(Text, Run)], ticked: [Text], current: Current, next: Tex
     ""
   }
 
-  layout(
+  frame(
     "Runs",
     """
       <form action="/overlay">
@@ -148,7 +148,7 @@ fn current_picker(chosen: Current) -> Html {
 
 pub fn overlay(ids: [Text], current: Current, curves: [Curve]) -> Html {
   kept = ids.map<Html>(id => "<input type='hidden' name='run' value='{id}'>")
-  layout(
+  frame(
     "{current.title} current",
     """
       {plot.draw(curves)}
@@ -209,7 +209,7 @@ pub fn run_page(id: Str, run: Run, steps: [Step]) -> Html {
     ""
   }
 
-  layout(run.file_name, """
+  frame(run.file_name, """
     <nav>
       <a href="/runs/{id}/currents.csv">Download the currents (CSV)</a>
       <a href="/runs/{id}/original">Download the original file</a>
