@@ -4,10 +4,10 @@ import json { Json }
 import server/http { Anyone, Created, NoLimit, Request }
 import server/verbs { Verbs }
 import ./rate { Spelling }
+import ./shown
 import ./split { Step }
 import ./state { Run, database }
 import ./sweep { Millivolts, Seconds, Sweep }
-import ./timing { quiet_samples }
 import ./uploads
 
 pub fn add_routes(edit router: http.Router<()>) {
@@ -44,13 +44,9 @@ fn parameters(sweep: Sweep) -> Parameters {
     window_samples: if sweep.window_size is :samples(count) { count } else { none },
     current_column: sweep.layout?.current_column,
     current_unit: sweep.layout?.current_unit.symbol,
-    heading_lines: if sweep.layout?.heading_lines is some(lines) and lines > 1 {
-      lines
-    } else {
-      none
-    },
+    heading_lines: shown.heading_lines(sweep),
     time_column: sweep.layout?.time_column,
-    quiet_time_s: if sweep.quiet_time_s > 0 { sweep.quiet_time_s } else { none },
+    quiet_time_s: shown.quiet_time(sweep),
   }
 }
 
@@ -75,7 +71,7 @@ fn summary(id: Str, run: Run) -> RunSummary {
     parameters: parameters(run.sweep),
     step_count: run.step_count,
     sample_count: run.sample_count,
-    quiet_samples: if run.sweep.quiet_time_s > 0 { quiet_samples(run.sweep) } else { none },
+    quiet_samples: shown.quiet_samples(run.sweep),
     unused_samples: run.unused_samples,
   }
 }

@@ -41,7 +41,7 @@ pub fn read_form(request: http.Request, body: [u8]) -> multipart.Form {
     else form.fields.all.first_where(field => not field_names.has(field.0))?.0
   if stray is some(name) {
     fail unknown_field(content_type, body)
-      else error.with_field(error.bad_request("must be sent as text, and not as a file"), name)
+      else invalid(name, "must be sent as text, and not as a file")
   }
 
   form
@@ -50,7 +50,7 @@ pub fn read_form(request: http.Request, body: [u8]) -> multipart.Form {
 // The refusal of a form's first unknown field, if it has one. This reads the whole body again.
 fn unknown_field(content_type: Str?, body: [u8]) -> error.Error? {
   name = try names_sent(content_type, body).first_where(sent => not field_names.has(sent))
-  error.with_field(error.bad_request("isn't a field of an upload"), name)
+  invalid(name, "isn't a field of an upload")
 }
 
 // The names of a form's fields and files, in the order that they were sent. A `multipart.Form`

@@ -1,6 +1,7 @@
 // Reads the instrument's file, which has one current on each line.
 import decimal
 import error
+import ./form { invalid }
 import ./timing { max_samples }
 
 const one_amp = 1_000_000_000_000
@@ -100,24 +101,35 @@ pub fn read(file: [u8]) -> List<Picoamps> {
     current = parse_current(line)
     if comment_at is some(comment)
         and (current is not none or has_current_below(file, line_number)) {
-      fail refusal("line {comment} is a comment among the samples, so a sample may be missing")
+      fail invalid(
+        "file",
+        "line {comment} is a comment among the samples, so a sample may be missing",
+      )
     }
 
     if gap_at is some(gap) {
-      fail refusal("line {gap} has no current and isn't a comment, so a sample may be missing")
+      fail invalid(
+        "file",
+        "line {gap} has no current and isn't a comment, so a sample may be missing",
+      )
     }
 
-    if samples.size >= max_samples { fail refusal("has more than {max_samples} samples") }
+    if samples.size >= max_samples { fail invalid("file", "has more than {max_samples} samples") }
     samples.push(
-      current
-        else fail refusal("line {line_number} must be one current in whole picoamps, within ±1 A")
+      current else fail invalid(
+        "file",
+        "line {line_number} must be one current in whole picoamps, within ±1 A",
+      )
     )
     has_begun = true
     spec next = line_number
   }
 
   if hash_at is some(hash) {
-    fail refusal("line {hash} has no current and isn't a comment, so a sample may be missing")
+    fail invalid(
+      "file",
+      "line {hash} has no current and isn't a comment, so a sample may be missing",
+    )
   }
 
   samples
@@ -207,8 +219,4 @@ fn parse_current(line: [u8]) -> Picoamps? {
   }
 
   Picoamps.of(try decimal.read(try line.utf8(), 0))
-}
-
-fn refusal(take reason: error.Sentence) -> error.Error {
-  error.with_field(error.bad_request(reason), "file")
 }

@@ -4,10 +4,10 @@ import multipart
 import ./layout { Unit }
 import ./plot { Current, Curve }
 import ./rate { Rate }
+import ./shown
 import ./split { Step }
 import ./state { Run }
 import ./sweep { Sweep, default_window }
-import ./timing { quiet_samples }
 
 const style: Html = embed "style.html"
 
@@ -182,11 +182,11 @@ fn options(sweep: Sweep) -> List<(Text, Text)> {
   if sweep.layout is some(columns) {
     given.push(("Current column", columns.current_column))
     given.push(("Current unit", columns.current_unit.symbol))
-    if columns.heading_lines > 1 { given.push(("Heading lines", "{columns.heading_lines}")) }
+    if shown.heading_lines(sweep) is some(lines) { given.push(("Heading lines", "{lines}")) }
     if columns.time_column is some(name) { given.push(("Time column", name)) }
   }
 
-  if sweep.quiet_time_s > 0 { given.push(("Quiet time", "{plain(sweep.quiet_time_s)} s")) }
+  if shown.quiet_time(sweep) is some(time) { given.push(("Quiet time", "{plain(time)} s")) }
   given
 }
 
@@ -203,8 +203,8 @@ pub fn run_page(id: Str, run: Run, steps: [Step]) -> Html {
   curves = Current.all.map(current => Curve(current.title, steps, current))
   sweep = run.sweep
   given = options(sweep).map<Html>(((name, value)) => "<dt>{name}</dt><dd>{value}</dd>")
-  quiet: Html = if sweep.quiet_time_s > 0 {
-    "<dt>Quiet samples</dt><dd>{quiet_samples(sweep).with_commas()}</dd>"
+  quiet: Html = if shown.quiet_samples(sweep) is some(count) {
+    "<dt>Quiet samples</dt><dd>{count.with_commas()}</dd>"
   } else {
     ""
   }
