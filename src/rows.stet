@@ -12,14 +12,15 @@ import ./rate { Rate }
 import ./samples { Picoamps, is_comment, reads_as_comment }
 import ./sweep { Sweep }
 import ./timing {
-  SampleCount, crosses_edge, is_mistimed, is_on_time, is_within_half_interval, max_samples,
+  SampleCount, crosses_edge, is_across_edge, stays_in_place, is_in_place, max_samples,
 }
 
-// `mistimed` is the first row that a window has, though its own time isn't inside that window's
-// half-period. Only the split can say whether it's averaged, since its period may not be whole.
-pub data Reading { currents: List<Picoamps>, mistimed: Place? = none }
+// `first_crossing` is the first row that a window has, though its own time isn't inside that
+// window's half-period. Only the split can say whether it's averaged, since its period may not be
+// whole.
+pub data Reading { currents: List<Picoamps>, first_crossing: Crossing? = none }
 
-pub data Place { sample: Int, line_number: Int }
+pub data Crossing { sample: Int, line_number: Int }
 
 // Fails with a 400 that names the first line that can't be read. As in a plain file, a sample's
 // position is all that places it in time, so no row can be skipped.
@@ -55,17 +56,17 @@ fn Heading.read_rows(self, text: [u8], layout: Layout, sweep: Sweep) -> Reading 
     every at, current in result.currents { @current_on(lines[start + at], layout) == current }
   }
 
-  // The row that's reported as mistimed is the first that is.
+  // The row that's reported as across an edge is the first that is.
   claim if succeeds {
-    every at in 0..(result.mistimed?.sample else result.currents.size) {
-      not @is_mistimed_row(lines[start], lines[start + at], at, sweep)
+    every at in 0..(result.first_crossing?.sample else result.currents.size) {
+      not @is_row_across_edge(lines[start], lines[start + at], at, sweep)
     }
   }
 
-  claim if succeeds and result.mistimed is some(row) {
+  claim if succeeds and result.first_crossing is some(row) {
     0 <= row.sample < result.currents.size
       and row.line_number == start + row.sample + 1
-      and @is_mistimed_row(lines[start], lines[start + row.sample], row.sample, sweep)
+      and @is_row_across_edge(lines[start], lines[start + row.sample], row.sample, sweep)
   }
 
   // A table is read just if its heading may take in the lines that it does, and each row is good
@@ -75,13 +76,14 @@ fn Heading.read_rows(self, text: [u8], layout: Layout, sweep: Sweep) -> Reading 
     == (end - start <= max_samples
       and (every at in @line_number..min(start, lines.size) { @may_take_in(lines[at]) })
       and every at in start..end {
-        @is_good_row(lines[at], layout) and @is_placed(lines[start], lines[at], at - start, rate)
+        @is_good_row(lines[at], layout)
+          and @is_row_in_place(lines[start], lines[at], at - start, rate)
       })
 
   // `gap_at` is a line that refuses the file if a row comes below it. `hash_at` is a # line that
   // isn't a comment, and refuses it even if none does.
   var samples = List<Picoamps>(), line_number = 0, gap_at: Int? = none, hash_at: Int? = none
-  var first_time: Number? = none, mistimed: Place? = none
+  var first_time: Number? = none, first_crossing: Crossing? = none
 
   // A list that grew by doubling would need over twice the memory for the largest file.
   samples.reserve(min(text.count(byte => byte == '\n'), max_samples))
@@ -110,7 +112,8 @@ fn Heading.read_rows(self, text: [u8], layout: Layout, sweep: Sweep) -> Reading 
     }
 
     invariant every at in start..start + samples.size {
-      @is_good_row(lines[at], layout) and @is_placed(lines[start], lines[at], at - start, rate)
+      @is_good_row(lines[at], layout)
+        and @is_row_in_place(lines[start], lines[at], at - start, rate)
     }
 
     invariant if samples.is_empty() {
@@ -161,8 +164,8 @@ fn Heading.read_rows(self, text: [u8], layout: Layout, sweep: Sweep) -> Reading 
             "time_column",
             "line {line_number} is half a sample interval or more from where sample_rate_hz puts it",
           )
-        if mistimed is none and crosses_edge(sweep, samples.size, elapsed_ns) {
-          mistimed = Place { sample: samples.size, line_number }
+        if first_crossing is none and crosses_edge(sweep, samples.size, elapsed_ns) {
+          first_crossing = Crossing { sample: samples.size, line_number }
         }
       }
     }
@@ -177,14 +180,14 @@ fn Heading.read_rows(self, text: [u8], layout: Layout, sweep: Sweep) -> Reading 
     )
   }
 
-  Reading { currents: samples, mistimed }
+  Reading { currents: samples, first_crossing }
 }
 
 // Returns the nanoseconds since the first row, or none if that puts this sample out of place.
 fn elapsed_if_in_place(rate: Rate, sample: SampleCount, first: Number?, time: Number) -> i128? {
   :rounded(first_ns) = try first else return none
   :rounded(ns) = time else return none
-  if is_on_time(rate, sample, ns - first_ns) { ns - first_ns } else { none }
+  if stays_in_place(rate, sample, ns - first_ns) { ns - first_ns } else { none }
 }
 
 // Lines are numbered from 1, and columns from 0. `width` leaves out any empty cells at the end.
@@ -342,12 +345,13 @@ fn Heading.may_follow_rows(self, line: [u8]) -> Bool {
 fn without_cr(line: [u8]) -> [u8] { line.strip_suffix("\r") else line }
 
 // Whether each current is the number in its own row, under the current's name. With a time column,
-// each row but the first also has a time of its own, and none above `mistimed` is mistimed.
+// each row but the first also has a time of its own, and none above `first_crossing` is across an
+// edge.
 pub spec fn is_reading_of(text: [u8], layout: Layout, sweep: Sweep, reading: Reading) -> Bool {
   (every at, current in reading.currents { current_of(text, layout, at) == current })
     and if layout.time_column is not none {
-      every at in 1..(reading.mistimed?.sample else reading.currents.size) {
-        time_of(text, layout, at) is some(ns) and not is_mistimed(sweep, at, ns)
+      every at in 1..(reading.first_crossing?.sample else reading.currents.size) {
+        time_of(text, layout, at) is some(ns) and not is_across_edge(sweep, at, ns)
       }
     }
 }
@@ -426,20 +430,20 @@ spec fn Heading.is_good_row(self, line: [u8], layout: Layout) -> Bool {
 }
 
 // Whether this sample's row is less than half an interval from its place, if there's a time column.
-spec fn Heading.is_placed(self, first_row: [u8], row: [u8], sample: Int, rate: Rate) -> Bool {
+spec fn Heading.is_row_in_place(self, first_row: [u8], row: [u8], sample: Int, rate: Rate) -> Bool {
   @time_at is none
     or sample == 0
-    or (@time_between(first_row, row) is some(ns) and is_within_half_interval(rate, sample, ns))
+    or (@time_between(first_row, row) is some(ns) and is_in_place(rate, sample, ns))
 }
 
-spec fn Heading.is_mistimed_row(
+spec fn Heading.is_row_across_edge(
   self,
   first_row: [u8],
   row: [u8],
   sample: Int,
   sweep: Sweep,
 ) -> Bool {
-  sample > 0 and @time_between(first_row, row) is some(ns) and is_mistimed(sweep, sample, ns)
+  sample > 0 and @time_between(first_row, row) is some(ns) and is_across_edge(sweep, sample, ns)
 }
 
 spec fn Heading.time_between(self, first_row: [u8], row: [u8]) -> Int? {

@@ -102,7 +102,8 @@ pub State is saved_state.Stored {
   }
 }
 
-// The rules do their own arithmetic, so that they don't share a mistake with `split`.
+// This and `has_fitting_counts` do their own arithmetic, so that they don't share a mistake with
+// `split`.
 fn is_staircase(sweep: Sweep, steps: [Step]) -> Bool {
   start = sweep.start_potential_mv.units
   height = sweep.step_height_mv.units
@@ -130,6 +131,7 @@ fn Run.has_fitting_counts(self) -> Bool {
     and (used - 1) * sample_gap < last_edge <= used * sample_gap
 }
 
+// These two call `window`, as `split` does, so they rely on its claims.
 fn Run.has_no_empty_window(self) -> Bool {
   every half in 0..2 * @step_count.clamp(0, max_steps) { not window(@sweep, half).is_empty() }
 }

@@ -123,14 +123,18 @@ pub fn whole_periods(sweep: Sweep, sample_count: SampleCount) -> WholePeriods {
   WholePeriods { count, samples: ceil_div(ticks.quiet + count * period, ticks.interval) }
 }
 
+// A row that has a time of its own is checked in two ways. It has to be *in place*, which is less
+// than half an interval from where the rate puts it. And if it's averaged, it mustn't be *across an
+// edge*. It can be in place and still be across an edge, since an edge may be very near it.
+
 // No run lasts this long, and keeping a time within it keeps the products in range.
 const longest_ns: i128 = 100_000_000_000_000_000_000
 
 // Whether a sample that was taken this many nanoseconds after sample 0 is less than half an
 // interval from where the rate puts it.
-pub fn is_on_time(rate: Rate, sample: SampleCount, elapsed_ns: i128) -> Bool {
+pub fn stays_in_place(rate: Rate, sample: SampleCount, elapsed_ns: i128) -> Bool {
   claim never panics
-  claim result == is_within_half_interval(rate, sample, elapsed_ns)
+  claim result == is_in_place(rate, sample, elapsed_ns)
 
   if not (-longest_ns < elapsed_ns < longest_ns) { return false }
 
@@ -140,18 +144,18 @@ pub fn is_on_time(rate: Rate, sample: SampleCount, elapsed_ns: i128) -> Bool {
 }
 
 // (sample - ½) / rate < the time in seconds < (sample + ½) / rate, in whole numbers.
-pub spec fn is_within_half_interval(rate: Rate, sample: Int, elapsed_ns: Int) -> Bool {
+pub spec fn is_in_place(rate: Rate, sample: Int, elapsed_ns: Int) -> Bool {
   (2 * sample - 1) * rate.denominator * 500_000_000
     < elapsed_ns * rate.numerator
     < (2 * sample + 1) * rate.denominator * 500_000_000
 }
 
 // Whether a window has this sample, though it was taken at or beyond an edge of that window's
-// half-period. A sample can be on time and still do that, since an edge may be very near it.
+// half-period.
 pub fn crosses_edge(sweep: Sweep, sample: SampleCount, elapsed_ns: i128) -> Bool {
-  proved require is_within_half_interval(sweep.sample_rate_hz, sample, elapsed_ns)
+  proved require is_in_place(sweep.sample_rate_hz, sample, elapsed_ns)
   claim never panics
-  claim result == is_mistimed(sweep, sample, elapsed_ns)
+  claim result == is_across_edge(sweep, sample, elapsed_ns)
 
   prove -longest_ns < elapsed_ns < longest_ns
   ticks = ticks_of(sweep)
@@ -168,7 +172,7 @@ pub fn crosses_edge(sweep: Sweep, sample: SampleCount, elapsed_ns: i128) -> Bool
   span.first <= sample < span.end
 }
 
-pub spec fn is_mistimed(sweep: Sweep, sample: Int, elapsed_ns: Int) -> Bool {
+pub spec fn is_across_edge(sweep: Sweep, sample: Int, elapsed_ns: Int) -> Bool {
   any half in 0..2 * max_steps {
     is_in_window(sweep, half, sample) and not is_timed_inside(sweep, half, elapsed_ns)
   }

@@ -58,10 +58,10 @@ test "the longest quiet time stays in range, at the rates with the largest terms
   expect whole_periods(fast, max_samples).count == 0
 }
 
-test "the last sample of the slowest run can be on time" {
+test "the last sample of the slowest run can be in place" {
   due: i128 = 10_000_000_000_000_000_000
-  expect is_on_time(Rate(1, 1_000), max_samples, due + 499_999_999_999)
-  expect not is_on_time(Rate(1, 1_000), max_samples, due + 500_000_000_000)
+  expect stays_in_place(Rate(1, 1_000), max_samples, due + 499_999_999_999)
+  expect not stays_in_place(Rate(1, 1_000), max_samples, due + 500_000_000_000)
 }
 
 test "a period is whole once its last sample is there" {

@@ -37,7 +37,7 @@ fn save_form(request: http.Request, form: multipart.Form) -> Saved {
     form.file("file") is some(sent)
       and stored_name == sent.header.client_file_name
       and is_split_of(Sweep.read(form.fields), sent.content, stored)
-      and averages_no_mistimed_row(Sweep.read(form.fields), sent.content, stored.steps.size)
+      and averages_no_row_across_edge(Sweep.read(form.fields), sent.content, stored.steps.size)
   }
 
   sweep = Sweep.read(form.fields)
@@ -125,12 +125,13 @@ fn add_run(
 
 fn split_file(request: http.Request, sweep: Sweep, file: [u8]) -> Split {
   claim if succeeds { is_split_of(sweep, file, result) }
-  claim if succeeds { averages_no_mistimed_row(sweep, file, result.steps.size) }
+  claim if succeeds { averages_no_row_across_edge(sweep, file, result.steps.size) }
 
   request.compute(() => {
     reading = read_samples(sweep, file)
     done = split(sweep, reading.currents) catch reason { fail explain(reason) }
-    if reading.mistimed is some(row) and row.sample < done.sample_count - done.unused_samples {
+    if reading.first_crossing is some(row)
+        and row.sample < done.sample_count - done.unused_samples {
       fail invalid(
         "time_column",
         "line {row.line_number} would be averaged, but its time is at or beyond an edge of its half-period. Check that frequency_hz, sample_rate_hz and quiet_time_s are exact",
@@ -164,7 +165,7 @@ spec fn is_split_of(sweep: Sweep, file: [u8], done: Split) -> Bool {
 }
 
 // With a time column, each row in a step's windows has its own time inside that half-period.
-spec fn averages_no_mistimed_row(sweep: Sweep, file: [u8], step_count: Int) -> Bool {
+spec fn averages_no_row_across_edge(sweep: Sweep, file: [u8], step_count: Int) -> Bool {
   opaque
   if sweep.layout is some(layout) and layout.time_column is not none {
     every half in 0..2 * step_count {
@@ -180,15 +181,16 @@ spec fn averages_no_mistimed_row(sweep: Sweep, file: [u8], step_count: Int) -> B
   }
 }
 
-// No window reaches past the `used` samples, so a mistimed row after those isn't averaged.
+// No window reaches past the `used` samples, so a crossing after those isn't averaged.
 proof fn windows_are_timed(sweep: Sweep, file: [u8], reading: Reading, step_count: Int, used: Int) {
   require if sweep.layout is some(layout) {
     rows.is_reading_of(rows.decoded(file), layout, sweep, reading)
   }
 
-  require step_count <= max_steps, used <= (reading.mistimed?.sample else reading.currents.size)
+  require step_count <= max_steps,
+    used <= (reading.first_crossing?.sample else reading.currents.size)
   require every half in 0..2 * step_count { window(sweep, half).end <= used }
-  claim averages_no_mistimed_row(sweep, file, step_count)
+  claim averages_no_row_across_edge(sweep, file, step_count)
 
   if sweep.layout is some(layout) and layout.time_column is not none {
     prove every half in 0..2 * step_count {
