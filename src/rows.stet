@@ -7,20 +7,14 @@ import ./cells {
 import ./encoding
 import ./form { invalid }
 import ./layout { Layout }
+import ./lines { is_blank_or_comment, is_gap, reads_as_blank_or_comment, reads_as_gap }
 import ./number { Number, Places }
 import ./rate { Rate }
-import ./samples { Picoamps, is_comment, reads_as_comment }
+import ./samples { Crossing, Picoamps, Reading }
 import ./sweep { Sweep }
 import ./timing {
   SampleCount, crosses_edge, is_across_edge, stays_in_place, is_in_place, max_samples,
 }
-
-// `first_crossing` is the first row that a window has, though its own time isn't inside that
-// window's half-period. Only the split can say whether it's averaged, since its period may not be
-// whole.
-pub data Reading { currents: List<Picoamps>, first_crossing: Crossing? = none }
-
-pub data Crossing { sample: Int, line_number: Int }
 
 // Fails with a 400 that names the first line that can't be read. As in a plain file, a sample's
 // position is all that places it in time, so no row can be skipped.
@@ -99,9 +93,7 @@ fn Heading.read_rows(self, text: [u8], layout: Layout, sweep: Sweep) -> Reading 
     invariant every at, current in samples { @current_on(lines[start + at], layout) == current }
 
     // Each line that's been seen since is a gap.
-    invariant every at in start + samples.size..line_number {
-      is_blank_or_hash(lines[at], @separator)
-    }
+    invariant every at in start + samples.size..line_number { is_gap(lines[at], @separator) }
 
     invariant match hash_at {
       some(hash) => start + samples.size < hash <= line_number
@@ -139,9 +131,9 @@ fn Heading.read_rows(self, text: [u8], layout: Layout, sweep: Sweep) -> Reading 
       continue
     }
 
-    if @is_gap(line) {
+    if reads_as_gap(line, @separator) {
       gap_at = gap_at else line_number
-      if not @may_follow_rows(line) { hash_at = hash_at else line_number }
+      if not reads_as_blank_or_comment(line, @separator) { hash_at = hash_at else line_number }
       continue
     }
 
@@ -255,7 +247,7 @@ fn only_column(line: [u8], line_number: Int, field: Str, name: Str) -> Int {
 data Row { current: Picoamps, time: Number? }
 
 fn Heading.read_row(self, line: [u8], line_number: Int, layout: Layout) -> Row {
-  proved require not is_blank_or_hash(line, @separator)
+  proved require not is_gap(line, @separator)
   claim never panics
   claim succeeds == @is_good_row(line, layout)
   claim if succeeds {
@@ -326,22 +318,6 @@ fn read_cell(bytes: [u8], places: Places) -> Number? {
   }
 }
 
-// Whether it's a blank line or a # line. A # that follows a separating tab only starts a cell.
-fn Heading.is_gap(self, line: [u8]) -> Bool {
-  claim result == is_blank_or_hash(line, @separator)
-
-  line.trim().is_empty() or line.cut(@separator).0.trim().starts_with("#")
-}
-
-// A row whose first cell is a spreadsheet's #N/A may have spaces further on, and is still no
-// comment.
-fn Heading.may_follow_rows(self, line: [u8]) -> Bool {
-  claim result == is_blank_or_comment(line, @separator)
-
-  line.trim().is_empty()
-    or (reads_as_comment(line.trim()) and reads_as_comment(line.cut(@separator).0.trim()))
-}
-
 fn without_cr(line: [u8]) -> [u8] { line.strip_suffix("\r") else line }
 
 // Whether each current is the number in its own row, under the current's name. With a time column,
@@ -383,14 +359,6 @@ spec fn lines_of(text: [u8]) -> List<List<u8>> {
   text.parts('\n').map(line => line.strip_suffix("\r") else line)
 }
 
-spec fn is_blank_or_hash(line: [u8], separator: u8) -> Bool {
-  line.trim().size == 0 or line.cut(separator).0.trim().starts_with("#")
-}
-
-spec fn is_blank_or_comment(line: [u8], separator: u8) -> Bool {
-  line.trim().size == 0 or (is_comment(line.trim()) and is_comment(line.cut(separator).0.trim()))
-}
-
 spec fn is_heading(line: [u8], layout: Layout) -> Bool {
   is_well_quoted(line, separator_in(line))
     and cells_of(line, separator_in(line)).has(layout.current_column)
@@ -420,7 +388,7 @@ spec fn is_only_at(cells: [List<u8>], name: [u8], column: Int) -> Bool {
 
 spec fn Heading.is_good_row(self, line: [u8], layout: Layout) -> Bool {
   cells = cells_of(line, @separator)
-  not is_blank_or_hash(line, @separator)
+  not is_gap(line, @separator)
     and is_well_quoted(line, @separator)
     and not cells.has(layout.current_column)
     and cells.size >= @width

@@ -7,8 +7,9 @@ import server/http
 import server/rules
 import server/slots
 import ./form { invalid, read_form }
-import ./rows { Reading }
-import ./samples
+import ./plain_file
+import ./rows
+import ./samples { Reading }
 import ./split { Refusal, Split, split }
 import ./state { FileName, Results, Run, State, database }
 import ./sweep { Sweep }
@@ -153,7 +154,7 @@ fn read_samples(sweep: Sweep, file: [u8]) -> Reading {
   if sweep.layout is some(layout) {
     rows.read(file, layout, sweep)
   } else {
-    Reading { currents: samples.read(file) }
+    Reading { currents: plain_file.read(file) }
   }
 }
 

@@ -4,7 +4,8 @@ fn why_refused(file: [u8]) -> Text {
 }
 
 test "currents are read in order, however a whole number is spelled" {
-  expect read("12\n-7\n+3\n0\n1.5e3\n40.000\n-1000000000000") == [12, -7, 3, 0, 1500, 40, -one_amp]
+  expect read("12\n-7\n+3\n0\n1.5e3\n40.000\n-1000000000000")
+    == [12, -7, 3, 0, 1500, 40, -1_000_000_000_000]
 }
 
 test "a byte-order mark, comments, the heading, spaces and CR LF are allowed" {
