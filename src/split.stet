@@ -1,6 +1,6 @@
 // Splits a run's samples into forward, reverse and difference currents.
 import json { Json }
-import ./samples { Picoamps }
+import ./samples { Picoamps, Reading }
 import ./sweep { Millivolts, Sweep, default_window }
 import ./timing { Half, SampleCount, max_samples, max_steps, whole_periods, window }
 
@@ -36,6 +36,19 @@ pub type Refusal =
   | quiet_too_long
   | no_whole_period
   | too_many_steps
+  | row_across_edge(line_number: Int)
+
+// Splits a file's currents, unless that would average a row that's timed across an edge.
+pub fn split_reading(sweep: Sweep, reading: Reading) -> Split {
+  require reading.currents.size <= max_samples
+
+  done = split(sweep, reading.currents)
+  if reading.first_crossing is some(row) and row.sample < done.sample_count - done.unused_samples {
+    fail Refusal.row_across_edge(row.line_number)
+  }
+
+  done
+}
 
 pub fn split(sweep: Sweep, samples: [Picoamps]) -> Split {
   require samples.size <= max_samples

@@ -10,7 +10,7 @@ import ./form { invalid, read_form }
 import ./plain_file
 import ./rows
 import ./samples { Reading }
-import ./split { Refusal, Split, split }
+import ./split { Refusal, Split, split, split_reading }
 import ./state { FileName, Results, Run, State, database }
 import ./sweep { Sweep }
 import ./timing { is_in_window, is_timed_inside, max_steps, window }
@@ -130,15 +130,7 @@ fn split_file(request: http.Request, sweep: Sweep, file: [u8]) -> Split {
 
   request.compute(() => {
     reading = read_samples(sweep, file)
-    done = split(sweep, reading.currents) catch reason { fail explain(reason) }
-    if reading.first_crossing is some(row)
-        and row.sample < done.sample_count - done.unused_samples {
-      fail invalid(
-        "time_column",
-        "line {row.line_number} would be averaged, but its time is at or beyond an edge of its half-period. Check that frequency_hz, sample_rate_hz and quiet_time_s are exact",
-      )
-    }
-
+    done = split_reading(sweep, reading) catch reason { fail explain(reason) }
     proof windows_are_timed(
       sweep,
       file,
@@ -217,6 +209,7 @@ fn explain(reason: Refusal) -> error.Error {
     :count_too_large => "window_samples"
     :quiet_too_long => "quiet_time_s"
     :no_whole_period | :too_many_steps => "file"
+    :row_across_edge(_) => "time_column"
   }
 
   match reason {
@@ -240,5 +233,9 @@ fn explain(reason: Refusal) -> error.Error {
       invalid("file", "has less than one whole period at this frequency_hz and sample_rate_hz")
     :too_many_steps =>
       invalid("file", "has more than {max_steps} steps at this frequency_hz and sample_rate_hz")
+    :row_across_edge(line_number) => invalid(
+      "time_column",
+      "line {line_number} would be averaged, but its time is at or beyond an edge of its half-period. Check that frequency_hz, sample_rate_hz and quiet_time_s are exact",
+    )
   }
 }
