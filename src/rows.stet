@@ -1,14 +1,14 @@
 // Reads a table as the potentiostat exports it: any notes, a heading, and a row for each sample.
 import error
+import ./cell_numbers { has_number, number_in, number_of, number_on }
 import ./cells {
-  any_cell, cells_of, find_column, has_good_quotes, is_well_quoted, read_column, separator_in,
-  separator_of, width_of,
+  cells_of, find_column, has_good_quotes, is_well_quoted, separator_in, separator_of, width_of,
 }
 import ./encoding
 import ./form { invalid }
 import ./layout { Layout }
 import ./lines { is_blank_or_comment, is_gap, reads_as_blank_or_comment, reads_as_gap }
-import ./number { Number, Places }
+import ./number { Number }
 import ./rate { Rate }
 import ./samples { Crossing, Picoamps, Reading }
 import ./sweep { Sweep }
@@ -120,7 +120,7 @@ fn Heading.read_rows(self, text: [u8], layout: Layout, sweep: Sweep) -> Reading 
     line = without_cr(raw_line)
     prove line == lines[line_number - 1]
     if line_number - @line_number < layout.heading_lines {
-      if @has_number(line) {
+      if has_number(line, @separator) {
         fail invalid(
           "heading_lines",
           "line {line_number} has a number, so it isn't part of the heading",
@@ -272,7 +272,7 @@ fn Heading.read_row(self, line: [u8], line_number: Int, layout: Layout) -> Row {
     "line {line_number} must have a number within ±1 A in the current's column",
   )
   time_at = @time_at else return Row { current, time: none }
-  time = @number_in(line, time_at, 9)
+  time = number_in(line, @separator, time_at, 9)
     else fail invalid("file", "line {line_number} must have a number in the time's column")
   Row { current, time }
 }
@@ -285,37 +285,9 @@ fn bad_quotes(line_number: Int) -> error.Error {
 }
 
 fn Heading.current_in(self, line: [u8], layout: Layout) -> Picoamps? {
-  :rounded(units) = try @number_in(line, @current_at, layout.current_unit.places) else return none
+  :rounded(units) =
+    try number_in(line, @separator, @current_at, layout.current_unit.places) else return none
   Picoamps.of(try Int.of(units))
-}
-
-// A line of units has none, but a row usually does, even if its current was overloaded.
-fn Heading.has_number(self, line: [u8]) -> Bool {
-  claim result == any cell in cells_of(line, @separator) { number_of(cell, 0) is not none }
-
-  any_cell(line, @separator, cell => read_cell(cell, 0) is not none)
-}
-
-fn Heading.number_in(self, line: [u8], column: Int, places: Places) -> Number? {
-  claim result == @number_on(line, column, places)
-
-  // Where commas separate the cells, one in a number could as well be there to group its digits.
-  read_column(line, @separator, column, cell => {
-    if @separator == ',' and cell.has(',') { none } else { read_cell(cell, places) }
-  })
-}
-
-// A comma is a decimal point.
-fn read_cell(bytes: [u8], places: Places) -> Number? {
-  claim never panics
-  claim terminates
-
-  cell = try bytes.utf8()
-  if cell.has(',') {
-    number.read(cell.replace(",", "."), places)
-  } else {
-    number.read(cell, places)
-  }
 }
 
 fn without_cr(line: [u8]) -> [u8] { line.strip_suffix("\r") else line }
@@ -422,18 +394,10 @@ spec fn Heading.time_between(self, first_row: [u8], row: [u8]) -> Int? {
 
 spec fn Heading.current_on(self, line: [u8], layout: Layout) -> Int? {
   :rounded(picoamps) =
-    try @number_on(line, @current_at, layout.current_unit.places) else return none
+    try number_on(line, @separator, @current_at, layout.current_unit.places) else return none
   if -1_000_000_000_000 <= picoamps <= 1_000_000_000_000 { picoamps } else { none }
 }
 
-spec fn Heading.time_on(self, line: [u8]) -> Number? { @number_on(line, try @time_at, 9) }
-
-spec fn Heading.number_on(self, line: [u8], column: Int, places: Places) -> Number? {
-  cell = try cells_of(line, @separator).get(column)
-  if @separator == ',' and cell.has(',') { none } else { number_of(cell, places) }
-}
-
-spec fn number_of(cell: [u8], places: Places) -> Number? {
-  // A proof's lists have no size limit, but no real cell is beyond this one.
-  if cell.size <= Size.max_items() { read_cell(cell, places) } else { none }
+spec fn Heading.time_on(self, line: [u8]) -> Number? {
+  number_on(line, @separator, try @time_at, 9)
 }
