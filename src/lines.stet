@@ -1,5 +1,60 @@
-// The lines of a file that hold no sample, in the same words for both kinds of file.
-//
+// What both kinds of file have in common: their lines, and which of those hold no sample.
+
+// Goes down a text a line at a time, so that each stage of a reader starts where the last stopped.
+// `line` is the one below the `passed` lines, and is none at the end.
+pub type Cursor {
+  pub readonly text: [u8],
+  pub readonly passed: Int,
+  pub readonly line: [u8]?,
+  below: ByteParts,
+}
+  claim 0 <= @passed <= lines_of(@text).size
+  claim match @line {
+    some(line) => @passed < lines_of(@text).size
+      and line == lines_of(@text)[@passed]
+      and @below.remaining() == @text.parts('\n')[@passed + 1..]
+    none => @passed == lines_of(@text).size
+  }
+
+pub fn Cursor.new(text: [u8]) -> Cursor {
+  claim result.text == text and result.passed == 0
+
+  var below = text.split('\n')
+  line = next_line(edit below)
+  Cursor { text, passed: 0, line, below }
+}
+
+pub fn Cursor.line_number(self) -> Int { @passed + 1 }
+pub fn Cursor.is_at_end(self) -> Bool { @line is none }
+
+pub fn Cursor.advance(edit self) {
+  proved require @line is not none
+  claim @text == old @text and @passed == old @passed + 1
+
+  @line = next_line(edit @below)
+  @passed += 1
+}
+
+// Stops at the first line that isn't one to pass, or at the end.
+pub fn Cursor.pass_while(edit self, should_pass: fn([u8]) -> Bool) {
+  spec (text, start) = (@text, @passed)
+  while @line is some(line) and should_pass(line) {
+    invariant @text == text and start <= @passed
+    invariant every at in start..@passed { should_pass(lines_of(text)[at]) }
+
+    @advance()
+  }
+}
+
+fn next_line(edit parts: ByteParts) -> [u8]? {
+  part = try parts.next()
+  part.strip_suffix("\r") else part
+}
+
+pub spec fn lines_of(text: [u8]) -> List<List<u8>> {
+  text.parts('\n').map(line => line.strip_suffix("\r") else line)
+}
+
 // A *gap* is a blank line or a # line. It may stand where a sample should be, as an empty cell, a
 // #N/A or a sample that's commented out does. Only some # lines are *comments*.
 //

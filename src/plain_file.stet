@@ -2,7 +2,10 @@
 import decimal
 import error
 import ./form { invalid }
-import ./lines { is_blank_or_comment, is_comment, is_gap, reads_as_comment, reads_as_gap }
+import ./lines {
+  Cursor, is_blank_or_comment, is_comment, is_gap, lines_of, reads_as_blank_or_comment,
+  reads_as_comment, reads_as_gap,
+}
 import ./samples { Picoamps }
 import ./timing { max_samples }
 
@@ -24,8 +27,8 @@ pub fn read(file: [u8]) -> List<Picoamps> {
 
   // No other line can stand between the heading or the first sample and the last sample.
   claim if succeeds {
-    every at, line in lines_of(file) {
-      if is_among_samples(lines_of(file), at) { current_on(line.trim()) is not none }
+    every at, line in file_lines(file) {
+      if is_among_samples(file_lines(file), at) { current_on(line.trim()) is not none }
     }
   }
 
@@ -35,110 +38,100 @@ pub fn read(file: [u8]) -> List<Picoamps> {
       and every line in data_lines { current_on(line.trim()) is not none })
   claim if fails error.Error(e) { e.status == 400 and error.field_of(e) == "file" }
 
-  // For the proof, `next` is the line that the next sample has to be on.
-  spec lines = lines_of(file)
-  spec start = size_above_data(lines)
-  spec var next = 0
-
-  // `gap_at` and `comment_at` are lines that refuse the file if a sample comes below them.
-  // `hash_at` is a # line that isn't a comment, which is only allowed above the heading.
-  var samples = List<Picoamps>(), line_number = 0, has_begun = false
-  var gap_at: Int? = none, comment_at: Int? = none, hash_at: Int? = none
+  text = file.strip_prefix("\u{feff}") else file
+  var cursor = start_of_data(text), samples = List<Picoamps>()
+  spec (lines, start) = (lines_of(text), cursor.passed)
 
   // A list that grew by doubling would need over twice the memory for the largest file.
   samples.reserve(min(file.count(byte => byte == '\n') + 1, max_samples))
-  for raw_line in (file.strip_prefix("\u{feff}") else file).split('\n') {
-    invariant 0 <= next <= line_number <= lines.size and lines[line_number..] == _rest.remaining()
-    invariant (gap_at is none and comment_at is none) == (next == line_number)
-    invariant every at in next..line_number { is_gap(lines[at], none) }
-    invariant match hash_at {
-      some(hash) => next < hash <= line_number and not is_blank_or_comment(lines[hash - 1], none)
-      none => every at in next..line_number { is_blank_or_comment(lines[at], none) }
-    }
-
-    invariant if has_begun {
-      next == start + samples.size
-    } else {
-      samples.is_empty()
-        and comment_at is none
-        and (every at in 0..next { is_comment(lines[at]) })
-        and (next == line_number or not is_comment(lines[next]))
-    }
-
-    invariant every at, current in samples { current_on(lines[start + at].trim()) == current }
+  while samples.size < max_samples and cursor.line is some(line) {
+    invariant cursor.text == text and cursor.passed == start + samples.size
     invariant samples.size <= max_samples
+    invariant every at, current in samples { current_on(lines[start + at].trim()) == current }
 
-    prove line_number < lines.size and lines[line_number] == raw_line
-    line_number += 1
-    line = raw_line.trim()
-    if reads_as_comment(raw_line) {
-      if has_begun and gap_at is none { comment_at = comment_at else line_number }
-      spec next = if has_begun or gap_at is not none { next } else { line_number }
-      continue
-    }
-
-    if reads_as_gap(raw_line, none) {
-      gap_at = gap_at else line_number
-      if not line.is_empty() { hash_at = hash_at else line_number }
-      continue
-    }
-
-    // Nothing above the heading can have been a sample.
-    if not has_begun and line.equals_no_case_ascii(heading) {
-      has_begun = true
-      gap_at = none
-      hash_at = none
-      spec next = line_number
-      continue
-    }
-
-    // This is a line of data, so the next sample's line is one too.
-    prove next == start + samples.size
-    prove start < line_number <= size_to_end_of_data(lines)
-    prove samples.size < data_lines.size and data_lines[samples.size] == lines[next]
-    proof gap_is_no_current(lines[next])
-    current = parse_current(line)
-    if comment_at is some(comment)
-        and (current is not none or has_current_below(file, line_number)) {
-      fail invalid(
-        "file",
-        "line {comment} is a comment among the samples, so a sample may be missing",
-      )
-    }
-
-    if gap_at is some(gap) {
-      fail invalid(
-        "file",
-        "line {gap} has no current and isn't a comment, so a sample may be missing",
-      )
-    }
-
-    if samples.size >= max_samples { fail invalid("file", "has more than {max_samples} samples") }
-    samples.push(
-      current else fail invalid(
-        "file",
-        "line {line_number} must be one current in whole picoamps, within ±1 A",
-      )
-    )
-    has_begun = true
-    spec next = line_number
+    samples.push(parse_current(line.trim()) else break)
+    cursor.advance()
   }
 
-  if hash_at is some(hash) {
-    fail invalid(
-      "file",
-      "line {hash} has no current and isn't a comment, so a sample may be missing",
-    )
+  prove every line in lines {
+    if is_gap(line, none) { current_on(line.trim()) is none }
+  } by {
+    gap_is_no_current(line)
   }
 
+  check_end(cursor, samples.size)
   samples
+}
+
+// Returns a cursor that's just below the heading, or below the comments at the top if there's none.
+fn start_of_data(text: [u8]) -> Cursor {
+  claim never panics
+  claim result.text == text and result.passed == size_above_data(lines_of(text))
+
+  var below_comments = Cursor(text)
+  below_comments.pass_while(line => reads_as_comment(line))
+
+  // Nothing above the heading can have been a sample, so any gap may be there.
+  var below_gaps = copy below_comments
+  below_gaps.pass_while(line => reads_as_gap(line, none))
+  if below_gaps.line is some(line) and line.trim().equals_no_case_ascii(heading) {
+    below_gaps.advance()
+    return below_gaps
+  }
+
+  below_comments
+}
+
+// Refuses the file unless the lines below the samples that were read are all blank or comments.
+fn check_end(take cursor: Cursor, sample_count: Int) {
+  claim never panics
+
+  spec lines = lines_of(old cursor.text)
+  spec start = old cursor.passed
+  claim succeeds == every at in start..lines.size { is_blank_or_comment(lines[at], none) }
+  claim if fails error.Error(e) { e.status == 400 and error.field_of(e) == "file" }
+
+  first = cursor.line_number()
+  cursor.pass_while(line => reads_as_comment(line))
+  below_comments = cursor.line_number()
+  cursor.pass_while(line => reads_as_blank_or_comment(line, none))
+  if cursor.is_at_end() { return }
+
+  // If there are only gaps, they end the file, and the one at fault is the first that may not.
+  not_allowed = cursor.line_number()
+  cursor.pass_while(line => reads_as_gap(line, none))
+  if cursor.is_at_end() { fail no_current(not_allowed) }
+
+  // Otherwise the first line at fault is named, so these go from the top down. A comment is only at
+  // fault if there's a current below it, since one below the last sample is allowed.
+  below_gaps = cursor.line_number()
+  if first < below_comments and has_current(cursor) {
+    fail invalid("file", "line {first} is a comment among the samples, so a sample may be missing")
+  }
+
+  if below_comments < below_gaps { fail no_current(below_comments) }
+  if sample_count >= max_samples { fail invalid("file", "has more than {max_samples} samples") }
+  fail invalid("file", "line {below_gaps} must be one current in whole picoamps, within ±1 A")
+}
+
+fn no_current(line_number: Int) -> error.Error {
+  invalid(
+    "file",
+    "line {line_number} has no current and isn't a comment, so a sample may be missing",
+  )
+}
+
+// Whether the cursor's line or any below it is a current.
+fn has_current(take cursor: Cursor) -> Bool {
+  cursor.pass_while(line => parse_current(line.trim()) is none)
+  not cursor.is_at_end()
 }
 
 // A file's lines of data run from just below its heading, or from below the comments at its top if
 // it has none, to the last line that isn't blank or a comment. So a gap that has a sample below it
 // is one of them.
 pub spec fn data_lines_of(file: [u8]) -> List<List<u8>> {
-  lines = lines_of(file)
+  lines = file_lines(file)
   end = size_to_end_of_data(lines)
   lines[min(size_above_data(lines), end)..end]
 }
@@ -150,8 +143,8 @@ spec fn is_among_samples(lines: [List<u8>], at: Int) -> Bool {
   }) and (any below, line in lines { below > at and current_on(line.trim()) is not none })
 }
 
-spec fn lines_of(file: [u8]) -> List<List<u8>> {
-  (file.strip_prefix("\u{feff}") else file).parts('\n')
+spec fn file_lines(file: [u8]) -> List<List<u8>> {
+  lines_of(file.strip_prefix("\u{feff}") else file)
 }
 
 spec fn is_heading(line: [u8]) -> Bool { line.equals_no_case_ascii("current_pA") }
@@ -177,16 +170,6 @@ pub spec fn current_on(line: [u8]) -> Int? {
 
 proof fn gap_is_no_current(line: [u8]) {
   claim if is_gap(line, none) { current_on(line.trim()) is none }
-}
-
-// A comment below the last sample is allowed, so it isn't blamed for a bad line that follows it.
-fn has_current_below(file: [u8], line_number: Int) -> Bool {
-  var above = line_number
-  for line in file.split('\n') {
-    if above > 0 { above -= 1 } else if parse_current(line.trim()) is not none { return true }
-  }
-
-  false
 }
 
 fn parse_current(line: [u8]) -> Picoamps? {

@@ -7,7 +7,7 @@ import ./cells {
 import ./encoding
 import ./form { invalid }
 import ./layout { Layout }
-import ./lines { is_blank_or_comment, is_gap, reads_as_blank_or_comment, reads_as_gap }
+import ./lines { is_blank_or_comment, is_gap, lines_of, reads_as_blank_or_comment, reads_as_gap }
 import ./number { Number }
 import ./rate { Rate }
 import ./samples { Crossing, Picoamps, Reading }
@@ -325,10 +325,6 @@ fn heading_of(text: [u8], layout: Layout) -> Heading? {
 
 spec fn Heading.row(self, text: [u8], layout: Layout, sample: Int) -> List<u8>? {
   lines_of(text).get(@line_number + layout.heading_lines - 1 + sample)
-}
-
-spec fn lines_of(text: [u8]) -> List<List<u8>> {
-  text.parts('\n').map(line => line.strip_suffix("\r") else line)
 }
 
 spec fn is_heading(line: [u8], layout: Layout) -> Bool {
