@@ -8,11 +8,11 @@ import server/rules
 import server/slots
 import ./form { invalid, read_form }
 import ./plain_file
-import ./rows
 import ./samples { Reading }
 import ./split { Refusal, Split, split, split_reading }
 import ./state { FileName, Results, Run, State, database }
 import ./sweep { Sweep }
+import ./table_file
 import ./timing { is_in_window, is_timed_inside, max_steps, window }
 
 // The size of a whole form, nearly all of which is its file.
@@ -144,7 +144,7 @@ fn split_file(request: http.Request, sweep: Sweep, file: [u8]) -> Split {
 
 fn read_samples(sweep: Sweep, file: [u8]) -> Reading {
   if sweep.layout is some(layout) {
-    rows.read(file, layout, sweep)
+    table_file.read(file, layout, sweep)
   } else {
     Reading { currents: plain_file.read(file) }
   }
@@ -164,7 +164,7 @@ spec fn averages_no_row_across_edge(sweep: Sweep, file: [u8], step_count: Int) -
     every half in 0..2 * step_count {
       every sample: Int {
         if is_in_window(sweep, half, sample) {
-          rows.time_of(rows.decoded(file), layout, sample) is some(ns)
+          table_file.time_of(table_file.decoded(file), layout, sample) is some(ns)
             and is_timed_inside(sweep, half, ns)
         }
       }
@@ -177,7 +177,7 @@ spec fn averages_no_row_across_edge(sweep: Sweep, file: [u8], step_count: Int) -
 // No window reaches past the `used` samples, so a crossing after those isn't averaged.
 proof fn windows_are_timed(sweep: Sweep, file: [u8], reading: Reading, step_count: Int, used: Int) {
   require if sweep.layout is some(layout) {
-    rows.is_reading_of(rows.decoded(file), layout, sweep, reading)
+    table_file.is_reading_of(table_file.decoded(file), layout, sweep, reading)
   }
 
   require step_count <= max_steps,

@@ -1,6 +1,7 @@
 import decimal
 import error
 import ./fixtures { in_utf16, sweep_at }
+import ./heading { what_to_check }
 import ./layout { Unit }
 
 const in_picoamps = Layout { current_column: "I", current_unit: :picoamps }

@@ -1,0 +1,297 @@
+// Reads a table as the potentiostat exports it: any notes, a heading, and a row for each sample.
+import ./cell_numbers { number_in, number_on }
+import ./cells { cells_of, find_column, has_good_quotes, is_well_quoted, width_of }
+import ./encoding
+import ./form { invalid }
+import ./heading { Heading, bad_quotes, find_heading }
+import ./layout { Layout }
+import ./lines {
+  Cursor, is_blank_or_comment, is_gap, lines_of, reads_as_blank_or_comment, reads_as_gap,
+}
+import ./number { Number }
+import ./rate { Rate }
+import ./samples { Crossing, Picoamps, Reading }
+import ./sweep { Sweep }
+import ./timing {
+  SampleCount, crosses_edge, is_across_edge, is_in_place, max_samples, stays_in_place,
+}
+
+// Fails with a 400 that names the first line that can't be read. As in a plain file, a sample's
+// position is all that places it in time, so no row can be skipped.
+pub fn read(file: [u8], layout: Layout, sweep: Sweep) -> Reading {
+  claim if succeeds { result.currents.size <= max_samples }
+  claim if succeeds { is_reading_of(decoded(file), layout, sweep, result) }
+
+  if encoding.as_utf8(file) is some(text) {
+    read_text(text, layout, sweep)
+  } else {
+    read_text(encoding.decode(file), layout, sweep)
+  }
+}
+
+fn read_text(text: [u8], layout: Layout, sweep: Sweep) -> Reading {
+  claim if succeeds { is_reading_of(text, layout, sweep, result) }
+
+  read_rows(find_heading(text, layout), text, layout, sweep)
+}
+
+fn read_rows(heading: Heading, text: [u8], layout: Layout, sweep: Sweep) -> Reading {
+  claim never panics
+
+  // The rows are all the lines from just below the heading to the last that isn't blank or a
+  // comment.
+  spec lines = lines_of(text)
+  spec start = heading.line_number + layout.heading_lines - 1
+  spec end =
+    (lines.find_last_where(line => not is_blank_or_comment(line, heading.separator)) else -1) + 1
+
+  // The nth sample is the current in the nth row, so none is skipped, repeated or moved.
+  claim if succeeds { result.currents.size == max(end - start, 0) <= max_samples }
+  claim if succeeds {
+    every at, current in result.currents {
+      current_on(heading, lines[start + at], layout) == current
+    }
+  }
+
+  // The row that's reported as across an edge is the first that is.
+  claim if succeeds {
+    every at in 0..(result.first_crossing?.sample else result.currents.size) {
+      not is_row_across_edge(heading, lines[start], lines[start + at], at, sweep)
+    }
+  }
+
+  claim if succeeds and result.first_crossing is some(row) {
+    0 <= row.sample < result.currents.size
+      and row.line_number == start + row.sample + 1
+      and is_row_across_edge(heading, lines[start], lines[start + row.sample], row.sample, sweep)
+  }
+
+  // A table is read just if its heading may take in the lines that it does, and each row is good
+  // and in its place.
+  spec rate = sweep.sample_rate_hz
+  claim succeeds
+    == (end - start <= max_samples
+      and (every at in heading.line_number..min(start, lines.size) {
+        heading.may_take_in(lines[at])
+      })
+      and every at in start..end {
+        is_good_row(heading, lines[at], layout)
+          and is_row_in_place(heading, lines[start], lines[at], at - start, rate)
+      })
+
+  var cursor = heading.start_of_rows(text, layout), samples = List<Picoamps>()
+  var first_time: Number? = none, first_crossing: Crossing? = none
+
+  // A list that grew by doubling would need over twice the memory for the largest file.
+  samples.reserve(min(text.count(byte => byte == '\n'), max_samples))
+  while cursor.line is some(line) and not reads_as_gap(line, heading.separator) {
+    invariant cursor.text == text and cursor.passed == min(start + samples.size, lines.size)
+    invariant samples.size <= min(max(end - start, 0), max_samples)
+    invariant every at, current in samples {
+      current_on(heading, lines[start + at], layout) == current
+    }
+
+    invariant every at in start..start + samples.size {
+      is_good_row(heading, lines[at], layout)
+        and is_row_in_place(heading, lines[start], lines[at], at - start, rate)
+    }
+
+    invariant if samples.is_empty() {
+      first_time is none
+    } else {
+      first_time == time_on(heading, lines[start])
+    }
+
+    line_number = cursor.line_number()
+    if samples.size >= max_samples { fail invalid("file", "has more than {max_samples} samples") }
+    row = read_row(heading, line, line_number, layout)
+    if row.time is some(time) {
+      if first_time is none {
+        first_time = time
+      } else {
+        elapsed_ns = elapsed_if_in_place(sweep.sample_rate_hz, samples.size, first_time, time)
+          else fail invalid(
+            "time_column",
+            "line {line_number} is half a sample interval or more from where sample_rate_hz puts it",
+          )
+        if first_crossing is none and crosses_edge(sweep, samples.size, elapsed_ns) {
+          first_crossing = Crossing { sample: samples.size, line_number }
+        }
+      }
+    }
+
+    samples.push(row.current)
+    cursor.advance()
+  }
+
+  check_end(cursor, heading.separator)
+  Reading { currents: samples, first_crossing }
+}
+
+// Refuses the file unless the lines from its first gap on are all blank or comments.
+fn check_end(take cursor: Cursor, separator: u8) {
+  claim never panics
+
+  spec lines = lines_of(old cursor.text)
+  spec start = old cursor.passed
+  claim succeeds == every at in start..lines.size { is_blank_or_comment(lines[at], separator) }
+
+  first = cursor.line_number()
+  cursor.pass_while(line => reads_as_blank_or_comment(line, separator))
+  if cursor.is_at_end() { return }
+
+  // If there are only gaps, they end the file, and the one at fault is the first that may not.
+  not_allowed = cursor.line_number()
+  cursor.pass_while(line => reads_as_gap(line, separator))
+  if cursor.is_at_end() {
+    fail invalid(
+      "file",
+      "line {not_allowed} starts with # but isn't a comment, so a sample may be missing",
+    )
+  }
+
+  fail invalid(
+    "file",
+    "line {first} is blank or a # line among the rows, so a sample may be missing",
+  )
+}
+
+// Returns the nanoseconds since the first row, or none if that puts this sample out of place.
+fn elapsed_if_in_place(rate: Rate, sample: SampleCount, first: Number?, time: Number) -> i128? {
+  :rounded(first_ns) = try first else return none
+  :rounded(ns) = time else return none
+  if stays_in_place(rate, sample, ns - first_ns) { ns - first_ns } else { none }
+}
+
+// `time` is in nanoseconds, and is none if there's no time column.
+data Row { current: Picoamps, time: Number? }
+
+fn read_row(heading: Heading, line: [u8], line_number: Int, layout: Layout) -> Row {
+  proved require not is_gap(line, heading.separator)
+  claim never panics
+  claim succeeds == is_good_row(heading, line, layout)
+  claim if succeeds {
+    current_on(heading, line, layout) == result.current and time_on(heading, line) == result.time
+  }
+
+  if not has_good_quotes(line, heading.separator) { fail bad_quotes(line_number) }
+  if find_column(line, heading.separator, layout.current_column) is not none {
+    fail invalid("file", "line {line_number} is a second heading")
+  }
+
+  width = width_of(line, heading.separator)
+  if not (width.filled <= heading.width <= width.all) {
+    fail invalid(
+      "file",
+      "line {line_number} must have as many cells as the heading, which has {heading.width}",
+    )
+  }
+
+  current = current_in(heading, line, layout) else fail invalid(
+    "file",
+    "line {line_number} must have a number within ±1 A in the current's column",
+  )
+  time_at = heading.time_at else return Row { current, time: none }
+  time = number_in(line, heading.separator, time_at, 9)
+    else fail invalid("file", "line {line_number} must have a number in the time's column")
+  Row { current, time }
+}
+
+fn current_in(heading: Heading, line: [u8], layout: Layout) -> Picoamps? {
+  :rounded(units) = try number_in(
+    line, heading.separator, heading.current_at, layout.current_unit.places,
+  ) else return none
+  Picoamps.of(try Int.of(units))
+}
+
+// Whether each current is the number in its own row, under the current's name. With a time column,
+// each row but the first also has a time of its own, and none above `first_crossing` is across an
+// edge.
+pub spec fn is_reading_of(text: [u8], layout: Layout, sweep: Sweep, reading: Reading) -> Bool {
+  (every at, current in reading.currents { current_of(text, layout, at) == current })
+    and if layout.time_column is not none {
+      every at in 1..(reading.first_crossing?.sample else reading.currents.size) {
+        time_of(text, layout, at) is some(ns) and not is_across_edge(sweep, at, ns)
+      }
+    }
+}
+
+pub spec fn decoded(file: [u8]) -> List<u8> {
+  if encoding.as_utf8(file) is some(text) { text.bytes } else { encoding.decode(file).bytes }
+}
+
+spec fn current_of(text: [u8], layout: Layout, sample: Int) -> Int? {
+  heading = try heading_of(text, layout)
+  current_on(heading, try row_of(heading, text, layout, sample), layout)
+}
+
+// The nanoseconds from the first row's time to that in this sample's row.
+pub spec fn time_of(text: [u8], layout: Layout, sample: Int) -> Int? {
+  heading = try heading_of(text, layout)
+  time_between(
+    heading,
+    try row_of(heading, text, layout, 0),
+    try row_of(heading, text, layout, sample),
+  )
+}
+
+fn heading_of(text: [u8], layout: Layout) -> Heading? {
+  find_heading(text, layout) catch _ { return none }
+}
+
+spec fn row_of(heading: Heading, text: [u8], layout: Layout, sample: Int) -> List<u8>? {
+  lines_of(text).get(heading.line_number + layout.heading_lines - 1 + sample)
+}
+
+spec fn is_good_row(heading: Heading, line: [u8], layout: Layout) -> Bool {
+  cells = cells_of(line, heading.separator)
+  not is_gap(line, heading.separator)
+    and is_well_quoted(line, heading.separator)
+    and not cells.has(layout.current_column)
+    and cells.size >= heading.width
+    and (every at, cell in cells { at < heading.width or cell.size == 0 })
+    and current_on(heading, line, layout) is not none
+    and (heading.time_at is none or time_on(heading, line) is not none)
+}
+
+// Whether this sample's row is less than half an interval from its place, if there's a time column.
+spec fn is_row_in_place(
+  heading: Heading,
+  first_row: [u8],
+  row: [u8],
+  sample: Int,
+  rate: Rate,
+) -> Bool {
+  heading.time_at is none
+    or sample == 0
+    or (time_between(heading, first_row, row) is some(ns) and is_in_place(rate, sample, ns))
+}
+
+spec fn is_row_across_edge(
+  heading: Heading,
+  first_row: [u8],
+  row: [u8],
+  sample: Int,
+  sweep: Sweep,
+) -> Bool {
+  sample > 0
+    and time_between(heading, first_row, row) is some(ns)
+    and is_across_edge(sweep, sample, ns)
+}
+
+spec fn time_between(heading: Heading, first_row: [u8], row: [u8]) -> Int? {
+  :rounded(first_ns) = try time_on(heading, first_row) else return none
+  :rounded(ns) = try time_on(heading, row) else return none
+  ns - first_ns
+}
+
+spec fn current_on(heading: Heading, line: [u8], layout: Layout) -> Int? {
+  :rounded(picoamps) = try number_on(
+    line, heading.separator, heading.current_at, layout.current_unit.places,
+  ) else return none
+  if -1_000_000_000_000 <= picoamps <= 1_000_000_000_000 { picoamps } else { none }
+}
+
+spec fn time_on(heading: Heading, line: [u8]) -> Number? {
+  number_on(line, heading.separator, try heading.time_at, 9)
+}
