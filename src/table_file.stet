@@ -1,20 +1,15 @@
 // Reads a table as the potentiostat exports it: any notes, a heading, and a row for each sample.
-import ./cell_numbers { number_in, number_on }
-import ./cells { cells_of, find_column, has_good_quotes, is_well_quoted, width_of }
 import ./encoding
 import ./form { invalid }
-import ./heading { Heading, bad_quotes, find_heading }
+import ./heading { Heading, find_heading }
 import ./layout { Layout }
-import ./lines {
-  Cursor, is_blank_or_comment, is_gap, lines_of, reads_as_blank_or_comment, reads_as_gap,
-}
-import ./number { Number }
+import ./lines { Cursor, is_blank_or_comment, lines_of, reads_as_blank_or_comment, reads_as_gap }
 import ./rate { Rate }
-import ./samples { Crossing, Picoamps, Reading }
+import ./row { current_on, is_good_row, read_row, time_on }
+import ./samples { Picoamps, Reading }
 import ./sweep { Sweep }
-import ./timing {
-  SampleCount, crosses_edge, is_across_edge, is_in_place, max_samples, stays_in_place,
-}
+import ./time_column { Times }
+import ./timing { is_across_edge, is_in_place, max_samples }
 
 // Fails with a 400 that names the first line that can't be read. As in a plain file, a sample's
 // position is all that places it in time, so no row can be skipped.
@@ -80,7 +75,7 @@ fn read_rows(heading: Heading, text: [u8], layout: Layout, sweep: Sweep) -> Read
       })
 
   var cursor = heading.start_of_rows(text, layout), samples = List<Picoamps>()
-  var first_time: Number? = none, first_crossing: Crossing? = none
+  var times = Times.new()
 
   // A list that grew by doubling would need over twice the memory for the largest file.
   samples.reserve(min(text.count(byte => byte == '\n'), max_samples))
@@ -97,35 +92,21 @@ fn read_rows(heading: Heading, text: [u8], layout: Layout, sweep: Sweep) -> Read
     }
 
     invariant if samples.is_empty() {
-      first_time is none
+      times.first is none
     } else {
-      first_time == time_on(heading, lines[start])
+      times.first == time_on(heading, lines[start])
     }
 
     line_number = cursor.line_number()
     if samples.size >= max_samples { fail invalid("file", "has more than {max_samples} samples") }
     row = read_row(heading, line, line_number, layout)
-    if row.time is some(time) {
-      if first_time is none {
-        first_time = time
-      } else {
-        elapsed_ns = elapsed_if_in_place(sweep.sample_rate_hz, samples.size, first_time, time)
-          else fail invalid(
-            "time_column",
-            "line {line_number} is half a sample interval or more from where sample_rate_hz puts it",
-          )
-        if first_crossing is none and crosses_edge(sweep, samples.size, elapsed_ns) {
-          first_crossing = Crossing { sample: samples.size, line_number }
-        }
-      }
-    }
-
+    if row.time is some(time) { times.check(sweep, samples.size, line_number, time) }
     samples.push(row.current)
     cursor.advance()
   }
 
   check_end(cursor, heading.separator)
-  Reading { currents: samples, first_crossing }
+  Reading { currents: samples, first_crossing: times.first_crossing }
 }
 
 // Refuses the file unless the lines from its first gap on are all blank or comments.
@@ -156,54 +137,6 @@ fn check_end(take cursor: Cursor, separator: u8) {
   )
 }
 
-// Returns the nanoseconds since the first row, or none if that puts this sample out of place.
-fn elapsed_if_in_place(rate: Rate, sample: SampleCount, first: Number?, time: Number) -> i128? {
-  :rounded(first_ns) = try first else return none
-  :rounded(ns) = time else return none
-  if stays_in_place(rate, sample, ns - first_ns) { ns - first_ns } else { none }
-}
-
-// `time` is in nanoseconds, and is none if there's no time column.
-data Row { current: Picoamps, time: Number? }
-
-fn read_row(heading: Heading, line: [u8], line_number: Int, layout: Layout) -> Row {
-  proved require not is_gap(line, heading.separator)
-  claim never panics
-  claim succeeds == is_good_row(heading, line, layout)
-  claim if succeeds {
-    current_on(heading, line, layout) == result.current and time_on(heading, line) == result.time
-  }
-
-  if not has_good_quotes(line, heading.separator) { fail bad_quotes(line_number) }
-  if find_column(line, heading.separator, layout.current_column) is not none {
-    fail invalid("file", "line {line_number} is a second heading")
-  }
-
-  width = width_of(line, heading.separator)
-  if not (width.filled <= heading.width <= width.all) {
-    fail invalid(
-      "file",
-      "line {line_number} must have as many cells as the heading, which has {heading.width}",
-    )
-  }
-
-  current = current_in(heading, line, layout) else fail invalid(
-    "file",
-    "line {line_number} must have a number within ±1 A in the current's column",
-  )
-  time_at = heading.time_at else return Row { current, time: none }
-  time = number_in(line, heading.separator, time_at, 9)
-    else fail invalid("file", "line {line_number} must have a number in the time's column")
-  Row { current, time }
-}
-
-fn current_in(heading: Heading, line: [u8], layout: Layout) -> Picoamps? {
-  :rounded(units) = try number_in(
-    line, heading.separator, heading.current_at, layout.current_unit.places,
-  ) else return none
-  Picoamps.of(try Int.of(units))
-}
-
 // Whether each current is the number in its own row, under the current's name. With a time column,
 // each row but the first also has a time of its own, and none above `first_crossing` is across an
 // edge.
@@ -228,11 +161,8 @@ spec fn current_of(text: [u8], layout: Layout, sample: Int) -> Int? {
 // The nanoseconds from the first row's time to that in this sample's row.
 pub spec fn time_of(text: [u8], layout: Layout, sample: Int) -> Int? {
   heading = try heading_of(text, layout)
-  time_between(
-    heading,
-    try row_of(heading, text, layout, 0),
-    try row_of(heading, text, layout, sample),
-  )
+  first_row = try row_of(heading, text, layout, 0)
+  time_between(heading, first_row, try row_of(heading, text, layout, sample))
 }
 
 fn heading_of(text: [u8], layout: Layout) -> Heading? {
@@ -241,17 +171,6 @@ fn heading_of(text: [u8], layout: Layout) -> Heading? {
 
 spec fn row_of(heading: Heading, text: [u8], layout: Layout, sample: Int) -> List<u8>? {
   lines_of(text).get(heading.line_number + layout.heading_lines - 1 + sample)
-}
-
-spec fn is_good_row(heading: Heading, line: [u8], layout: Layout) -> Bool {
-  cells = cells_of(line, heading.separator)
-  not is_gap(line, heading.separator)
-    and is_well_quoted(line, heading.separator)
-    and not cells.has(layout.current_column)
-    and cells.size >= heading.width
-    and (every at, cell in cells { at < heading.width or cell.size == 0 })
-    and current_on(heading, line, layout) is not none
-    and (heading.time_at is none or time_on(heading, line) is not none)
 }
 
 // Whether this sample's row is less than half an interval from its place, if there's a time column.
@@ -283,15 +202,4 @@ spec fn time_between(heading: Heading, first_row: [u8], row: [u8]) -> Int? {
   :rounded(first_ns) = try time_on(heading, first_row) else return none
   :rounded(ns) = try time_on(heading, row) else return none
   ns - first_ns
-}
-
-spec fn current_on(heading: Heading, line: [u8], layout: Layout) -> Int? {
-  :rounded(picoamps) = try number_on(
-    line, heading.separator, heading.current_at, layout.current_unit.places,
-  ) else return none
-  if -1_000_000_000_000 <= picoamps <= 1_000_000_000_000 { picoamps } else { none }
-}
-
-spec fn time_on(heading: Heading, line: [u8]) -> Number? {
-  number_on(line, heading.separator, try heading.time_at, 9)
 }
