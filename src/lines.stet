@@ -46,6 +46,28 @@ pub fn Cursor.pass_while(edit self, should_pass: fn([u8]) -> Bool) {
   }
 }
 
+// Passes any gaps, and returns the number of the first that may not be there. If they have a line
+// below them, that's the first of them, since it may stand for a sample. If they end the file, it's
+// the first that isn't blank or a comment.
+pub fn Cursor.pass_gaps(edit self, separator: u8?) -> Int? {
+  spec lines = lines_of(old @text)
+  spec start = old @passed
+  claim @text == old @text and start <= @passed
+  claim every at in start..@passed { is_gap(lines[at], separator) }
+  claim @passed == lines.size or not is_gap(lines[@passed], separator)
+  claim (result is none)
+    == (@passed == start
+      or every at in start..lines.size { is_blank_or_comment(lines[at], separator) })
+
+  first = @line_number()
+  @pass_while(line => reads_as_blank_or_comment(line, separator))
+  if @is_at_end() { return none }
+
+  first_other = @line_number()
+  @pass_while(line => reads_as_gap(line, separator))
+  if @is_at_end() { first_other } else if first < @line_number() { first } else { none }
+}
+
 fn next_line(edit parts: ByteParts) -> [u8]? {
   part = try parts.next()
   part.strip_suffix("\r") else part
@@ -73,7 +95,7 @@ pub fn reads_as_gap(line: [u8], separator: u8?) -> Bool {
 
 // These are the gaps that may end a file. A row whose first cell is a spreadsheet's #N/A may have
 // spaces further on, and is still no comment.
-pub fn reads_as_blank_or_comment(line: [u8], separator: u8?) -> Bool {
+fn reads_as_blank_or_comment(line: [u8], separator: u8?) -> Bool {
   claim result == is_blank_or_comment(line, separator)
 
   if line.trim().is_empty() { return true }

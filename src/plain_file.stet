@@ -2,10 +2,7 @@
 import decimal
 import error
 import ./form { invalid }
-import ./lines {
-  Cursor, is_blank_or_comment, is_comment, is_gap, lines_of, reads_as_blank_or_comment,
-  reads_as_comment, reads_as_gap,
-}
+import ./lines { Cursor, is_blank_or_comment, is_comment, is_gap, lines_of, reads_as_comment }
 import ./samples { Picoamps }
 import ./timing { max_samples }
 
@@ -66,20 +63,26 @@ pub fn read(file: [u8]) -> List<Picoamps> {
 // Returns a cursor that's just below the heading, or below the comments at the top if there's none.
 fn start_of_data(text: [u8]) -> Cursor {
   claim never panics
-  claim result.text == text and result.passed == size_above_data(lines_of(text))
 
-  var below_comments = Cursor(text)
-  below_comments.pass_while(line => reads_as_comment(line))
-
-  // Nothing above the heading can have been a sample, so any gap may be there.
-  var below_gaps = copy below_comments
-  below_gaps.pass_while(line => reads_as_gap(line, none))
-  if below_gaps.line is some(line) and line.trim().equals_no_case_ascii(heading) {
-    below_gaps.advance()
-    return below_gaps
+  spec lines = lines_of(text)
+  spec start = size_above_data(lines)
+  spec has_data = start < size_to_end_of_data(lines)
+  claim if fails { has_data and is_gap(lines[start], none) }
+  claim if fails error.Error(e) { e.status == 400 and error.field_of(e) == "file" }
+  claim if succeeds {
+    result.text == text and (result.passed == start or (result.is_at_end() and not has_data))
   }
 
-  below_comments
+  var cursor = Cursor(text)
+  cursor.pass_while(line => reads_as_comment(line))
+  bad_gap = cursor.pass_gaps(none)
+  if cursor.line is some(line) and line.trim().equals_no_case_ascii(heading) {
+    cursor.advance()  // Nothing above the heading can have been a sample, so any gap may be there.
+  } else if bad_gap is some(gap) {
+    fail no_current(gap)
+  }
+
+  cursor
 }
 
 // Refuses the file unless the lines below the samples that were read are all blank or comments.
@@ -93,25 +96,22 @@ fn check_end(take cursor: Cursor, sample_count: Int) {
 
   first = cursor.line_number()
   cursor.pass_while(line => reads_as_comment(line))
-  below_comments = cursor.line_number()
-  cursor.pass_while(line => reads_as_blank_or_comment(line, none))
-  if cursor.is_at_end() { return }
+  starts_with_comment = first < cursor.line_number()
+  bad_gap = cursor.pass_gaps(none)
 
-  // If there are only gaps, they end the file, and the one at fault is the first that may not.
-  not_allowed = cursor.line_number()
-  cursor.pass_while(line => reads_as_gap(line, none))
-  if cursor.is_at_end() { fail no_current(not_allowed) }
-
-  // Otherwise the first line at fault is named, so these go from the top down. A comment is only at
-  // fault if there's a current below it, since one below the last sample is allowed.
-  below_gaps = cursor.line_number()
-  if first < below_comments and has_current(cursor) {
+  // The first line at fault is named, so these go from the top down. A comment is only at fault if
+  // there's a current below it, since one below the last sample is allowed.
+  if starts_with_comment and has_current(cursor) {
     fail invalid("file", "line {first} is a comment among the samples, so a sample may be missing")
   }
 
-  if below_comments < below_gaps { fail no_current(below_comments) }
+  if bad_gap is some(gap) { fail no_current(gap) }
+  if cursor.is_at_end() { return }
   if sample_count >= max_samples { fail invalid("file", "has more than {max_samples} samples") }
-  fail invalid("file", "line {below_gaps} must be one current in whole picoamps, within ±1 A")
+  fail invalid(
+    "file",
+    "line {cursor.line_number()} must be one current in whole picoamps, within ±1 A",
+  )
 }
 
 fn no_current(line_number: Int) -> error.Error {

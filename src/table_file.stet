@@ -3,7 +3,7 @@ import ./encoding
 import ./form { invalid }
 import ./heading { Heading, find_heading }
 import ./layout { Layout }
-import ./lines { Cursor, is_blank_or_comment, lines_of, reads_as_blank_or_comment, reads_as_gap }
+import ./lines { Cursor, is_blank_or_comment, is_gap, lines_of, reads_as_gap }
 import ./rate { Rate }
 import ./row { current_on, is_good_row, read_row, time_on }
 import ./samples { Picoamps, Reading }
@@ -111,30 +111,19 @@ fn read_rows(heading: Heading, text: [u8], layout: Layout, sweep: Sweep) -> Read
 
 // Refuses the file unless the lines from its first gap on are all blank or comments.
 fn check_end(take cursor: Cursor, separator: u8) {
+  proved require if cursor.line is some(line) { is_gap(line, separator) }
   claim never panics
 
   spec lines = lines_of(old cursor.text)
   spec start = old cursor.passed
   claim succeeds == every at in start..lines.size { is_blank_or_comment(lines[at], separator) }
 
-  first = cursor.line_number()
-  cursor.pass_while(line => reads_as_blank_or_comment(line, separator))
-  if cursor.is_at_end() { return }
-
-  // If there are only gaps, they end the file, and the one at fault is the first that may not.
-  not_allowed = cursor.line_number()
-  cursor.pass_while(line => reads_as_gap(line, separator))
+  gap = cursor.pass_gaps(separator) else return
   if cursor.is_at_end() {
-    fail invalid(
-      "file",
-      "line {not_allowed} starts with # but isn't a comment, so a sample may be missing",
-    )
+    fail invalid("file", "line {gap} starts with # but isn't a comment, so a sample may be missing")
   }
 
-  fail invalid(
-    "file",
-    "line {first} is blank or a # line among the rows, so a sample may be missing",
-  )
+  fail invalid("file", "line {gap} is blank or a # line among the rows, so a sample may be missing")
 }
 
 // Whether each current is the number in its own row, under the current's name. With a time column,
