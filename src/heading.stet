@@ -11,24 +11,30 @@ import ./lines { Cursor, lines_of }
 // Lines are numbered from 1, and columns from 0. `width` leaves out any empty cells at the end.
 pub data Heading { line_number: Size, separator: u8, width: Int, current_at: Int, time_at: Int? }
 
-pub fn find_heading(text: [u8], layout: Layout) -> Heading {
+// Takes a cursor from the top of a table to the line below its heading.
+pub fn find_heading(edit cursor: Cursor, layout: Layout) -> Heading {
+  proved require cursor.passed == 0
   claim never panics
   claim terminates
 
   // It's the first line with good quotes and a cell that's the current's name, and it has each name
   // just once.
-  spec lines = lines_of(text)
+  spec lines = lines_of(old cursor.text)
   spec found = lines.find_where(line => is_heading(line, layout))
   claim if succeeds {
     found is some(at) and result.line_number == at + 1 and result.describes(lines[at], layout)
   }
 
-  var cursor = Cursor(text)
+  claim if succeeds {
+    cursor.text == old cursor.text and cursor.passed == result.line_number
+  }
+
   cursor.pass_while(line => not reads_as_heading(line, layout))
   line = cursor.line
     else fail invalid("current_column", "isn't a cell of any line in the file. {what_to_check()}")
 
   (line_number, separator) = (cursor.line_number(), separator_of(line))
+  cursor.advance()
   Heading {
     line_number,
     separator,
@@ -67,39 +73,31 @@ fn only_column(line: [u8], line_number: Int, field: Str, name: Str) -> Int {
   column
 }
 
-// Returns a cursor that's below the notes, the heading and the lines that `heading_lines` takes in.
-// Fails if one of those last may be a row.
-pub fn Heading.start_of_rows(self, text: [u8], layout: Layout) -> Cursor {
+// Passes the lines below the heading that `heading_lines` takes in. Fails if one may be a row.
+pub fn Heading.take_in(self, edit cursor: Cursor, layout: Layout) {
+  proved require cursor.passed == @line_number
   claim never panics
 
-  spec lines = lines_of(text)
+  spec lines = lines_of(old cursor.text)
   spec start = min(@line_number + layout.heading_lines - 1, lines.size)
   claim succeeds == every at in @line_number..start { @may_take_in(lines[at]) }
-  claim if succeeds { result.text == text and result.passed == start }
+  claim if succeeds { cursor.text == old cursor.text and cursor.passed == start }
 
-  var cursor = Cursor(text)
   while cursor.line is some(line) and cursor.line_number() - @line_number < layout.heading_lines {
-    invariant cursor.text == text and cursor.passed <= start
+    invariant cursor.text == old cursor.text and @line_number <= cursor.passed <= start
     invariant every at in @line_number..cursor.passed { @may_take_in(lines[at]) }
 
-    if cursor.line_number() > @line_number { @take_in(line, cursor.line_number()) }
+    line_number = cursor.line_number()
+    if has_number(line, @separator) {
+      fail invalid(
+        "heading_lines",
+        "line {line_number} has a number, so it isn't part of the heading",
+      )
+    }
+
+    if not has_good_quotes(line, @separator) { fail bad_quotes(line_number) }
     cursor.advance()
   }
-
-  cursor
-}
-
-fn Heading.take_in(self, line: [u8], line_number: Int) {
-  claim succeeds == @may_take_in(line)
-
-  if has_number(line, @separator) {
-    fail invalid(
-      "heading_lines",
-      "line {line_number} has a number, so it isn't part of the heading",
-    )
-  }
-
-  if not has_good_quotes(line, @separator) { fail bad_quotes(line_number) }
 }
 
 pub fn bad_quotes(line_number: Int) -> error.Error {

@@ -27,15 +27,18 @@ pub fn read(file: [u8], layout: Layout, sweep: Sweep) -> Reading {
 fn read_text(text: [u8], layout: Layout, sweep: Sweep) -> Reading {
   claim if succeeds { is_reading_of(text, layout, sweep, result) }
 
-  read_rows(find_heading(text, layout), text, layout, sweep)
+  var cursor = Cursor(text)
+  heading = find_heading(edit cursor, layout)
+  read_rows(heading, cursor, layout, sweep)
 }
 
-fn read_rows(heading: Heading, text: [u8], layout: Layout, sweep: Sweep) -> Reading {
+fn read_rows(heading: Heading, take cursor: Cursor, layout: Layout, sweep: Sweep) -> Reading {
+  proved require cursor.passed == heading.line_number
   claim never panics
 
   // The rows are all the lines from just below the heading to the last that isn't blank or a
   // comment.
-  spec lines = lines_of(text)
+  spec lines = lines_of(old cursor.text)
   spec start = heading.line_number + layout.heading_lines - 1
   spec end =
     (lines.find_last_where(line => not is_blank_or_comment(line, heading.separator)) else -1) + 1
@@ -74,13 +77,14 @@ fn read_rows(heading: Heading, text: [u8], layout: Layout, sweep: Sweep) -> Read
           and is_row_in_place(heading, lines[start], lines[at], at - start, rate)
       })
 
-  var cursor = heading.start_of_rows(text, layout), samples = List<Picoamps>()
-  var times = Times.new()
+  heading.take_in(edit cursor, layout)
+  var samples = List<Picoamps>(), times = Times.new()
 
   // A list that grew by doubling would need over twice the memory for the largest file.
-  samples.reserve(min(text.count(byte => byte == '\n'), max_samples))
+  samples.reserve(min(cursor.text.count(byte => byte == '\n'), max_samples))
   while cursor.line is some(line) and not reads_as_gap(line, heading.separator) {
-    invariant cursor.text == text and cursor.passed == min(start + samples.size, lines.size)
+    invariant cursor.text == old cursor.text
+      and cursor.passed == min(start + samples.size, lines.size)
     invariant samples.size <= min(max(end - start, 0), max_samples)
     invariant every at, current in samples {
       current_on(heading, lines[start + at], layout) == current
@@ -155,7 +159,8 @@ pub spec fn time_of(text: [u8], layout: Layout, sample: Int) -> Int? {
 }
 
 fn heading_of(text: [u8], layout: Layout) -> Heading? {
-  find_heading(text, layout) catch _ { return none }
+  var cursor = Cursor(text)
+  find_heading(edit cursor, layout) catch _ { return none }
 }
 
 spec fn row_of(heading: Heading, text: [u8], layout: Layout, sample: Int) -> List<u8>? {
