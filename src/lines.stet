@@ -39,6 +39,7 @@ pub fn Cursor.advance(edit self) {
 pub fn Cursor.pass_while(edit self, should_pass: fn([u8]) -> Bool) {
   spec (text, start) = (@text, @passed)
   while @line is some(line) and should_pass(line) {
+    decreases lines_of(text).size - @passed
     invariant @text == text and start <= @passed
     invariant every at in start..@passed { should_pass(lines_of(text)[at]) }
 
