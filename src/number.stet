@@ -97,6 +97,8 @@ proof fn rounds_by_one_digit(digits: [u8], power: Int) {
     spec unit = Int(10).power(-power - 1)
     spec (whole, digit) = (value_of_digits(digits[..point], 10), digits[point] - '0')
     spec dropped = value_of_digits(digits, 10) - whole * (10 * unit)
+
+    // All that's dropped is worth its first digit, and less than one more in that place.
     prove digit * unit <= dropped < (digit + 1) * unit
   }
 }

@@ -129,9 +129,8 @@ proof fn leaves_no_common_factor(a: Numerator, b: Denominator) {
   spec common = a.gcd(b)
   claim (a / common).gcd(b / common) == 1
 
-  // Whatever is left in both, times `common`, divides a.
   spec left = (a / common).gcd(b / common)
-  divides_product(a, common, left)
+  divides_product(a, common, left)     // Whatever is left in both, times `common`, divides a.
   divides_product(b, common, left)     // It divides b too.
   prove common % (common * left) == 0  // So it divides `common` itself.
 }
