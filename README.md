@@ -1,9 +1,9 @@
 # Square Wave Run Uploads
 
-An HTTP service that splits square-wave voltammetry files into forward, reverse and difference
-currents. A chemist uploads a run from the browser. The service averages the final window of each
-half-period, and stores the currents against potential with the original file. Past runs can be
-browsed, overlaid and downloaded as CSV.
+This web service splits square-wave voltammetry files into forward, reverse and difference currents, so
+that nobody has to do it by hand. A chemist uploads the potentiostat's file from the browser, along with the
+run's parameters. The service averages the final window of each half-period, and stores the currents against
+potential with the original file. Past runs can be browsed, overlaid and downloaded as CSV.
 
 Nobody signs in, so anyone who can reach the server can upload runs and see all of them.
 
@@ -17,25 +17,62 @@ it answers to, and `DATA` is the folder for its data (data/ by default). Give it
 Once this release has saved any run, one from before `window_samples` can't open the data. So back `DATA`
 up before you upgrade.
 
-To upload a run from a program, and get its currents:
+## Splitting a run
+
+In the browser, choose "Upload a run" and fill in the form. A program sends the same fields. This example
+uploads a table as the potentiostat exports it, and downloads its currents:
+
+    cat > run.csv <<'END'
+    Square Wave Voltammetry
+    Init E (V) = -0.2
+
+    Time/s, Potential/V, Current/A
+    0.000, -0.175, 9.00e-9
+    0.005, -0.175, 5.00e-10
+    0.010, -0.175, 1.10e-10
+    0.015, -0.175, 1.00e-10
+    0.020, -0.225, -9.00e-9
+    0.025, -0.225, -5.00e-10
+    0.030, -0.225, -5.00e-11
+    0.035, -0.225, -4.00e-11
+    0.040, -0.170, 9.00e-9
+    END
+    id=$(curl -s 127.0.0.1:8080/api/runs -F file=@run.csv \
+      -F current_column=Current/A -F current_unit=A -F time_column=Time/s \
+      -F start_potential_mv=-200 -F step_height_mv=5 -F pulse_amplitude_mv=25 \
+      -F frequency_hz=25 -F sample_rate_hz=200 -F window_percent=50 | cut -d'"' -f4)
+    curl -s 127.0.0.1:8080/runs/$id/currents.csv
+
+It prints:
+
+    potential_mV,forward_pA,reverse_pA,difference_pA
+    "-200","105","-45","150"
+
+That's one step at -200 mV. Each half-period has four samples, and the last two are averaged, which gives
+105 pA forward, -45 pA reverse and a difference of 150 pA. The ninth sample starts a period that never ends,
+so the run reports it as unused.
+
+A plain file has just one current on each line, in whole picoamps, and needs no column or unit. This one
+gives the same step:
 
     printf '%s\n' 9000 500 110 100 -9000 -500 -50 -40 9000 > run.txt
     id=$(curl -s 127.0.0.1:8080/api/runs -F file=@run.txt \
       -F start_potential_mv=-200 -F step_height_mv=5 -F pulse_amplitude_mv=25 \
       -F frequency_hz=25 -F sample_rate_hz=200 -F window_percent=50 | cut -d'"' -f4)
-    curl 127.0.0.1:8080/runs/$id/currents.csv
+    curl -s 127.0.0.1:8080/runs/$id/currents.csv
 
-That's one step at -200 mV, with 105 pA forward, -45 pA reverse and a difference of 150 pA. The ninth
-sample starts a period that never ends, so the run reports it as unused.
+Sending the same file again, with the same name and parameters, gives the run that's already stored. A run
+can't be changed or deleted. If you mistype a parameter, upload the file again with the right one, and both
+runs stay in the list.
 
 ## An upload
 
 | Field | What it is |
 |-|-|
-| `file` | A table (below), or a plain file with one current on each line, in whole picoamps. That may have the heading `current_pA`. Comments such as `# cell 3` may come at the top, above any heading, or below the last sample. One word such as `#N/A` isn't a comment |
+| `file` | The instrument's file, which is a table or a plain file |
 | `start_potential_mv` | The first step's potential |
 | `step_height_mv` | What each step adds. It's negative for a downward sweep |
-| `pulse_amplitude_mv` | Kept with the run. It doesn't affect the split |
+| `pulse_amplitude_mv` | The pulse's amplitude, which is kept with the run and doesn't affect the split |
 | `frequency_hz`, `sample_rate_hz` | Each is a decimal, or a fraction of two whole numbers from 1 to 1,000,000, and is at least 0.001. Don't round: type `1000/30` for 30 ms. The rate needn't be a multiple of the frequency |
 | `window_percent` | How much of the end of each half-period is averaged, from 1 to 100. It's 25 if both this and `window_samples` are left out |
 | `window_samples` | How many samples at the end of each half-period are averaged, from 1 to 1,000,000. It can't be given along with `window_percent`. Each half-period has to have that many, not counting one taken at its edge |
@@ -48,16 +85,12 @@ sample starts a period that never ends, so the run reports it as unused.
 A blank field counts as left out, and a form with any other field is refused. An upload may have 64 MiB,
 10,000,000 samples and 100,000 steps.
 
-**A table** is the potentiostat's export as it comes. This one is sent with `current_column=Current/A`,
-`current_unit=A` and `time_column=Time/s`:
+**A plain file** may have the heading `current_pA`, but no other unit and no other column. Comments such as
+`# cell 3` may come at the top or below the last sample, but not among the samples. One word such as `#N/A`
+isn't a comment. Blank lines may come below the last sample, and any blank or `#` line may be above the
+heading.
 
-    Square Wave Voltammetry
-    Init E (V) = -0.2
-
-    Time/s, Potential/V, Current/A
-    0.000, -0.175, 9.000e-9
-    0.005, -0.175, 5.0E-010
-    ...
+**A table** is the potentiostat's export as it comes, and is read by these rules:
 
 - It's UTF-16 if it starts with that byte order mark, else UTF-8 if it's valid, else Latin-1.
 - The heading is the first line with a cell that's exactly `current_column`, and anything may be above
@@ -98,7 +131,7 @@ A blank field counts as left out, and a form with any other field is refused. An
   billion times too large.
 - A wrong `quiet_time_s`, or a file that starts after the first forward pulse does.
 
-If a stored original is damaged, its download gives 503, and sending the file again doesn't restore it.
+## Routes
 
 | Route | What it does |
 |-|-|
@@ -109,7 +142,19 @@ If a stored original is damaged, its download gives 503, and sending the file ag
 | `GET /api/runs` | The newest 50 runs. For more, pass the reply's `next` as `?from=` |
 | `GET /api/runs/ID` | A run with its `steps` and `unused_samples`, and `quiet_samples` if it has a quiet time. Its `parameters` have either `window_percent` or `window_samples`, and leave out a table's field or a quiet time that's at its default. A rate is a number, or a string such as `"100/3"` if three decimal places can't hold it |
 
+If a stored original is damaged, its download gives 503, and sending the file again doesn't restore it.
+
 ## What's proved and what's tested
+
+To say that something is proved means that the compiler has checked it for every possible upload, and not just
+for examples. It's proved that no sample is skipped or moved as a file is read, and that a sample at a step
+edge is never averaged. Each current is its window's mean to within half a picoamp, each difference is exactly
+forward minus reverse, and every step appears once and in order. A partial period at the end is never averaged.
+
+All of that takes the rates and the quiet time as you typed them, so it can't catch the mistakes that are
+listed above. Some other jobs are only tested on examples. The main ones are turning a table's text into numbers
+in the right unit, showing the results on the pages and in the downloads, and keeping runs through a crash. The
+rest of this section gives the details.
 
 **Proved of reading an upload** (src/form.stet, src/sweep.stet, src/layout.stet and src/rate.stet):
 - A form that's read has none but the thirteen fields, and no file in any field but `file`.
@@ -123,7 +168,7 @@ If a stored original is damaged, its download gives 503, and sending the file ag
 - The spelling that a rate is given for the pages and the JSON is exact. It's a decimal if three places
   can hold it, and otherwise a fraction in lowest terms.
 
-**Proved of reading a plain file** (src/samples.stet):
+**Proved of reading a plain file** (src/plain_file.stet and src/lines.stet):
 - The nth sample is the current on the file's nth line of data, so none is skipped, repeated or moved.
   That leaves out only the heading, comments at the top, blank or `#` lines above the heading, and blank
   lines or comments below the last sample. Anywhere else, a comment, a blank line or a spreadsheet's `#N/A`
@@ -132,7 +177,7 @@ If a stored original is damaged, its download gives 503, and sending the file ag
 - A file is read if every line of data is a current and there aren't too many. Otherwise it gets a 400
   that names `file`. Reading it never panics.
 
-**Proved of each stage of reading a table** (src/rows.stet, src/cells.stet and src/number.stet):
+**Proved of each stage of reading a table** (src/table_file.stet, and the files that it imports):
 - A line is cut into cells by the rules above. A cell that's quoted as a spreadsheet does it is one cell,
   whatever it holds, so it never moves the cells after it.
 - The heading that's found is the first line with no broken quote and a cell that's the current's name. Each
@@ -193,7 +238,7 @@ that are already stored. An edge is where the typed rates and quiet time put it,
 where the instrument had it if those are exact and the file has every sample. Without a time column, a
 sample's time comes from its position alone.
 
-**Only tested:**
+**Only tested** (src/scenes runs the whole server, and each other .tests file tests the module beside it):
 - Parsing the multipart form, accepting valid parameters, and refusing a malformed one by name.
 - That both routes refuse an unknown field, and name the first one before any other complaint.
 - That a refusal reaches the reply, its wording, and the line number that it gives.
